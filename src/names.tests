@@ -1,0 +1,53 @@
+fn found(name: Str) -> Text {
+  stamps_in(name).map(it => "{it.first.value}/{it.second.value}/{it.third.value}").join(" ")
+}
+
+test "a date is three numbers with one separator" {
+  expect found(each("03-04-11", "3.4.11", "03.04.11.csv", "a_03_04_11.JPG", "a 3 4 11 b"))
+    == "3/4/11"
+  expect found(each("St.Ives 03-04-11", "piège03-04-11é.txt")) == "3/4/11"
+  expect found("2011-04-03.csv") == "2011/4/3"
+  expect found(each("", ".", "notes.txt", "03-04", "03-04_11", "1.2.3", "103-04-11", "03-2011-04"))
+    == ""
+}
+
+test "a trap's number or a counter isn't part of the date" {
+  expect found(
+    each(
+      "trap7_03-04-11",
+      "trap7-03-04-11",
+      "trap-7_03_04_11",
+      "cam_1_2_03-04-11",
+      "03_04_11_0012",
+      "03-04-11 (12)",
+    )
+  ) == "3/4/11"
+  expect found("2011-04-03-12-30") == "2011/4/3"
+}
+
+test "a time of day after a date isn't a second date" {
+  expect found(
+    each("03-04-11_10-11-12", "03-04-11-10-11-12", "03-04-11T10.11.12", "03-04-11 at 9.11.12")
+  ) == "3/4/11"
+}
+
+test "where the date could be in several places, each is kept" {
+  expect found("trap_07_03_04_11") == "7/3/4 3/4/11"
+  expect found("03-04-11 to 10-04-11") == "3/4/11 10/4/11"
+}
+
+table Piece | text: Str {
+  one       | "3"
+  two       | "04"
+  year      | "2011"
+  long      | "99999999999999999999"
+  dash      | "-"
+  dot       | "."
+  word      | "T"
+  accent    | "é"
+}
+
+test "a date at the start is found whatever follows it" (pieces: List<Piece>, rest: Text) {
+  expect found("25-04-2011 {pieces.map(piece => piece.text).join("")}{rest}")
+    .starts_with("25/4/2011")
+}
