@@ -20,6 +20,11 @@ pub data Period { from: Date, until: Date }
 // A way of writing dates. `position` says which stamp is the date, if a name has several.
 pub data Habit { position: Size, order: Order }
 
+// Names the habit, as in DMY. Where names have several stamps, DMY#2 is about the second.
+pub fn Habit.code(self, stamp_count: Size) -> Text {
+  if stamp_count > 1 { "{@order.code}#{@position + 1}" } else { @order.code }
+}
+
 pub data Reading { habit: Habit, date: Date }
 
 // Returns the year, the month and the day.

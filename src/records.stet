@@ -1,0 +1,52 @@
+// A file, with every valid reading of its name.
+import time { Date }
+import ./archive { File }
+import ./names
+import ./readings { Habit, Period, Reading, Stamp, is_valid, readings_of }
+
+pub type Record {
+  pub readonly file: File,
+  pub readonly stamps: List<Stamp>,
+  pub readonly period: Period,
+  pub readonly readings: List<Reading>,
+}
+  claim every reading in @readings { is_valid(reading, @stamps, @period) }
+
+pub fn Record.new(take file: File, period: Period) -> Record {
+  claim every reading: Reading {
+    if is_valid(reading, result.stamps, period) { result.readings.has(reading) }
+  }
+
+  stamps = names.stamps_in(file.name())
+  Record { readings: readings_of(stamps, period), file, stamps, period }
+}
+
+// Lists the habits that could have written this name.
+pub fn Record.habits(self) -> List<Habit> { @readings.map(reading => reading.habit) }
+
+// Lists the different dates that these habits give.
+pub fn Record.dates_under(self, habits: [Habit]) -> List<Date> {
+  var dates = List<Date>()
+  for reading in @readings {
+    if habits.has(reading.habit) { dates.push_unique(reading.date) }
+  }
+
+  dates
+}
+
+// Returns the record's date, if all of these habits that can read its name agree on it.
+pub fn Record.agreed_date(self, habits: [Habit]) -> Date? {
+  claim if result is some(date) {
+    any reading in @readings { reading.date == date and is_valid(reading, @stamps, @period) }
+  }
+
+  claim if result is some(date) {
+    every reading in @readings {
+      if habits.has(reading.habit) { reading.date == date }
+    }
+  }
+
+  first = try @readings.first_where(reading => habits.has(reading.habit))
+  is_agreed = @readings.all(reading => reading.date == first.date or not habits.has(reading.habit))
+  if is_agreed { first.date } else { none }
+}
