@@ -14,6 +14,9 @@ pub data Listing { files: List<File>, problems: List<Text> }
 
 pub fn File.name(self) -> Str { @path.cut_last('/').1 else @path }
 
+// This ends in a slash, unless the file is at the archive's top.
+pub fn File.folder(self) -> Str { @path.trim_suffix(@name()) }
+
 // Lists the regular files below `top`, apart from hidden ones. No link below it is followed.
 pub fn list(top: Path) -> Listing {
   var files = List<File>(), problems = List<Text>()

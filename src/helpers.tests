@@ -1,7 +1,29 @@
 // Helpers that several modules' tests share.
 import time { Date }
+import ./archive { File }
+import ./index
 import ./readings { Period }
+import ./survey { Survey }
 
 pub fn on(text: Str) -> Date { Date.parse(text) else panic("the test names a real date") }
 
 pub fn usual_period() -> Period { Period { from: on("1950-01-01"), until: on("2027-01-09") } }
+
+// Files that were all copied at one moment, long after they were made.
+pub fn copied(paths: [Str]) -> List<File> {
+  paths.map(path => File { path, modified: on("2026-12-25").start_of_day() })
+}
+
+pub fn survey_of(files: [File]) -> Survey { Survey(files, usual_period(), :wording) }
+
+// Returns what the index says of one file, as in "2011-04-03 by neighbors".
+pub fn verdict(survey: Survey, path: Str) -> Text {
+  rows = index.rows(survey)
+  row = rows.first_where(each => each.file == path) else panic("every file has a row")
+  if row.date is some(date) { return "{date} by {row.basis.words}" }
+  if row.basis is :undecided {
+    row.still_possible.map(date => "{date}").join(" or ")
+  } else {
+    row.basis.words
+  }
+}

@@ -1,38 +1,65 @@
 // The dated index, which has a row for each file.
 import csv
 import time { Date }
+import ./groups { Group }
 import ./records { Record }
+import ./survey { Survey }
 
 // Why a file has its date, or has none.
 pub table Basis | words: Str {
   own_name      | "name"
+  neighbors     | "neighbors"
   undecided     | "undecided"
   impossible    | "impossible"
   no_date       | "no date"
 }
 
-pub data Row { date: Date?, file: Text, basis: Basis, readings: Text }
+pub data Row {
+  date: Date? = none,
+  file: Text,
+  basis: Basis,
+  still_possible: List<Date> = [],
+  readings: Text = "",
+  series: Text = "",
+}
 
 // Lists the dated files by date, and then the others.
-pub fn rows(records: [Record]) -> List<Row> {
-  var all = records.map(row)
-  all.sort_by(each => (each.date is none, each.date?.day_number() else 0, each.file[..]))
+pub fn rows(survey: Survey) -> List<Row> {
+  var all = survey.unread.map(unread_row)
+  for series in survey.series {
+    for group in series.groups {
+      for at in 0..group.records.size { all.push(row(series.title, group, at)) }
+    }
+  }
+
+  all.sort_by(each => (each.date is none, (each.date?.day_number() else 0), each.file[..]))
   all
 }
 
-fn row(record: Record) -> Row {
-  date = record.agreed_date(record.habits())
-  basis: Basis = if date is not none {
-    :own_name
-  } else if record.stamps.is_empty() {
-    :no_date
-  } else if record.readings.is_empty() {
-    :impossible
-  } else {
-    :undecided
+fn unread_row(record: Record) -> Row {
+  Row {
+    file: record.file.path,
+    basis: if record.stamps.is_empty() { :no_date } else { :impossible },
   }
+}
 
-  Row { date, file: record.file.path, basis, readings: readings_text(record) }
+fn row(series: Str, group: Group, at: Size) -> Row {
+  require at < group.records.size
+
+  record = group.records[at]
+  date = group.date_of(at)
+  Row {
+    date,
+    file: record.file.path,
+    basis: if date is none { :undecided } else { basis_of_date(record) },
+    still_possible: if date is none { record.dates_under(group.possible) } else { [] },
+    readings: readings_text(record),
+    series,
+  }
+}
+
+fn basis_of_date(record: Record) -> Basis {
+  if record.agreed_date(record.habits()) is none { :neighbors } else { :own_name }
 }
 
 fn readings_text(record: Record) -> Text {
@@ -41,10 +68,11 @@ fn readings_text(record: Record) -> Text {
 
 pub fn as_csv(all: [Row]) -> Text {
   var sheet = csv.Writer.for_people(',', line_ending: :lf)
-  sheet.write_row(["date", "file", "basis", "readings"])
+  sheet.write_row(["date", "file", "basis", "still_possible", "readings", "series"])
   for each in all {
     date = if each.date is some(known) { "{known}" } else { "" }
-    sheet.write_row([date, each.file, each.basis.words, each.readings])
+    still_possible = each.still_possible.map(day => "{day}").join(" | ")
+    sheet.write_row([date, each.file, each.basis.words, still_possible, each.readings, each.series])
   }
 
   sheet.take_text()

@@ -6,13 +6,15 @@ import time { Date }
 import unix { Terminal }
 import ./archive
 import ./index
+import ./names { Grouping }
 import ./readings { Period }
-import ./records { Record }
+import ./survey { Survey }
 
 // Settles ambiguous dates, such as 03-04-11, in the names of the files below a folder.
 data Options {
-  from: Date?,   // the earliest day that a record could have (default 1950-01-01)
-  until: Date?,  // the latest (default tomorrow)
+  from: Date?,                 // the earliest day that a record could have (default 1950-01-01)
+  until: Date?,                // the latest (default tomorrow)
+  group: Grouping = :wording,  // what the names in a series share
   command: Command,
 }
 
@@ -20,7 +22,10 @@ type Command =
   | index(folder: cli.File)  // print each file's date and readings, as CSV
 
 Options is cli.Cli {
-  from as "--from YYYY-MM-DD", until as "--until YYYY-MM-DD", command as "COMMAND"
+  from as "--from YYYY-MM-DD",
+  until as "--until YYYY-MM-DD",
+  group as "--group",
+  command as "COMMAND"
 }
 
 const incomplete_code: u8 = 1
@@ -61,8 +66,8 @@ fn main() -> u8 {
   }
 
   for problem in listing.problems { warn("left out {problem}") }
-  records = listing.files.map(file => Record(file, period))
-  print(index.as_csv(index.rows(records))) catch e {
+  survey = Survey(listing.files, period, options.group)
+  print(index.as_csv(index.rows(survey))) catch e {
     warn("the output is incomplete: {e}")
     return lost_output_code
   }

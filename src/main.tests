@@ -17,12 +17,12 @@ test "the index lists every reading, and is sorted by date" with scenarios {
   with_archive(paths, () => {
     expect run("index traps") == CommandResult {
       stdout: """
-        date,file,basis,readings
-        2009-01-02,c/2009-01-02.csv,name,YMD 2009-01-02
-        2011-04-30,b/30-04-11.csv,name,DMY 2011-04-30
-        ,a/03-04-11.csv,undecided,DMY 2011-04-03 | MDY 2011-03-04 | YMD 2003-04-11
-        ,d/31-04-11.csv,impossible,
-        ,notes.txt,no date,
+        date,file,basis,still_possible,readings,series
+        2009-01-02,c/2009-01-02.csv,name,,YMD 2009-01-02,c/yyyy-nn-nn
+        2011-04-30,b/30-04-11.csv,name,,DMY 2011-04-30,b/nn-nn-nn
+        ,a/03-04-11.csv,undecided,2011-04-03 | 2011-03-04 | 2003-04-11,DMY 2011-04-03 | MDY 2011-03-04 | YMD 2003-04-11,a/nn-nn-nn
+        ,d/31-04-11.csv,impossible,,,
+        ,notes.txt,no date,,,
 
         """,
     }
@@ -33,6 +33,13 @@ test "the period rules readings out" with scenarios {
   with_archive(["25-04-11"], () => {
     expect run_command("index traps --until 2020-01-01").stdout.contains("2011-04-25,25-04-11,name")
     expect run("index traps --from 2020-01-01").stdout.contains("2025-04-11,25-04-11,name")
+  })
+}
+
+test "--group folder makes neighbors of names with different wording" with scenarios {
+  with_archive(["30-04-11 fox", "03-04-11 stoat"], () => {
+    expect run("index traps").stdout.contains(",03-04-11 stoat,undecided")
+    expect run("index traps --group folder").stdout.contains("2011-04-03,03-04-11 stoat,neighbors")
   })
 }
 

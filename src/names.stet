@@ -1,5 +1,6 @@
 // Finds the dates in a file's name. Where it's unclear which numbers are the date, as in
 // trap_07_03_04_11, each possibility is kept for the evidence to decide.
+import unicode
 import ./readings { Field, Form, Order, Stamp }
 
 // A run of digits or of letters. `gap` is the punctuation before it.
@@ -10,6 +11,61 @@ type Window { start: Size, end: Size, stamp: Stamp }
 
 pub fn stamps_in(name: Str) -> List<Stamp> {
   date_windows(tokens_of(without_extension(name))).map(window => window.stamp)
+}
+
+// What two names in a folder must have in common to be in one series.
+pub type Grouping = wording | folder
+
+// Returns what's left of a name without its dates' values, its counters and its punctuation, such
+// as "trap 7 nn-nn-nn". A number that may or may not be part of the date is marked with a "?".
+pub fn pattern_of(name: Str, grouping: Grouping) -> Text {
+  tokens = tokens_of(without_extension(name))
+  windows = date_windows(tokens)
+  var parts = List<Text>(), at = 0, is_after_date = false, takes_label = true
+  while at < tokens.size {
+    token = tokens[at]
+    text = if grouping is :wording { unicode.lower(token.text) } else { "" }
+    if windows.first_where(window => window.start == at) is some(window) {
+      if windows.any(other => at < other.start < window.end) {
+        parts.push("{text}?")
+        at += 1
+      } else {
+        parts.push(window.shape(tokens))
+        (at, is_after_date, takes_label) = (window.end, true, false)
+      }
+
+      continue
+    }
+
+    if token.is_number() {
+      // Before the date, "site 3 7" is two labels. After it, "trap 7 (2)" ends in a counter.
+      if takes_label { parts.push(text) }
+      takes_label = not is_after_date
+    } else if is_after_date and token.introduces_time() {
+      takes_label = false
+    } else {
+      parts.push(text)
+      takes_label = not camera_words.has(text)
+    }
+
+    at += 1
+  }
+
+  parts.filter(part => not part.is_empty()).join(" ")
+}
+
+// The number after one of these counts pictures, and says nothing about who took them.
+const camera_words: List<Text> = ["img", "image", "dsc", "dscf", "dscn", "pict", "photo", "frame"]
+
+fn Token.is_number(self) -> Bool { @text[0].is_digit() }
+
+fn Token.introduces_time(self) -> Bool { (@text is "T" and @gap is "") or @text is "at" }
+
+fn Window.shape(self, tokens: [Token]) -> Text {
+  fields = [@stamp.first, @stamp.second, @stamp.third]
+  fields
+    .map(field => if field.form is :four_digits { "yyyy" } else { "nn" })
+    .join(tokens[@start + 1].gap)
 }
 
 // The last part of 03.04.11 isn't an extension, and nor is that of "St.Ives 03-04-11".
@@ -125,8 +181,7 @@ fn Window.is_torn(self, tokens: [Token]) -> Bool {
 
 // Returns whether this is a time of day that follows a date, as in 03-04-11_10-30-00.
 fn Window.is_time_after(self, date: Window, tokens: [Token]) -> Bool {
-  follows = @start == date.end
-    or (@start == date.end + 1 and tokens[date.end].text.lower_ascii() is "t" | "at")
+  follows = @start == date.end or (@start == date.end + 1 and tokens[date.end].introduces_time())
   Stamp { first: hour, second: minute, third: second } = @stamp
   follows
     and minute.form is :two_digits

@@ -36,6 +36,29 @@ test "where the date could be in several places, each is kept" {
   expect found("03-04-11 to 10-04-11") == "3/4/11 10/4/11"
 }
 
+fn pattern(name: Str) -> Text { pattern_of(name, :wording) }
+
+test "a pattern ignores case, punctuation, extensions and counters" {
+  expect pattern(
+    each(
+      "trap7_03-04-11.csv",
+      "Trap 7 3-4-11.JPG",
+      "trap7_03-04-11 (2).csv",
+      "trap7_03-04-11_10-30-00",
+      "trap7_03-04-11T10-30",
+    )
+  ) == "trap 7 nn-nn-nn"
+  expect pattern("IMG_0012_03-04-11") == "img nn-nn-nn"
+  expect pattern("03-04-11_T7_002") == "nn-nn-nn t 7"
+}
+
+test "a pattern keeps labels, and the way that the date is set out" {
+  expect pattern("site 3 7 ÉMILE_03.04.2011") == "site 3 7 émile nn.nn.yyyy"
+  expect pattern("trap_07_03_04_11") == "trap 07? nn_nn_nn"
+  expect pattern("03-04-11 to 10-04-11") == "nn-nn-nn to nn-nn-nn"
+  expect pattern_of("trap_07_03_04_11 fox", :folder) == "? nn_nn_nn"
+}
+
 table Piece | text: Str {
   one       | "3"
   two       | "04"
@@ -48,6 +71,7 @@ table Piece | text: Str {
 }
 
 test "a date at the start is found whatever follows it" (pieces: List<Piece>, rest: Text) {
-  expect found("25-04-2011 {pieces.map(piece => piece.text).join("")}{rest}")
-    .starts_with("25/4/2011")
+  name = "25-04-2011 {pieces.map(piece => piece.text).join("")}{rest}"
+  expect found(name).starts_with("25/4/2011")
+  expect pattern(name).starts_with("nn-nn-yyyy")
 }

@@ -24,6 +24,10 @@ pub fn Record.new(take file: File, period: Period) -> Record {
 // Lists the habits that could have written this name.
 pub fn Record.habits(self) -> List<Habit> { @readings.map(reading => reading.habit) }
 
+pub fn Record.allows(self, habit: Habit) -> Bool {
+  @readings.any(reading => reading.habit == habit)
+}
+
 // Lists the different dates that these habits give.
 pub fn Record.dates_under(self, habits: [Habit]) -> List<Date> {
   var dates = List<Date>()

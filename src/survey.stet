@@ -1,0 +1,36 @@
+// Sorts an archive's files into series, and settles each as far as its evidence allows.
+import ./archive { File }
+import ./groups { Group, shared_habits }
+import ./names { Grouping }
+import ./readings { Period }
+import ./records { Record }
+
+// A series is one group, unless it's mixed, which means that no one habit can read all its names.
+pub data Series { title: Text, groups: List<Group> }
+
+// `unread` has the files whose names hold no date, or only an impossible one.
+pub data Survey { series: List<Series>, unread: List<Record> }
+
+pub fn Survey.new(files: [File], period: Period, grouping: Grouping) -> Survey {
+  var by_title = Map<Text, List<Record>>(), unread = List<Record>()
+  for file in files {
+    record = Record(file, period)
+    if record.readings.is_empty() {
+      unread.push(record)
+    } else {
+      title = file.folder() + names.pattern_of(file.name(), grouping)
+      by_title.get_or_insert(title, []).push(record)
+    }
+  }
+
+  var series = List<Series>()
+  for title, records in take by_title { series.push(Series { title, groups: groups_of(records) }) }
+  series.sort_by(each => each.title[..])
+  Survey { series, unread }
+}
+
+// In a mixed series, only the files that have the very same date are still taken to share a habit.
+fn groups_of(take records: List<Record>) -> List<Group> {
+  if not shared_habits(records).is_empty() { return [Group(records)] }
+  records.group_by(record => copy record.stamps).values().map(visit => Group(visit))
+}

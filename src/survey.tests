@@ -1,0 +1,41 @@
+import ./helpers { copied, survey_of, verdict }
+
+// Returns the verdict on the first of these files.
+fn first_among(paths: [Str]) -> Text { verdict(survey_of(copied(paths)), paths[0]) }
+
+test "an unambiguous neighbor shows the habit" {
+  expect first_among(["03-04-11", "30-04-11"]) == "2011-04-03 by neighbors"
+  expect first_among(["03-04-11", "04-30-11"]) == "2011-03-04 by neighbors"
+  expect first_among(["03-04-11", "99-12-31"]) == "2003-04-11 by neighbors"
+}
+
+test "neighbors that each rule out one habit can settle it together" {
+  expect first_among(["03-04-11", "25-04-11"]) == "2011-04-03 or 2003-04-11"
+  expect first_among(["03-04-11", "25-04-11", "5-05-11"]) == "2011-04-03 by neighbors"
+}
+
+test "a date that reads the same both ways needs no habit" {
+  expect first_among(["04-04-2011", "03-04-2011"]) == "2011-04-04 by name"
+  expect first_among(["03-04-2011", "04-04-2011"]) == "2011-04-03 or 2011-03-04"
+}
+
+test "another folder, trap or layout isn't a neighbor" {
+  other = each("bob/t7_30-04-2011", "ann/t8_30-04-2011", "ann/t7_30.04.2011", "ann/t7_2011-04-30")
+  expect first_among(["ann/t7_03-04-2011", other]) == "2011-04-03 or 2011-03-04"
+}
+
+test "in a mixed series, each name speaks only for itself" {
+  survey = survey_of(copied(["03-04-2011", "25-04-2011", "26-04-2011", "04-27-2011"]))
+  expect verdict(survey, "03-04-2011") == "2011-04-03 or 2011-03-04"
+  expect verdict(survey, "25-04-2011") == "2011-04-25 by name"
+  expect verdict(survey, "04-27-2011") == "2011-04-27 by name"
+}
+
+test "an impossible date doesn't spoil its series" {
+  expect first_among(["03-04-11", "30-04-11", "31-04-11"]) == "2011-04-03 by neighbors"
+  expect first_among(["31-04-11", "30-04-11"]) == "impossible"
+}
+
+test "neighbors can show where in the name the date is" {
+  expect first_among(["t_17_03_04_11", "t_17_30_04_11"]) == "2011-04-03 by neighbors"
+}
