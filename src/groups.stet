@@ -1,15 +1,24 @@
 // Records that are taken to share one habit, and what's known about that habit.
 import time { Date }
+import ./evidence { Evidence, Fit, habits_of, narrow }
 import ./readings { Habit, is_valid }
 import ./records { Record }
+import ./rhythm { Days, Rhythm }
 
 pub type Group {
   pub readonly records: List<Record>,
-  pub readonly possible: List<Habit>,  // those that can read every name
+  pub readonly possible: List<Fit>,   // the habits that can read every name
+  pub readonly remaining: List<Fit>,  // those of them that the clues leave in question
 }
-  claim not @possible.is_empty()
+  claim not @remaining.is_empty()
+  claim every fit in @remaining { @possible.has(fit) }
   claim every record in @records {
-    every habit in @possible { record.allows(habit) }
+    every fit in @possible { record.allows(fit.habit) }
+  }
+  claim every kept in @remaining {
+    every fit in @possible {
+      if fit.evidence == kept.evidence { @remaining.has(fit) }
+    }
   }
 
 // Lists the habits that can read every one of these names.
@@ -18,10 +27,19 @@ pub fn shared_habits(records: [Record]) -> List<Habit> {
   first.habits().filter(habit => records.all(record => record.allows(habit)))
 }
 
-pub fn Group.new(take records: List<Record>) -> Group {
-  require not shared_habits(records).is_empty()
+pub fn Group.new(take records: List<Record>, usual_interval: Days?) -> Group {
+  habits = shared_habits(records)
+  if habits.is_empty() { panic("a group's records share a habit") }
 
-  Group { possible: shared_habits(records), records }
+  // A counter that's mistaken for part of the date has a steadier rhythm than any visitor.
+  has_rhythm = habits.all(habit => habit.position == habits[0].position)
+  possible = habits.map(habit => {
+    dates = records.filter_map(record => record.date_under(habit))
+    rhythm: Rhythm? = if has_rhythm { Rhythm.of(dates, usual_interval) } else { none }
+    Fit { habit, evidence: Evidence { rhythm } }
+  })
+
+  Group { remaining: narrow(possible), possible, records }
 }
 
 // Returns the date of the record at this position, or none if it's still in doubt.
@@ -40,5 +58,18 @@ pub fn Group.date_of(self, at: Size) -> Date? {
     if record.readings.all(reading => reading.date == date) { result == date }
   }
 
-  @records[at].agreed_date(@possible)
+  // A date is never given while a habit that fits as well as a remaining one gives another.
+  claim if result is some(date) {
+    every kept in @remaining {
+      every rival in @possible {
+        every reading in record.readings {
+          if rival.evidence == kept.evidence and reading.habit == rival.habit {
+            reading.date == date
+          }
+        }
+      }
+    }
+  }
+
+  @records[at].agreed_date(habits_of(@remaining))
 }

@@ -3,7 +3,7 @@ import time { Date }
 import ./archive { File }
 import ./index
 import ./readings { Period }
-import ./survey { Survey }
+import ./survey { Settings, Survey }
 
 pub fn on(text: Str) -> Date { Date.parse(text) else panic("the test names a real date") }
 
@@ -14,7 +14,7 @@ pub fn copied(paths: [Str]) -> List<File> {
   paths.map(path => File { path, modified: on("2026-12-25").start_of_day() })
 }
 
-pub fn survey_of(files: [File]) -> Survey { Survey(files, usual_period(), :wording) }
+pub fn survey_of(files: [File]) -> Survey { Survey(files, Settings { period: usual_period() }) }
 
 // Returns what the index says of one file, as in "2011-04-03 by neighbors".
 pub fn verdict(survey: Survey, path: Str) -> Text {

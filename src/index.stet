@@ -1,6 +1,7 @@
 // The dated index, which has a row for each file.
 import csv
 import time { Date }
+import ./evidence { habits_of }
 import ./groups { Group }
 import ./records { Record }
 import ./survey { Survey }
@@ -9,6 +10,7 @@ import ./survey { Survey }
 pub table Basis | words: Str {
   own_name      | "name"
   neighbors     | "neighbors"
+  rhythm        | "rhythm"
   undecided     | "undecided"
   impossible    | "impossible"
   no_date       | "no date"
@@ -51,15 +53,17 @@ fn row(series: Str, group: Group, at: Size) -> Row {
   Row {
     date,
     file: record.file.path,
-    basis: if date is none { :undecided } else { basis_of_date(record) },
-    still_possible: if date is none { record.dates_under(group.possible) } else { [] },
+    basis: if date is none { :undecided } else { basis_of_date(record, group) },
+    still_possible: if date is none { record.dates_under(habits_of(group.remaining)) } else { [] },
     readings: readings_text(record),
     series,
   }
 }
 
-fn basis_of_date(record: Record) -> Basis {
-  if record.agreed_date(record.habits()) is none { :neighbors } else { :own_name }
+fn basis_of_date(record: Record, group: Group) -> Basis {
+  if record.agreed_date(record.habits()) is not none { return :own_name }
+  if record.agreed_date(habits_of(group.possible)) is not none { return :neighbors }
+  :rhythm
 }
 
 fn readings_text(record: Record) -> Text {

@@ -8,12 +8,14 @@ import ./archive
 import ./index
 import ./names { Grouping }
 import ./readings { Period }
-import ./survey { Survey }
+import ./rhythm { Days }
+import ./survey { Settings, Survey }
 
 // Settles ambiguous dates, such as 03-04-11, in the names of the files below a folder.
 data Options {
   from: Date?,                 // the earliest day that a record could have (default 1950-01-01)
   until: Date?,                // the latest (default tomorrow)
+  interval: Days?,             // the usual number of days between visits, if you know it
   group: Grouping = :wording,  // what the names in a series share
   command: Command,
 }
@@ -24,6 +26,7 @@ type Command =
 Options is cli.Cli {
   from as "--from YYYY-MM-DD",
   until as "--until YYYY-MM-DD",
+  interval as "--every DAYS",
   group as "--group",
   command as "COMMAND"
 }
@@ -66,7 +69,8 @@ fn main() -> u8 {
   }
 
   for problem in listing.problems { warn("left out {problem}") }
-  survey = Survey(listing.files, period, options.group)
+  settings = Settings { period, grouping: options.group, usual_interval: options.interval }
+  survey = Survey(listing.files, settings)
   print(index.as_csv(index.rows(survey))) catch e {
     warn("the output is incomplete: {e}")
     return lost_output_code

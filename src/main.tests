@@ -43,6 +43,15 @@ test "--group folder makes neighbors of names with different wording" with scena
   })
 }
 
+test "--every tells monthly visits from daily ones" with scenarios {
+  with_archive(["01-03-2011", "01-04-2011", "01-05-2011"], () => {
+    expect run("index traps").stdout.contains(",01-03-2011,undecided")
+    expect run("index traps --every 30").stdout.contains("2011-03-01,01-03-2011,rhythm")
+    expect run("index traps --every 1").stdout.contains("2011-01-03,01-03-2011,rhythm")
+    expect run("index traps --every 0").exit_code == 2
+  })
+}
+
 test "hidden files and folders aren't records" with scenarios {
   with_archive(["._03-04-11.jpg", ".trash/03-04-11.jpg"], () => {
     expect run("index traps").stdout.lines().size == 1

@@ -28,6 +28,10 @@ pub fn Record.allows(self, habit: Habit) -> Bool {
   @readings.any(reading => reading.habit == habit)
 }
 
+pub fn Record.date_under(self, habit: Habit) -> Date? {
+  @readings.first_where(reading => reading.habit == habit)?.date
+}
+
 // Lists the different dates that these habits give.
 pub fn Record.dates_under(self, habits: [Habit]) -> List<Date> {
   var dates = List<Date>()

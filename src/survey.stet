@@ -4,6 +4,9 @@ import ./groups { Group, shared_habits }
 import ./names { Grouping }
 import ./readings { Period }
 import ./records { Record }
+import ./rhythm { Days }
+
+pub data Settings { period: Period, grouping: Grouping = :wording, usual_interval: Days? = none }
 
 // A series is one group, unless it's mixed, which means that no one habit can read all its names.
 pub data Series { title: Text, groups: List<Group> }
@@ -11,26 +14,29 @@ pub data Series { title: Text, groups: List<Group> }
 // `unread` has the files whose names hold no date, or only an impossible one.
 pub data Survey { series: List<Series>, unread: List<Record> }
 
-pub fn Survey.new(files: [File], period: Period, grouping: Grouping) -> Survey {
+pub fn Survey.new(files: [File], settings: Settings) -> Survey {
   var by_title = Map<Text, List<Record>>(), unread = List<Record>()
   for file in files {
-    record = Record(file, period)
+    record = Record(file, settings.period)
     if record.readings.is_empty() {
       unread.push(record)
     } else {
-      title = file.folder() + names.pattern_of(file.name(), grouping)
+      title = file.folder() + names.pattern_of(file.name(), settings.grouping)
       by_title.get_or_insert(title, []).push(record)
     }
   }
 
   var series = List<Series>()
-  for title, records in take by_title { series.push(Series { title, groups: groups_of(records) }) }
+  for title, records in take by_title {
+    series.push(Series { title, groups: groups_of(records, settings.usual_interval) })
+  }
+
   series.sort_by(each => each.title[..])
   Survey { series, unread }
 }
 
 // In a mixed series, only the files that have the very same date are still taken to share a habit.
-fn groups_of(take records: List<Record>) -> List<Group> {
-  if not shared_habits(records).is_empty() { return [Group(records)] }
-  records.group_by(record => copy record.stamps).values().map(visit => Group(visit))
+fn groups_of(take records: List<Record>, usual_interval: Days?) -> List<Group> {
+  if not shared_habits(records).is_empty() { return [Group(records, usual_interval)] }
+  records.group_by(record => copy record.stamps).values().map(visit => Group(visit, usual_interval))
 }

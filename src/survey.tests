@@ -39,3 +39,28 @@ test "an impossible date doesn't spoil its series" {
 test "neighbors can show where in the name the date is" {
   expect first_among(["t_17_03_04_11", "t_17_30_04_11"]) == "2011-04-03 by neighbors"
 }
+
+test "weekly visits show the habit" {
+  expect first_among(["04-04-11", "11-04-11", "18-04-11", "25-04-11"]) == "2011-04-04 by rhythm"
+  expect first_among(["11-04-04", "11-04-11", "11-04-18", "11-04-25"]) == "2011-04-04 by rhythm"
+}
+
+test "visits within a season beat the same visits scattered over decades" {
+  expect first_among(["14-04-11", "19-04-11", "02-05-11", "22-05-11"]) == "2011-04-14 by rhythm"
+}
+
+test "two steady rhythms are a tie" {
+  expect first_among(["01-03-2011", "01-04-2011", "01-05-2011", "01-06-2011", "01-07-2011"])
+    == "2011-03-01 or 2011-01-03"
+  expect first_among(["13-04-11", "13-04-12", "13-04-13", "13-04-14"]) == "2011-04-13 or 2013-04-11"
+}
+
+test "a rhythm never overrules a neighbor" {
+  expect first_among(["11-04-04", "11-04-11", "11-04-18", "11-04-25", "30-04-04"])
+    == "2004-04-11 by neighbors"
+}
+
+test "a counter's rhythm doesn't make it part of the date" {
+  expect first_among(["25-04-11-01", "25-04-11-02", "25-04-11-03", "25-04-11-04"])
+    .starts_with("2011-04-25 or ")
+}
