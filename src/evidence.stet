@@ -1,9 +1,10 @@
 // Weighs the clues that can favor a habit but never prove it.
+import ./file_times { Support }
 import ./readings { Habit }
 import ./rhythm { Rhythm }
 
 // How well one habit explains a group of records. It has no rhythm if that can't be compared.
-pub data Evidence { rhythm: Rhythm? }
+pub data Evidence { rhythm: Rhythm?, times: Support }
 
 pub data Fit { habit: Habit, evidence: Evidence }
 
@@ -11,10 +12,14 @@ pub fn Evidence.has_better_rhythm(self, other: Evidence) -> Bool {
   @rhythm is some(mine) and other.rhythm is some(theirs) and mine.is_clearly_better(theirs)
 }
 
+pub fn Evidence.has_better_times(self, other: Evidence) -> Bool {
+  @times.is_clearly_better(other.times)
+}
+
 pub fn Evidence.beats(self, other: Evidence) -> Bool {
   claim if self == other { not result }
 
-  @has_better_rhythm(other)
+  @has_better_rhythm(other) or @has_better_times(other)
 }
 
 // Returns the fits that no clue puts behind another.

@@ -1,6 +1,7 @@
 // Records that are taken to share one habit, and what's known about that habit.
 import time { Date }
 import ./evidence { Evidence, Fit, habits_of, narrow }
+import ./file_times { Support }
 import ./readings { Habit, is_valid }
 import ./records { Record }
 import ./rhythm { Days, Rhythm }
@@ -36,7 +37,7 @@ pub fn Group.new(take records: List<Record>, usual_interval: Days?) -> Group {
   possible = habits.map(habit => {
     dates = records.filter_map(record => record.date_under(habit))
     rhythm: Rhythm? = if has_rhythm { Rhythm.of(dates, usual_interval) } else { none }
-    Fit { habit, evidence: Evidence { rhythm } }
+    Fit { habit, evidence: Evidence { rhythm, times: Support.of(records, habit) } }
   })
 
   Group { remaining: narrow(possible), possible, records }

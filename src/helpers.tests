@@ -14,6 +14,11 @@ pub fn copied(paths: [Str]) -> List<File> {
   paths.map(path => File { path, modified: on("2026-12-25").start_of_day() })
 }
 
+// A file that was last saved at a time such as 2011-04-03T12:00, in UTC.
+pub fn saved(path: Str, minute: Str) -> File {
+  File { path, modified: time.parse("{minute}:00Z") else panic("the test names a real time") }
+}
+
 pub fn survey_of(files: [File]) -> Survey { Survey(files, Settings { period: usual_period() }) }
 
 // Returns what the index says of one file, as in "2011-04-03 by neighbors".

@@ -1,7 +1,7 @@
 // The dated index, which has a row for each file.
 import csv
 import time { Date }
-import ./evidence { habits_of }
+import ./evidence { habits_of, leaders }
 import ./groups { Group }
 import ./records { Record }
 import ./survey { Survey }
@@ -11,6 +11,8 @@ pub table Basis | words: Str {
   own_name      | "name"
   neighbors     | "neighbors"
   rhythm        | "rhythm"
+  file_times    | "file times"
+  both_clues    | "rhythm and file times"
   undecided     | "undecided"
   impossible    | "impossible"
   no_date       | "no date"
@@ -63,7 +65,15 @@ fn row(series: Str, group: Group, at: Size) -> Row {
 fn basis_of_date(record: Record, group: Group) -> Basis {
   if record.agreed_date(record.habits()) is not none { return :own_name }
   if record.agreed_date(habits_of(group.possible)) is not none { return :neighbors }
-  :rhythm
+
+  // Only the clues that spoke against this record's other dates are named.
+  date = record.agreed_date(habits_of(group.remaining))
+  rivals = group.possible.filter(fit => record.date_under(fit.habit) != date)
+  best = leaders(group.possible)
+  by_rhythm = best.any(fit => rivals.any(rival => fit.evidence.has_better_rhythm(rival.evidence)))
+  by_times = best.any(fit => rivals.any(rival => fit.evidence.has_better_times(rival.evidence)))
+  if by_rhythm and by_times { return :both_clues }
+  if by_rhythm { :rhythm } else { :file_times }
 }
 
 fn readings_text(record: Record) -> Text {

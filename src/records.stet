@@ -9,6 +9,7 @@ pub type Record {
   pub readonly stamps: List<Stamp>,
   pub readonly period: Period,
   pub readonly readings: List<Reading>,
+  pub is_flattened: Bool = false,  // its modification time comes from a copy
 }
   claim every reading in @readings { is_valid(reading, @stamps, @period) }
 

@@ -1,5 +1,6 @@
 // Sorts an archive's files into series, and settles each as far as its evidence allows.
 import ./archive { File }
+import ./file_times
 import ./groups { Group, shared_habits }
 import ./names { Grouping }
 import ./readings { Period }
@@ -15,15 +16,18 @@ pub data Series { title: Text, groups: List<Group> }
 pub data Survey { series: List<Series>, unread: List<Record> }
 
 pub fn Survey.new(files: [File], settings: Settings) -> Survey {
-  var by_title = Map<Text, List<Record>>(), unread = List<Record>()
+  var readable = List<Record>(), unread = List<Record>()
   for file in files {
     record = Record(file, settings.period)
-    if record.readings.is_empty() {
-      unread.push(record)
-    } else {
-      title = file.folder() + names.pattern_of(file.name(), settings.grouping)
-      by_title.get_or_insert(title, []).push(record)
-    }
+    if record.readings.is_empty() { unread.push(record) } else { readable.push(record) }
+  }
+
+  file_times.mark_copies(edit readable)
+
+  var by_title = Map<Text, List<Record>>()
+  for record in take readable {
+    title = record.file.folder() + names.pattern_of(record.file.name(), settings.grouping)
+    by_title.get_or_insert(title, []).push(record)
   }
 
   var series = List<Series>()
@@ -37,6 +41,8 @@ pub fn Survey.new(files: [File], settings: Settings) -> Survey {
 
 // In a mixed series, only the files that have the very same date are still taken to share a habit.
 fn groups_of(take records: List<Record>, usual_interval: Days?) -> List<Group> {
+  file_times.mark_sittings(edit records)
+  records.sort_by(record => record.file.path[..])
   if not shared_habits(records).is_empty() { return [Group(records, usual_interval)] }
   records.group_by(record => copy record.stamps).values().map(visit => Group(visit, usual_interval))
 }

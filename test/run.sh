@@ -22,6 +22,17 @@ expect_text out '2011-04-30,odd/30-04-11.csv,name'
 expect_text out '2011-04-29,odd/caf'
 test "$(wc -l < out)" = 3
 
+# Real modification times decide a series, until a plain copy flattens them.
+mkdir timed
+touch -d '2011-03-04 18:00 UTC' timed/03-04-2011.csv
+touch -d '2011-05-08 09:00 UTC' timed/05-07-2011.csv
+cp -a timed preserved
+cp -r timed flattened
+"$PROGRAM" index preserved > out
+expect_text out '2011-03-04,03-04-2011.csv,file times'
+"$PROGRAM" index flattened > out
+expect_text out ',03-04-2011.csv,undecided'
+
 # Output that's lost is an error.
 code=0
 "$PROGRAM" index traps > /dev/full 2> err || code=$?

@@ -1,0 +1,86 @@
+// What modification times say about dates, once those that came from copying are set aside.
+import time { Date }
+import ./readings { Habit, Stamp }
+import ./records { Record }
+
+// A record is saved soon after its visit. Times are read in UTC, where that can be the day before.
+const days_before_visit = 1
+const days_after_visit = 14
+
+// The longest pause within one copy by a program, and within one sitting by a person.
+const copying_pause = 1m
+const sitting_pause = 1h
+
+// Of the visits that have a usable time, how many were saved soon after the date that a habit
+// gives.
+pub data Support { visits: Size, supported: Size } where @supported <= @visits
+
+// Many files of one visit count once, so that a card full of pictures can't outvote other visits.
+pub fn Support.of(records: [Record], habit: Habit) -> Support {
+  claim if records.all(record => record.is_flattened) { result.visits == 0 }
+
+  var by_visit = Map<List<Stamp>, Bool>()
+  for record in records {
+    if record.is_flattened { continue }
+    edit is_supported = by_visit.get_or_insert(record.stamps, false)
+    if record.date_under(habit) is some(date) and was_saved_near(record, date) {
+      is_supported = true
+    }
+  }
+
+  Support {
+    visits: by_visit.size,
+    supported: by_visit.values().count(is_supported => is_supported),
+  }
+}
+
+// A habit has to leave fewer than half as many times unexplained as the other does.
+pub fn Support.is_clearly_better(self, other: Support) -> Bool {
+  claim if self == other { not result }
+
+  2 * (@visits - @supported) < other.visits - other.supported
+}
+
+fn was_saved_near(record: Record, date: Date) -> Bool {
+  -days_before_visit <= time.days_between(date, time.date(record.file.modified)) <= days_after_visit
+}
+
+// Across the archive, files that were written in one burst were copied if half of them or more are
+// far from every reading of their names. A file among them that's near one is there by chance.
+pub fn mark_copies(edit records: [Record]) {
+  mark_bursts(
+    edit records,
+    copying_pause,
+    burst => 2 * burst.count(is_far_from_readings) >= burst.size,
+  )
+}
+
+// Within a series, files of different visits that were written in one sitting tell of the sitting.
+pub fn mark_sittings(edit series: [Record]) {
+  mark_bursts(
+    edit series,
+    sitting_pause,
+    burst => burst.any(each => each.stamps != burst[0].stamps),
+  )
+}
+
+fn is_far_from_readings(record: Record) -> Bool {
+  not record.readings.any(reading => was_saved_near(record, reading.date))
+}
+
+// Sorts the records by time, and judges each run of two or more that has no longer pause in it.
+fn mark_bursts(edit records: [Record], pause: Duration, is_copy: fn([Record]) -> Bool) {
+  records.sort_by(record => record.file.modified)
+  var start = 0
+  for end in 1..=records.size {
+    if end < records.size and records[end].file.modified - records[end - 1].file.modified <= pause {
+      continue
+    }
+
+    if end - start >= 2 and is_copy(records[start..end]) {
+      for edit record in records[start..end] { record.is_flattened = true }
+    }
+
+    start = end
+  }
+}
