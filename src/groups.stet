@@ -8,7 +8,7 @@ import ./rhythm { Days, Rhythm }
 
 pub type Group {
   pub readonly records: List<Record>,
-  pub readonly possible: List<Fit>,   // the habits that can read every name
+  pub readonly possible: List<Fit>,   // the habits that every name and answer allows
   pub readonly remaining: List<Fit>,  // those of them that the clues leave in question
 }
   claim not @remaining.is_empty()
@@ -22,7 +22,7 @@ pub type Group {
     }
   }
 
-// Lists the habits that can read every one of these names.
+// Lists the habits that all of these records allow.
 pub fn shared_habits(records: [Record]) -> List<Habit> {
   first = records.first() else return []
   first.habits().filter(habit => records.all(record => record.allows(habit)))
@@ -32,8 +32,12 @@ pub fn Group.new(take records: List<Record>, usual_interval: Days?) -> Group {
   habits = shared_habits(records)
   if habits.is_empty() { panic("a group's records share a habit") }
 
-  // A counter that's mistaken for part of the date has a steadier rhythm than any visitor.
-  has_rhythm = habits.all(habit => habit.position == habits[0].position)
+  // A counter that's mistaken for part of the date has a steadier rhythm than any visitor. This
+  // looks only at the names, so that an answer removes fits and never changes the others.
+  has_rhythm = records[0].habits().all(
+    habit => habit.position == habits[0].position
+      or not records.all(record => record.is_read_by(habit))
+  )
   possible = habits.map(habit => {
     dates = records.filter_map(record => record.date_under(habit))
     rhythm: Rhythm? = if has_rhythm { Rhythm.of(dates, usual_interval) } else { none }
@@ -58,6 +62,9 @@ pub fn Group.date_of(self, at: Size) -> Date? {
   claim every date: Date {
     if record.readings.all(reading => reading.date == date) { result == date }
   }
+
+  // So does a file that someone has opened.
+  claim if record.answer is not none { result == record.answer }
 
   // A date is never given while a habit that fits as well as a remaining one gives another.
   claim if result is some(date) {

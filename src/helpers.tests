@@ -1,5 +1,6 @@
 // Helpers that several modules' tests share.
 import time { Date }
+import ./answers { Answer }
 import ./archive { File }
 import ./index
 import ./readings { Period }
@@ -19,7 +20,9 @@ pub fn saved(path: Str, minute: Str) -> File {
   File { path, modified: time.parse("{minute}:00Z") else panic("the test names a real time") }
 }
 
-pub fn survey_of(files: [File]) -> Survey { Survey(files, Settings { period: usual_period() }) }
+pub fn survey_of(files: [File], known: [Answer] = []) -> Survey {
+  Survey(files, known, Settings { period: usual_period() })
+}
 
 // Returns what the index says of one file, as in "2011-04-03 by neighbors".
 pub fn verdict(survey: Survey, path: Str) -> Text {

@@ -9,6 +9,7 @@ import ./survey { Survey }
 // Why a file has its date, or has none.
 pub table Basis | words: Str {
   own_name      | "name"
+  answer        | "answer"
   neighbors     | "neighbors"
   rhythm        | "rhythm"
   file_times    | "file times"
@@ -64,6 +65,7 @@ fn row(series: Str, group: Group, at: Size) -> Row {
 
 fn basis_of_date(record: Record, group: Group) -> Basis {
   if record.agreed_date(record.habits()) is not none { return :own_name }
+  if record.answer is not none { return :answer }
   if record.agreed_date(habits_of(group.possible)) is not none { return :neighbors }
 
   // Only the clues that spoke against this record's other dates are named.

@@ -4,6 +4,7 @@ import io
 import printf
 import time { Date }
 import unix { Terminal }
+import ./answers { Answer, BadAnswer }
 import ./archive
 import ./index
 import ./names { Grouping }
@@ -13,6 +14,7 @@ import ./survey { Settings, Survey }
 
 // Settles ambiguous dates, such as 03-04-11, in the names of the files below a folder.
 data Options {
+  answers: List<cli.File>,     // a CSV of files that were opened, with the columns file and date
   from: Date?,                 // the earliest day that a record could have (default 1950-01-01)
   until: Date?,                // the latest (default tomorrow)
   interval: Days?,             // the usual number of days between visits, if you know it
@@ -24,6 +26,7 @@ type Command =
   | index(folder: cli.File)  // print each file's date and readings, as CSV
 
 Options is cli.Cli {
+  answers as "--answers FILE",
   from as "--from YYYY-MM-DD",
   until as "--until YYYY-MM-DD",
   interval as "--every DAYS",
@@ -55,6 +58,32 @@ fn print(output: Str) {
   }
 }
 
+fn read_answers(sheets: [cli.File]) -> List<Answer> {
+  var known = List<Answer>()
+  for sheet in sheets {
+    known += answers.parse(io.read_text(sheet.path())) catch BadAnswer(bad) {
+      fail BadAnswer { message: "{sheet.text()}: {bad.message}" }
+    }
+  }
+
+  known
+}
+
+// Returns the exit code. It fails, and prints nothing, if the folder or the answers can't be used.
+fn run_survey(options: Options, settings: Settings) -> u8 {
+  :index(folder) = options.command
+  known = read_answers(options.answers)
+  listing = archive.list(folder.path())
+  for problem in listing.problems { warn("left out {problem}") }
+  survey = Survey(listing.files, known, settings)
+  print(index.as_csv(index.rows(survey))) catch e {
+    warn("the output is incomplete: {e}")
+    return lost_output_code
+  }
+
+  if listing.problems.is_empty() { 0 } else { incomplete_code }
+}
+
 fn main() -> u8 {
   options = cli.read<Options>("dayfirst") catch e { return cli.report(e) }
   period = options.period(Clock.now())
@@ -62,19 +91,13 @@ fn main() -> u8 {
     return cli.report(cli.invalid("dayfirst", "--from is after --until"))
   }
 
-  :index(folder) = options.command
-  listing = archive.list(folder.path()) catch e {
-    warn("{e}")
-    return refused_code
-  }
-
-  for problem in listing.problems { warn("left out {problem}") }
   settings = Settings { period, grouping: options.group, usual_interval: options.interval }
-  survey = Survey(listing.files, settings)
-  print(index.as_csv(index.rows(survey))) catch e {
-    warn("the output is incomplete: {e}")
-    return lost_output_code
-  }
+  run_survey(options, settings) catch e {
+    match e {
+      BadAnswer(bad) => warn(bad.message)
+      io.Error(reason) => warn("{reason}")
+    }
 
-  if listing.problems.is_empty() { 0 } else { incomplete_code }
+    refused_code
+  }
 }

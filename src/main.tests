@@ -52,6 +52,25 @@ test "--every tells monthly visits from daily ones" with scenarios {
   })
 }
 
+test "answers come from any number of sheets" with scenarios {
+  with_archive(["a/03-04-11", "b/03-04-11"], () => {
+    write_file("first.csv", "file,date\na/03-04-11,2011-04-03\nb/03-04-11,\n")
+    write_file("second.csv", "file,date\nb/03-04-11,2011-03-04\n")
+    output = run("index traps --answers first.csv --answers second.csv").stdout
+    expect output.contains("2011-04-03,a/03-04-11,answer")
+    expect output.contains("2011-03-04,b/03-04-11,answer")
+
+    write_file("bad.csv", "file,date\na/03-04-11,3/4/11\n")
+    expect run("index traps --answers bad.csv") == CommandResult {
+      exit_code: 2,
+      stderr: "dayfirst: bad.csv: a/03-04-11: \"3/4/11\" isn't a real date in the form YYYY-MM-DD\n",
+    }
+
+    expect run("index traps --answers missing.csv")
+      is CommandResult { exit_code: 2, stdout: "", .. }
+  })
+}
+
 test "hidden files and folders aren't records" with scenarios {
   with_archive(["._03-04-11.jpg", ".trash/03-04-11.jpg"], () => {
     expect run("index traps").stdout.lines().size == 1

@@ -9,6 +9,7 @@ pub type Record {
   pub readonly stamps: List<Stamp>,
   pub readonly period: Period,
   pub readonly readings: List<Reading>,
+  pub readonly answer: Date? = none,
   pub is_flattened: Bool = false,  // its modification time comes from a copy
 }
   claim every reading in @readings { is_valid(reading, @stamps, @period) }
@@ -25,8 +26,20 @@ pub fn Record.new(take file: File, period: Period) -> Record {
 // Lists the habits that could have written this name.
 pub fn Record.habits(self) -> List<Habit> { @readings.map(reading => reading.habit) }
 
-pub fn Record.allows(self, habit: Habit) -> Bool {
+pub fn Record.is_read_by(self, habit: Habit) -> Bool {
   @readings.any(reading => reading.habit == habit)
+}
+
+// Returns whether this habit can read the name, and gives the date that was found in the file.
+pub fn Record.allows(self, habit: Habit) -> Bool {
+  @is_read_by(habit) and (@answer is none or @agreed_date([habit]) == @answer)
+}
+
+// Keeps the date that someone found in the file. Returns false if it isn't a reading of the name.
+pub fn Record.confirm(edit self, date: Date) -> Bool {
+  is_reading = @readings.any(reading => reading.date == date)
+  if is_reading { @answer = date }
+  is_reading
 }
 
 pub fn Record.date_under(self, habit: Habit) -> Date? {
