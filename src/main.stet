@@ -8,7 +8,9 @@ import ./answers { Answer, BadAnswer }
 import ./archive
 import ./index
 import ./names { Grouping }
+import ./questions
 import ./readings { Period }
+import ./report
 import ./rhythm { Days }
 import ./survey { Settings, Survey }
 
@@ -23,7 +25,15 @@ data Options {
 }
 
 type Command =
+  | report(folder: cli.File, Ask)  // explain each series' habit, and say which files to open
   | index(folder: cli.File)  // print each file's date and readings, as CSV
+  | ask(folder: cli.File, Ask)  // print the files that are most worth opening, as a CSV to fill in
+
+data Ask {
+  count: Size = 5,  // the most files to choose
+}
+
+Ask is cli.Cli { count as "-n --count" }
 
 Options is cli.Cli {
   answers as "--answers FILE",
@@ -43,6 +53,12 @@ const default_from = Date { year: 1950, month: 1, day: 1 }
 // The period ends tomorrow by default, since that's already today in some volunteers' countries.
 fn Options.period(self, now: Moment) -> Period {
   Period { from: @from else default_from, until: @until else time.date(now + 24h) }
+}
+
+fn Command.folder(self) -> Path {
+  match self {
+    :report(folder, _) | :index(folder) | :ask(folder, _) => folder.path()
+  }
 }
 
 fn warn(message: Str) {
@@ -71,12 +87,17 @@ fn read_answers(sheets: [cli.File]) -> List<Answer> {
 
 // Returns the exit code. It fails, and prints nothing, if the folder or the answers can't be used.
 fn run_survey(options: Options, settings: Settings) -> u8 {
-  :index(folder) = options.command
   known = read_answers(options.answers)
-  listing = archive.list(folder.path())
+  listing = archive.list(options.command.folder())
   for problem in listing.problems { warn("left out {problem}") }
   survey = Survey(listing.files, known, settings)
-  print(index.as_csv(index.rows(survey))) catch e {
+  output = match options.command {
+    :report(_, ask) => report.text(survey, questions.choose(survey, ask.count))
+    :index(_) => index.as_csv(index.rows(survey))
+    :ask(_, ask) => questions.as_csv(questions.choose(survey, ask.count))
+  }
+
+  print(output) catch e {
     warn("the output is incomplete: {e}")
     return lost_output_code
   }

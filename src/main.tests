@@ -71,6 +71,28 @@ test "answers come from any number of sheets" with scenarios {
   })
 }
 
+test "the sheet of files to open comes back as answers" with scenarios {
+  with_archive(["=a, b/03-04-11", "=a, b/05-06-11", "c/03-04-2011"], () => {
+    sheet = run("ask traps -n 1").stdout
+    expect sheet == """
+      file,date,still_possible,settles,series
+      "'=a, b/03-04-11","","2011-04-03 | 2011-03-04 | 2003-04-11","2","'=a, b/nn-nn-nn"
+
+      """
+    write_file("opened.csv", sheet.replace(`""`, "2011-04-03"))
+    output = run("index traps --answers opened.csv").stdout
+    expect output.contains(`"2011-06-05","'=a, b/05-06-11","neighbors"`)
+    expect run("ask traps --answers opened.csv").stdout.lines()[1..]
+      == ["c/03-04-2011,,2011-04-03 | 2011-03-04,1,c/nn-nn-yyyy"]
+  })
+}
+
+test "the report ends with the files to open" with scenarios {
+  with_archive(["a/03-04-11", "b/03-04-11"], () => {
+    expect run("report traps -n 1").stdout.ends_with("next:\n  a/03-04-11  settles at least 1\n")
+  })
+}
+
 test "hidden files and folders aren't records" with scenarios {
   with_archive(["._03-04-11.jpg", ".trash/03-04-11.jpg"], () => {
     expect run("index traps").stdout.lines().size == 1

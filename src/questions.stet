@@ -1,0 +1,68 @@
+// Chooses the files that are most worth opening.
+import csv
+import time { Date }
+import ./archive { File }
+import ./evidence { habits_of, narrow }
+import ./groups { Group }
+import ./readings { Habit }
+import ./survey { Survey }
+
+// Whichever of `dates` is found in the file, at least `settles` doubtful files get a date, counting
+// this one.
+pub data Question { file: File, dates: List<Date>, settles: Size, series: Text }
+
+// Returns the best question of each group that has doubts, with the best first. A second question
+// about a group is seldom needed, and which it should be depends on the first answer.
+pub fn choose(survey: Survey, limit: Size) -> List<Question> {
+  var best = List<Question>()
+  for series in survey.series {
+    for group in series.groups {
+      if questions_about(group, series.title).min_by(rank) is some(question) { best.push(question) }
+    }
+  }
+
+  best.sort_by(rank)
+  best.truncate(limit)
+  best
+}
+
+// An empty file is a last resort, since it has no date in it to find.
+fn rank(question: Question) -> (Bool, Int, Str) {
+  (question.file.is_empty, -question.settles, question.file.path)
+}
+
+fn questions_about(group: Group, series: Str) -> List<Question> {
+  remaining = habits_of(group.remaining)
+  doubtful = group.records.filter(record => record.agreed_date(remaining) is none)
+
+  // An answer matters only by the habits that it leaves, and few sets of those can come up.
+  var settled_by = Map<List<Habit>, Size>(), questions = List<Question>()
+  for record in doubtful {
+    dates = record.dates_under(remaining)
+    var settles = doubtful.size
+    for date in dates {
+      left = habits_of(narrow(group.possible.filter(fit => record.date_under(fit.habit) == date)))
+      settled = settled_by.get_or_insert_by(
+        left,
+        () => doubtful.count(each => each.agreed_date(left) is not none),
+      )
+      settles = min(settles, settled)
+    }
+
+    questions.push(Question { file: record.file, dates, settles, series })
+  }
+
+  questions
+}
+
+// The sheet can be read back as answers, once its `date` column is filled in.
+pub fn as_csv(questions: [Question]) -> Text {
+  var sheet = csv.Writer.for_people(',', line_ending: :lf)
+  sheet.write_row(["file", "date", "still_possible", "settles", "series"])
+  for question in questions {
+    dates = question.dates.map(date => "{date}").join(" | ")
+    sheet.write_row([question.file.path, "", dates, "{question.settles}", question.series])
+  }
+
+  sheet.take_text()
+}

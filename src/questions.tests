@@ -1,0 +1,71 @@
+import ./answers { Answer }
+import ./helpers { copied, on, survey_of }
+import ./index
+
+fn asked(files: [File], limit: Size = 5) -> Text {
+  choose(survey_of(files), limit).map(each => "{each.file.path}={each.settles}").join(" ")
+}
+
+test "the series with the most doubts come first, with one file each" {
+  files = copied(["a/3-4-2011", "b/3-4-2011", "b/5-6-2011", "c/25-4-2011", "d/3-4-2011", "notes"])
+  expect asked(files) == "b/3-4-2011=2 a/3-4-2011=1 d/3-4-2011=1"
+  expect asked(files, limit: 1) == "b/3-4-2011=2"
+  expect asked([]) == ""
+}
+
+test "a file that can't tell every habit apart is passed over" {
+  expect asked(copied(["04-04-11", "05-06-11"])) == "05-06-11=2"
+}
+
+test "an empty file is a last resort" {
+  var files = copied(["a/3-4-2011", "a/5-6-2011", "b/3-4-2011", "c/3-4-2011"])
+  files[0].is_empty = true
+  files[2].is_empty = true
+  expect asked(files) == "a/5-6-2011=2 c/3-4-2011=1 b/3-4-2011=1"
+}
+
+// A few values, so that fields are often equal, and times often fall near a reading.
+table Number | digits: Str {
+  ten        | "10"
+  eleven     | "11"
+  twelve     | "12"
+  nine       | "09"
+  twenty     | "20"
+}
+
+data Sample { fields: (Number, Number, Number), saved: (Number, Number, Number) }
+
+fn files_of(samples: [Sample]) -> List<File> {
+  var files = List<File>()
+  for at, Sample { fields: (a, b, c), saved: (year, month, day) } in samples.first_items(8) {
+    date = Date.parse("20{year.digits}-{month.digits}-{day.digits}") else on("2026-01-01")
+    path = "{a.digits}-{b.digits}-{c.digits} ({at})"
+    files.push(File { path, modified: date.start_of_day() + 2h * at })
+  }
+
+  files
+}
+
+// Tries each answer for real, and returns the fewest doubts that one settles.
+fn settled_by_opening(doubt: index.Row, doubts: [index.Row], files: [File]) -> Int {
+  counts = doubt.still_possible.map(date => {
+    after = index.rows(survey_of(files, [Answer { file: doubt.file, date }]))
+    after.count(row => row.date is not none and doubts.any(each => each.file == row.file))
+  })
+
+  counts.min() else panic("a doubt has dates")
+}
+
+test "each promise is kept exactly, and no file would settle more" (samples: List<Sample>) {
+  files = files_of(samples)
+  doubts = index.rows(survey_of(files)).filter(row => row.basis is :undecided)
+  questions = choose(survey_of(files), 100)
+  for question in questions {
+    doubt = doubts.first_where(row => row.file == question.file.path) else panic("it's in doubt")
+    expect question.dates == doubt.still_possible
+    expect question.settles == settled_by_opening(doubt, doubts, files)
+  }
+
+  expect questions.first()?.settles
+    == doubts.map(doubt => settled_by_opening(doubt, doubts, files)).max()
+}

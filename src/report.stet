@@ -1,0 +1,95 @@
+// Explains a survey to a person: each series' habit and the evidence for it, and what to open next.
+import printf
+import ./evidence { Evidence }
+import ./index
+import ./questions { Question }
+import ./readings { Habit, Order }
+import ./survey { Series, Survey }
+
+pub fn text(survey: Survey, to_open: [Question]) -> Text {
+  var lines: List<Text> = [totals(index.rows(survey))]
+  for series in survey.series { lines += [""] + series_lines(series) }
+  if not to_open.is_empty() { lines += ["", "Open these next:"] }
+  for question in to_open {
+    lines.push("  {question.file.path}  settles at least {question.settles}")
+  }
+
+  lines.map(line => printf.replace_control_chars(line) + "\n").join("")
+}
+
+fn totals(rows: [index.Row]) -> Text {
+  dated = rows.count(row => row.date is not none)
+  undecided = rows.count(row => row.basis is :undecided)
+  impossible = rows.count(row => row.basis is :impossible)
+  no_date = rows.count(row => row.basis is :no_date)
+  "{files(rows.size)}: {dated} dated, {undecided} undecided, {impossible} impossible, {no_date} with no date"
+}
+
+fn files(count: Int) -> Text { count.with_noun("file", "files") }
+
+fn series_lines(series: Series) -> List<Text> {
+  // The names in a series have the same pattern, and so the same number of stamps.
+  stamp_count = series.groups[0].records[0].stamps.size
+  size = series.groups.sum(group => group.records.size)
+  conclusion = match series.groups {
+    [group] if group.remaining.size == 1 => title(group.remaining[0].habit, stamp_count)
+    [_] => "undecided"
+    else => "mixed, since no one habit fits them all"
+  }
+
+  var lines: List<Text> = ["{series.title} ({files(size)}): {conclusion}"]
+  for position in 0..stamp_count {
+    for order in Order.all {
+      is_conceivable = series.groups.any(
+        group => group.records.any(record => record.stamps[position].has_shape_for(order))
+      )
+      if not is_conceivable { continue }
+      habit = Habit { position, order }
+      lines.push("  {title(habit, stamp_count)}: {finding(series, habit)}")
+    }
+  }
+
+  lines
+}
+
+fn title(habit: Habit, stamp_count: Size) -> Text {
+  if stamp_count > 1 {
+    "{habit.order.title} ({habit.code(stamp_count)})"
+  } else {
+    habit.order.title
+  }
+}
+
+fn finding(series: Series, habit: Habit) -> Text {
+  misfits =
+    series.groups.flat_map(group => group.records.filter(record => not record.allows(habit)))
+  if misfits.first() is some(first) {
+    cause = if first.is_read_by(habit) { "the answer for " } else { "" }
+    others = if misfits.size > 1 { " and {misfits.size - 1} more" } else { "" }
+    return "ruled out by {cause}{first.file.name()}{others}"
+  }
+
+  group = series.groups[0]
+  fit = group.possible.first_where(each => each.habit == habit)
+    else panic("a habit that every record allows is possible")
+  standing = if group.remaining.has(fit) { "fits" } else { "fits worse" }
+  "{standing}; {rhythm_words(fit.evidence)}; {times_words(fit.evidence)}"
+}
+
+fn rhythm_words(evidence: Evidence) -> Text {
+  rhythm = evidence.rhythm else return "rhythm not used"
+  median_gap = rhythm.median_gap else return "one visit"
+  if rhythm.is_steady and rhythm.interval is some(interval) {
+    return "{rhythm.on_beat} of {rhythm.gaps} gaps are about {days(interval)}"
+  }
+
+  "no steady rhythm, with a typical gap of {days(median_gap)}"
+}
+
+fn days(count: Int) -> Text { count.with_noun("day", "days") }
+
+fn times_words(evidence: Evidence) -> Text {
+  times = evidence.times
+  if times.visits == 0 { return "file times were flattened" }
+  "file times match {times.supported} of {times.visits.with_noun("visit", "visits")}"
+}

@@ -1,0 +1,70 @@
+import ./answers { Answer }
+import ./helpers { copied, on, saved, survey_of, usual_period }
+import ./survey { Settings }
+
+test "the report gives the evidence for and against each habit" {
+  survey = survey_of(
+    copied([
+      "ann/04-04-11", "ann/11-04-11", "ann/18-04-11", "ann/25-04-11",
+      "cy/25-04-2011", "cy/04-26-2011",
+      "di\n/03-04-2011", "31-04-11", "notes",
+    ]) + [saved("bo/03-04-2011", "2011-03-04T12:00")]
+  )
+  expect text(survey, questions.choose(survey, 5)) == """
+    10 files: 7 dated, 1 undecided, 1 impossible, 1 with no date
+
+    ann/nn-nn-nn (4 files): day first
+      day first: fits; 3 of 3 gaps are about 7 days; file times were flattened
+      month first: ruled out by 18-04-11 and 1 more
+      year first: fits worse; no steady rhythm, with a typical gap of 2,557 days; file times were flattened
+
+    bo/nn-nn-yyyy (1 file): month first
+      day first: fits worse; one visit; file times match 0 of 1 visit
+      month first: fits; one visit; file times match 1 of 1 visit
+
+    cy/nn-nn-yyyy (2 files): mixed, since no one habit fits them all
+      day first: ruled out by 04-26-2011
+      month first: ruled out by 25-04-2011
+
+    di\u{fffd}/nn-nn-yyyy (1 file): undecided
+      day first: fits; one visit; file times were flattened
+      month first: fits; one visit; file times were flattened
+
+    Open these next:
+      di\u{fffd}/03-04-2011  settles at least 1
+
+    """
+}
+
+test "an answer that rules a habit out is named" {
+  survey =
+    survey_of(copied(["03-04-2011"]), [Answer { file: "03-04-2011", date: on("2011-04-03") }])
+  expect text(survey, []).contains("month first: ruled out by the answer for 03-04-2011\n")
+}
+
+table Piece | text: Str {
+  number    | "03"
+  numbers   | "04_11_"
+  date      | "3-4-11"
+  year      | "2011"
+  dash      | "-"
+  low_dash  | "_"
+  question  | "?"
+  word      | "nn"
+  folder    | "a/"
+}
+
+test "any names can be reported, and each is in the index once" (
+  names: List<List<Piece>>,
+  by_folder: Bool,
+) {
+  paths = Set.of(names.map(pieces => pieces.map(piece => piece.text).join(""))).keys()
+  settings = Settings {
+    period: usual_period(),
+    grouping: if by_folder { :folder } else { :wording },
+  }
+
+  surveyed = Survey(copied(paths.map(path => path[..])), [], settings)
+  expect index.rows(surveyed).map(row => row.file).sorted() == paths.sorted()
+  expect text(surveyed, questions.choose(surveyed, 5)).starts_with("{paths.size} file")
+}
