@@ -1,13 +1,19 @@
 // Finds the dates in a file's name. Where it's unclear which numbers are the date, as in
 // trap_07_03_04_11, each possibility is kept for the evidence to decide.
+import time { Date }
 import unicode
-import ./readings { Field, Form, Order, Stamp }
+import ./readings { Field, FieldValue, Form, Order, Period, Stamp, readings_of }
 
 // A run of digits or of letters. `gap` is the punctuation before it.
 type Token { text: Str, gap: Str }
 
 // The tokens from `start` up to `end`, which look like a date.
-type Window { start: Size, end: Size, stamp: Stamp }
+type Window { start: Size, end: Size, stamp: Stamp, separator: Str }
+
+const known_years = Period {
+  from: Date { year: 1800, month: 1, day: 1 },
+  until: Date { year: 2199, month: 12, day: 31 },
+}
 
 pub fn stamps_in(name: Str) -> List<Stamp> {
   date_windows(tokens_of(without_extension(name))).map(window => window.stamp)
@@ -30,7 +36,7 @@ pub fn pattern_of(name: Str, grouping: Grouping) -> Text {
         parts.push("{text}?")
         at += 1
       } else {
-        parts.push(window.shape(tokens))
+        parts.push(window.shape())
         (at, is_after_date, takes_label) = (window.end, true, false)
       }
 
@@ -61,11 +67,14 @@ fn Token.is_number(self) -> Bool { @text[0].is_digit() }
 
 fn Token.introduces_time(self) -> Bool { (@text is "T" and @gap is "") or @text is "at" }
 
-fn Window.shape(self, tokens: [Token]) -> Text {
-  fields = [@stamp.first, @stamp.second, @stamp.third]
-  fields
-    .map(field => if field.form is :four_digits { "yyyy" } else { "nn" })
-    .join(tokens[@start + 1].gap)
+fn Window.shape(self) -> Text {
+  [@stamp.first, @stamp.second, @stamp.third]
+    .map(field => match field.form {
+      :one_digit | :two_digits => "nn"
+      :four_digits => "yyyy"
+      :month_name => "month"
+    })
+    .join(@separator)
 }
 
 // The last part of 03.04.11 isn't an extension, and nor is that of "St.Ives 03-04-11".
@@ -102,39 +111,108 @@ fn tokens_of(stem: Str) -> List<Token> {
   tokens
 }
 
-fn field_of(digits: Str) -> Field? {
-  form: Form = match digits.size {
+// In English, French, German, Spanish, Italian, Portuguese and Dutch. Only English is abbreviated,
+// since short forms such as "set" and "out" are ordinary words in a trap record's name.
+const month_names = [
+  "jan january janvier januar enero gennaio janeiro januari",
+  "feb february février fevrier februar febrero febbraio fevereiro februari",
+  "mar march mars märz maerz marzo março maart",
+  "apr april avril abril aprile",
+  "may mai mayo maggio maio mei",
+  "jun june juin juni junio giugno junho",
+  "jul july juillet juli julio luglio julho",
+  "aug august août aout agosto augustus",
+  "sep sept september septembre septiembre settembre setembro",
+  "oct october octobre oktober octubre ottobre outubro",
+  "nov november novembre noviembre novembro",
+  "dec december décembre decembre dezember diciembre dicembre dezembro",
+]
+
+const months_by_name: Map<Text, FieldValue> = index_months()
+
+fn index_months() -> Map<Text, FieldValue> {
+  var months = Map<Text, FieldValue>()
+  for at, spellings in month_names {
+    for name in spellings.words() { months[name] = at + 1 }
+  }
+
+  months
+}
+
+fn field_of(text: Str) -> Field? {
+  if not text[0].is_digit() {
+    return Field { value: try months_by_name.get(unicode.lower(text)), form: :month_name }
+  }
+
+  form: Form = match text.size {
     1 => :one_digit
     2 => :two_digits
     4 => :four_digits
     else => return none
   }
 
-  value = try digits.parse_digits(10)
+  value = try text.parse_digits(10)
 
   // Other four-digit numbers are counters, ids or times of day.
-  if form is :four_digits and not (1800 <= value <= 2199) { return none }
+  if form is :four_digits and not (known_years.from.year <= value <= known_years.until.year) {
+    return none
+  }
+
   Field { value, form }
 }
 
-// Three fields with the same separator between them.
-fn window_at(tokens: [Token], start: Size) -> Window? {
-  [first, second, third, ..] = tokens[start..] else return none
-  if second.gap != third.gap or second.gap is not "-" | "." | "_" | " " { return none }
+fn stamp_of(first: Str, second: Str, third: Str) -> Stamp? {
   stamp = Stamp {
-    first: try field_of(first.text),
-    second: try field_of(second.text),
-    third: try field_of(third.text),
+    first: try field_of(first),
+    second: try field_of(second),
+    third: try field_of(third),
   }
 
-  if not Order.all.any(order => stamp.has_shape_for(order)) { return none }
-  Window { start, end: start + 3, stamp }
+  if Order.all.any(order => stamp.has_shape_for(order)) { stamp } else { none }
+}
+
+// Three numbers need the same separator between them. Beside a month's name, any will do.
+fn separated_window(tokens: [Token], start: Size) -> Window? {
+  [first, second, third, ..] = tokens[start..] else return none
+  is_numeric = first.is_number() and second.is_number()
+  if is_numeric and (second.gap != third.gap or second.gap is not "-" | "." | "_" | " ") {
+    return none
+  }
+
+  stamp = try stamp_of(first.text, second.text, third.text)
+  separator = if distance(second.gap) >= distance(third.gap) { second.gap } else { third.gap }
+  Window { start, end: start + 3, stamp, separator }
+}
+
+// Six or eight digits are a date only if they make one, since most such numbers are ids. One that
+// starts with 00 is a counter.
+fn compact_window(tokens: [Token], start: Size) -> Window? {
+  digits = tokens[start].text
+  if not tokens[start].is_number() or digits.starts_with("00") { return none }
+  layouts = match digits.size {
+    6 => [stamp_of(digits[..2], digits[2..4], digits[4..]), none]
+    8 => [
+      stamp_of(digits[..4], digits[4..6], digits[6..]),
+      stamp_of(digits[..2], digits[2..4], digits[4..]),
+    ]
+    else => return none
+  }
+
+  for layout in layouts {
+    if layout is some(stamp) and not readings_of([stamp], known_years).is_empty() {
+      return Window { start, end: start + 1, stamp, separator: "" }
+    }
+  }
+
+  none
 }
 
 fn date_windows(tokens: [Token]) -> List<Window> {
   var all = List<Window>()
   for start in 0..tokens.size {
-    if window_at(tokens, start) is some(window) { all.push(window) }
+    if (separated_window(tokens, start) else compact_window(tokens, start)) is some(window) {
+      all.push(window)
+    }
   }
 
   var kept = List<Window>(), next_free = 0
@@ -159,6 +237,8 @@ fn date_windows(tokens: [Token]) -> List<Window> {
 
 fn Window.overlaps(self, other: Window) -> Bool { @start < other.end and other.start < @end }
 
+fn Window.is_compact(self) -> Bool { @end == @start + 1 }
+
 fn Window.has_full_year(self) -> Bool {
   @stamp.first.form is :four_digits or @stamp.third.form is :four_digits
 }
@@ -174,7 +254,7 @@ table distance(gap: Str) -> Int {
 // Returns whether one of the window's ends belongs more closely to a token outside it, as the 7
 // does in trap7-03-04-11.
 fn Window.is_torn(self, tokens: [Token]) -> Bool {
-  inside = distance(tokens[@start + 1].gap)
+  inside = distance(@separator)
   (@start > 0 and distance(tokens[@start].gap) < inside)
     or (@end < tokens.size and distance(tokens[@end].gap) < inside)
 }
@@ -182,8 +262,13 @@ fn Window.is_torn(self, tokens: [Token]) -> Bool {
 // Returns whether this is a time of day that follows a date, as in 03-04-11_10-30-00.
 fn Window.is_time_after(self, date: Window, tokens: [Token]) -> Bool {
   follows = @start == date.end or (@start == date.end + 1 and tokens[date.end].introduces_time())
+
+  // In SN120312_03-04-11, the six digits may just as well be a serial number.
+  if date.is_compact() and not date.has_full_year() and not @is_compact() { return false }
+
   Stamp { first: hour, second: minute, third: second } = @stamp
   follows
+    and hour.form is not :month_name
     and minute.form is :two_digits
     and hour.value < 24
     and minute.value < 60

@@ -36,6 +36,21 @@ test "where the date could be in several places, each is kept" {
   expect found("03-04-11 to 10-04-11") == "3/4/11 10/4/11"
 }
 
+test "a date may be six or eight digits" {
+  expect found(each("030411.csv", "t7_030411_101112", "030411T101112")) == "3/4/11"
+  expect found(each("IMG_20110403_101112.jpg", "20110403 10-11-12")) == "2011/4/3"
+  expect found("20112011") == "20/11/2011"
+  expect found(each("IMG_000403", "139999", "20111340", "0304110", "abcdeé", "abcdefgh")) == ""
+  expect found("SN120312_03-04-11") == "12/3/12 3/4/11"
+}
+
+test "a month may be named" {
+  expect found(each("3 Apr 11", "03APR11", "trap7_3. avril 11", "03-Apr-11_12")) == "3/4/11"
+  expect found("März 4, 2011.txt") == "3/4/2011"
+  expect found("May_03-04-11") == "3/4/11"
+  expect found(each("3 fox 11", "April 2011", "3 4 Apr", "Apr May 11")) == ""
+}
+
 fn pattern(name: Str) -> Text { pattern_of(name, :wording) }
 
 test "a pattern ignores case, punctuation, extensions and counters" {
@@ -54,6 +69,7 @@ test "a pattern ignores case, punctuation, extensions and counters" {
 
 test "a pattern keeps labels, and the way that the date is set out" {
   expect pattern("site 3 7 ÉMILE_03.04.2011") == "site 3 7 émile nn.nn.yyyy"
+  expect pattern("t7 3-Apr-11 20110403") == "t 7 nn-month-nn yyyynnnn"
   expect pattern("trap_07_03_04_11") == "trap 07? nn_nn_nn"
   expect pattern("03-04-11 to 10-04-11") == "nn-nn-nn to nn-nn-nn"
   expect pattern_of("trap_07_03_04_11 fox", :folder) == "? nn_nn_nn"

@@ -7,7 +7,7 @@ pub table Order | code: Str | title: Str {
   year_first    | "YMD"     | "year first"
 }
 
-pub type Form = one_digit | two_digits | four_digits
+pub type Form = one_digit | two_digits | four_digits | month_name
 pub type FieldValue = Int where 0 <= it <= 9999
 pub data Field { value: FieldValue, form: Form }
 

@@ -51,6 +51,8 @@ table Piece | text: Str {
   low_dash  | "_"
   question  | "?"
   word      | "nn"
+  month     | "May"
+  compact   | "030411"
   folder    | "a/"
 }
 

@@ -24,6 +24,12 @@ test "another folder, trap or layout isn't a neighbor" {
   expect first_among(["ann/t7_03-04-2011", other]) == "2011-04-03 or 2011-03-04"
 }
 
+test "a month's name can only be the month" {
+  expect first_among(["3 Apr 2011"]) == "2011-04-03 by name"
+  expect first_among(["Apr 03 11"]) == "2011-04-03 by name"
+  expect first_among(["03 Apr 11"]) == "2011-04-03 or 2003-04-11"
+}
+
 test "in a mixed series, each name speaks only for itself" {
   survey = survey_of(copied(["03-04-2011", "25-04-2011", "26-04-2011", "04-27-2011"]))
   expect verdict(survey, "03-04-2011") == "2011-04-03 or 2011-03-04"
