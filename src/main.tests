@@ -18,9 +18,9 @@ test "the index lists every reading, and is sorted by date" with scenarios {
     expect run("index traps") == CommandResult {
       stdout: """
         date,file,basis,still_possible,readings,series
-        2009-01-02,c/2009-01-02.csv,name,,YMD 2009-01-02,c/yyyy-nn-nn
-        2011-04-30,b/30-04-11.csv,name,,DMY 2011-04-30,b/nn-nn-nn
-        ,a/03-04-11.csv,undecided,2011-04-03 | 2011-03-04 | 2003-04-11,DMY 2011-04-03 | MDY 2011-03-04 | YMD 2003-04-11,a/nn-nn-nn
+        2009-01-02,c/2009-01-02.csv,name,,YMD 2009-01-02,c/YYYY-NN-NN
+        2011-04-30,b/30-04-11.csv,name,,DMY 2011-04-30,b/NN-NN-NN
+        ,a/03-04-11.csv,undecided,2011-04-03 | 2011-03-04 | 2003-04-11,DMY 2011-04-03 | MDY 2011-03-04 | YMD 2003-04-11,a/NN-NN-NN
         ,d/31-04-11.csv,impossible,,,
         ,notes.txt,no date,,,
 
@@ -76,14 +76,14 @@ test "the sheet of files to open comes back as answers" with scenarios {
     sheet = run("ask traps -n 1").stdout
     expect sheet == """
       file,date,still_possible,settles,series
-      "'=a, b/03-04-11","","2011-04-03 | 2011-03-04 | 2003-04-11","2","'=a, b/nn-nn-nn"
+      "'=a, b/03-04-11","","2011-04-03 | 2011-03-04 | 2003-04-11","2","'=a, b/NN-NN-NN"
 
       """
     write_file("opened.csv", sheet.replace(`""`, "2011-04-03"))
     output = run("index traps --answers opened.csv").stdout
     expect output.contains(`"2011-06-05","'=a, b/05-06-11","neighbors"`)
     expect run("ask traps --answers opened.csv").stdout.lines()[1..]
-      == ["c/03-04-2011,,2011-04-03 | 2011-03-04,1,c/nn-nn-yyyy"]
+      == ["c/03-04-2011,,2011-04-03 | 2011-03-04,1,c/NN-NN-YYYY"]
   })
 }
 

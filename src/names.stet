@@ -23,7 +23,7 @@ pub fn stamps_in(name: Str) -> List<Stamp> {
 pub type Grouping = wording | folder
 
 // Returns what's left of a name without its dates' values, its counters and its punctuation, such
-// as "trap 7 nn-nn-nn". A number that may or may not be part of the date is marked with a "?".
+// as "trap 7 NN-NN-NN". A number that may or may not be part of the date is marked with a "?".
 pub fn pattern_of(name: Str, grouping: Grouping) -> Text {
   tokens = tokens_of(without_extension(name))
   windows = date_windows(tokens)
@@ -67,12 +67,13 @@ fn Token.is_number(self) -> Bool { @text[0].is_digit() }
 
 fn Token.introduces_time(self) -> Bool { (@text is "T" and @gap is "") or @text is "at" }
 
+// This is in capitals, so that no word in a pattern can be mistaken for it.
 fn Window.shape(self) -> Text {
   [@stamp.first, @stamp.second, @stamp.third]
     .map(field => match field.form {
-      :one_digit | :two_digits => "nn"
-      :four_digits => "yyyy"
-      :month_name => "month"
+      :one_digit | :two_digits => "NN"
+      :four_digits => "YYYY"
+      :month_name => "MONTH"
     })
     .join(@separator)
 }

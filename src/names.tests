@@ -62,17 +62,18 @@ test "a pattern ignores case, punctuation, extensions and counters" {
       "trap7_03-04-11_10-30-00",
       "trap7_03-04-11T10-30",
     )
-  ) == "trap 7 nn-nn-nn"
-  expect pattern("IMG_0012_03-04-11") == "img nn-nn-nn"
-  expect pattern("03-04-11_T7_002") == "nn-nn-nn t 7"
+  ) == "trap 7 NN-NN-NN"
+  expect pattern("IMG_0012_03-04-11") == "img NN-NN-NN"
+  expect pattern("03-04-11_T7_002") == "NN-NN-NN t 7"
 }
 
 test "a pattern keeps labels, and the way that the date is set out" {
-  expect pattern("site 3 7 ÉMILE_03.04.2011") == "site 3 7 émile nn.nn.yyyy"
-  expect pattern("t7 3-Apr-11 20110403") == "t 7 nn-month-nn yyyynnnn"
-  expect pattern("trap_07_03_04_11") == "trap 07? nn_nn_nn"
-  expect pattern("03-04-11 to 10-04-11") == "nn-nn-nn to nn-nn-nn"
-  expect pattern_of("trap_07_03_04_11 fox", :folder) == "? nn_nn_nn"
+  expect pattern("site 3 7 ÉMILE_03.04.2011") == "site 3 7 émile NN.NN.YYYY"
+  expect pattern("t7 3-Apr-11 20110403") == "t 7 NN-MONTH-NN YYYYNNNN"
+  expect pattern("NN NN NN 3-4-11") != pattern("30 4 11 3-4-11")
+  expect pattern("trap_07_03_04_11") == "trap 07? NN_NN_NN"
+  expect pattern("03-04-11 to 10-04-11") == "NN-NN-NN to NN-NN-NN"
+  expect pattern_of("trap_07_03_04_11 fox", :folder) == "? NN_NN_NN"
 }
 
 table Piece | text: Str {
@@ -89,5 +90,5 @@ table Piece | text: Str {
 test "a date at the start is found whatever follows it" (pieces: List<Piece>, rest: Text) {
   name = "25-04-2011 {pieces.map(piece => piece.text).join("")}{rest}"
   expect found(name).starts_with("25/4/2011")
-  expect pattern(name).starts_with("nn-nn-yyyy")
+  expect pattern(name).starts_with("NN-NN-YYYY")
 }

@@ -13,20 +13,20 @@ test "the report gives the evidence for and against each habit" {
   expect text(survey, questions.choose(survey, 5)) == """
     10 files: 7 dated, 1 undecided, 1 impossible, 1 with no date
 
-    ann/nn-nn-nn (4 files): day first
+    ann/NN-NN-NN (4 files): day first
       day first: fits; 3 of 3 gaps are about 7 days; file times were flattened
       month first: ruled out by 18-04-11 and 1 more
       year first: fits worse; no steady rhythm, with a typical gap of 2,557 days; file times were flattened
 
-    bo/nn-nn-yyyy (1 file): month first
+    bo/NN-NN-YYYY (1 file): month first
       day first: fits worse; one visit; file times match 0 of 1 visit
       month first: fits; one visit; file times match 1 of 1 visit
 
-    cy/nn-nn-yyyy (2 files): mixed, since no one habit fits them all
+    cy/NN-NN-YYYY (2 files): mixed, since no one habit fits them all
       day first: ruled out by 04-26-2011
       month first: ruled out by 25-04-2011
 
-    di\u{fffd}/nn-nn-yyyy (1 file): undecided
+    di\u{fffd}/NN-NN-YYYY (1 file): undecided
       day first: fits; one visit; file times were flattened
       month first: fits; one visit; file times were flattened
 
