@@ -185,11 +185,13 @@ fn separated_window(tokens: [Token], start: Size) -> Window? {
   Window { start, end: start + 3, stamp, separator }
 }
 
-// Six or eight digits are a date only if they make one, since most such numbers are ids. One that
-// starts with 00 is a counter.
+// Six or eight digits are a date only if they make one, since most such numbers are ids. Six that
+// start with 00 or follow a camera's word are a counter.
 fn compact_window(tokens: [Token], start: Size) -> Window? {
   digits = tokens[start].text
   if not tokens[start].is_number() or digits.starts_with("00") { return none }
+  follows_camera = start > 0 and camera_words.has(tokens[start - 1].text.lower_ascii())
+  if digits.size == 6 and follows_camera { return none }
   layouts = match digits.size {
     6 => [stamp_of(digits[..2], digits[2..4], digits[4..]), none]
     8 => [

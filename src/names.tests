@@ -40,7 +40,8 @@ test "a date may be six or eight digits" {
   expect found(each("030411.csv", "t7_030411_101112", "030411T101112")) == "3/4/11"
   expect found(each("IMG_20110403_101112.jpg", "20110403 10-11-12")) == "2011/4/3"
   expect found("20112011") == "20/11/2011"
-  expect found(each("IMG_000403", "139999", "20111340", "0304110", "abcdeé", "abcdefgh")) == ""
+  expect found(each("000403", "IMG_010101", "139999", "20111340", "0304110", "abcdeé", "abcdefgh"))
+    == ""
   expect found("SN120312_03-04-11") == "12/3/12 3/4/11"
 }
 

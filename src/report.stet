@@ -18,11 +18,14 @@ pub fn text(survey: Survey, to_open: [Question]) -> Text {
 }
 
 fn totals(rows: [index.Row]) -> Text {
-  dated = rows.count(row => row.date is not none)
-  undecided = rows.count(row => row.basis is :undecided)
-  impossible = rows.count(row => row.basis is :impossible)
-  no_date = rows.count(row => row.basis is :no_date)
-  "{files(rows.size)}: {dated} dated, {undecided} undecided, {impossible} impossible, {no_date} with no date"
+  counts = [
+    "{rows.count(row => row.date is not none).with_commas()} dated",
+    "{rows.count(row => row.basis is :undecided).with_commas()} undecided",
+    "{rows.count(row => row.basis is :impossible).with_commas()} impossible",
+    "{rows.count(row => row.basis is :no_date).with_commas()} with no date",
+  ]
+
+  "{files(rows.size)}: {counts.join(", ")}"
 }
 
 fn files(count: Int) -> Text { count.with_noun("file", "files") }

@@ -1,0 +1,53 @@
+#!/usr/bin/env python3
+# Runs each command on a large archive, and follows `ask` until no doubt is left.
+# An argument sets the number of volunteers.
+import csv, datetime, io, os, subprocess, sys, time
+
+volunteers = int(sys.argv[1]) if len(sys.argv) > 1 else 500
+truth = {}
+
+
+def add(path, date):
+    os.makedirs(os.path.dirname("traps/" + path), exist_ok=True)
+    open("traps/" + path, "w").close()
+    truth[path] = date.isoformat()
+
+
+def run(*arguments):
+    start = time.monotonic()
+    command = [os.environ["PROGRAM"], *arguments, "traps", "--until", "2027-01-09"]
+    output = subprocess.run(command, check=True, stdout=subprocess.PIPE, text=True).stdout
+    print(f"{arguments[0]}: {len(truth)} files in {time.monotonic() - start:.1f} s")
+    return output
+
+
+def rows(*arguments):
+    return list(csv.DictReader(io.StringIO(run(*arguments))))
+
+
+# Each volunteer visits one trap every week, and another on the 3rd of every month.
+for volunteer in range(volunteers):
+    layout = ["%d-%m-%y", "%m-%d-%y", "%y-%m-%d"][volunteer % 3]
+    for week in range(28):
+        date = datetime.date(2005, 1, 1) + datetime.timedelta(days=volunteer % 3000 + 7 * week)
+        add(f"{volunteer}/trap1_{date.strftime(layout)}.csv", date)
+    for month in range(1, 13):
+        date = datetime.date(2011, month, 3)
+        add(f"{volunteer}/trap2_{date.strftime(layout)}.csv", date)
+
+# One camera makes a single huge series, all of it in doubt.
+for frame in range(40 * volunteers):
+    add(f"camera/IMG_{frame:05}_03-04-11.jpg", datetime.date(2011, 4, 3))
+
+assert run("report").startswith(f"{len(truth):,} files: ")
+assert all(row["date"] in ("", truth[row["file"]]) for row in rows("index"))
+
+questions = rows("ask", "-n", str(len(truth)))
+assert questions[0]["file"].startswith("camera/")
+assert questions[0]["settles"] == str(40 * volunteers)
+with open("opened.csv", "w") as sheet:
+    sheet.write("file,date\n")
+    sheet.writelines(f"{row['file']},{truth[row['file']]}\n" for row in questions)
+
+assert rows("ask", "--answers", "opened.csv") == []
+assert {row["file"]: row["date"] for row in rows("index", "--answers", "opened.csv")} == truth
