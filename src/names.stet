@@ -269,6 +269,10 @@ fn Window.is_time_after(self, date: Window, tokens: [Token]) -> Bool {
   // In SN120312_03-04-11, the six digits may just as well be a serial number.
   if date.is_compact() and not date.has_full_year() and not @is_compact() { return false }
 
+  // In trap_07_03_04_11_10_30_00, only the last three numbers can be taken for the time.
+  runs_on = tokens[@start].gap == @separator and separated_window(tokens, @start + 1) is not none
+  if runs_on and not @is_compact() { return false }
+
   Stamp { first: hour, second: minute, third: second } = @stamp
   follows
     and hour.form is not :month_name

@@ -33,6 +33,7 @@ test "a time of day after a date isn't a second date" {
 
 test "where the date could be in several places, each is kept" {
   expect found("trap_07_03_04_11") == "7/3/4 3/4/11"
+  expect found("trap_07_03_04_11_10_30_00") == "7/3/4 3/4/11"
   expect found("03-04-11 to 10-04-11") == "3/4/11 10/4/11"
 }
 
