@@ -33,6 +33,11 @@ pub fn narrow(fits: [Fit]) -> List<Fit> {
   claim result.is_empty() == fits.is_empty()
   claim every fit in result { fits.has(fit) }
 
+  // No habit is put out unless a clue speaks against it.
+  claim every fit in fits {
+    result.has(fit) or any rival in fits { rival.evidence.beats(fit.evidence) }
+  }
+
   // Two habits that fit equally well stay together or go together.
   claim every kept in result {
     every fit in fits {

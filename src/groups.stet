@@ -24,11 +24,20 @@ pub type Group {
 
 // Lists the habits that all of these records allow.
 pub fn shared_habits(records: [Record]) -> List<Habit> {
+  claim every habit: Habit {
+    result.has(habit) == (not records.is_empty() and records.all(record => record.allows(habit)))
+  }
+
   first = records.first() else return []
   first.habits().filter(habit => records.all(record => record.allows(habit)))
 }
 
 pub fn Group.new(take records: List<Record>, usual_interval: Days?) -> Group {
+  // Only a name or an answer can make a habit impossible.
+  claim every habit: Habit {
+    if result.records.all(record => record.allows(habit)) { habits_of(result.possible).has(habit) }
+  }
+
   habits = shared_habits(records)
   if habits.is_empty() { panic("a group's records share a habit") }
 
@@ -43,6 +52,9 @@ pub fn Group.new(take records: List<Record>, usual_interval: Days?) -> Group {
     rhythm: Rhythm? = if has_rhythm { Rhythm.of(dates, usual_interval) } else { none }
     Fit { habit, evidence: Evidence { rhythm, times: Support.of(records, habit) } }
   })
+
+  prove every at in 0..habits.size { possible[at].habit == habits[at] }
+  prove habits_of(possible) == habits
 
   Group { remaining: narrow(possible), possible, records }
 }

@@ -42,6 +42,8 @@ pub fn rows(survey: Survey) -> List<Row> {
 }
 
 fn unread_row(record: Record) -> Row {
+  claim result.date is none
+
   Row {
     file: record.file.path,
     basis: if record.stamps.is_empty() { :no_date } else { :impossible },
@@ -50,6 +52,9 @@ fn unread_row(record: Record) -> Row {
 
 fn row(series: Str, group: Group, at: Size) -> Row {
   require at < group.records.size
+
+  // This carries the claims on `date_of` through to the row that's printed.
+  claim result.file == group.records[at].file.path and result.date == group.date_of(at)
 
   record = group.records[at]
   date = group.date_of(at)
