@@ -16,6 +16,9 @@ pub type Group {
   claim every record in @records {
     every fit in @possible { record.allows(fit.habit) }
   }
+  claim every fit in @possible {
+    @remaining.has(fit) or any rival in @possible { rival.evidence.beats(fit.evidence) }
+  }
   claim every kept in @remaining {
     every fit in @possible {
       if fit.evidence == kept.evidence { @remaining.has(fit) }
