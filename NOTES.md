@@ -19,3 +19,51 @@
 5. Times that were flattened by copying count for nothing.
 6. Opening a file that the survey chose settles at least as many doubts as it promised.
 7. The survey changes nothing in the archive, and loses no record from the index without saying so.
+
+## Other rules
+**Files**
+- Only regular files are records. Links, pipes, and files and folders whose names start with a dot
+  are passed over. The folder that the command line names may be a link.
+- Dates in folders' names aren't read.
+- A byte of a name that isn't UTF-8 is printed as a private-use character, which an answer can repeat.
+- A name that a spreadsheet would run as a formula gets a `'` before it in a CSV.
+
+**Names**
+- A two-digit year is the latest such year up to that of `--until`. A four-digit one is from 1800 to
+  2199. A single digit is never a year.
+- Three numbers need the same separator twice: `-`, `.`, `_` or a space.
+- Months' names are known in English, French, German, Spanish, Italian, Portuguese and Dutch, but
+  abbreviations only in English.
+- Six digits that start with 00, or follow a camera's word such as IMG, are a counter and not a date.
+- What could be a time of day, straight after a date, is taken for one.
+- If the date could be in several places, as in `trap_07_03_04_11` or a name with two dates, each
+  place has its own readings (DMY#1, DMY#2). Rhythm isn't used until the names leave only one place.
+  Numbers after a date with a four-digit year aren't tried as part of it.
+
+**Series**
+- Case, punctuation outside the date, the extension, a camera's counter, and numbers that trail the
+  date or a label after it don't separate series. So `03-04-11_7` and `03-04-11_8` are one series.
+- An impossible date is in no series, and says nothing about its neighbors.
+- If no one habit fits all of a series' names and answers, it's mixed. Then only files with the very
+  same written date inform each other.
+- A file in an undecided series is still dated if all the remaining habits agree on it.
+
+**Rhythm**
+- A rhythm is steady if two thirds of its gaps, and at least three, are near one interval of up to a
+  year. Near is within a sixth, and five days at most. With `--every`, only that interval counts, and
+  two gaps are enough.
+- A steady rhythm beats an unsteady one that has at most half as many gaps near any interval. Three or
+  more gaps with a median of up to 45 days beat an unsteady rhythm with a median of over 400.
+
+**File times**
+- A time supports a reading from the day before it to 14 days after, in UTC. Each visit counts once.
+- A habit wins if it leaves fewer than half as many visits unsupported as another. So a lone file can
+  be dated by its own time.
+- Times are flattened if files anywhere were saved at most a minute apart, and at least half of them
+  support no reading, or if a series' different visits were saved at most an hour apart.
+
+**Asking and answering**
+- A round asks about one file of each series, or of each written date in a mixed one. `settles` is
+  the worst case among the dates listed as still possible. An empty file is chosen last.
+- An answer may be any reading of the name, even one that a clue had put out. One that isn't a reading,
+  contradicts another for that file, or names no file with a readable date stops the run.
