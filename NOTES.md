@@ -38,11 +38,13 @@
 - What could be a time of day, straight after a date, is taken for one.
 - If the date could be in several places, as in `trap_07_03_04_11` or a name with two dates, each
   place has its own readings (DMY#1, DMY#2). Rhythm isn't used until the names leave only one place.
-  Numbers after a date with a four-digit year aren't tried as part of it.
+- A four-digit year may end one date and begin another, as in `trap_2_14_2011_04_03`, and both are
+  read. Otherwise, numbers after a date with such a year aren't tried as part of it.
 
 **Series**
 - Case, punctuation outside the date, the extension, a camera's counter, and numbers that trail the
   date or a label after it don't separate series. So `03-04-11_7` and `03-04-11_8` are one series.
+- Nor do the numbers around a year that two dates share, since either pair may be the day and month.
 - An impossible date is in no series, and says nothing about its neighbors.
 - If no one habit fits all of a series' names and answers, it's mixed. Then only files with the very
   same written date inform each other.

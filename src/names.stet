@@ -32,12 +32,17 @@ pub fn pattern_of(name: Str, grouping: Grouping) -> Text {
     token = tokens[at]
     text = if grouping is :wording { unicode.lower(token.text) } else { "" }
     if windows.first_where(window => window.start == at) is some(window) {
-      if windows.any(other => at < other.start < window.end) {
-        parts.push("{text}?")
-        at += 1
-      } else {
+      if not windows.any(other => at < other.start < window.end) {
         parts.push(window.shape())
         (at, is_after_date, takes_label) = (window.end, true, false)
+      } else if window.stamp.third.form is :four_digits {
+        // Two dates share this year. The values of neither are kept, so that a series such as
+        // 25_04_2011_10_30 and 26_04_2011_14_30 stays together, and shows which is the date.
+        parts.push("{window.shape()}?")
+        at = window.end - 1
+      } else {
+        parts.push("{text}?")
+        at += 1
       }
 
       continue
@@ -220,7 +225,8 @@ fn date_windows(tokens: [Token]) -> List<Window> {
 
   var kept = List<Window>(), next_free = 0
   for window in all {
-    if window.start < next_free { continue }
+    // In trap_2_14_2011_04_03, the year may just as well begin the date as end it.
+    if window.start < next_free and not window.has_full_year() { continue }
     if window.is_torn(tokens)
         and all.any(other => other.overlaps(window) and not other.is_torn(tokens)) {
       continue

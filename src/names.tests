@@ -37,6 +37,17 @@ test "where the date could be in several places, each is kept" {
   expect found("03-04-11 to 10-04-11") == "3/4/11 10/4/11"
 }
 
+test "a four-digit year may end one date or begin another" {
+  expect found(
+    each("trap_2_14_2011_04_03", "trap_2_14_2011_04_03_01", "trap_2_14_2011_04_03_10_30_00")
+  ) == "2/14/2011 2011/4/3"
+  expect pattern("trap_2_14_2011_04_03") == "trap NN_NN_YYYY? YYYY_NN_NN"
+
+  // Here the punctuation shows which.
+  expect found("trap_2_14_2011-04-03") == "2011/4/3"
+  expect found(each("2-14-2011_04_03", "2-14-2011_04_03_01")) == "2/14/2011"
+}
+
 test "a date may be six or eight digits" {
   expect found(each("030411.csv", "t7_030411_101112", "030411T101112")) == "3/4/11"
   expect found(each("IMG_20110403_101112.jpg", "20110403 10-11-12")) == "2011/4/3"

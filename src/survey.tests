@@ -1,4 +1,4 @@
-import ./helpers { copied, survey_of, verdict }
+import ./helpers { copied, on, survey_of, verdict }
 
 // Returns the verdict on the first of these files.
 fn first_among(paths: [Str]) -> Text { verdict(survey_of(copied(paths)), paths[0]) }
@@ -44,6 +44,18 @@ test "an impossible date doesn't spoil its series" {
 
 test "neighbors can show where in the name the date is" {
   expect first_among(["t_17_03_04_11", "t_17_30_04_11"]) == "2011-04-03 by neighbors"
+}
+
+test "labels before a year don't hide the date that it begins" {
+  paths = ["trap_2_14_2011_04_03.csv", "trap_2_14_2011_04_10.csv", "trap_2_14_2011_04_17.csv"]
+  expect first_among(paths) == "2011-02-14 or 2011-04-03"
+  answered = survey_of(copied(paths), [Answer { file: paths[0], date: on("2011-04-03") }])
+  expect verdict(answered, paths[2]) == "2011-04-17 by neighbors"
+  expect first_among(["trap_45_67_2011_04_03"]) == "2011-04-03 by name"
+}
+
+test "a neighbor shows that the numbers after a year are a time of day" {
+  expect first_among(["25_04_2011_10_30_00", "26_04_2011_14_30_00"]) == "2011-04-25 by neighbors"
 }
 
 test "weekly visits show the habit" {
