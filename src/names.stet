@@ -15,6 +15,11 @@ const known_years = Period {
   until: Date { year: 2199, month: 12, day: 31 },
 }
 
+const this_century = Period {
+  from: Date { year: 2000, month: 1, day: 1 },
+  until: Date { year: 2099, month: 12, day: 31 },
+}
+
 pub fn stamps_in(name: Str) -> List<Stamp> {
   date_windows(tokens_of(without_extension(name))).map(window => window.stamp)
 }
@@ -68,9 +73,18 @@ pub fn pattern_of(name: Str, grouping: Grouping) -> Text {
 // The number after one of these counts pictures, and says nothing about who took them.
 const camera_words: List<Text> = ["img", "image", "dsc", "dscf", "dscn", "pict", "photo", "frame"]
 
+fn follows_camera_word(tokens: [Token], at: Size) -> Bool {
+  at > 0 and camera_words.has(tokens[at - 1].text.lower_ascii())
+}
+
 fn Token.is_number(self) -> Bool { @text[0].is_digit() }
 
 fn Token.introduces_time(self) -> Bool { (@text is "T" and @gap is "") or @text is "at" }
+
+// As in 10-30 or 10h30.
+fn Token.follows_hour(self) -> Bool {
+  @text is "h" or (@text.size == 2 and @text.parse_digits(10) is some(minutes) and minutes < 60)
+}
 
 // This is in capitals, so that no word in a pattern can be mistaken for it.
 fn Window.shape(self) -> Text {
@@ -177,6 +191,12 @@ fn stamp_of(first: Str, second: Str, third: Str) -> Stamp? {
   if Order.all.any(order => stamp.has_shape_for(order)) { stamp } else { none }
 }
 
+// A short year is read in this century, or 290200 would fall in 2100, which isn't a leap year.
+fn is_some_day(stamp: Stamp) -> Bool {
+  has_full_year = stamp.first.form is :four_digits or stamp.third.form is :four_digits
+  not readings_of([stamp], if has_full_year { known_years } else { this_century }).is_empty()
+}
+
 // Three numbers need the same separator between them. Beside a month's name, any will do.
 fn separated_window(tokens: [Token], start: Size) -> Window? {
   [first, second, third, ..] = tokens[start..] else return none
@@ -194,9 +214,9 @@ fn separated_window(tokens: [Token], start: Size) -> Window? {
 // start with 00 or follow a camera's word are a counter.
 fn compact_window(tokens: [Token], start: Size) -> Window? {
   digits = tokens[start].text
-  if not tokens[start].is_number() or digits.starts_with("00") { return none }
-  follows_camera = start > 0 and camera_words.has(tokens[start - 1].text.lower_ascii())
-  if digits.size == 6 and follows_camera { return none }
+  if not tokens[start].is_number() { return month_and_digits(tokens, start) }
+  if digits.starts_with("00") { return none }
+  if digits.size == 6 and follows_camera_word(tokens, start) { return none }
   layouts = match digits.size {
     6 => [stamp_of(digits[..2], digits[2..4], digits[4..]), none]
     8 => [
@@ -207,12 +227,20 @@ fn compact_window(tokens: [Token], start: Size) -> Window? {
   }
 
   for layout in layouts {
-    if layout is some(stamp) and not readings_of([stamp], known_years).is_empty() {
+    if layout is some(stamp) and is_some_day(stamp) {
       return Window { start, end: start + 1, stamp, separator: "" }
     }
   }
 
   none
+}
+
+// In Apr032011, the six digits are a day and a year, and not the 20th of March.
+fn month_and_digits(tokens: [Token], start: Size) -> Window? {
+  digits = try tokens.get(start + 1)
+  if digits.gap is not "" or digits.text.size != 6 { return none }
+  stamp = try stamp_of(tokens[start].text, digits.text[..2], digits.text[2..])
+  Window { start, end: start + 2, stamp, separator: "" }
 }
 
 fn date_windows(tokens: [Token]) -> List<Window> {
@@ -223,21 +251,26 @@ fn date_windows(tokens: [Token]) -> List<Window> {
     }
   }
 
+  likely_dates(all, tokens)
+}
+
+// Leaves out the windows that are better explained as labels, counters or times of day.
+fn likely_dates(all: [Window], tokens: [Token]) -> List<Window> {
   var kept = List<Window>(), next_free = 0
   for window in all {
-    // In trap_2_14_2011_04_03, the year may just as well begin the date as end it.
-    if window.start < next_free and not window.has_full_year() { continue }
-    if window.is_torn(tokens)
-        and all.any(other => other.overlaps(window) and not other.is_torn(tokens)) {
+    if window.gives_way(all, tokens) { continue }
+    if window.has_full_year() {
+      // It's kept even if it overlaps the last. In trap_2_14_2011_04_03, the year may just as well
+      // begin the date as end it.
+      kept.push(window)
+      if not window.may_start_with_counter(tokens) { next_free = window.end }
+    } else if window.start < next_free {
       continue
-    }
-
-    if kept.any(date => window.is_time_after(date, tokens)) {
-      kept.retain(other => not other.overlaps(window))
+    } else if kept.any(date => window.is_time_after(date, tokens)) {
+      kept.retain(other => other.has_full_year() or not other.overlaps(window))
       next_free = window.end
     } else {
       kept.push(window)
-      if window.has_full_year() { next_free = window.end }
     }
   }
 
@@ -248,8 +281,12 @@ fn Window.overlaps(self, other: Window) -> Bool { @start < other.end and other.s
 
 fn Window.is_compact(self) -> Bool { @end == @start + 1 }
 
-fn Window.has_full_year(self) -> Bool {
-  @stamp.first.form is :four_digits or @stamp.third.form is :four_digits
+fn Window.has_full_year(self) -> Bool { @full_year_at() is not none }
+
+// Returns the position of the token that has a four-digit year.
+fn Window.full_year_at(self) -> Int? {
+  if @stamp.first.form is :four_digits { return @start }
+  if @stamp.third.form is :four_digits { @end - 1 } else { none }
 }
 
 // How far apart a gap sets the tokens on its two sides.
@@ -260,12 +297,48 @@ table distance(gap: Str) -> Int {
   else       => 3
 }
 
-// Returns whether one of the window's ends belongs more closely to a token outside it, as the 7
-// does in trap7-03-04-11.
+// Returns whether the first token belongs more closely to the one before it, as the 7 does in
+// trap7-03-04-11.
+fn Window.is_tied_at_start(self, tokens: [Token]) -> Bool {
+  @start > 0 and distance(tokens[@start].gap) < distance(@separator)
+}
+
+fn Window.is_tied_at_end(self, tokens: [Token]) -> Bool {
+  @end < tokens.size and distance(tokens[@end].gap) < distance(@separator)
+}
+
 fn Window.is_torn(self, tokens: [Token]) -> Bool {
-  inside = distance(@separator)
-  (@start > 0 and distance(tokens[@start].gap) < inside)
-    or (@end < tokens.size and distance(tokens[@end].gap) < inside)
+  @is_tied_at_start(tokens) or @is_tied_at_end(tokens)
+}
+
+// The 2011 of IMG_2011_03_04_11 or trap2011-03-04-11 needn't be a year.
+fn Window.may_start_with_counter(self, tokens: [Token]) -> Bool {
+  @stamp.first.form is :four_digits
+    and (follows_camera_word(tokens, @start) or @is_tied_at_start(tokens))
+}
+
+// Returns whether the punctuation shows that an overlapping window is the date, and this one isn't.
+fn Window.gives_way(self, all: [Window], tokens: [Token]) -> Bool {
+  if not @is_torn(tokens) { return false }
+
+  // A date may be tied to its time of day, as in 25_04_2011-10-30-00. But in trap7-03-04-11-10-30,
+  // the label only seems to begin one.
+  starts_with_label = @is_tied_at_start(tokens) and not @has_full_year()
+  if not starts_with_label and all.any(time => time.is_time_after(self, tokens)) { return false }
+
+  all.any(rival => {
+    // A counter or a letter that's tied to the end, as in trap_7_03_04_11b, shows nothing.
+    is_pulled_apart = @is_tied_at_start(tokens) or rival.end > @end or tokens[@end].follows_hour()
+    is_pulled_apart
+      and rival.overlaps(self)
+      and not rival.is_torn(tokens)
+      and rival.can_replace(self)
+  })
+}
+
+// A date with a four-digit year is only given up for a real one with the same year.
+fn Window.can_replace(self, other: Window) -> Bool {
+  not other.has_full_year() or (@full_year_at() == other.full_year_at() and is_some_day(@stamp))
 }
 
 // Returns whether this is a time of day that follows a date, as in 03-04-11_10-30-00.
@@ -283,6 +356,7 @@ fn Window.is_time_after(self, date: Window, tokens: [Token]) -> Bool {
   follows
     and hour.form is not :month_name
     and minute.form is :two_digits
+    and second.form is :two_digits
     and hour.value < 24
     and minute.value < 60
     and second.value < 60

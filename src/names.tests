@@ -20,6 +20,8 @@ test "a trap's number or a counter isn't part of the date" {
       "cam_1_2_03-04-11",
       "03_04_11_0012",
       "03-04-11 (12)",
+      "03_04_11_10-30",
+      "03-04-11-10h30",
     )
   ) == "3/4/11"
   expect found("2011-04-03-12-30") == "2011/4/3"
@@ -48,9 +50,24 @@ test "a four-digit year may end one date or begin another" {
   expect found(each("2-14-2011_04_03", "2-14-2011_04_03_01")) == "2/14/2011"
 }
 
+// Each of these kinds of name once lost its date.
+test "a date survives what's tied to it, and a counter that could be a year" {
+  expect found(each("trap_7_03_04_11b", "trap_7_03_04_11-2", "trap_7_03_04_11T10:30"))
+    == "7/3/4 3/4/11"
+  expect found(each("IMG_2011_03_04_11", "trap2011-03-04-11")) == "2011/3/4 3/4/11"
+  expect found("fox2011-04-03-12-30").starts_with("2011/4/3 ")
+  expect found(each("25_04_2011-10-30-00", "fox25_04_2011_10_30_00")) == "25/4/2011 2011/10/30"
+  expect found("25_04_2011-14-30") == "25/4/2011 2011/14/30"
+  expect found("53-1999_11_24_1810") == "1999/11/24 11/24/1810"
+  expect found("14_Jan_06.15.32.49") == "14/1/6"
+  expect found("t_2_14_03_04_11_5").contains("3/4/11")
+  expect found("Apr032011") == "4/3/2011"
+}
+
 test "a date may be six or eight digits" {
   expect found(each("030411.csv", "t7_030411_101112", "030411T101112")) == "3/4/11"
   expect found(each("IMG_20110403_101112.jpg", "20110403 10-11-12")) == "2011/4/3"
+  expect found("290200") == "29/2/0"
   expect found("20112011") == "20/11/2011"
   expect found(each("000403", "IMG_010101", "139999", "20111340", "0304110", "abcdeé", "abcdefgh"))
     == ""

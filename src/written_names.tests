@@ -1,0 +1,267 @@
+// Draws a date, writes it among labels, counters and times of day, and looks for it among the
+// name's readings. The writing shares no code with the reading.
+import random { Rng }
+import time { Date }
+import ./helpers { copied, on, usual_period }
+import ./names
+import ./readings { Order }
+import ./records { Record }
+
+// A word or a number, and the punctuation before it.
+data Part { gap: Text, text: Text }
+
+fn Part.is_number(self) -> Bool { @text[0].is_digit() }
+
+fn Part.is_year(self) -> Bool { @text.to_int() is some(year) and 1800 <= year <= 2199 }
+
+fn Part.is_field(self) -> Bool {
+  @is_year() or (@is_number() and @text.size <= 2) or month_words.has(@text)
+}
+
+// The date is `parts[start..end]`, in which digits that are run together are one part.
+data Written {
+  date: Date,
+  has_full_year: Bool,
+  parts: List<Part>,
+  start: Size,
+  end: Size,
+  extension: Text,
+}
+
+fn Written.name(self) -> Text {
+  @parts.map(part => part.gap + part.text).join("") + @extension
+}
+
+fn pick(edit rng: Rng, choices: [Str]) -> Text { choices[rng.below(choices.size)] }
+
+// Most people keep to one kind of punctuation, which makes the hardest names.
+fn draw_gap(edit rng: Rng, usual: Str) -> Text {
+  if rng.below(2) == 0 { usual } else { pick(edit rng, ["", "-", ".", "_", " ", " - "]) }
+}
+
+// Two numbers or two words need something between them.
+fn add(edit parts: List<Part>, gap: Str, text: Str) {
+  would_merge = gap is "" and parts.last()?.is_number() == text[0].is_digit()
+  parts.push(Part {
+    gap: if parts.is_empty() { "" } else if would_merge { "_" } else { gap },
+    text,
+  })
+}
+
+fn add_all(edit parts: List<Part>, gap: Str, separator: Str, texts: [Text]) {
+  for at, text in texts {
+    add(edit parts, if at == 0 { gap } else { separator }, text)
+  }
+}
+
+// A trap's number or a counter. Most could be a day or a month, and some could be a year.
+fn draw_number(edit rng: Rng) -> Text {
+  match rng.below(8) {
+    0..=2 => "{1 + rng.below(12)}"
+    3 | 4 => (1 + rng.below(31)).zero_pad(2)
+    5 => "{rng.below(1000)}"
+    6 => rng.below(10_000).zero_pad(4)
+    else => "{1990 + rng.below(30)}"
+  }
+}
+
+const month_words = [
+  "Jan", "février", "MÄRZ", "april", "mei", "Jun", "luglio", "AUG", "Sept", "octubre", "Nov", "Dec",
+]
+
+// Returns the date's parts, with no gaps yet.
+fn draw_fields(edit rng: Rng, date: Date, has_full_year: Bool, separator: Str) -> List<Text> {
+  order = Order.all[rng.below(3)]
+  width = if separator is "" or rng.below(3) > 0 { 2 } else { 1 }
+  year = if has_full_year { "{date.year}" } else { (date.year % 100).zero_pad(2) }
+
+  // Apr2011 is a month, so a named month, a day and a short year can't be run together.
+  is_named =
+    rng.below(5) == 0 and (separator is not "" or order is not :month_first or has_full_year)
+  month: Text = if is_named { month_words[date.month - 1] } else { date.month.zero_pad(width) }
+  day = date.day.zero_pad(width)
+  fields: List<Text> = match order {
+    :day_first => [day, month, year]
+    :month_first => [month, day, year]
+    :year_first => [year, month, day]
+  }
+
+  if separator is not "" { return fields }
+  if not is_named { return [fields.join("")] }
+  if order is :month_first { [month, day + year] } else { fields }
+}
+
+fn add_time(edit parts: List<Part>, edit rng: Rng, usual: Str) {
+  clock: List<Text> = [
+    rng.below(24).zero_pad(2),
+    rng.below(60).zero_pad(2),
+    rng.below(60).zero_pad(2),
+  ]
+  (gap, separator) = (draw_gap(edit rng, usual), pick(edit rng, [usual, usual, "-", ".", ":"]))
+  match rng.below(5) {
+    0 => add_all(edit parts, gap, separator, clock)
+    1 => add_all(edit parts, gap, separator, clock[..2])
+    2 => add(edit parts, gap, clock.join(""))
+    3 => add(edit parts, gap, clock[..2].join(""))
+    else => {
+      add(edit parts, "", "T")
+      add_all(edit parts, "", separator, clock)
+    }
+  }
+}
+
+fn draw(edit rng: Rng) -> Written {
+  (first, last) = (usual_period().from.day_number(), usual_period().until.day_number())
+  days_ago = rng.below(if rng.below(4) == 0 { last - first + 1 } else { 10_000 })
+  date = Date.from_day_number(last - days_ago)
+  has_full_year = rng.below(2) == 0
+  usual = pick(edit rng, ["_", "_", "-", ".", " "])
+  separator = pick(edit rng, [usual, usual, usual, "", "-", ".", "_"])
+
+  var parts = List<Part>()
+  if rng.below(4) > 0 {
+    add(edit parts, "", pick(edit rng, ["trap", "piège", "St.Ives", "IMG"]))
+  }
+
+  for _ in 0..rng.below(4) {
+    add(edit parts, draw_gap(edit rng, usual), draw_number(edit rng))
+  }
+
+  start = parts.size
+  fields = draw_fields(edit rng, date, has_full_year, separator)
+  add_all(edit parts, draw_gap(edit rng, usual), separator, fields)
+  end = parts.size
+  if rng.below(2) == 0 { add_time(edit parts, edit rng, usual) }
+  if rng.below(3) == 0 {
+    add(edit parts, draw_gap(edit rng, usual), draw_number(edit rng))
+  }
+
+  if rng.below(4) == 0 { add(edit parts, pick(edit rng, ["", "-", "_", " "]), "b") }
+  Written {
+    date,
+    has_full_year,
+    parts,
+    start,
+    end,
+    extension: pick(edit rng, ["", ".csv", ".JPG", ".mp4"]),
+  }
+}
+
+// In four cases, NOTES.md takes a date for something else, since it's written just as that other
+// thing is. They're judged here from the parts that were drawn.
+fn Written.is_a_lookalike(self) -> Bool {
+  @has_a_tighter_rival() or @follows_a_year() or @runs_into_a_time() or @looks_like_a_counter()
+}
+
+table width_of(gap: Str) -> Int {
+  ""         => 0
+  "-" or "." => 1
+  "_"        => 2
+  else       => 3
+}
+
+// Returns whether the three parts from this position are set out as a date.
+fn Written.has_fields_at(self, at: Int) -> Bool {
+  if not (0 <= at <= @parts.size - 3) { return false }
+  three = @parts[at..at + 3]
+  three.all(part => part.is_field())
+    and (three[1].gap == three[2].gap or three.any(part => not part.is_number()))
+}
+
+// Returns whether the part at `edge` is closer to the one before it than the fields at `at` are to
+// each other.
+fn Written.is_tied(self, at: Int, edge: Int) -> Bool {
+  inside = max(width_of(@parts[at + 1].gap), width_of(@parts[at + 2].gap))
+  0 < edge < @parts.size and width_of(@parts[edge].gap) < inside
+}
+
+// fox03-04-11-07 is written as trap07-03-04-11 is, and t_07_03_04_11-12 as t_03_04_11_10-30 is.
+fn Written.has_a_tighter_rival(self) -> Bool {
+  if not @has_fields_at(@start) { return false }
+  is_torn = @is_tied(@start, @start) or (@is_tied(@start, @end) and @parts[@end].is_number())
+  is_torn and any at in @start - 2..@end {
+    @has_fields_at(at)
+      and not @is_tied(at, at)
+      and not @is_tied(at, at + 3)
+      and every year in @start..@end { not @parts[year].is_year() or year == at or year == at + 2 }
+  }
+}
+
+// t_2011_03_04_11 is written as t_2011_04_03_12 is.
+fn Written.follows_a_year(self) -> Bool {
+  not @has_full_year and any at in @start - 2..@start {
+    @has_fields_at(at)
+      and @parts[at].is_year()
+      and not @is_tied(at, at)
+      and (at == 0 or @parts[at - 1].text is not "IMG")
+  }
+}
+
+// t_07_03_04_11_10_30 is written as t_03_04_11_10_30_00 is.
+fn Written.runs_into_a_time(self) -> Bool {
+  not @has_full_year
+    and any at in @start - 2..@end { @has_fields_at(at - 3) and is_clock(@parts[at..]) }
+}
+
+fn is_clock(parts: [Part]) -> Bool {
+  digits: Text = match parts {
+    [all, ..] if all.text.size == 6 => all.text
+    [hour, minute, second, ..] if minute.gap == second.gap =>
+      hour.text.pad_start(2, '0') + minute.text + second.text
+    else => return false
+  }
+
+  clock = digits.to_int() else return false
+  digits.size == 6 and clock / 10_000 < 24 and clock / 100 % 100 < 60 and clock % 100 < 60
+}
+
+// IMG_030411 and 000403 are written as a camera's counter is.
+fn Written.looks_like_a_counter(self) -> Bool {
+  digits = @parts[@start].text
+  digits.size == 6
+    and @parts[@start].is_number()
+    and (digits.starts_with("00") or @parts[..@start].last()?.text == "IMG")
+}
+
+fn lists(name: Str, date: Date) -> Bool {
+  Record(copied([name])[0], usual_period()).readings.any(reading => reading.date == date)
+}
+
+const draws = 2000
+
+test "a date is among the readings of any name that it's written in" (seed: u32) {
+  var rng = random.new(seed), lookalikes = 0, lost = List<Text>()
+  for _ in 0..draws {
+    written = draw(edit rng)
+    if written.is_a_lookalike() {
+      lookalikes += 1
+    } else if not lists(written.name(), written.date) {
+      lost.push("{written.date} in {written.name()}")
+    }
+  }
+
+  expect lost == []
+  expect 8 * lookalikes < draws
+}
+
+test "a lookalike is taken for what NOTES.md says" {
+  (name, date) = each(
+    ("fox03-04-11-07", "2007-11-04"),
+    ("t_07_03_04_11-12", "2004-03-07"),
+    ("25_04_2011-10-30", "2011-10-30"),
+    ("t_2011_03_04_11", "2011-03-04"),
+    ("t_07_03_04_11_10_30", "2004-03-07"),
+  )
+  expect lists(name, on(date))
+  expect names.stamps_in(name).size == 1
+}
+
+// A habit names a place in the name, which has to mean the same throughout a series.
+test "names with one pattern have as many places for a date" (seed: u32, grouping: names.Grouping) {
+  var rng = random.new(seed), places = Map<Text, Int>()
+  for _ in 0..draws {
+    name = draw(edit rng).name()
+    count = names.stamps_in(name).size
+    expect (name, places.get_or_insert(names.pattern_of(name, grouping), count)) == (name, count)
+  }
+}
