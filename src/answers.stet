@@ -31,27 +31,88 @@ pub fn parse(sheet: Str) -> List<Answer> {
   answers
 }
 
+// Says that this is the date that the answers give for the file, or none if they give none.
+pub spec fn is_answer_for(path: Str, found: Date?, answers: [Answer]) -> Bool {
+  (found is none or any answer in answers { answer.file == path })
+    and every answer in answers { answer.file != path or found == answer.date }
+}
+
 // Gives each answer to its record.
 pub fn apply(answers: [Answer], edit records: [Record]) {
-  var unused = Map<Text, Date>()
-  for Answer { file, date } in answers {
-    if unused.get(file) is some(earlier) and earlier != date {
-      fail refusal(file, "it's answered with both {earlier} and {date}")
-    }
+  proved require every record in records { record.answer is none }
 
-    unused[file] = date
+  claim every at, record in records {
+    record.file == (old records)[at].file and record.period == (old records)[at].period
   }
 
-  for edit record in records {
-    date = unused.swap_remove(record.file.path) else continue
+  // Each record gets its own answer and no other, and no answer goes unused.
+  claim if succeeds {
+    every record in records { is_answer_for(record.file.path, record.answer, answers) }
+  }
+
+  claim if succeeds {
+    every answer in answers {
+      any record in records { record.file.path == answer.file }
+    }
+  }
+
+  // Answers are only refused if one of them can't be right.
+  claim succeeds or any answer in answers { is_wrong(answer, answers, old records) }
+
+  dates = by_file(answers)
+  var used = Set<Text>()
+  for at, edit record in records {
+    invariant every file in used {
+      any done in records[..at] { done.file.path == file }
+    }
+
+    invariant every done in records[..at] {
+      if dates.has(done.file.path) { used.has(done.file.path) }
+    }
+
+    date = dates.get(record.file.path) else continue
     if not record.confirm(date) {
       fail refusal(record.file.path, "{date} isn't a reading of its name")
     }
+
+    used.add(record.file.path)
   }
 
-  for file, _ in unused {
-    fail refusal(file, "the archive has no such file with a readable date")
+  for file, _ in dates {
+    if not used.has(file) {
+      fail refusal(file, "the archive has no such file with a readable date")
+    }
   }
+}
+
+spec fn is_wrong(answer: Answer, answers: [Answer], records: [Record]) -> Bool {
+  answers.any(other => other.file == answer.file and other.date != answer.date)
+    or records.all(record => record.file.path != answer.file)
+    or records.any(
+      record => record.file.path == answer.file and not record.has_reading(answer.date)
+    )
+}
+
+fn by_file(answers: [Answer]) -> Map<Text, Date> {
+  claim if succeeds {
+    (every answer in answers { result.get(answer.file) == answer.date })
+      and every file, date in result { answers.has(Answer { file, date }) }
+  } else {
+    any answer in answers {
+      any other in answers { other.file == answer.file and other.date != answer.date }
+    }
+  }
+
+  var dates = Map<Text, Date>()
+  for Answer { file, date } in answers {
+    if dates.get(file) is some(earlier) and earlier != date {
+      fail refusal(file, "it's answered with both {earlier} and {date}")
+    }
+
+    dates[file] = date
+  }
+
+  dates
 }
 
 fn refusal(file: Str, reason: Str) -> BadAnswer { BadAnswer { message: "{file}: {reason}" } }

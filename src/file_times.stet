@@ -78,7 +78,7 @@ fn mark_bursts(edit records: [Record], pause: Duration, is_copy: fn([Record]) ->
     }
 
     if end - start >= 2 and is_copy(records[start..end]) {
-      for edit record in records[start..end] { record.is_flattened = true }
+      for edit record in records[start..end] { record.mark_flattened() }
     }
 
     start = end

@@ -10,14 +10,18 @@ pub type Record {
   pub readonly period: Period,
   pub readonly readings: List<Reading>,
   pub readonly answer: Date? = none,
-  pub is_flattened: Bool = false,  // its modification time comes from a copy
+  pub readonly is_flattened: Bool = false,  // its modification time comes from a copy
 }
+  claim @stamps == names.stamps_in(@file.name())
   claim every reading in @readings { is_valid(reading, @stamps, @period) }
+  claim every reading: Reading {
+    if is_valid(reading, @stamps, @period) { @readings.has(reading) }
+  }
+  claim if @answer is some(date) { @has_reading(date) }
 
 pub fn Record.new(take file: File, period: Period) -> Record {
-  claim every reading: Reading {
-    if is_valid(reading, result.stamps, period) { result.readings.has(reading) }
-  }
+  claim result.file == file and result.period == period
+  claim result.answer is none and not result.is_flattened
 
   stamps = names.stamps_in(file.name())
   Record { readings: readings_of(stamps, period), file, stamps, period }
@@ -35,12 +39,21 @@ pub fn Record.allows(self, habit: Habit) -> Bool {
   @is_read_by(habit) and (@answer is none or @agreed_date([habit]) == @answer)
 }
 
+pub fn Record.has_reading(self, date: Date) -> Bool {
+  @readings.any(reading => reading.date == date)
+}
+
 // Keeps the date that someone found in the file. Returns false if it isn't a reading of the name.
 pub fn Record.confirm(edit self, date: Date) -> Bool {
-  is_reading = @readings.any(reading => reading.date == date)
+  claim result == (old self).has_reading(date)
+  claim self == Record { ..old self, answer: if result { date } else { old @answer } }
+
+  is_reading = @has_reading(date)
   if is_reading { @answer = date }
   is_reading
 }
+
+pub fn Record.mark_flattened(edit self) { @is_flattened = true }
 
 pub fn Record.date_under(self, habit: Habit) -> Date? {
   @readings.first_where(reading => reading.habit == habit)?.date
