@@ -1,7 +1,7 @@
 // What modification times say about dates, once those that came from copying are set aside.
 import time { Date }
 import ./readings { Habit, Stamp }
-import ./records { Record }
+import ./records { Record, are_same_files }
 
 // A record is saved soon after its visit. Times are read in UTC, where that can be the day before.
 const days_before_visit = 1
@@ -48,6 +48,8 @@ fn was_saved_near(record: Record, date: Date) -> Bool {
 // Across the archive, files that were written in one burst were copied if half of them or more are
 // far from every reading of their names. A file among them that's near one is there by chance.
 pub fn mark_copies(edit records: [Record]) {
+  claim are_same_files(records, old records)
+
   mark_bursts(
     edit records,
     copying_pause,
@@ -57,6 +59,8 @@ pub fn mark_copies(edit records: [Record]) {
 
 // Within a series, files of different visits that were written in one sitting tell of the sitting.
 pub fn mark_sittings(edit series: [Record]) {
+  claim are_same_files(series, old series)
+
   mark_bursts(
     edit series,
     sitting_pause,

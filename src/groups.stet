@@ -36,6 +36,8 @@ pub fn shared_habits(records: [Record]) -> List<Habit> {
 }
 
 pub fn Group.new(take records: List<Record>, usual_interval: Days?) -> Group {
+  claim result.records == records
+
   // Only a name or an answer can make a habit impossible.
   claim every habit: Habit {
     if result.records.all(record => record.allows(habit)) { habits_of(result.possible).has(habit) }

@@ -85,3 +85,21 @@ pub fn Record.agreed_date(self, habits: [Habit]) -> Date? {
   is_agreed = @readings.all(reading => reading.date == first.date or not habits.has(reading.habit))
   if is_agreed { first.date } else { none }
 }
+
+// The rest of this file is for the claims that follow each record on its way to the index.
+pub spec fn count_at(records: [Record], path: Str) -> Int {
+  records.count(record => record.file.path == path)
+}
+
+// Says that this is one of those records, though its time may since have been marked as flattened.
+pub spec fn Record.comes_from(self, records: [Record]) -> Bool {
+  any source in records {
+    source.file == @file and source.period == @period and source.answer == @answer
+  }
+}
+
+// Says that no record was lost, repeated or altered, except for its order and that mark.
+pub spec fn are_same_files(after: [Record], before: [Record]) -> Bool {
+  (every path: Text { count_at(after, path) == count_at(before, path) })
+    and every record in after { record.comes_from(before) }
+}

@@ -1,11 +1,11 @@
 // Sorts an archive's files into series, and settles each as far as its evidence allows.
-import ./answers { Answer }
+import ./answers { Answer, is_answer_for }
 import ./archive { File }
 import ./file_times
 import ./groups { Group, shared_habits }
 import ./names { Grouping }
 import ./readings { Period }
-import ./records { Record }
+import ./records { Record, count_at }
 import ./rhythm { Days }
 
 pub data Settings { period: Period, grouping: Grouping = :wording, usual_interval: Days? = none }
@@ -17,32 +17,135 @@ pub data Series { title: Text, groups: List<Group> }
 // `unread` has the files whose names hold no date, or only an impossible one.
 pub data Survey { series: List<Series>, unread: List<Record> }
 
+pub spec fn Survey.count_at(self, path: Str) -> Int {
+  count_at(@unread, path) + @series.sum(series => count_in(series.groups, path))
+}
+
+pub spec fn count_in(groups: [Group], path: Str) -> Int {
+  groups.sum(group => count_at(group.records, path))
+}
+
+// Says that a record was read for this period, and has the answer that was given for its path.
+pub spec fn is_faithful(record: Record, known: [Answer], period: Period) -> Bool {
+  record.period == period and is_answer_for(record.file.path, record.answer, known)
+}
+
 pub fn Survey.new(files: [File], known: [Answer], settings: Settings) -> Survey {
+  claim succeeds or not known.is_empty()
+
+  // Each file is in the survey once.
+  claim if succeeds {
+    every path: Text {
+      result.count_at(path) == files.count(file => file.path == path)
+    }
+  }
+
+  claim if succeeds {
+    every record in result.unread {
+      record.readings.is_empty() and is_faithful(record, known, settings.period)
+    }
+  }
+
+  claim if succeeds {
+    every series in result.series {
+      every group in series.groups {
+        every record in group.records { is_faithful(record, known, settings.period) }
+      }
+    }
+  }
+
+  var (readable, unread) = read_names(files, settings.period)
+  answers.apply(known, edit readable)
+  file_times.mark_copies(edit readable)
+  Survey { series: series_of(readable, settings), unread }
+}
+
+// Returns the records that have readings, and those that have none.
+fn read_names(files: [File], period: Period) -> (List<Record>, List<Record>) {
+  claim every path: Text {
+    count_at(result.0, path) + count_at(result.1, path) == files.count(file => file.path == path)
+  }
+
+  claim every record in result.0 {
+    record.period == period and record.answer is none and not record.readings.is_empty()
+  }
+
+  claim every record in result.1 {
+    record.period == period and record.answer is none and record.readings.is_empty()
+  }
+
   var readable = List<Record>(), unread = List<Record>()
   for file in files {
-    record = Record(file, settings.period)
+    record = Record(file, period)
     if record.readings.is_empty() { unread.push(record) } else { readable.push(record) }
   }
 
-  answers.apply(known, edit readable)
-  file_times.mark_copies(edit readable)
+  (readable, unread)
+}
 
-  var by_title = Map<Text, List<Record>>()
-  for record in take readable {
-    title = record.file.folder() + names.pattern_of(record.file.name(), settings.grouping)
-    by_title.get_or_insert(title, []).push(record)
+fn series_of(take readable: List<Record>, settings: Settings) -> List<Series> {
+  claim every path: Text {
+    result.sum(series => count_in(series.groups, path)) == count_at(readable, path)
+  }
+
+  claim every series in result {
+    every group in series.groups {
+      every record in group.records { record.comes_from(readable) }
+    }
   }
 
   var series = List<Series>()
-  for title, records in take by_title {
+  for title, records in take by_title(readable, settings.grouping) {
     series.push(Series(title, records, settings.usual_interval))
   }
 
   series.sort_by(each => each.title[..])
-  Survey { series, unread }
+  series
+}
+
+// Unlike `group_by`, this moves the records, so that a large archive isn't held twice.
+fn by_title(take readable: List<Record>, grouping: Grouping) -> Map<Text, List<Record>> {
+  claim every path: Text {
+    result.values().sum(records => count_at(records, path)) == count_at(readable, path)
+  }
+
+  claim every _, records in result {
+    every record in records { readable.has(record) }
+  }
+
+  var sorted = Map<Text, List<Record>>()
+  for at, record in take readable {
+    invariant every path: Text {
+      sorted.values().sum(records => count_at(records, path))
+        == count_at((old readable)[..at], path)
+    }
+
+    file_under(edit sorted, title_of(record.file, grouping), record)
+  }
+
+  sorted
+}
+
+fn title_of(file: File, grouping: Grouping) -> Text {
+  file.folder() + names.pattern_of(file.name(), grouping)
+}
+
+fn file_under(edit sorted: Map<Text, List<Record>>, title: Str, take record: Record) {
+  claim every path: Text {
+    sorted.values().sum(records => count_at(records, path))
+      == (old sorted).values().sum(records => count_at(records, path))
+        + Int(record.file.path == path)
+  }
+
+  sorted.get_or_insert(title, []).push(record)
 }
 
 fn Series.new(take title: Text, take records: List<Record>, usual_interval: Days?) -> Series {
+  claim every path: Text { count_in(result.groups, path) == count_at(records, path) }
+  claim every group in result.groups {
+    every record in group.records { record.comes_from(records) }
+  }
+
   file_times.mark_sittings(edit records)
   records.sort_by(record => record.file.path[..])
   Series { title, groups: groups_of(records, usual_interval) }
@@ -51,16 +154,41 @@ fn Series.new(take title: Text, take records: List<Record>, usual_interval: Days
 // In a mixed series, only the files that have the very same date are still taken to share a habit,
 // and not even those if their answers differ.
 fn groups_of(take records: List<Record>, usual_interval: Days?) -> List<Group> {
-  if not shared_habits(records).is_empty() { return [Group(records, usual_interval)] }
-
-  var groups = List<Group>()
-  for _, visit in records.group_by(record => copy record.stamps) {
-    if shared_habits(visit).is_empty() {
-      for record in visit { groups.push(Group([record], usual_interval)) }
-    } else {
-      groups.push(Group(visit, usual_interval))
-    }
+  claim every path: Text { count_in(result, path) == count_at(records, path) }
+  claim every group in result {
+    every record in group.records { records.has(record) }
   }
 
+  if not shared_habits(records).is_empty() { return [Group(records, usual_interval)] }
+
+  visits = records.group_by(record => copy record.stamps)
+  prove every path: Text {
+    visits.entry_list().sum(visit => count_at(visit.value, path)) == count_at(records, path)
+  } by {
+    sum_by_groups(records, record => record.stamps, visits, record => Int(record.file.path == path))
+  }
+
+  var groups = List<Group>()
+  for _, visit in visits {
+    invariant every path: Text {
+      count_in(groups, path) + _rest.entry_list().sum(left => count_at(left.value, path))
+        == count_at(records, path)
+    }
+
+    groups += groups_of_visit(visit, usual_interval)
+  }
+
+  groups
+}
+
+fn groups_of_visit(visit: [Record], usual_interval: Days?) -> List<Group> {
+  claim every path: Text { count_in(result, path) == count_at(visit, path) }
+  claim every group in result {
+    every record in group.records { visit.has(record) }
+  }
+
+  if not shared_habits(visit).is_empty() { return [Group(visit, usual_interval)] }
+  var groups = List<Group>()
+  for record in visit { groups.push(Group([record], usual_interval)) }
   groups
 }
