@@ -12,7 +12,9 @@ pub data File {
 // `problems` has a message for each folder or file that had to be left out.
 pub data Listing { files: List<File>, problems: List<Text> }
 
-pub fn File.name(self) -> Str { @path.cut_last('/').1 else @path }
+pub fn name_of(path: Str) -> Str { path.cut_last('/').1 else path }
+
+pub fn File.name(self) -> Str { name_of(@path) }
 
 // This ends in a slash, unless the file is at the archive's top.
 pub fn File.folder(self) -> Str { @path.trim_suffix(@name()) }

@@ -1,10 +1,14 @@
 // The dated index, which has a row for each file.
 import csv
 import time { Date }
+import ./answers { Answer }
+import ./archive { File, name_of }
 import ./evidence { habits_of, leaders }
 import ./groups { Group }
-import ./records { Record }
-import ./survey { Survey }
+import ./names { stamps_in }
+import ./readings { Reading, is_valid }
+import ./records { Record, count_at }
+import ./survey { Series, Settings, Survey, count_in }
 
 // Why a file has its date, or has none.
 pub table Basis | words: Str {
@@ -24,25 +28,101 @@ pub data Row {
   file: Text,
   basis: Basis,
   still_possible: List<Date> = [],
-  readings: Text = "",
+  readings: List<Reading> = [],
+  stamp_count: Size = 0,
   series: Text = "",
+}
+
+// Surveys the files, and returns their index. Its claims are the rules as a user sees them.
+pub fn of(files: [File], known: [Answer], settings: Settings) -> List<Row> {
+  claim succeeds or not known.is_empty()
+
+  // Each file has one row, and there are no others.
+  claim if succeeds {
+    every path: Text {
+      rows_for(result, path) == files.count(file => file.path == path)
+    }
+  }
+
+  // A row lists just the valid readings of its own file's name.
+  claim if succeeds {
+    every each in result {
+      every reading: Reading {
+        each.readings.has(reading)
+          == is_valid(reading, stamps_in(name_of(each.file)), settings.period)
+      }
+    }
+  }
+
+  claim if succeeds {
+    every each in result { keeps_to_its_readings(each) }
+  }
+
+  // A file that someone has opened has the date that they found.
+  claim if succeeds {
+    every each in result {
+      every answer in known {
+        if answer.file == each.file { each.date == answer.date }
+      }
+    }
+  }
+
+  rows(Survey(files, known, settings))
+}
+
+spec fn rows_for(all: [Row], path: Str) -> Int { all.count(each => each.file == path) }
+
+// A row's date is one of its readings, and a name that can be read only one way has that date.
+spec fn keeps_to_its_readings(shown: Row) -> Bool {
+  match shown.date {
+    some(date) => any reading in shown.readings { reading.date == date }
+    none => shown.readings.is_empty()
+      or any reading in shown.readings { reading.date != shown.readings[0].date }
+  }
+}
+
+spec fn shows(shown: Row, record: Record) -> Bool {
+  shown.file == record.file.path
+    and shown.readings == record.readings
+    and (record.answer is none or shown.date == record.answer)
+    and keeps_to_its_readings(shown)
+}
+
+spec fn shows_one_of(shown: Row, series: Series) -> Bool {
+  any group in series.groups {
+    any record in group.records { shows(shown, record) }
+  }
 }
 
 // Lists the dated files by date, and then the others.
 pub fn rows(survey: Survey) -> List<Row> {
-  var all = survey.unread.map(unread_row)
-  for series in survey.series {
-    for group in series.groups {
-      for at in 0..group.records.size { all.push(row(series.title, group, at)) }
-    }
+  claim every path: Text { rows_for(result, path) == survey.count_at(path) }
+  claim every each in result {
+    (any record in survey.unread { shows(each, record) })
+      or any series in survey.series { shows_one_of(each, series) }
   }
 
+  var all = survey.unread.map(unread_row)
+  for series in survey.series { add_rows(edit all, series) }
   all.sort_by(each => (each.date is none, (each.date?.day_number() else 0), each.file[..]))
   all
 }
 
+fn add_rows(edit all: List<Row>, series: Series) {
+  claim every path: Text {
+    rows_for(all, path) == rows_for(old all, path) + count_in(series.groups, path)
+  }
+
+  claim every each in all { (old all).has(each) or shows_one_of(each, series) }
+
+  for group in series.groups {
+    for at in 0..group.records.size { all.push(row(series.title, group, at)) }
+  }
+}
+
 fn unread_row(record: Record) -> Row {
-  claim result.date is none
+  claim result.file == record.file.path and result.date is none
+  claim if record.readings.is_empty() { shows(result, record) }
 
   Row {
     file: record.file.path,
@@ -54,7 +134,7 @@ fn row(series: Str, group: Group, at: Size) -> Row {
   require at < group.records.size
 
   // This carries the claims on `date_of` through to the row that's printed.
-  claim result.file == group.records[at].file.path and result.date == group.date_of(at)
+  claim shows(result, group.records[at]) and result.date == group.date_of(at)
 
   record = group.records[at]
   date = group.date_of(at)
@@ -63,7 +143,8 @@ fn row(series: Str, group: Group, at: Size) -> Row {
     file: record.file.path,
     basis: if date is none { :undecided } else { basis_of_date(record, group) },
     still_possible: if date is none { record.dates_under(habits_of(group.remaining)) } else { [] },
-    readings: readings_text(record),
+    readings: record.readings,
+    stamp_count: record.stamps.size,
     series,
   }
 }
@@ -83,8 +164,8 @@ fn basis_of_date(record: Record, group: Group) -> Basis {
   if by_rhythm { :rhythm } else { :file_times }
 }
 
-fn readings_text(record: Record) -> Text {
-  record.readings.map(each => "{each.habit.code(record.stamps.size)} {each.date}").join(" | ")
+fn Row.readings_text(self) -> Text {
+  @readings.map(each => "{each.habit.code(@stamp_count)} {each.date}").join(" | ")
 }
 
 pub fn as_csv(all: [Row]) -> Text {
@@ -93,7 +174,14 @@ pub fn as_csv(all: [Row]) -> Text {
   for each in all {
     date = if each.date is some(known) { "{known}" } else { "" }
     still_possible = each.still_possible.map(day => "{day}").join(" | ")
-    sheet.write_row([date, each.file, each.basis.words, still_possible, each.readings, each.series])
+    sheet.write_row([
+      date,
+      each.file,
+      each.basis.words,
+      still_possible,
+      each.readings_text(),
+      each.series,
+    ])
   }
 
   sheet.take_text()

@@ -90,11 +90,14 @@ fn run_survey(options: Options, settings: Settings) -> u8 {
   known = read_answers(options.answers)
   listing = archive.list(options.command.folder())
   for problem in listing.problems { warn("left out {problem}") }
-  survey = Survey(listing.files, known, settings)
   output = match options.command {
-    :report(_, ask) => report.text(survey, questions.choose(survey, ask.count))
-    :index(_) => index.as_csv(index.rows(survey))
-    :ask(_, ask) => questions.as_csv(questions.choose(survey, ask.count))
+    :report(_, ask) => {
+      survey = Survey(listing.files, known, settings)
+      report.text(survey, questions.choose(survey, ask.count))
+    }
+    :index(_) => index.as_csv(index.of(listing.files, known, settings))
+    :ask(_, ask) =>
+      questions.as_csv(questions.choose(Survey(listing.files, known, settings), ask.count))
   }
 
   print(output) catch e {

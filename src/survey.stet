@@ -15,7 +15,8 @@ pub data Settings { period: Period, grouping: Grouping = :wording, usual_interva
 pub data Series { title: Text, groups: List<Group> }
 
 // `unread` has the files whose names hold no date, or only an impossible one.
-pub data Survey { series: List<Series>, unread: List<Record> }
+pub type Survey { pub readonly series: List<Series>, pub readonly unread: List<Record> }
+  claim every record in @unread { record.readings.is_empty() }
 
 pub spec fn Survey.count_at(self, path: Str) -> Int {
   count_at(@unread, path) + @series.sum(series => count_in(series.groups, path))
@@ -41,9 +42,7 @@ pub fn Survey.new(files: [File], known: [Answer], settings: Settings) -> Survey 
   }
 
   claim if succeeds {
-    every record in result.unread {
-      record.readings.is_empty() and is_faithful(record, known, settings.period)
-    }
+    every record in result.unread { is_faithful(record, known, settings.period) }
   }
 
   claim if succeeds {

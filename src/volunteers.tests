@@ -66,7 +66,7 @@ fn score(routine: Routine, saving: Saving, volunteers: Int) -> Score {
   var total = Score {}
   for row in index.rows(survey_of(files)) {
     true_date = truth.get(row.file) else panic("the index has only these files")
-    expect row.readings.contains("{true_date}")
+    expect row.readings.any(reading => reading.date == true_date)
     if row.basis is :own_name | :neighbors {
       expect row.date == true_date
     } else if row.date is none {
