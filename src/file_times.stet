@@ -19,19 +19,75 @@ pub data Support { visits: Size, supported: Size } where @supported <= @visits
 pub fn Support.of(records: [Record], habit: Habit) -> Support {
   claim if records.all(record => record.is_flattened) { result.visits == 0 }
 
-  var by_visit = Map<List<Stamp>, Bool>()
-  for record in records {
+  // A flattened time is in neither count, whatever other times are beside it.
+  claim result.visits == count_distinct(usable_visits(records))
+  claim result.supported == count_distinct(supported_visits(records, habit))
+
+  var visits = Set<List<Stamp>>(), supported = Set<List<Stamp>>()
+  for at, record in records {
+    invariant holds_just(visits, usable_visits(records[..at]))
+    invariant holds_just(supported, supported_visits(records[..at], habit))
+
+    prove supported_visits(records[..at + 1], habit)
+      == supported_visits(records[..at], habit)
+        + if not record.is_flattened and supports(record, habit) { [record.stamps] } else { [] }
     if record.is_flattened { continue }
-    edit is_supported = by_visit.get_or_insert(record.stamps, false)
+    prove supports(record, habit)
+      == (record.date_under(habit) is some(day) and was_saved_near(record, day))
+    visits.add(record.stamps)
     if record.date_under(habit) is some(date) and was_saved_near(record, date) {
-      is_supported = true
+      supported.add(record.stamps)
     }
   }
 
-  Support {
-    visits: by_visit.size,
-    supported: by_visit.values().count(is_supported => is_supported),
+  Support { visits: visits.size, supported: supported.size }
+}
+
+pub spec fn usable_visits(records: [Record]) -> [List<Stamp>] {
+  records.filter(record => not record.is_flattened).map(record => record.stamps)
+}
+
+pub spec fn supported_visits(records: [Record], habit: Habit) -> [List<Stamp>] {
+  records
+    .filter(record => not record.is_flattened and supports(record, habit))
+    .map(record => record.stamps)
+}
+
+pub spec fn supports(record: Record, habit: Habit) -> Bool {
+  record.date_under(habit) is some(date)
+    and -1 <= time.date(record.file.modified).day_number() - date.day_number() <= 14
+}
+
+pub spec fn count_distinct(visits: [List<Stamp>]) -> Int {
+  last = visits.last() else return 0
+  earlier = visits[..visits.size - 1]
+  count_distinct(earlier) + Int(not earlier.has(last))
+}
+
+spec fn holds_just(set: Set<List<Stamp>>, visits: [List<Stamp>]) -> Bool {
+  set.size == count_distinct(visits)
+    and every visit: List<Stamp> { set.has(visit) == visits.has(visit) }
+}
+
+// Leaving the flattened files out altogether gives the same score.
+pub proof fn flattened_times_count_for_nothing(records: [Record], others: [Record], habit: Habit) {
+  require others == records.filter(record => not record.is_flattened)
+
+  claim if Support.of(records, habit) returns with_them {
+    if Support.of(others, habit) returns without_them { with_them == without_them }
   }
+
+  prove others.filter(record => not record.is_flattened) == others
+  prove usable_visits(others) == usable_visits(records)
+
+  same_supported_visits(records, habit)
+}
+
+proof fn same_supported_visits(records: [Record], habit: Habit) {
+  claim supported_visits(records.filter(record => not record.is_flattened), habit)
+    == supported_visits(records, habit)
+
+  if not records.is_empty() { same_supported_visits(records[..records.size - 1], habit) }
 }
 
 // A habit has to leave fewer than half as many times unexplained as the other does.

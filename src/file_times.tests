@@ -1,5 +1,7 @@
 import ./archive { File }
-import ./helpers { copied, saved, survey_of, verdict }
+import ./helpers { copied, saved, survey_of, usual_period, verdict }
+import ./index
+import ./readings { Order }
 
 const in_doubt = "2011-04-03 or 2011-03-04"
 
@@ -81,4 +83,129 @@ test "the day of a copy makes no difference to a series" (
     expect verdict(survey_of(files), path)
       == verdict(survey_of(copied(paths.map(each => each[..]))), path)
   }
+}
+
+test "a flattened time neither helps nor hurts the times beside it" {
+  // The copy is on a day that suits day first, month first or neither.
+  copy_time = each("2011-06-05T12:00", "2011-05-06T12:00", "2020-01-01T12:00")
+  copies = [saved("a/05-06-2011", copy_time), saved("b/25-12-2010", copy_time)]
+  expect first_among([saved("a/03-04-2011", "2011-04-03T12:00")] + copies)
+    == "2011-04-03 by file times"
+  expect first_among([saved("a/03-04-2011", "2015-04-03T12:00")] + copies) == in_doubt
+}
+
+test "a time within an hour of another visit's copy is taken for part of it" {
+  copies = [saved("a/01-01-2011", "2011-01-01T23:00"), saved("b/25-12-2001", "2011-01-01T23:00")]
+  expect first_among([saved("a/02-01-2011", "2011-01-02T00:00")] + copies)
+    == "2011-01-02 or 2011-02-01"
+  expect first_among([saved("a/02-01-2011", "2011-01-02T00:01")] + copies)
+    == "2011-01-02 by file times"
+}
+
+type Pause = at_once | a_minute | an_hour | just_over_a_minute | just_over_an_hour | a_month
+
+data Save { day: Small, month: Small, pause: Pause }
+
+// Saves each file a little after the one before, starting in January 2011.
+fn saved_in_turn(saves: [Save]) -> List<Record> {
+  var moment = saved("", "2011-01-01T00:00").modified, all = List<Record>()
+  for at, Save { day, month, pause } in saves {
+    moment += match pause {
+      :at_once => 0s
+      :a_minute => 60s
+      :just_over_a_minute => 61s
+      :an_hour => 3600s
+      :just_over_an_hour => 3601s
+      :a_month => 31 * 24h
+    }
+
+    all.push(Record(File { path: "{day}-{month}-2011 ({at})", modified: moment }, usual_period()))
+  }
+
+  all
+}
+
+// Lists the files that a chain of short pauses links to this one, which is among them.
+fn linked_to(record: Record, all: [Record], pause: Duration) -> List<Record> {
+  var (first, last) = (record.file.modified, record.file.modified)
+  for _ in all {
+    for other in all {
+      moment = other.file.modified
+      if first - pause <= moment <= last + pause {
+        (first, last) = (min(first, moment), max(last, moment))
+      }
+    }
+  }
+
+  all.filter(other => first <= other.file.modified <= last)
+}
+
+fn flattened(all: [Record]) -> List<Text> {
+  all.filter(record => record.is_flattened).map(record => copy record.file.path).sorted()
+}
+
+type Saves = List<Save> where it.size <= 12
+
+test "just the times that NOTES.md calls flattened are marked" (saves: Saves) {
+  all = saved_in_turn(saves)
+  var (copies, sittings) = (copy all, copy all)
+  for at, record in all {
+    burst = linked_to(record, all, 1m)
+    far = burst.count(each => each.readings.all(reading => {
+      midnight = reading.date.start_of_day()
+      not (midnight - 24h <= each.file.modified < midnight + 15 * 24h)
+    }))
+
+    if burst.size > 1 and 2 * far >= burst.size { copies[at].mark_flattened() }
+    if linked_to(record, all, 1h).any(other => other.stamps != record.stamps) {
+      sittings[at].mark_flattened()
+    }
+  }
+
+  var marked = all.reversed()
+  mark_copies(edit marked)
+  expect flattened(marked) == flattened(copies)
+  marked = all.reversed()
+  mark_sittings(edit marked)
+  expect flattened(marked) == flattened(sittings)
+}
+
+// Of a series' files, some still have a time near a reading, and others were copied.
+data Visit { day: Small, month: Small, saved_as: Order? }
+
+fn partly_copied(visits: [Visit], copy_day: Int) -> List<File> {
+  // The others are saved before noon, so that none is in one sitting with the copy.
+  copy_time = saved("", "2011-01-01T18:00").modified + 24h * copy_day
+  var files = List<File>()
+  for at, Visit { day, month, saved_as } in visits {
+    date = if saved_as == :month_first {
+      Date.of(2011, day, month)
+    } else {
+      Date.of(2011, month, day)
+    }
+
+    modified = if saved_as is not none and date is some(own) {
+      own.start_of_day() + 61m * at
+    } else {
+      copy_time
+    }
+
+    files.push(File { path: "a/{day}-{month}-2011 ({at})", modified })
+
+    // Older files were in the same copy, which is what gives it away.
+    files.push(File { path: "b/25-12-2001 ({at})", modified: copy_time })
+  }
+
+  files
+}
+
+type Visits = List<Visit> where it.size <= 12
+type DayOfYear = Int where 0 <= it < 365
+
+test "the day of a copy makes no difference beside times that weren't copied" (
+  visits: Visits,
+  copy_day: DayOfYear,
+) {
+  expect index.rows(survey_of(partly_copied(visits, copy_day)))
+    == index.rows(survey_of(partly_copied(visits, 5000)))
 }

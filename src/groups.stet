@@ -16,6 +16,7 @@ pub type Group {
   claim every record in @records {
     every fit in @possible { record.allows(fit.habit) }
   }
+  claim every fit in @possible { fit.evidence.times == Support.of(@records, fit.habit) }
   claim every fit in @possible {
     @remaining.has(fit) or any rival in @possible { rival.evidence.beats(fit.evidence) }
   }
