@@ -84,5 +84,7 @@
 **Asking and answering**
 - A round asks about one file of each series, or of each written date in a mixed one. `settles` is
   the worst case among the dates listed as still possible. An empty file is chosen last.
+- An answer can put a file back in doubt, if it rules out the habit whose clue had dated that file.
+  `settles` doesn't subtract those.
 - An answer may be any reading of the name, even one that a clue had put out. One that isn't a reading,
   contradicts another for that file, or names no file with a readable date stops the run.

@@ -3,7 +3,7 @@ import time { Date }
 import ./answers { Answer }
 import ./archive { File }
 import ./index
-import ./readings { Period }
+import ./readings { Order, Period }
 import ./survey { Settings, Survey }
 
 pub fn on(text: Str) -> Date { Date.parse(text) else panic("the test names a real date") }
@@ -33,5 +33,15 @@ pub fn verdict(survey: Survey, path: Str) -> Text {
     row.still_possible.map(date => "{date}").join(" or ")
   } else {
     row.basis.words
+  }
+}
+
+pub fn name_for(date: Date, order: Order, has_full_year: Bool) -> Text {
+  year = if has_full_year { "{date.year}" } else { (date.year % 100).zero_pad(2) }
+  (month, day) = (date.month.zero_pad(2), date.day.zero_pad(2))
+  match order {
+    :day_first => "{day}-{month}-{year}"
+    :month_first => "{month}-{day}-{year}"
+    :year_first => "{year}-{month}-{day}"
   }
 }

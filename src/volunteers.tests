@@ -2,7 +2,7 @@
 import random
 import time { Date }
 import ./archive { File }
-import ./helpers { on, survey_of }
+import ./helpers { name_for, on, survey_of }
 import ./index
 import ./readings { Order }
 
@@ -22,16 +22,6 @@ type Saving = promptly | late | copied
 
 // Counts the files that names alone leave in doubt.
 data Score { right: Int = 0, wrong: Int = 0, undecided: Int = 0 }
-
-fn name_for(date: Date, order: Order, has_full_year: Bool) -> Text {
-  year = if has_full_year { "{date.year}" } else { (date.year % 100).zero_pad(2) }
-  (month, day) = (date.month.zero_pad(2), date.day.zero_pad(2))
-  match order {
-    :day_first => "{day}-{month}-{year}"
-    :month_first => "{month}-{day}-{year}"
-    :year_first => "{year}-{month}-{day}"
-  }
-}
 
 // Lists up to 12 visits. About one in ten is missed.
 fn visits(routine: Routine, edit rng: random.Rng) -> List<Date> {

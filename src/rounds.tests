@@ -1,0 +1,145 @@
+// Follows `ask` through whole archives, round after round, and holds it to each promise.
+import csv
+import random { Rng }
+import time { Date }
+import ./answers { Answer }
+import ./archive { File }
+import ./helpers { copied, name_for, on, saved, survey_of, usual_period, verdict }
+import ./index { Row }
+import ./names { Grouping }
+import ./questions { Question }
+import ./readings { Order }
+import ./rhythm { Days }
+import ./survey { Settings, Survey }
+
+const intervals: List<Days> = [1, 7, 31, 365]
+
+// A sheet has to carry these to a spreadsheet and back.
+const folders = ["ann/", "=bo; \"cy\", di/", " e\n/", "'+f/"]
+const labels = ["", "", "t7 ", "t8 ", "t_11_"]
+
+// Adds one person's visits. They start where a day, a month and a year can pass for each other, and
+// some files were saved near a wrong reading, so that the clues often disagree.
+fn add_visits(edit files: List<File>, edit rng: Rng) {
+  prefix = folders[rng.below(folders.size)] + labels[rng.below(labels.size)]
+  (order, has_full_year) = (Order.all[rng.below(3)], rng.below(4) == 0)
+  interval = intervals[rng.below(intervals.size)]
+  first = Date { year: 2004 + rng.below(3), month: 4 + rng.below(3), day: 4 + rng.below(3) }
+  for visit in 0..=rng.below(6) {
+    date = Date.from_day_number(first.day_number() + interval * visit)
+    name = name_for(date, order, has_full_year).replace("-", "_")
+    saved_on = match rng.below(4) {
+      0 => date
+      1 => Date.of(date.year, date.day, date.month) else date
+      2 => Date.of(2000 + date.day, date.month, date.year % 100) else date
+      else => on("2026-12-25")
+    }
+
+    for _ in 0..=rng.below(4) / 3 {
+      files.push(File { path: "{prefix}{name} ({files.size})", modified: saved_on.start_of_day() })
+    }
+  }
+}
+
+type Archive { files: List<File>, settings: Settings, known: List<Answer> = [] }
+
+fn Archive.draw(edit rng: Rng) -> Archive {
+  var files = List<File>()
+  for _ in 0..=rng.below(4) { add_visits(edit files, edit rng) }
+  settings = Settings {
+    period: usual_period(),
+    grouping: Grouping.all[rng.below(2)],
+    usual_interval: intervals.get(rng.below(2 * intervals.size)),
+  }
+
+  Archive { files, settings }
+}
+
+fn Archive.rows(self, more: [Answer] = []) -> List<Row> {
+  index.of(@files, @known + more, @settings)
+}
+
+fn Archive.doubts(self) -> List<Row> { @rows().filter(row => row.basis is :undecided) }
+
+// Lists the doubtful files that these answers would give a date.
+fn Archive.settled_by(self, more: [Answer]) -> List<Row> {
+  dated = Set.of(@rows(more).filter(row => row.date is not none).map(row => copy row.file))
+  @doubts().filter(doubt => dated.has(doubt.file))
+}
+
+fn Archive.worst_case(self, doubt: Row) -> Int {
+  counts = doubt.still_possible.map(date => @settled_by([Answer { file: doubt.file, date }]).size)
+  counts.min() else panic("a doubt has dates")
+}
+
+// Prints the sheet, writes a date in each row, and reads it back.
+fn fill_in(asked: [Question], edit rng: Rng) -> List<Answer> {
+  var rows = csv.rows(questions.as_csv(asked), ','), given = List<Answer>()
+  for at, question in asked {
+    date = question.dates[rng.below(question.dates.size)]
+    rows[at + 1][1] = "{date}"
+    given.push(Answer { file: question.file.path, date })
+  }
+
+  var sheet = csv.Writer.for_programs(',')
+  for row in rows { sheet.write_row(row) }
+  expect answers.parse(sheet.take_text()) == given
+  given
+}
+
+fn play_round(edit archive: Archive, limit: Size, edit rng: Rng) {
+  doubts = archive.doubts()
+  asked = questions.choose(Survey(archive.files, archive.known, archive.settings), limit)
+
+  // Each promise is exact by itself, and the first is the best that any file could make.
+  for question in asked {
+    doubt = doubts.first_where(row => row.file == question.file.path) else panic("it's in doubt")
+    expect question.dates == doubt.still_possible
+    expect question.settles == archive.worst_case(doubt)
+  }
+
+  expect asked.first()?.settles == doubts.map(doubt => archive.worst_case(doubt)).max()
+
+  // Answered together, they're all kept: no doubt is promised twice, and none is left to another.
+  sheet = fill_in(asked, edit rng)
+  settled = archive.settled_by(sheet)
+  for question in asked {
+    promised = asked.filter(other => other.series == question.series).sum(other => other.settles)
+    expect settled.count(row => row.series == question.series) >= promised
+  }
+
+  archive.known += sheet
+}
+
+// Someone opens a file that wasn't asked for, and may find any of its readings there. That can
+// overrule a clue, or make a series mixed.
+fn open_unasked(edit archive: Archive, edit rng: Rng) {
+  rows = archive.rows()
+  row = rows[rng.below(rows.size)]
+  if archive.known.any(answer => answer.file == row.file) { return }
+  date = row.readings[rng.below(row.readings.size)].date
+  archive.known.push(Answer { file: row.file, date })
+}
+
+test "every round keeps its promises, until no doubt is left" (seed: u32) {
+  var rng = random.new(seed)
+  for _ in 0..5 {
+    var archive = Archive.draw(edit rng)
+    while not archive.doubts().is_empty() {
+      // Each round answers a new file, so the rounds have to end.
+      answered = Set.of(archive.known.map(answer => copy answer.file))
+      expect archive.doubts().all(doubt => not answered.has(doubt.file))
+      play_round(edit archive, if rng.below(2) == 0 { 1 + rng.below(2) } else { 100 }, edit rng)
+      if rng.below(2) == 0 { open_unasked(edit archive, edit rng) }
+    }
+  }
+}
+
+test "an answer can put a file back in doubt" {
+  // Two times suit month first and one suits day first, so only month first beats year first.
+  files = [saved("04-04-11", "2011-04-04T12:00"), saved("11-05-11", "2011-11-05T12:00")]
+    + copied(["01-02-11"])
+  expect verdict(survey_of(files), "04-04-11") == "2011-04-04 by file times"
+  answered = survey_of(files, [Answer { file: "11-05-11", date: on("2011-05-11") }])
+  expect verdict(answered, "04-04-11") == "2011-04-04 or 2004-04-11"
+}
