@@ -29,6 +29,13 @@ test "the index lists every reading, and is sorted by date" with scenarios {
   })
 }
 
+test "each place where the date could be has its own readings" with scenarios {
+  with_archive(["trap_2_14_2011_04_03.csv"], () => {
+    expect run("index traps").stdout.contains(",MDY#1 2011-02-14 | YMD#2 2011-04-03,")
+    expect run("report traps").stdout.contains("year first (YMD#2): fits;")
+  })
+}
+
 test "the period rules readings out" with scenarios {
   with_archive(["25-04-11"], () => {
     expect run_command("index traps --until 2020-01-01").stdout.contains("2011-04-25,25-04-11,name")
@@ -116,6 +123,17 @@ test "a folder that can't be read is reported, and the rest is indexed" with sce
     expect outcome.exit_code == 1
     expect outcome.stderr.starts_with("dayfirst: left out \"locked\": access is denied\n")
     expect outcome.stdout.contains("2011-04-30,open/30-04-11")
+  })
+}
+
+// The program may be killed, or standard error may fail, so only the exit code can always say so.
+test "whatever fails, no record is left out in silence" with scenarios {
+  paths = ["30-04-11", "a/29-04-11", "a/b/28-04-11", "c/notes"]
+  with_archive(paths, () => {
+    whole = run("index traps")
+    expect whole.exit_code == 0 and whole.stdout.lines().size == 1 + paths.size
+    outcome = simulate(() => run("index traps"))
+    expect outcome == whole or outcome.exit_code is 1..=3 | 137
   })
 }
 

@@ -1,4 +1,6 @@
-import ./helpers { copied, on, survey_of, verdict }
+import time { Date }
+import ./helpers { copied, on, survey_of, usual_period, verdict }
+import ./index
 
 // Returns the verdict on the first of these files.
 fn first_among(paths: [Str]) -> Text { verdict(survey_of(copied(paths)), paths[0]) }
@@ -81,4 +83,42 @@ test "a rhythm never overrules a neighbor" {
 test "a counter's rhythm doesn't make it part of the date" {
   expect first_among(["25-04-11-01", "25-04-11-02", "25-04-11-03", "25-04-11-04"])
     .starts_with("2011-04-25 or ")
+}
+
+// Days and months that can pass for each other. They're few, so that visits often keep a rhythm.
+type Small = Int where 1 <= it <= 6
+data Visit { first: Small, second: Small, saved: (Small, Small) }
+type Visits = List<Visit> where it.size <= 10
+
+fn files_of(visits: [Visit]) -> List<File> {
+  var files = List<File>()
+  for at, Visit { first, second, saved: (month, day) } in visits {
+    modified = Date { year: 2011, month, day }.start_of_day() + 61m * at
+    files.push(File { path: "{first}-{second}-2011 ({at})", modified })
+  }
+
+  files
+}
+
+fn swapped(visits: [Visit]) -> List<Visit> {
+  visits.map(visit => Visit { ..visit, first: visit.second, second: visit.first })
+}
+
+fn dates_of(files: [File], usual_interval: Days?) -> List<Date?> {
+  rows = index.of(files, [], Settings { period: usual_period(), usual_interval })
+  files.map(file => rows.first_where(row => row.file == file.path)?.date)
+}
+
+test "no habit is favored, and nor is the order in which files are listed" (visits: Visits) {
+  interval: Days? = each(none, 1, 31)
+  dates = dates_of(files_of(visits), interval)
+  expect dates_of(files_of(swapped(visits)), interval) == dates
+  expect dates_of(files_of(visits).reversed(), interval) == dates.reversed()
+}
+
+test "a series that's its own mirror image stays undecided" (visits: Visits) {
+  mirrored = visits + swapped(visits)
+  for at, date in dates_of(files_of(mirrored), each(none, 1, 31)) {
+    expect (date is none) == (mirrored[at].first != mirrored[at].second)
+  }
 }
