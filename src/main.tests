@@ -43,6 +43,22 @@ test "the period rules readings out" with scenarios {
   })
 }
 
+test "by default, the period is from 1950 until tomorrow" with scenarios {
+  with_archive(["1949-12-31", "1950-01-01"], () => {
+    (tomorrow, too_late) = (time.date(Clock.now() + 24h), time.date(Clock.now() + 48h))
+    for date in [tomorrow, too_late] { write_file("traps/{date}", "2 stoats") }
+    rows = run_command("index traps").stdout.lines()[1..].map(line => copy line.cut(',').0)
+    expect rows == ["1950-01-01", "{tomorrow}", "", ""]
+  })
+}
+
+test "a file with nothing in it isn't the one to open" with scenarios {
+  with_archive(["05-06-11"], () => {
+    write_file("traps/03-04-11", "")
+    expect run("ask traps").stdout.lines()[1].starts_with("05-06-11,")
+  })
+}
+
 test "--group folder makes neighbors of names with different wording" with scenarios {
   with_archive(["30-04-11 fox", "03-04-11 stoat"], () => {
     expect run("index traps").stdout.contains(",03-04-11 stoat,undecided")

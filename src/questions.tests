@@ -1,5 +1,5 @@
 import ./answers { Answer }
-import ./helpers { copied, on, survey_of }
+import ./helpers { copied, on, saved, survey_of, verdict }
 import ./index
 
 fn asked(files: [File], limit: Size = 5) -> Text {
@@ -22,6 +22,23 @@ test "an empty file is a last resort" {
   files[0].is_empty = true
   files[2].is_empty = true
   expect asked(files) == "a/5-6-2011=2 c/3-4-2011=1 b/3-4-2011=1"
+}
+
+test "a promise counts what the clues settle after the answer" {
+  // 11-05-11 can't tell day first from year first, but the times can.
+  files = [
+    saved("04-04-11", "2011-04-04T12:00"),
+    saved("11-05-11", "2011-11-05T12:00"),
+    saved("12-06-11", "2011-06-12T12:00"),
+  ]
+  expect asked(files) == "11-05-11=2"
+}
+
+// Promises are worked out from the clues as they stand, so an answer mustn't change those.
+test "an answer that shows where the date is doesn't bring the rhythm in" {
+  files = copied(["t_11_04_04_11", "t_11_11_04_11", "t_11_18_04_11", "t_11_25_04_11"])
+  survey = survey_of(files, [Answer { file: "t_11_11_04_11", date: on("2011-04-11") }])
+  expect verdict(survey, "t_11_18_04_11") == "2011-04-18 or 2018-04-11"
 }
 
 // A few values, so that fields are often equal, and times often fall near a reading.

@@ -37,3 +37,20 @@ test "steady beats uneven, and close beats scattered" {
   expect not with_gaps([1, 2, 1]).is_clearly_better(with_gaps([365, 730, 365]))
   expect not with_gaps([3, 20]).is_clearly_better(with_gaps([700, 1100]))
 }
+
+test "near is within a sixth of the interval, and five days at most" {
+  (interval, slack) = each((5, 0), (6, 1), (11, 1), (12, 2), (29, 4), (30, 5), (365, 5))
+  gaps = [interval - slack - 1, interval - slack, interval + slack, interval + slack + 1]
+  expect with_gaps(gaps, stated: interval).on_beat == 2
+}
+
+test "each threshold is where NOTES.md puts it" {
+  expect with_gaps([7, 7, 7, 7, 20, 50]).is_steady
+  expect with_gaps([371, 371, 371]).is_steady and not with_gaps([372, 372, 372]).is_steady
+  expect with_gaps([7, 7, 7, 7]).is_clearly_better(with_gaps([30, 31, 100, 200]))
+
+  (close, scattered) = (with_gaps([3, 45, 100]), with_gaps([30, 401, 900]))
+  expect close.is_clearly_better(scattered)
+  expect not with_gaps([3, 46, 100]).is_clearly_better(scattered)
+  expect not close.is_clearly_better(with_gaps([30, 400, 900]))
+}
