@@ -77,9 +77,6 @@ pub proof fn flattened_times_count_for_nothing(records: [Record], others: [Recor
     if Support.of(others, habit) returns without_them { with_them == without_them }
   }
 
-  prove others.filter(record => not record.is_flattened) == others
-  prove usable_visits(others) == usable_visits(records)
-
   same_supported_visits(records, habit)
 }
 

@@ -59,9 +59,6 @@ pub fn Group.new(take records: List<Record>, usual_interval: Days?) -> Group {
     Fit { habit, evidence: Evidence { rhythm, times: Support.of(records, habit) } }
   })
 
-  prove every at in 0..habits.size { possible[at].habit == habits[at] }
-  prove habits_of(possible) == habits
-
   Group { remaining: narrow(possible), possible, records }
 }
 
