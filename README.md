@@ -39,7 +39,9 @@ wrong option, folder or answer, and with 3 if output was lost.
 
 A date is three numbers (`03-04-11`, `3.4.2011`, `2011_04_03`), six or eight digits, or two numbers
 and a month's name. It's read day first, month first and year first. A series is the names in one
-folder that have the same words, trap numbers and date layout. The index gives each date's basis:
+folder that have the same words, trap numbers and date layout. Where the date could be in
+several places, as in `trap_2_14_2011_04_03`, each is read. But a date that's written exactly like a
+commoner kind of name can be missed: NOTES.md begins with those. The index gives each date's basis:
 
 | Basis | Meaning |
 |-|-|
@@ -56,19 +58,39 @@ they misdate fewer than 1 in 500 of the doubtful files. NOTES.md has the exact t
 
 ## What's proved, and what's tested
 
-Proved, for any fields that were found in a name:
-- Every reading that's listed is a real calendar date in the period, and none is left off.
-- The date in a file's row is one of those readings.
-- Once a file is in a series, it gets its date if its name has only one, or if it was answered,
-  whatever the rhythm and the file times say.
+**Proved of the index's rows,** for any files that were listed, and any fields found in their names:
+- Each file has exactly one row, and there are no others.
+- A row lists every reading of its own file's name that's a real date in the period, and no other.
+- A row's date is one of those readings. A name with only one date gets it, and an answered file gets
+  its own answer, whatever the rhythm and the file times say.
+- No answer is ignored. One is only refused if it contradicts another, isn't a reading of its file's
+  name, or names no file with a readable date.
+
+**Proved within a series,** or within each part of a mixed one:
 - A habit is dropped only if a name or an answer rules it out, or a clue favors another over it.
 - Two habits with the same rhythm and file-time scores are kept or dropped together, and a file
   isn't dated while two kept habits disagree about it.
+- A habit's file-time score counts each visit once, and is the same as if the files whose times are
+  marked as flattened weren't there.
 
-Only tested: finding the fields in a name, sorting names into series, scoring rhythms and file times,
-noticing copies, reading answers, writing the CSV and the report, and that each file has one row. The
-choice of files to open, and the number that each promises to settle, are compared with trying every
-answer. The program's limits let it read only what its command line names, and write no file, which
-is checked as it runs.
+**Proved of a name:** once three fields with a four-digit year have been found, they aren't passed
+over as labels, counters or a time, unless the punctuation ties one of them to something else.
+
+The proofs cover runs that finish, and don't rule out a crash. What comes before and after them is
+**only tested:**
+- Finding the fields in a name. Known dates are written among labels, counters and times of day, and
+  have to be among the readings, apart from the four lookalikes in NOTES.md.
+- Which times are marked as flattened, which is compared with a plain model.
+- Sorting names into series, scoring rhythms, and how large a lead counts. Swapping every day and
+  month mustn't change a date, and a series that's its own mirror image has to stay undecided.
+- The files to open, and the number that each promises to settle. These are compared with trying
+  each date that's still possible, over several series and rounds, with and without `--every`, and
+  with whole sheets answered at once.
+- Listing the folder. On a failing disk, the index is whole or the exit code isn't 0.
+- Reading sheets of answers, each row's basis and dates still possible, and writing the CSV and the
+  report.
+
+**Checked as it runs:** the program's limits let it read only what its command line names, and write
+no file.
 
 An archive of 800,000 files takes about 3 seconds, once it's in the disk's cache, and 750 MB.
