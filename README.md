@@ -63,8 +63,9 @@ they misdate fewer than 1 in 500 of the doubtful files. NOTES.md has the exact t
 - A row lists every reading of its own file's name that's a real date in the period, and no other.
 - A row's date is one of those readings. A name with only one date gets it, and an answered file gets
   its own answer, whatever the rhythm and the file times say.
-- No answer is ignored. One is only refused if it contradicts another, isn't a reading of its file's
-  name, or names no file with a readable date.
+
+**Proved of the step that hands answers to files:** it ignores none, and only refuses one that
+contradicts another, isn't a reading of its file's name, or names none of the files that it's given.
 
 **Proved within a series,** or within each part of a mixed one:
 - A habit is dropped only if a name or an answer rules it out, or a clue favors another over it.
