@@ -48,6 +48,12 @@ test "a copy of the archive supports nothing, even on a day that fits a name" {
     == "2011-04-03 by file times"
 }
 
+test "a card of recent pictures doesn't hide a copy" {
+  paths =
+    ["bo/03-04-2011", "cy/25-12-2001"] + List.filled_by(200, frame => "ann/IMG_{frame}_2011-04-08")
+  expect first_among(paths.map(path => saved(path, "2011-04-10T12:00"))) == in_doubt
+}
+
 test "several traps' records from one round aren't a copy" {
   expect first_among([
     saved("t1 03-04-2011", "2011-04-03T12:00"),
