@@ -215,3 +215,28 @@ test "the day of a copy makes no difference beside times that weren't copied" (
   expect index.rows(survey_of(partly_copied(visits, copy_day)))
     == index.rows(survey_of(partly_copied(visits, 5000)))
 }
+
+data Card { folder: Small, day: Small, month: Small, pictures: Small }
+type Cards = List<Card> where it.size <= 12
+
+// The names are all of one spring, so that many are near the copy. One file is ten years old.
+fn wholly_copied(cards: [Card], old_file_at: u8, copy_day: Int) -> List<File> {
+  var paths = List<Text>()
+  for Card { folder, day, month, pictures } in cards {
+    for _ in 0..pictures {
+      paths.push("{folder}/{day % 4 + 1}-{month % 4 + 1}-2011 ({paths.size})")
+    }
+  }
+
+  paths.insert(Int(old_file_at) % (paths.size + 1), "old/25-12-2001")
+  start = saved("", "2011-01-01T12:00").modified + 24h * copy_day
+  List.filled_by(paths.size, at => File { path: paths[at], modified: start + 1m * at })
+}
+
+test "the day of a copy makes no difference, however few of its files are old" (
+  cards: Cards,
+  old_file_at: u8,
+) {
+  expect index.rows(survey_of(wholly_copied(cards, old_file_at, each(5, 35, 65, 95))))
+    == index.rows(survey_of(wholly_copied(cards, old_file_at, 5000)))
+}
