@@ -77,8 +77,8 @@
   Files are of one visit if their names agree in every place where the date could be.
 - A habit wins if it leaves fewer than half as many visits unsupported as another. So a lone file can
   be dated by its own time.
-- Times are flattened if files anywhere were saved at most a minute apart, and at least half of them
-  support no reading, or if a series' different visits were saved at most an hour apart. Only files
+- Times are flattened if files anywhere were saved at most a minute apart, and the time of any of them
+  supports no reading, or if a series' different visits were saved at most an hour apart. Only files
   with a readable date are looked at. A flattened time can still show that one beside it is too.
 
 **Asking and answering**

@@ -98,16 +98,12 @@ fn was_saved_near(record: Record, date: Date) -> Bool {
   -days_before_visit <= time.days_between(date, time.date(record.file.modified)) <= days_after_visit
 }
 
-// Across the archive, files that were written in one burst were copied if half of them or more are
-// far from every reading of their names. A file among them that's near one is there by chance.
+// Across the archive, files that were written in one burst were copied if any of them is far from
+// every reading of its name. The others may be near one by chance, however many they are.
 pub fn mark_copies(edit records: [Record]) {
   claim are_same_files(records, old records)
 
-  mark_bursts(
-    edit records,
-    copying_pause,
-    burst => 2 * burst.count(is_far_from_readings) >= burst.size,
-  )
+  mark_bursts(edit records, copying_pause, burst => burst.any(is_far_from_readings))
 }
 
 // Within a series, files of different visits that were written in one sitting tell of the sitting.

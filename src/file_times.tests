@@ -162,7 +162,7 @@ test "just the times that NOTES.md calls flattened are marked" (saves: Saves) {
       not (midnight - 24h <= each.file.modified < midnight + 15 * 24h)
     }))
 
-    if burst.size > 1 and 2 * far >= burst.size { copies[at].mark_flattened() }
+    if burst.size > 1 and far > 0 { copies[at].mark_flattened() }
     if linked_to(record, all, 1h).any(other => other.stamps != record.stamps) {
       sittings[at].mark_flattened()
     }
