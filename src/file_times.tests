@@ -34,6 +34,23 @@ test "times that point both ways are a tie, however many files a visit has" {
   ]) == in_doubt
 }
 
+test "a visit counts once, though its names have different times of day or leading zeros" {
+  [first, second, third] = each(
+    ["03_04_2011_09_00_00", "03_04_2011_14_00_00", "03_04_2011_18_00_00"],
+    ["03_04_2011", "3_4_2011", "03_4_2011"],
+  )
+  expect first_among([
+    saved(first, "2011-04-03T09:00"),
+    saved(second, "2011-04-03T14:00"),
+    saved(third, "2011-04-03T18:00"),
+    saved(first.replace("03_04", "05_06"), "2011-05-06T09:00"),
+  ]) == in_doubt
+
+  // Nor are its files taken for different visits that were saved in one sitting.
+  expect first_among([saved(first, "2011-04-03T19:00"), saved(second, "2011-04-03T19:00")])
+    == "2011-04-03 by file times"
+}
+
 test "one lucky time doesn't decide a series, and one later edit doesn't spoil it" {
   files = [saved("03-04-2011", "2011-04-03T12:00"), saved("05-06-2011", "2015-01-01T12:00")]
   expect first_among(files) == in_doubt
