@@ -122,3 +122,38 @@ test "a series that's its own mirror image stays undecided" (visits: Visits) {
     expect (date is none) == (mirrored[at].first != mirrored[at].second)
   }
 }
+
+data Retake { visit: u8, first_width: Width = 1, second_width: Width = 1, hour: Hour = 0 }
+type Width = Int where 1 <= it <= 2
+type Hour = Int where 0 <= it < 24
+
+// The minutes are no day of a month, so the names show that the time isn't part of the date.
+fn Retake.name(self, visit: Visit) -> Text {
+  (first, second) = (visit.first.zero_pad(@first_width), visit.second.zero_pad(@second_width))
+  "{first}_{second}_2011_{@hour.zero_pad(2)}_45"
+}
+
+test "more files of a visit change no date, however they write it" (
+  visits: Visits,
+  retakes: List<Retake>,
+) {
+  if visits.is_empty() { return }
+
+  // Each time suits one habit or the other, so that files that are saved together aren't a copy.
+  originals = files_of(visits.map(visit => Visit {
+    ..visit,
+    saved: if visit.saved.0 % 2 == 0 {
+      (visit.first, visit.second)
+    } else {
+      (visit.second, visit.first)
+    },
+  }))
+
+  var files = List<File>()
+  for retake in List.filled_by(visits.size, at => Retake { visit: u8(at) }) + retakes {
+    at = Int(retake.visit) % visits.size
+    files.push(File { ..originals[at], path: "{retake.name(visits[at])} ({files.size})" })
+  }
+
+  expect dates_of(files, none)[..visits.size] == dates_of(files[..visits.size], none)
+}
