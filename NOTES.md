@@ -74,7 +74,8 @@
 
 **File times**
 - A time supports a reading from the day before it to 14 days after, in UTC. Each visit counts once.
-  Files are of one visit if their names agree in every place where the date could be.
+  Files are of one visit if they have the same numbers, with or without leading zeros, in every place
+  where the series' names could have their date.
 - A habit wins if it leaves fewer than half as many visits unsupported as another. So a lone file can
   be dated by its own time.
 - Times are flattened if files anywhere were saved at most a minute apart, and the time of any of them

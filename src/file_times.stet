@@ -1,7 +1,7 @@
 // What modification times say about dates, once those that came from copying are set aside.
 import time { Date }
-import ./readings { Habit, Stamp }
-import ./records { Record, are_same_files }
+import ./readings { Habit }
+import ./records { Record, VisitKey, are_same_files, date_places }
 
 // A record is saved soon after its visit. Times are read in UTC, where that can be the day before.
 const days_before_visit = 1
@@ -16,41 +16,46 @@ const sitting_pause = 1h
 pub data Support { visits: Size, supported: Size } where @supported <= @visits
 
 // Many files of one visit count once, so that a card full of pictures can't outvote other visits.
-pub fn Support.of(records: [Record], habit: Habit) -> Support {
+pub fn Support.of(records: [Record], habit: Habit, places: [Size]) -> Support {
   claim if records.all(record => record.is_flattened) { result.visits == 0 }
 
   // A flattened time is in neither count, whatever other times are beside it.
-  claim result.visits == count_distinct(usable_visits(records))
-  claim result.supported == count_distinct(supported_visits(records, habit))
+  claim result.visits == count_distinct(usable_visits(records, places))
+  claim result.supported == count_distinct(supported_visits(records, habit, places))
 
-  var visits = Set<List<Stamp>>(), supported = Set<List<Stamp>>()
+  var visits = Set<VisitKey>(), supported = Set<VisitKey>()
   for at, record in records {
-    invariant holds_just(visits, usable_visits(records[..at]))
-    invariant holds_just(supported, supported_visits(records[..at], habit))
+    invariant holds_just(visits, usable_visits(records[..at], places))
+    invariant holds_just(supported, supported_visits(records[..at], habit, places))
 
-    prove supported_visits(records[..at + 1], habit)
-      == supported_visits(records[..at], habit)
-        + if not record.is_flattened and supports(record, habit) { [record.stamps] } else { [] }
+    prove supported_visits(records[..at + 1], habit, places)
+      == supported_visits(records[..at], habit, places)
+        + if not record.is_flattened and supports(record, habit) {
+          [record.visit(places)]
+        } else {
+          []
+        }
+
     if record.is_flattened { continue }
     prove supports(record, habit)
       == (record.date_under(habit) is some(day) and was_saved_near(record, day))
-    visits.add(record.stamps)
+    visits.add(record.visit(places))
     if record.date_under(habit) is some(date) and was_saved_near(record, date) {
-      supported.add(record.stamps)
+      supported.add(record.visit(places))
     }
   }
 
   Support { visits: visits.size, supported: supported.size }
 }
 
-pub spec fn usable_visits(records: [Record]) -> [List<Stamp>] {
-  records.filter(record => not record.is_flattened).map(record => record.stamps)
+pub spec fn usable_visits(records: [Record], places: [Size]) -> [VisitKey] {
+  records.filter(record => not record.is_flattened).map(record => record.visit(places))
 }
 
-pub spec fn supported_visits(records: [Record], habit: Habit) -> [List<Stamp>] {
+pub spec fn supported_visits(records: [Record], habit: Habit, places: [Size]) -> [VisitKey] {
   records
     .filter(record => not record.is_flattened and supports(record, habit))
-    .map(record => record.stamps)
+    .map(record => record.visit(places))
 }
 
 pub spec fn supports(record: Record, habit: Habit) -> Bool {
@@ -58,33 +63,40 @@ pub spec fn supports(record: Record, habit: Habit) -> Bool {
     and -1 <= time.date(record.file.modified).day_number() - date.day_number() <= 14
 }
 
-pub spec fn count_distinct(visits: [List<Stamp>]) -> Int {
+pub spec fn count_distinct(visits: [VisitKey]) -> Int {
   last = visits.last() else return 0
   earlier = visits[..visits.size - 1]
   count_distinct(earlier) + Int(not earlier.has(last))
 }
 
-spec fn holds_just(set: Set<List<Stamp>>, visits: [List<Stamp>]) -> Bool {
+spec fn holds_just(set: Set<VisitKey>, visits: [VisitKey]) -> Bool {
   set.size == count_distinct(visits)
-    and every visit: List<Stamp> { set.has(visit) == visits.has(visit) }
+    and every visit: VisitKey { set.has(visit) == visits.has(visit) }
 }
 
 // Leaving the flattened files out altogether gives the same score.
-pub proof fn flattened_times_count_for_nothing(records: [Record], others: [Record], habit: Habit) {
+pub proof fn flattened_times_count_for_nothing(
+  records: [Record],
+  others: [Record],
+  habit: Habit,
+  places: [Size],
+) {
   require others == records.filter(record => not record.is_flattened)
 
-  claim if Support.of(records, habit) returns with_them {
-    if Support.of(others, habit) returns without_them { with_them == without_them }
+  claim if Support.of(records, habit, places) returns with_them {
+    if Support.of(others, habit, places) returns without_them { with_them == without_them }
   }
 
-  same_supported_visits(records, habit)
+  same_supported_visits(records, habit, places)
 }
 
-proof fn same_supported_visits(records: [Record], habit: Habit) {
-  claim supported_visits(records.filter(record => not record.is_flattened), habit)
-    == supported_visits(records, habit)
+proof fn same_supported_visits(records: [Record], habit: Habit, places: [Size]) {
+  claim supported_visits(records.filter(record => not record.is_flattened), habit, places)
+    == supported_visits(records, habit, places)
 
-  if not records.is_empty() { same_supported_visits(records[..records.size - 1], habit) }
+  if not records.is_empty() {
+    same_supported_visits(records[..records.size - 1], habit, places)
+  }
 }
 
 // A habit has to leave fewer than half as many times unexplained as the other does.
@@ -110,10 +122,11 @@ pub fn mark_copies(edit records: [Record]) {
 pub fn mark_sittings(edit series: [Record]) {
   claim are_same_files(series, old series)
 
+  places = date_places(series)
   mark_bursts(
     edit series,
     sitting_pause,
-    burst => burst.any(each => each.stamps != burst[0].stamps),
+    burst => burst.any(each => each.visit(places) != burst[0].visit(places)),
   )
 }
 

@@ -3,7 +3,7 @@ import time { Date }
 import ./evidence { Evidence, Fit, habits_of, narrow }
 import ./file_times { Support }
 import ./readings { Habit, is_valid }
-import ./records { Record }
+import ./records { Record, date_places }
 import ./rhythm { Days, Rhythm }
 
 pub type Group {
@@ -16,7 +16,9 @@ pub type Group {
   claim every record in @records {
     every fit in @possible { record.allows(fit.habit) }
   }
-  claim every fit in @possible { fit.evidence.times == Support.of(@records, fit.habit) }
+  claim every fit in @possible {
+    fit.evidence.times == Support.of(@records, fit.habit, date_places(@records))
+  }
   claim every fit in @possible {
     @remaining.has(fit) or any rival in @possible { rival.evidence.beats(fit.evidence) }
   }
@@ -47,16 +49,13 @@ pub fn Group.new(take records: List<Record>, usual_interval: Days?) -> Group {
   habits = shared_habits(records)
   if habits.is_empty() { panic("a group's records share a habit") }
 
-  // A counter that's mistaken for part of the date has a steadier rhythm than any visitor. This
-  // looks only at the names, so that an answer removes fits and never changes the others.
-  has_rhythm = records[0].habits().all(
-    habit => habit.position == habits[0].position
-      or not records.all(record => record.is_read_by(habit))
-  )
+  // A counter that's mistaken for part of the date has a steadier rhythm than any visitor.
+  places = date_places(records)
+  has_rhythm = places.size == 1
   possible = habits.map(habit => {
     dates = records.filter_map(record => record.date_under(habit))
     rhythm: Rhythm? = if has_rhythm { Rhythm.of(dates, usual_interval) } else { none }
-    Fit { habit, evidence: Evidence { rhythm, times: Support.of(records, habit) } }
+    Fit { habit, evidence: Evidence { rhythm, times: Support.of(records, habit, places) } }
   })
 
   Group { remaining: narrow(possible), possible, records }

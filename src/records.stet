@@ -2,7 +2,7 @@
 import time { Date }
 import ./archive { File }
 import ./names
-import ./readings { Habit, Period, Reading, Stamp, is_valid, readings_of }
+import ./readings { FieldValue, Habit, Period, Reading, Stamp, is_valid, readings_of }
 
 pub type Record {
   pub readonly file: File,
@@ -84,6 +84,26 @@ pub fn Record.agreed_date(self, habits: [Habit]) -> Date? {
   first = try @readings.first_where(reading => habits.has(reading.habit))
   is_agreed = @readings.all(reading => reading.date == first.date or not habits.has(reading.habit))
   if is_agreed { first.date } else { none }
+}
+
+// Lists the places where these names could have their date, which are those where one habit reads
+// them all. If there's no such habit, none is ruled out. Answers play no part, so that an answer
+// removes habits and never changes the evidence for the others.
+pub fn date_places(records: [Record]) -> List<Size> {
+  first = records.first() else return []
+  var places = List<Size>()
+  for habit in first.habits() {
+    if records.all(record => record.is_read_by(habit)) { places.push_unique(habit.position) }
+  }
+
+  if places.is_empty() { List.filled_by(first.stamps.size, at => at) } else { places }
+}
+
+// The numbers that the files of one visit share, however they're padded.
+pub type VisitKey = List<(FieldValue, FieldValue, FieldValue)>
+
+pub fn Record.visit(self, places: [Size]) -> VisitKey {
+  places.map(at => (@stamps[at].first.value, @stamps[at].second.value, @stamps[at].third.value))
 }
 
 // The rest of this file is for the claims that follow each record on its way to the index.
