@@ -60,6 +60,11 @@ test "a neighbor shows that the numbers after a year are a time of day" {
   expect first_among(["25_04_2011_10_30_00", "26_04_2011_14_30_00"]) == "2011-04-25 by neighbors"
 }
 
+test "an hour and minutes that are tied to the year don't replace the day and month" {
+  expect first_among(["25_04_2011-10-30"]) == "2011-04-25 or 2011-10-30"
+  expect first_among(["25_04_2011-10-30", "26_04_2011-14-30"]) == "2011-04-25 by neighbors"
+}
+
 test "weekly visits show the habit" {
   expect first_among(["04-04-11", "11-04-11", "18-04-11", "25-04-11"]) == "2011-04-04 by rhythm"
   expect first_among(["11-04-04", "11-04-11", "11-04-18", "11-04-25"]) == "2011-04-04 by rhythm"
