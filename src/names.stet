@@ -256,7 +256,12 @@ fn date_windows(tokens: [Token]) -> List<Window> {
 
 // Leaves out the windows that are better explained as labels, counters or times of day.
 fn likely_dates(all: [Window], tokens: [Token]) -> List<Window> {
-  // A date with a four-digit year is never lost to the numbers around it, unless it's tied to them.
+  // A date that ends in a four-digit year is never lost to the numbers around it.
+  claim every window in all {
+    if window.stamp.third.form is :four_digits { result.has(window) }
+  }
+
+  // Nor is one that begins with such a year, unless it's tied to them.
   claim every window in all {
     if window.has_full_year() and not window.is_torn(tokens) { result.has(window) }
   }

@@ -177,7 +177,7 @@ fn Written.is_tied(self, at: Int, edge: Int) -> Bool {
 
 // fox03-04-11-07 is written as trap07-03-04-11 is, and t_07_03_04_11-12 as t_03_04_11_10-30 is.
 fn Written.has_a_tighter_rival(self) -> Bool {
-  if not @has_fields_at(@start) { return false }
+  if not @has_fields_at(@start) or @parts[@end - 1].is_year() { return false }
   is_torn = @is_tied(@start, @start) or (@is_tied(@start, @end) and @parts[@end].is_number())
   is_torn and any at in @start - 2..@end {
     @has_fields_at(at)
