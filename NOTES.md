@@ -5,8 +5,8 @@
   files would otherwise always be in doubt, the common meaning is taken, and the other isn't listed.
   So rule 2 doesn't hold for a date that's written exactly like one of these, and such a file can be
   misdated by name. Listing both would be safe, but would leave many more files to open.
-  - A tighter date: `fox03-04-11-07` is read like `trap07-03-04-11`, and `25_04_2011-10-30` like
-    `trap_2_14_2011-04-03`.
+  - A tighter date: `fox03-04-11-07` is read like `trap07-03-04-11`, and `trap-2-14-2011_04_03` like
+    `25-04-2011_10_30`.
   - A year and a counter: `t_2011_03_04_11` is 2011-03-04, and not trap 2011.
   - A time of day: `t_07_03_04_11_10_30` ends in 11:10:30, and not in 10:30.
   - A camera's counter: `IMG_030411` has no date.
@@ -47,8 +47,9 @@
 - What could be hours, minutes and seconds, straight after a date, is taken for a time of day.
 - Of two overlapping places for a date, one is passed over if its first number is tied more tightly
   to what's before it, or its last to minutes or to the other place. From tightest, the ties are no
-  gap, `-` or `.`, `_`, and anything else. A date with a four-digit year is only passed over for a
-  real date with the same year, and never if a time of day follows it.
+  gap, `-` or `.`, `_`, and anything else. A date that ends in a four-digit year is never passed
+  over. One that begins with it is only passed over for a real date with the same year, and never if
+  a time of day follows it.
 - If the date could be in several places, as in `trap_07_03_04_11` or a name with two dates, each
   place has its own readings (DMY#1, DMY#2). Rhythm isn't used until the names leave only one place.
 - A four-digit year may end one date and begin another, as in `trap_2_14_2011_04_03`, and both are

@@ -74,8 +74,9 @@ contradicts another, isn't a reading of its file's name, or names none of the fi
 - A habit's file-time score counts each visit once, and is the same as if the files whose times are
   marked as flattened weren't there.
 
-**Proved of a name:** once three fields with a four-digit year have been found, they aren't passed
-over as labels, counters or a time, unless the punctuation ties one of them to something else.
+**Proved of a name:** once three fields that end in a four-digit year have been found, they aren't
+passed over as labels, counters or a time. Nor are three that begin with one, unless the punctuation
+ties them to something else.
 
 The proofs cover runs that finish, and don't rule out a crash. What comes before and after them is
 **only tested:**

@@ -329,9 +329,10 @@ fn Window.may_start_with_counter(self, tokens: [Token]) -> Bool {
 
 // Returns whether the punctuation shows that an overlapping window is the date, and this one isn't.
 fn Window.gives_way(self, all: [Window], tokens: [Token]) -> Bool {
-  if not @is_torn(tokens) { return false }
+  // However it's tied, 25_04_2011-10-30 may be a date and its time of day.
+  if @stamp.third.form is :four_digits or not @is_torn(tokens) { return false }
 
-  // A date may be tied to its time of day, as in 25_04_2011-10-30-00. But in trap7-03-04-11-10-30,
+  // A date may be tied to its time of day, as in 25_04_11-10-30-00. But in trap7-03-04-11-10-30,
   // the label only seems to begin one.
   starts_with_label = @is_tied_at_start(tokens) and not @has_full_year()
   if not starts_with_label and all.any(time => time.is_time_after(self, tokens)) { return false }

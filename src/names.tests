@@ -45,8 +45,10 @@ test "a four-digit year may end one date or begin another" {
   ) == "2/14/2011 2011/4/3"
   expect pattern("trap_2_14_2011_04_03") == "trap NN_NN_YYYY? YYYY_NN_NN"
 
+  // This is written just as a date and its time of day are.
+  expect found("trap_2_14_2011-04-03") == "2/14/2011 2011/4/3"
+
   // Here the punctuation shows which.
-  expect found("trap_2_14_2011-04-03") == "2011/4/3"
   expect found(each("2-14-2011_04_03", "2-14-2011_04_03_01")) == "2/14/2011"
 }
 

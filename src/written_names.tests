@@ -248,7 +248,7 @@ test "a lookalike is taken for what NOTES.md says" {
   (name, date) = each(
     ("fox03-04-11-07", "2007-11-04"),
     ("t_07_03_04_11-12", "2004-03-07"),
-    ("25_04_2011-10-30", "2011-10-30"),
+    ("trap-2-14-2011_04_03", "2011-02-14"),
     ("t_2011_03_04_11", "2011-03-04"),
     ("t_07_03_04_11_10_30", "2004-03-07"),
   )
