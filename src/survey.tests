@@ -32,6 +32,12 @@ test "a month's name can only be the month" {
   expect first_among(["03 Apr 11"]) == "2011-04-03 or 2003-04-11"
 }
 
+test "a date may be written as it's spoken" {
+  expect first_among([
+    each("trap 7 April 13th 2011", "13th April 11 10.30", "13 de abril de 2011", "13thApr11"),
+  ]) == "2011-04-13 by name"
+}
+
 test "in a mixed series, each name speaks only for itself" {
   survey = survey_of(copied(["03-04-2011", "25-04-2011", "26-04-2011", "04-27-2011"]))
   expect verdict(survey, "03-04-2011") == "2011-04-03 or 2011-03-04"
