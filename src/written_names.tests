@@ -223,9 +223,11 @@ fn Written.looks_like_a_counter(self) -> Bool {
     and (digits.starts_with("00") or @parts[..@start].last()?.text == "IMG")
 }
 
-fn lists(name: Str, date: Date) -> Bool {
-  Record(copied([name])[0], usual_period()).readings.any(reading => reading.date == date)
+fn dates_in(name: Str) -> List<Date> {
+  Record(copied([name])[0], usual_period()).readings.map(reading => reading.date)
 }
+
+fn lists(name: Str, date: Date) -> Bool { dates_in(name).has(date) }
 
 const draws = 2000
 
@@ -263,5 +265,51 @@ test "names with one pattern have as many places for a date" (seed: u32, groupin
     name = draw(edit rng).name()
     count = names.stamps_in(name).size
     expect (name, places.get_or_insert(names.pattern_of(name, grouping), count)) == (name, count)
+  }
+}
+
+fn english_ending(day: Int) -> Str {
+  match day {
+    1 | 21 | 31 => "st"
+    2 | 22 => "nd"
+    3 | 23 => "rd"
+    else => "th"
+  }
+}
+
+// Lists the ways in which people say a date, with spaces between the words.
+fn spoken_forms(date: Date, year: Str) -> List<Text> {
+  (day, month) = (date.day, month_words[date.month - 1])
+  nth = "{day}{english_ending(day)}"
+  foreign = ["er", "e", "ste", "de", "º", "°"].map(ending => "{day}{ending} {month} {year}")
+  foreign + [
+    "{nth} {month} {year}",
+    "{nth}{month}{year}",
+    "the {nth} of {month} {year}",
+    "{month} {nth}, {year}",
+    "{month}{nth.upper_ascii()}{year}",
+    "{year} {month} {nth}",
+    "{day} de {month} de {year}",
+    "{day}º de {month} del {year}",
+  ]
+}
+
+test "a spoken date is read, and its day is never taken for the year" (seed: u32) {
+  var rng = random.new(seed)
+  for _ in 0..20 {
+    date = draw(edit rng).date
+    label = pick(edit rng, ["", "trap {1 + rng.below(31)} ", "t{1 + rng.below(31)} "])
+    ending = pick(edit rng, ["", ".csv", " fox", " {rng.below(24)}h30", " (2)"])
+    gap = pick(edit rng, [" ", "_", "-"])
+    for form in spoken_forms(date, "{date.year}")
+        + spoken_forms(date, (date.year % 100).zero_pad(2)) {
+      name = label + form.replace(" ", gap) + ending
+      expect (name, lists(name, date)) == (name, true)
+    }
+
+    for form in spoken_forms(date, "{date.year}") {
+      name = "trap 7 {form}.csv"
+      expect (name, dates_in(name)) == (name, [date])
+    }
   }
 }
