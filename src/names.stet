@@ -5,7 +5,7 @@ import unicode
 import ./readings { Field, FieldValue, Form, Order, Period, Stamp, readings_of }
 
 // A run of digits or of letters. `gap` is the punctuation before it.
-type Token { text: Str, gap: Str }
+type Token { text: Str, gap: Str, is_ordinal: Bool = false }
 
 // The tokens from `start` up to `end`, which look like a date.
 type Window { start: Size, end: Size, stamp: Stamp, separator: Str }
@@ -90,7 +90,7 @@ fn Token.follows_hour(self) -> Bool {
 fn Window.shape(self) -> Text {
   [@stamp.first, @stamp.second, @stamp.third]
     .map(field => match field.form {
-      :one_digit | :two_digits => "NN"
+      :one_digit | :two_digits | :ordinal => "NN"
       :four_digits => "YYYY"
       :month_name => "MONTH"
     })
@@ -120,6 +120,9 @@ fn tokens_of(stem: Str) -> List<Token> {
     kind = kind_of(stem[start])
     var end = start + 1
     while end < stem.size and kind_of(stem[end]) == kind { end += 1 }
+    follows_digit = start > 0 and stem[start - 1].is_digit()
+    if follows_digit and ending_before_month(stem[start..end]) is some(size) { end = start + size }
+
     if kind is not :punctuation {
       tokens.push(Token { text: stem[start..end], gap: stem[gap_start..start] })
       gap_start = end
@@ -128,7 +131,62 @@ fn tokens_of(stem: Str) -> List<Token> {
     start = end
   }
 
+  without_little_words(tokens)
+}
+
+const english_endings: List<Text> = ["st", "nd", "rd", "th"]
+const ordinal_endings: List<Text> = english_endings + ["er", "e", "ste", "de", "º", "°"]
+
+// The letters of 3rdApril are two words. Returns the size of the first.
+fn ending_before_month(letters: Str) -> Size? {
+  ending = try english_endings.first_where(
+    each => letters.first_bytes(each.size).equals_no_case_ascii(each)
+      and month_of(letters[each.size..]) is not none
+  )
+  ending.size
+}
+
+// Reduces "3rd of April 2011" or "3 de abril de 2011" to its three fields.
+fn without_little_words(words: [Token]) -> List<Token> {
+  var tokens = List<Token>()
+  for at, word in words {
+    is_link = links_day_to_month(words, at)
+      or (has_word(words, at, ["de", "del"]) and links_day_to_month(words, at - 2))
+    if not is_link and not ends_ordinal(words, at) {
+      tokens.push(Token { ..word, is_ordinal: ends_ordinal(words, at + 1) })
+    }
+  }
+
   tokens
+}
+
+// The letters after any other number are a label, as in trap3e or 3Apr11e.
+fn ends_ordinal(words: [Token], at: Int) -> Bool {
+  if not has_day(words, at - 1) or words.get(at)?.gap != "" { return false }
+  if has_month(words, at + 1) or links_day_to_month(words, at + 1) {
+    return has_word(words, at, ordinal_endings)
+  }
+
+  has_word(words, at, english_endings) and has_month(words, at - 2) and has_number(words, at + 1)
+}
+
+fn links_day_to_month(words: [Token], at: Int) -> Bool {
+  has_word(words, at, ["of", "de"])
+    and has_month(words, at + 1)
+    and (has_day(words, at - 1)
+      or (has_day(words, at - 2) and has_word(words, at - 1, ordinal_endings)))
+}
+
+fn has_word(words: [Token], at: Int, choices: [Text]) -> Bool {
+  words.get(at) is some(word) and choices.any(choice => word.text.equals_no_case_ascii(choice))
+}
+
+fn has_number(words: [Token], at: Int) -> Bool { words.get(at) is some(word) and word.is_number() }
+
+fn has_day(words: [Token], at: Int) -> Bool { has_number(words, at) and words[at].text.size <= 2 }
+
+fn has_month(words: [Token], at: Int) -> Bool {
+  words.get(at) is some(word) and month_of(word.text) is not none
 }
 
 // In English, French, German, Spanish, Italian, Portuguese and Dutch. Only English is abbreviated,
@@ -159,9 +217,11 @@ fn index_months() -> Map<Text, FieldValue> {
   months
 }
 
+fn month_of(word: Str) -> FieldValue? { months_by_name.get(unicode.lower(word)) }
+
 fn field_of(text: Str) -> Field? {
   if not text[0].is_digit() {
-    return Field { value: try months_by_name.get(unicode.lower(text)), form: :month_name }
+    return Field { value: try month_of(text), form: :month_name }
   }
 
   form: Form = match text.size {
@@ -181,13 +241,20 @@ fn field_of(text: Str) -> Field? {
   Field { value, form }
 }
 
+fn Token.field(self) -> Field? {
+  field = try field_of(@text)
+  if @is_ordinal { Field { ..field, form: :ordinal } } else { field }
+}
+
 fn stamp_of(first: Str, second: Str, third: Str) -> Stamp? {
-  stamp = Stamp {
+  if_shaped(Stamp {
     first: try field_of(first),
     second: try field_of(second),
     third: try field_of(third),
-  }
+  })
+}
 
+fn if_shaped(stamp: Stamp) -> Stamp? {
   if Order.all.any(order => stamp.has_shape_for(order)) { stamp } else { none }
 }
 
@@ -205,7 +272,12 @@ fn separated_window(tokens: [Token], start: Size) -> Window? {
     return none
   }
 
-  stamp = try stamp_of(first.text, second.text, third.text)
+  stamp = try if_shaped(Stamp {
+    first: try first.field(),
+    second: try second.field(),
+    third: try third.field(),
+  })
+
   separator = if distance(second.gap) >= distance(third.gap) { second.gap } else { third.gap }
   Window { start, end: start + 3, stamp, separator }
 }

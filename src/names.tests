@@ -83,6 +83,15 @@ test "a month may be named" {
   expect found(each("3 fox 11", "April 2011", "3 4 Apr", "Apr May 11")) == ""
 }
 
+test "letters are only an ordinal's ending beside a month's name" {
+  expect found(each("trap3e 03-04-11", "03-04-11 2nd", "03Apr11e", "03Apr11TH", "03Apr11e_01"))
+    == "3/4/11"
+  expect found(each("Dejan03-04-11", "7Dejan03-04-11", "StMay03-04-11")) == "3/4/11"
+  expect found(each("trap 7 abril de 2011", "3rd 4th 2011", "3 fox of April 2011")) == ""
+  expect stamps_in("03Apr11TH")[0].third.form is :two_digits
+  expect pattern("t7 1st of May 2011") == pattern("t7 12 May 2011")
+}
+
 fn pattern(name: Str) -> Text { pattern_of(name, :wording) }
 
 test "a pattern ignores case, punctuation, extensions and counters" {

@@ -7,7 +7,8 @@ pub table Order | code: Str | title: Str {
   year_first    | "YMD"     | "year first"
 }
 
-pub type Form = one_digit | two_digits | four_digits | month_name
+// An ordinal, such as 13th, can only be a day.
+pub type Form = one_digit | two_digits | four_digits | month_name | ordinal
 pub type FieldValue = Int where 0 <= it <= 9999
 pub data Field { value: FieldValue, form: Form }
 
@@ -40,8 +41,8 @@ fn Stamp.arranged(self, order: Order) -> (Field, Field, Field) {
 pub fn Stamp.has_shape_for(self, order: Order) -> Bool {
   (year, month, day) = @arranged(order)
   year.form is :two_digits | :four_digits
-    and month.form is not :four_digits
-    and day.form is :one_digit | :two_digits
+    and month.form is :one_digit | :two_digits | :month_name
+    and day.form is :one_digit | :two_digits | :ordinal
 }
 
 // Returns the date that the stamp means in this order, or none if that's impossible.
@@ -118,8 +119,8 @@ spec fn spells(day: Field, month: Field, year: Field, period: Period, date: Date
   }
 
   is_year
-    and month.form is not :four_digits
+    and month.form is :one_digit | :two_digits | :month_name
     and month.value == date.month
-    and day.form is :one_digit | :two_digits
+    and day.form is :one_digit | :two_digits | :ordinal
     and day.value == date.day
 }
