@@ -38,6 +38,10 @@ test "a date may be written as it's spoken" {
   ]) == "2011-04-13 by name"
 }
 
+test "the hour in what the date command prints isn't the year" {
+  expect first_among(["Mon Apr  4 10:30:00 UTC 2011.csv"]) == "2011-04-04 by name"
+}
+
 test "in a mixed series, each name speaks only for itself" {
   survey = survey_of(copied(["03-04-2011", "25-04-2011", "26-04-2011", "04-27-2011"]))
   expect verdict(survey, "03-04-2011") == "2011-04-03 or 2011-03-04"
