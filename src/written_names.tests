@@ -313,3 +313,18 @@ test "a spoken date is read, and its day is never taken for the year" (seed: u32
     }
   }
 }
+
+test "a time of day before the year changes no reading" (seed: u32) {
+  var rng = random.new(seed)
+  for _ in 0..100 {
+    date = draw(edit rng).date
+    (day, month) = (date.day.zero_pad(1 + rng.below(2)), month_words[date.month - 1])
+    start = pick(edit rng, ["", "Mon ", "trap 7 Mon "])
+      + pick(edit rng, ["{month} {day}", "{day} {month}"])
+    clock = "{rng.below(24).zero_pad(2)}:{rng.below(60).zero_pad(2)}"
+      + pick(edit rng, ["", ":{rng.below(60).zero_pad(2)}"])
+      + pick(edit rng, ["", " UTC", " PM CEST"])
+    name = "{start} {clock} {date.year}.csv".replace(" ", pick(edit rng, [" ", "_"]))
+    expect (name, dates_in(name)) == (name, [date])
+  }
+}
