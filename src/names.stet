@@ -131,7 +131,27 @@ fn tokens_of(stem: Str) -> List<Token> {
     start = end
   }
 
-  without_little_words(tokens)
+  without_inner_time(without_little_words(tokens))
+}
+
+// The date command puts the time and its zone before the year, as in "Apr 4 10:30:00 UTC 2011".
+fn without_inner_time(take tokens: List<Token>) -> List<Token> {
+  minutes = tokens.find_where(token => token.gap is ":") else return tokens
+  hour = minutes - 1
+  follows_day = (has_month(tokens, hour - 2) and has_short_number(tokens, hour - 1))
+    or (has_short_number(tokens, hour - 2) and has_month(tokens, hour - 1))
+  if not follows_day or not has_short_number(tokens, hour) or tokens[hour].gap is "" {
+    return tokens
+  }
+
+  rest = tokens[minutes..].find_where(
+    token => token.is_number() and token.gap is not ":" | " +" | " -"
+  ) else return tokens
+  if tokens[minutes + rest].field()?.form == :four_digits {
+    tokens.remove_range(hour, minutes + rest)
+  }
+
+  tokens
 }
 
 const english_endings: List<Text> = ["st", "nd", "rd", "th"]
@@ -162,7 +182,7 @@ fn without_little_words(words: [Token]) -> List<Token> {
 
 // The letters after any other number are a label, as in trap3e or 3Apr11e.
 fn ends_ordinal(words: [Token], at: Int) -> Bool {
-  if not has_day(words, at - 1) or words.get(at)?.gap != "" { return false }
+  if not has_short_number(words, at - 1) or words.get(at)?.gap != "" { return false }
   if has_month(words, at + 1) or links_day_to_month(words, at + 1) {
     return has_word(words, at, ordinal_endings)
   }
@@ -173,8 +193,8 @@ fn ends_ordinal(words: [Token], at: Int) -> Bool {
 fn links_day_to_month(words: [Token], at: Int) -> Bool {
   has_word(words, at, ["of", "de"])
     and has_month(words, at + 1)
-    and (has_day(words, at - 1)
-      or (has_day(words, at - 2) and has_word(words, at - 1, ordinal_endings)))
+    and (has_short_number(words, at - 1)
+      or (has_short_number(words, at - 2) and has_word(words, at - 1, ordinal_endings)))
 }
 
 fn has_word(words: [Token], at: Int, choices: [Text]) -> Bool {
@@ -183,7 +203,9 @@ fn has_word(words: [Token], at: Int, choices: [Text]) -> Bool {
 
 fn has_number(words: [Token], at: Int) -> Bool { words.get(at) is some(word) and word.is_number() }
 
-fn has_day(words: [Token], at: Int) -> Bool { has_number(words, at) and words[at].text.size <= 2 }
+fn has_short_number(words: [Token], at: Int) -> Bool {
+  has_number(words, at) and words[at].text.size <= 2
+}
 
 fn has_month(words: [Token], at: Int) -> Bool {
   words.get(at) is some(word) and month_of(word.text) is not none

@@ -33,6 +33,13 @@ test "a time of day after a date isn't a second date" {
   ) == "3/4/11"
 }
 
+test "a time is only passed over between a day and its year" {
+  expect found(each("Apr 3 10:30:00 +03 2011", "Apr 3 10:30:00 -03 2011")) == "4/3/2011"
+  expect found("03APR11:10:30:00_2015").starts_with("3/4/11")
+  expect found("3 Apr 11:10:30") == "3/4/11 4/11/10"
+  expect found("Jan 4 10:30 25-04-2011").ends_with("25/4/2011")
+}
+
 test "where the date could be in several places, each is kept" {
   expect found("trap_07_03_04_11") == "7/3/4 3/4/11"
   expect found("trap_07_03_04_11_10_30_00") == "7/3/4 3/4/11"
