@@ -42,6 +42,12 @@ test "the hour in what the date command prints isn't the year" {
   expect first_among(["Mon Apr  4 10:30:00 UTC 2011.csv"]) == "2011-04-04 by name"
 }
 
+test "a name is read however its accents, dashes and spaces were typed" {
+  expect first_among([each("25 fe\u{301}vrier 2011", "25–02–2011", "25\u{a0}Feb\u{a0}2011")])
+    == "2011-02-25 by name"
+  expect first_among(["pie\u{300}ge – 03-04-11", "piège - 30-04-11"]) == "2011-04-03 by neighbors"
+}
+
 test "in a mixed series, each name speaks only for itself" {
   survey = survey_of(copied(["03-04-2011", "25-04-2011", "26-04-2011", "04-27-2011"]))
   expect verdict(survey, "03-04-2011") == "2011-04-03 or 2011-03-04"
