@@ -2,6 +2,7 @@
 // name's readings. The writing shares no code with the reading.
 import random { Rng }
 import time { Date }
+import unicode
 import ./helpers { copied, on, usual_period }
 import ./names
 import ./readings { Order }
@@ -326,5 +327,18 @@ test "a time of day before the year changes no reading" (seed: u32) {
       + pick(edit rng, ["", " UTC", " PM CEST"])
     name = "{start} {clock} {date.year}.csv".replace(" ", pick(edit rng, [" ", "_"]))
     expect (name, dates_in(name)) == (name, [date])
+  }
+}
+
+test "names that only differ in how they were typed have the same dates and series" (seed: u32) {
+  var rng = random.new(seed)
+  for _ in 0..200 {
+    name = "(fox) {draw(edit rng).name()}"
+    retyped = (if rng.below(2) == 0 { unicode.nfd(name) } else { name })
+      .replace("-", pick(edit rng, ["-", "\u{2010}", "\u{2011}", "–", "—", "-\u{200e}"]))
+      .replace(" ", pick(edit rng, [" ", "\u{a0}", "\u{202f}", "\u{3000}"]))
+      .replace("(fox)", pick(edit rng, ["(fox)", "“fox”", "«fox»", "¿fox?"]))
+    expect (retyped, dates_in(retyped)) == (retyped, dates_in(name))
+    expect names.pattern_of(retyped, :wording) == names.pattern_of(name, :wording)
   }
 }
