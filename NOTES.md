@@ -40,7 +40,8 @@
 **Names**
 - A two-digit year is the latest such year up to that of `--until`. A four-digit one is from 1800 to
   2199. A single digit is never a year.
-- Three numbers need the same separator twice: `-`, `.`, `_` or a space.
+- Three numbers need the same separator twice: `-`, `.`, `_` or a space. Any kind of dash or space
+  will do, an accent may be a character of its own, and invisible marks are ignored.
 - Months' names are known in English, French, German, Spanish, Italian, Portuguese and Dutch, but
   abbreviations only in English.
 - Beside a month's name, a number with an ordinal's ending (`3rd`, `1er`, `2e`, `1º`) is the day, and

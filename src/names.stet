@@ -21,7 +21,8 @@ const this_century = Period {
 }
 
 pub fn stamps_in(name: Str) -> List<Stamp> {
-  date_windows(tokens_of(without_extension(name))).map(window => window.stamp)
+  plain = plainly_typed(name)
+  date_windows(tokens_of(without_extension(plain))).map(window => window.stamp)
 }
 
 // What two names in a folder must have in common to be in one series.
@@ -30,7 +31,8 @@ pub type Grouping = wording | folder
 // Returns what's left of a name without its dates' values, its counters and its punctuation, such
 // as "trap 7 NN-NN-NN". A number that may or may not be part of the date is marked with a "?".
 pub fn pattern_of(name: Str, grouping: Grouping) -> Text {
-  tokens = tokens_of(without_extension(name))
+  plain = plainly_typed(name)
+  tokens = tokens_of(without_extension(plain))
   windows = date_windows(tokens)
   var parts = List<Text>(), at = 0, is_after_date = false, takes_label = true
   while at < tokens.size {
@@ -97,6 +99,24 @@ fn Window.shape(self) -> Text {
     .join(@separator)
 }
 
+// Joins accents to their letters, leaves out invisible marks, and makes all punctuation ASCII.
+fn plainly_typed(name: Str) -> Text {
+  if name.is_ascii() { return name }
+  var plain = ""
+  for c in unicode.nfc(name).chars {
+    match unicode.category(c) {
+      :format => {}
+      :dash_punctuation => plain.add("-")
+      :space_separator => plain.add(" ")
+      :open_punctuation | :close_punctuation | :initial_punctuation | :final_punctuation
+          | :other_punctuation if Int(c) >= 0x80 => plain.add(",")
+      else => plain.push_char(c)
+    }
+  }
+
+  plain
+}
+
 // The last part of 03.04.11 isn't an extension, and nor is that of "St.Ives 03-04-11".
 fn without_extension(name: Str) -> Str {
   (stem, some(extension)) = name.cut_last('.') else return name
@@ -108,7 +128,7 @@ fn without_extension(name: Str) -> Str {
 
 type ByteKind = digit | letter | punctuation
 
-// All that's outside ASCII counts as a letter, so no character is ever cut in two.
+// All that's left outside ASCII counts as a letter, so no character is ever cut in two.
 fn kind_of(byte: u8) -> ByteKind {
   if byte.is_digit() { return :digit }
   if byte.is_letter() or byte >= 0x80 { :letter } else { :punctuation }
