@@ -48,6 +48,12 @@ test "a name is read however its accents, dashes and spaces were typed" {
   expect first_among(["pie\u{300}ge – 03-04-11", "piège - 30-04-11"]) == "2011-04-03 by neighbors"
 }
 
+test "an extension isn't part of the date, and the date isn't an extension" {
+  expect first_among([each("30.04.11.3gp", "fox30.04.11.3gp", "30.04.11.7z", "30.Apr11")])
+    == "2011-04-30 by name"
+  expect first_among(["03-04-11.3gp", "30-04-11.csv"]) == "2011-04-03 by neighbors"
+}
+
 test "in a mixed series, each name speaks only for itself" {
   survey = survey_of(copied(["03-04-2011", "25-04-2011", "26-04-2011", "04-27-2011"]))
   expect verdict(survey, "03-04-2011") == "2011-04-03 or 2011-03-04"
