@@ -342,3 +342,17 @@ test "names that only differ in how they were typed have the same dates and seri
     expect names.pattern_of(retyped, :wording) == names.pattern_of(name, :wording)
   }
 }
+
+test "an extension, or the lack of one, changes neither a name's dates nor its series" (seed: u32) {
+  var rng = random.new(seed)
+  for _ in 0..100 {
+    written = Written { ..draw(edit rng), extension: "" }
+    (date, month) = (written.date, month_words[written.date.month - 1])
+    for stem in [written.name(), "{date.day}.{month}{(date.year % 100).zero_pad(2)}"] {
+      usual = "{stem}.csv"
+      name = stem + pick(edit rng, ["", ".JPG", ".mp4", ".h264", ".3gp", ".3G2", ".7z", ".dec"])
+      expect (name, dates_in(name)) == (name, dates_in(usual))
+      expect names.pattern_of(name, :wording) == names.pattern_of(usual, :wording)
+    }
+  }
+}
