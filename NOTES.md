@@ -47,6 +47,8 @@
 - Beside a month's name, a number with an ordinal's ending (`3rd`, `1er`, `2e`, `1º`) is the day, and
   the links in `3rd of April` and `3 de abril de 2011` are passed over.
 - A time with colons may come before a four-digit year, as in `Apr 4 10:30:00 UTC 2011`.
+- An extension is up to five letters and digits. It starts with a letter, apart from `.3gp`, its kin
+  and `.7z`, and isn't a month and a number, as in `3.Apr11`.
 - Six digits that start with 00, or follow a camera's word such as IMG, are a counter and not a date.
 - What could be hours, minutes and seconds, straight after a date, is taken for a time of day.
 - Of two overlapping places for a date, one is passed over if its first number is tied more tightly

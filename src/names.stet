@@ -117,12 +117,18 @@ fn plainly_typed(name: Str) -> Text {
   plain
 }
 
-// The last part of 03.04.11 isn't an extension, and nor is that of "St.Ives 03-04-11".
+// Any other ending that starts with a digit is more likely to be a date's, as in 03.04.11b.
+const numbered_extensions: List<Text> = ["3gp", "3g2", "3gpp", "7z"]
+
+// The last part of 03.04.11 isn't an extension, and nor is that of 3.Apr11 or "St.Ives 03-04-11".
 fn without_extension(name: Str) -> Str {
   (stem, some(extension)) = name.cut_last('.') else return name
   is_extension = 1 <= extension.size <= 5
-    and extension[0].is_letter()
+    and (extension[0].is_letter() or numbered_extensions.has(extension.lower_ascii()))
     and extension.bytes.all(byte => byte.is_letter() or byte.is_digit())
+    and not (extension.size == 5
+      and month_of(extension[..3]) is not none
+      and extension[3].is_digit())
   if is_extension { stem } else { name }
 }
 
