@@ -75,6 +75,12 @@ test "--every tells monthly visits from daily ones" with scenarios {
   })
 }
 
+test "yearly visits aren't dated days apart because some years were missed" with scenarios {
+  with_archive(["13-04-11", "13-04-12", "13-04-14", "13-04-16"], () => {
+    expect run("index traps --every 365").stdout.contains(",13-04-11,undecided")
+  })
+}
+
 test "answers come from any number of sheets" with scenarios {
   with_archive(["a/03-04-11", "b/03-04-11"], () => {
     write_file("first.csv", "file,date\na/03-04-11,2011-04-03\nb/03-04-11,\n")
