@@ -54,3 +54,17 @@ test "each threshold is where NOTES.md puts it" {
   expect not with_gaps([3, 46, 100]).is_clearly_better(scattered)
   expect not close.is_clearly_better(with_gaps([30, 400, 900]))
 }
+
+type Gap = Int where 1 <= it <= 45
+type Stride = Int where 1 <= it <= 4
+type Gaps = List<Gap> where it.size <= 8
+type Strides = List<Stride> where it.size <= 8
+
+test "visits that keep to a long stated interval never lose to close ones, whatever was missed" (
+  strides: Strides,
+  gaps: Gaps,
+) {
+  interval: Days = each(60, 182, 365, 730)
+  real = with_gaps(strides.map(stride => stride * interval), stated: interval)
+  expect not with_gaps(gaps.map(gap => Int(gap)), stated: interval).is_clearly_better(real)
+}
