@@ -77,7 +77,8 @@
   year. Near is within a sixth, and five days at most. With `--every`, only that interval counts, and
   two gaps are enough.
 - A steady rhythm beats an unsteady one that has at most half as many gaps near any interval. Three or
-  more gaps with a median of up to 45 days beat an unsteady rhythm with a median of over 400.
+  more gaps with a median of up to 45 days beat an unsteady rhythm with a median of over 400,
+  unless `--every` is more than 45.
 
 **File times**
 - A time supports a reading from the day before it to 14 days after, in UTC. Each visit counts once.

@@ -11,7 +11,7 @@ fn with_gaps(gaps: [Int], stated: Days? = none) -> Rhythm {
 
 test "a rhythm survives early, late and missed visits" {
   expect with_gaps([7, 6, 8, 14, 7, 0])
-    == Rhythm { gaps: 5, on_beat: 4, interval: 7, median_gap: 7, is_steady: true }
+    == Rhythm { gaps: 5, on_beat: 4, interval: 7, median_gap: 7, is_steady: true, is_close: true }
   expect with_gaps([31, 28, 35, 26]).is_steady
   expect with_gaps([365, 366, 365]).is_steady
 }
@@ -53,6 +53,8 @@ test "each threshold is where NOTES.md puts it" {
   expect close.is_clearly_better(scattered)
   expect not with_gaps([3, 46, 100]).is_clearly_better(scattered)
   expect not close.is_clearly_better(with_gaps([30, 400, 900]))
+  expect with_gaps([3, 20, 100], stated: 45).is_clearly_better(scattered)
+  expect not with_gaps([3, 20, 100], stated: 46).is_clearly_better(scattered)
 }
 
 type Gap = Int where 1 <= it <= 45
