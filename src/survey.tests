@@ -38,6 +38,11 @@ test "a date may be written as it's spoken" {
   ]) == "2011-04-13 by name"
 }
 
+test "a code or a colon after a short year doesn't turn it into a day or an hour" {
+  expect first_among([each("30Apr11ST2", "30-04-11e_Jan", "30 Apr 11:2 2015")])
+    == "2011-04-30 by name"
+}
+
 test "the hour in what the date command prints isn't the year" {
   expect first_among(["Mon Apr  4 10:30:00 UTC 2011.csv"]) == "2011-04-04 by name"
 }
