@@ -356,3 +356,17 @@ test "an extension, or the lack of one, changes neither a name's dates nor its s
     }
   }
 }
+
+test "a code after a date loses it no more than any other letters would" (seed: u32) {
+  var rng = random.new(seed)
+  for _ in 0..500 {
+    written = draw(edit rng)
+    stem = Written { ..written, parts: written.parts[..written.end], extension: "" }.name()
+    letters = pick(edit rng, ["st", "ND", "rd", "TH", "e", "de", "er"])
+    rest = pick(edit rng, ["", "2", "02", "_15", "130", "_Jan"])
+    name = stem + letters + rest
+    if lists(stem + "xy" + rest, written.date) {
+      expect (name, lists(name, written.date)) == (name, true)
+    }
+  }
+}
