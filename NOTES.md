@@ -45,7 +45,8 @@
 - Months' names are known in English, French, German, Spanish, Italian, Portuguese and Dutch, but
   abbreviations only in English.
 - Beside a month's name, a number with an ordinal's ending (`3rd`, `1er`, `2e`, `1º`) is the day, and
-  the links in `3rd of April` and `3 de abril de 2011` are passed over.
+  the links in `3rd of April` and `3 de abril de 2011` are passed over. After a month, the number
+  may still be a year, as in `30Apr11ST02`, unless a four-digit year follows.
 - A time with colons may come before a four-digit year, as in `Apr 4 10:30:00 UTC 2011`.
 - An extension is up to five letters and digits. It starts with a letter, apart from `.3gp`, its kin
   and `.7z`, and isn't a month and a number, as in `3.Apr11`.

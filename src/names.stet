@@ -166,17 +166,13 @@ fn without_inner_time(take tokens: List<Token>) -> List<Token> {
   hour = minutes - 1
   follows_day = (has_month(tokens, hour - 2) and has_short_number(tokens, hour - 1))
     or (has_short_number(tokens, hour - 2) and has_month(tokens, hour - 1))
-  if not follows_day or not has_short_number(tokens, hour) or tokens[hour].gap is "" {
-    return tokens
-  }
+  is_time = has_short_number(tokens, hour) and tokens[minutes].follows_hour()
+  if not follows_day or not is_time or tokens[hour].gap is "" { return tokens }
 
   rest = tokens[minutes..].find_where(
     token => token.is_number() and token.gap is not ":" | " +" | " -"
   ) else return tokens
-  if tokens[minutes + rest].field()?.form == :four_digits {
-    tokens.remove_range(hour, minutes + rest)
-  }
-
+  if has_form(tokens, minutes + rest, :four_digits) { tokens.remove_range(hour, minutes + rest) }
   tokens
 }
 
@@ -198,9 +194,13 @@ fn without_little_words(words: [Token]) -> List<Token> {
   for at, word in words {
     is_link = links_day_to_month(words, at)
       or (has_word(words, at, ["de", "del"]) and links_day_to_month(words, at - 2))
-    if not is_link and not ends_ordinal(words, at) {
-      tokens.push(Token { ..word, is_ordinal: ends_ordinal(words, at + 1) })
-    }
+    if is_link or ends_ordinal(words, at) { continue }
+
+    // The 11 of 30Apr11ST02 may be a day, but it may still be a year.
+    is_ordinal = ends_ordinal(words, at + 1)
+      and (has_form(words, at + 2, :four_digits)
+        or not (has_month(words, at - 1) or has_month(words, at - 2)))
+    tokens.push(Token { ..word, is_ordinal })
   }
 
   tokens
@@ -213,7 +213,12 @@ fn ends_ordinal(words: [Token], at: Int) -> Bool {
     return has_word(words, at, ordinal_endings)
   }
 
-  has_word(words, at, english_endings) and has_month(words, at - 2) and has_number(words, at + 1)
+  if not has_word(words, at, english_endings) or not has_month(words, at - 2) { return false }
+
+  // A short number that's tied to the letters, as in 30-Apr-11ST02, is part of a code.
+  has_form(words, at + 1, :four_digits)
+    or (has_form(words, at + 1, :two_digits)
+      and distance(words[at + 1].gap) >= distance(words[at - 1].gap))
 }
 
 fn links_day_to_month(words: [Token], at: Int) -> Bool {
@@ -227,15 +232,15 @@ fn has_word(words: [Token], at: Int, choices: [Text]) -> Bool {
   words.get(at) is some(word) and choices.any(choice => word.text.equals_no_case_ascii(choice))
 }
 
-fn has_number(words: [Token], at: Int) -> Bool { words.get(at) is some(word) and word.is_number() }
+fn has_form(words: [Token], at: Int, form: Form) -> Bool {
+  words.get(at) is some(word) and field_of(word.text)?.form == form
+}
 
 fn has_short_number(words: [Token], at: Int) -> Bool {
-  has_number(words, at) and words[at].text.size <= 2
+  words.get(at) is some(word) and word.is_number() and word.text.size <= 2
 }
 
-fn has_month(words: [Token], at: Int) -> Bool {
-  words.get(at) is some(word) and month_of(word.text) is not none
-}
+fn has_month(words: [Token], at: Int) -> Bool { has_form(words, at, :month_name) }
 
 // In English, French, German, Spanish, Italian, Portuguese and Dutch. Only English is abbreviated,
 // since short forms such as "set" and "out" are ordinary words in a trap record's name.
@@ -320,11 +325,16 @@ fn separated_window(tokens: [Token], start: Size) -> Window? {
     return none
   }
 
-  stamp = try if_shaped(Stamp {
-    first: try first.field(),
-    second: try second.field(),
-    third: try third.field(),
-  })
+  // An ordinal only counts as one in a date that names its month.
+  stamp = try if is_numeric {
+    stamp_of(first.text, second.text, third.text)
+  } else {
+    if_shaped(Stamp {
+      first: try first.field(),
+      second: try second.field(),
+      third: try third.field(),
+    })
+  }
 
   separator = if distance(second.gap) >= distance(third.gap) { second.gap } else { third.gap }
   Window { start, end: start + 3, stamp, separator }

@@ -358,15 +358,20 @@ test "an extension, or the lack of one, changes neither a name's dates nor its s
 }
 
 test "a code after a date loses it no more than any other letters would" (seed: u32) {
-  var rng = random.new(seed)
+  var rng = random.new(seed), lost = List<Text>()
   for _ in 0..500 {
     written = draw(edit rng)
     stem = Written { ..written, parts: written.parts[..written.end], extension: "" }.name()
     letters = pick(edit rng, ["st", "ND", "rd", "TH", "e", "de", "er"])
     rest = pick(edit rng, ["", "2", "02", "_15", "130", "_Jan"])
     name = stem + letters + rest
-    if lists(stem + "xy" + rest, written.date) {
-      expect (name, lists(name, written.date)) == (name, true)
+
+    // t_7.11_Jan_03rd_15 has a tighter date in it, just as t_7.11_Jan_03_15 has.
+    if rest == "_15" and not lists(stem + rest, written.date) { continue }
+    if lists(stem + "xy" + rest, written.date) and not lists(name, written.date) {
+      lost.push("{written.date} in {name}")
     }
   }
+
+  expect lost == []
 }
