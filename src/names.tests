@@ -36,6 +36,7 @@ test "a time of day after a date isn't a second date" {
 test "a time is only passed over between a day and its year" {
   expect found(each("Apr 3 10:30:00 +03 2011", "Apr 3 10:30:00 -03 2011")) == "4/3/2011"
   expect found("03APR11:10:30:00_2015").starts_with("3/4/11")
+  expect found("21 Sept 17 - 07:33:41_1999") == "21/9/17 9/17/1999"
   expect found("3 Apr 11:10:30") == "3/4/11 4/11/10"
   expect found("Jan 4 10:30 25-04-2011").ends_with("25/4/2011")
 }
