@@ -172,7 +172,11 @@ fn without_inner_time(take tokens: List<Token>) -> List<Token> {
   rest = tokens[minutes..].find_where(
     token => token.is_number() and token.gap is not ":" | " +" | " -"
   ) else return tokens
-  if has_form(tokens, minutes + rest, :four_digits) { tokens.remove_range(hour, minutes + rest) }
+  if not has_form(tokens, minutes + rest, :four_digits) { return tokens }
+
+  // The year isn't tied to the day, which may yet be the end of another date.
+  tokens[minutes + rest].gap = " "
+  tokens.remove_range(hour, minutes + rest)
   tokens
 }
 
