@@ -4,12 +4,26 @@
 - **Which numbers are the date, when one name could be written for two?** Where a common way of naming
   files would otherwise always be in doubt, the common meaning is taken, and the other isn't listed.
   So rule 2 doesn't hold for a date that's written exactly like one of these, and such a file can be
-  misdated by name. Listing both would be safe, but would leave many more files to open.
-  - A tighter date: `fox03-04-11-07` is read like `trap07-03-04-11`, and `trap-2-14-2011_04_03` like
-    `25-04-2011_10_30`.
+  misdated with no warning, as can its whole series. The true date is then refused as an answer.
+  Listing both would be safe, but would leave many more files to open.
+  - A tighter date: `fox03-04-11-07` is read like `trap07-03-04-11`, `trap-2-14-2011_04_03` like
+    `25-04-2011_10_30`, and the name in `Jan25-04-99` as January.
   - A year and a counter: `t_2011_03_04_11` is 2011-03-04, and not trap 2011.
-  - A time of day: `t_07_03_04_11_10_30` ends in 11:10:30, and not in 10:30.
+  - A time of day: `t_07_03_04_11_10_30` ends in 11:10:30, and not in 10:30. The date in
+    `10-30-00_03-04-11` or `SN120312_030411` is taken for 03:04:11.
   - A camera's counter: `IMG_030411` has no date.
+- **Which other ways of writing a date should be read?** `25. 4. 2011`, `25 Okt 2011`, `2011年4月3日` and
+  `20110403103000` have no date, and a time beside one can be taken for it. Other numbers beside a
+  month's name can be too: `trap 7 April 2011` is 7 April, and `Apr 25-26 2011` is in 2026.
+- **Which century, if the period is longer than one?** A two-digit year is only read in the hundred
+  years that end with `--until`. So with `--until 2099-12-31`, `30-04-99` is in 2099, and 1999 isn't
+  listed. Both could be listed, or such a period refused.
+- **Do files with no date show a copy?** They're taken not to, since a card of IMG_0001.jpg may well
+  be saved with that day's sheet. So a copy goes unnoticed if all its dated files look recent, and
+  each series in it has one visit.
+- **What's a series, and a visit, while the date's place is in doubt?** The numbers that may be labels
+  are kept apart. So `03_04_11_1` and `10_04_11_1` are two series, and most such files stay undecided.
+  And `03_04_2011_09_15` and `03_04_2011_10_15` are two visits, which can outvote another.
 - **Who shares a habit?** The spec says "seem to". By default a series is narrow: one folder, one
   wording, one trap number. A series that's too narrow leaves a doubt open, while one that's too
   wide gives a wrong date, so widening it is the user's choice.
@@ -67,7 +81,8 @@
 **Series**
 - Case, punctuation outside the date, the extension, a camera's counter, and numbers that trail the
   date or a label after it don't separate series. So `03-04-11_7` and `03-04-11_8` are one series.
-- Nor do the numbers around a year that two dates share, since either pair may be the day and month.
+  But a number that could be either a label or part of the date does, as the 03 of `03_04_11_7`.
+- The numbers around a year that two dates share don't, since either pair may be the day and month.
 - An impossible date is in no series, and says nothing about its neighbors.
 - If no one habit fits all of a series' names and answers, it's mixed. Then only files with the very
   same written date inform each other.

@@ -38,10 +38,14 @@ wrong option, folder or answer, and with 3 if output was lost.
 ## How it decides
 
 A date is three numbers (`03-04-11`, `3.4.2011`, `2011_04_03`), six or eight digits, or two numbers
-and a month's name. It's read day first, month first and year first. A series is the names in one
-folder that have the same words, trap numbers and date layout. Where the date could be in
-several places, as in `trap_2_14_2011_04_03`, each is read. But a date that's written exactly like a
-commoner kind of name can be missed: NOTES.md begins with those. The index gives each date's basis:
+and a month's name (`3rd April 11`, `3 de abril de 2011`). It's read day first, month first and year
+first. A series is the names in one folder that have the same words, trap numbers and date layout.
+Where the date could be in several places, as in `trap_2_14_2011_04_03`, each is read. But a date
+that's written exactly like a commoner kind of name can be missed, and **its files misdated with no
+warning**: `trap_07_03_04_11_10_30` is taken for 07_03_04 at 11:10:30. NOTES.md begins with those,
+so look for them in your archive.
+
+The index gives each date's basis:
 
 | Basis | Meaning |
 |-|-|
@@ -60,7 +64,8 @@ they misdate fewer than 1 in 500 of the doubtful files. NOTES.md has the exact t
 
 **Proved of the index's rows,** for any files that were listed, and any fields found in their names:
 - Each file has exactly one row, and there are no others.
-- A row lists every reading of its own file's name that's a real date in the period, and no other.
+- A row lists every reading of its own file's name that's a real date in the period, and no other. A
+  two-digit year is only tried in the hundred years that end with `--until`.
 - A row's date is one of those readings. A name with only one date gets it, and an answered file gets
   its own answer, whatever the rhythm and the file times say.
 
@@ -71,8 +76,8 @@ contradicts another, isn't a reading of its file's name, or names none of the fi
 - A habit is dropped only if a name or an answer rules it out, or a clue favors another over it.
 - Two habits with the same rhythm and file-time scores are kept or dropped together, and a file
   isn't dated while two kept habits disagree about it.
-- A habit's file-time score counts each visit once, and is the same as if the files whose times are
-  marked as flattened weren't there.
+- A habit's file-time score counts each visit once, and takes nothing from the times that are marked
+  as flattened.
 
 **Proved of a name:** once three fields that end in a four-digit year have been found, they aren't
 passed over as labels, counters or a time. Nor are three that begin with one, unless the punctuation
@@ -80,9 +85,11 @@ ties them to something else.
 
 The proofs cover runs that finish, and don't rule out a crash. What comes before and after them is
 **only tested:**
-- Finding the fields in a name. Known dates are written among labels, counters and times of day, and
-  have to be among the readings, apart from the four lookalikes in NOTES.md.
-- Which times are marked as flattened, which is compared with a plain model.
+- Finding the fields in a name. Known dates are written after labels, and before counters and times of
+  day, and have to be among the readings, apart from the four kinds of lookalike in NOTES.md. So do
+  dates with ordinals, and those from `date`. Accents, dashes and extensions mustn't change them.
+- Which times are marked as flattened, which is compared with a plain model, and which files are of
+  one visit.
 - Sorting names into series, scoring rhythms, and how large a lead counts. Swapping every day and
   month mustn't change a date, and a series that's its own mirror image has to stay undecided.
 - The files to open, and the number that each promises to settle. These are compared with trying
