@@ -9,7 +9,7 @@ pub data Rhythm {
   interval: Days?,  // the usual interval
   median_gap: Days?,
   is_steady: Bool,
-  is_close: Bool,  // the visits are close together, and nobody has said that they shouldn't be
+  may_be_close: Bool = true,  // the user hasn't said that visits are far apart
 }
 
 // Visits seven years apart are regular, but they're what weekly visits look like when the day is
@@ -28,17 +28,13 @@ pub fn Rhythm.of(dates: [Date], stated: Days?) -> Rhythm {
   gaps = sorted_gaps(dates)
   beats = if stated is some(interval) { gaps_near(gaps, interval) } else { commonest_gaps(gaps) }
   fewest = if stated is none { fewest_gaps } else { fewest_gaps_at_stated_interval }
-  may_be_close = (stated else close_gap) <= close_gap
   Rhythm {
     gaps: gaps.size,
     on_beat: beats.size,
     interval: stated else median(beats),
     median_gap: median(gaps),
     is_steady: beats.size >= fewest and 3 * beats.size >= 2 * gaps.size,
-    is_close: gaps.size >= fewest_gaps
-      and median(gaps) is some(gap)
-      and gap <= close_gap
-      and may_be_close,
+    may_be_close: (stated else close_gap) <= close_gap,
   }
 }
 
@@ -48,7 +44,11 @@ pub fn Rhythm.is_clearly_better(self, other: Rhythm) -> Bool {
   claim if self == other { not result }
 
   if other.is_steady { return false }
-  (@is_steady and @on_beat >= 2 * other.on_beat) or (@is_close and other.is_scattered())
+  (@is_steady and @on_beat >= 2 * other.on_beat) or (@is_close() and other.is_scattered())
+}
+
+fn Rhythm.is_close(self) -> Bool {
+  @may_be_close and @gaps >= fewest_gaps and @median_gap is some(gap) and gap <= close_gap
 }
 
 fn Rhythm.is_scattered(self) -> Bool { @median_gap is some(gap) and gap > scattered_gap }

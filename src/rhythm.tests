@@ -11,7 +11,7 @@ fn with_gaps(gaps: [Int], stated: Days? = none) -> Rhythm {
 
 test "a rhythm survives early, late and missed visits" {
   expect with_gaps([7, 6, 8, 14, 7, 0])
-    == Rhythm { gaps: 5, on_beat: 4, interval: 7, median_gap: 7, is_steady: true, is_close: true }
+    == Rhythm { gaps: 5, on_beat: 4, interval: 7, median_gap: 7, is_steady: true }
   expect with_gaps([31, 28, 35, 26]).is_steady
   expect with_gaps([365, 366, 365]).is_steady
 }
