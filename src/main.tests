@@ -100,6 +100,55 @@ test "answers come from any number of sheets" with scenarios {
   })
 }
 
+test "an answer moves the date in the names alike to its own, and no others" with scenarios {
+  paths = [
+    "bo/trap_07_03_04_11_10_30.csv",
+    "bo/trap_07_25_04_11_09_15.csv",
+    "bo/trap_08_05_06_11_10_30.csv",
+    "cy/trap_25_04_11_10_30_00.csv",
+  ]
+  with_archive(paths, () => {
+    write_file("s.csv", "file,date\nbo/trap_07_03_04_11_10_30.csv,2011-04-03\n")
+    expect run("index traps --answers s.csv") == CommandResult {
+      stdout: """
+        date,file,basis,still_possible,readings,series
+        2011-04-03,bo/trap_07_03_04_11_10_30.csv,answer,,DMY 2011-04-03 | MDY 2011-03-04 | YMD 2003-04-11,bo/trap 07 NN_NN_NN
+        2011-04-25,bo/trap_07_25_04_11_09_15.csv,neighbors,,DMY 2011-04-25 | YMD 2025-04-11,bo/trap 07 NN_NN_NN
+        ,bo/trap_08_05_06_11_10_30.csv,undecided,2011-06-05 | 2011-05-06 | 2005-06-11,DMY 2011-06-05 | MDY 2011-05-06 | YMD 2005-06-11,bo/trap 08 NN_NN_NN
+        ,cy/trap_25_04_11_10_30_00.csv,undecided,2011-04-25 | 2025-04-11,DMY 2011-04-25 | YMD 2025-04-11,cy/trap NN_NN_NN
+
+        """,
+    }
+  })
+}
+
+test "an answer finds a date that was taken for a label or a counter" with scenarios {
+  paths = [
+    "fi/fox25-04-11-1.csv",
+    "fi/Fox02-05-11-12.jpg",
+    "gu/IMG_030411.jpg",
+    "gu/IMG_050611.jpg",
+    "gu/IMG_0001.jpg",
+  ]
+  with_archive(paths, () => {
+    write_file(
+      "s.csv",
+      "file,date\nfi/fox25-04-11-1.csv,2011-04-25\ngu/IMG_030411.jpg,2011-03-04\n",
+    )
+    expect run("index traps --answers s.csv") == CommandResult {
+      stdout: """
+        date,file,basis,still_possible,readings,series
+        2011-03-04,gu/IMG_030411.jpg,answer,,DMY 2011-04-03 | MDY 2011-03-04 | YMD 2003-04-11,gu/img NNNNNN
+        2011-04-25,fi/fox25-04-11-1.csv,answer,,DMY 2011-04-25 | YMD 2025-04-11,fi/fox NN-NN-NN
+        2011-05-02,fi/Fox02-05-11-12.jpg,neighbors,,DMY 2011-05-02 | MDY 2011-02-05 | YMD 2002-05-11,fi/fox NN-NN-NN
+        2011-05-06,gu/IMG_050611.jpg,neighbors,,DMY 2011-06-05 | MDY 2011-05-06 | YMD 2005-06-11,gu/img NNNNNN
+        ,gu/IMG_0001.jpg,no date,,,
+
+        """,
+    }
+  })
+}
+
 test "the sheet of files to open comes back as answers" with scenarios {
   with_archive(["=a, b/03-04-11", "=a, b/05-06-11", "c/03-04-2011"], () => {
     sheet = run("ask traps -n 1").stdout
