@@ -3,7 +3,9 @@
 import random { Rng }
 import time { Date }
 import unicode
-import ./helpers { copied, on, usual_period }
+import ./answers { Answer }
+import ./helpers { copied, on, survey_of, usual_period }
+import ./index
 import ./names
 import ./readings { Order }
 import ./records { Record }
@@ -111,10 +113,15 @@ fn add_time(edit parts: List<Part>, edit rng: Rng, usual: Str) {
   }
 }
 
-fn draw(edit rng: Rng) -> Written {
+fn draw_date(edit rng: Rng) -> Date {
   (first, last) = (usual_period().from.day_number(), usual_period().until.day_number())
   days_ago = rng.below(if rng.below(4) == 0 { last - first + 1 } else { 10_000 })
-  date = Date.from_day_number(last - days_ago)
+  Date.from_day_number(last - days_ago)
+}
+
+fn draw(edit rng: Rng) -> Written { draw_name_for(draw_date(edit rng), edit rng) }
+
+fn draw_name_for(date: Date, edit rng: Rng) -> Written {
   has_full_year = rng.below(2) == 0
   usual = pick(edit rng, ["_", "_", "-", ".", " "])
   separator = pick(edit rng, [usual, usual, usual, "", "-", ".", "_"])
@@ -257,6 +264,51 @@ test "a lookalike is taken for what NOTES.md says" {
   )
   expect lists(name, on(date))
   expect names.stamps_in(name).size == 1
+}
+
+test "an opened file is believed, whatever name its date is written in" (seed: u32) {
+  var rng = random.new(seed), refused = List<Text>()
+  for _ in 0..200 {
+    written = draw(edit rng)
+    answer = Answer { file: written.name(), date: written.date }
+    survey = survey_of(copied([answer.file]), [answer]) catch e {
+      refused.push(e.message)
+      continue
+    }
+
+    expect index.rows(survey).map(row => row.date) == [written.date]
+  }
+
+  expect refused == []
+}
+
+fn rows_by_file(paths: [Text], known: [Answer]) -> Map<Text, index.Row> {
+  rows = index.rows(survey_of(copied(paths.map(path => path[..])), known))
+  Map.of(rows, row => (copy row.file, copy row))
+}
+
+test "an answer corrects the names that were written the same way, and no others" (seed: u32) {
+  var rng = random.new(seed)
+  for _ in 0..200 {
+    // A month's name is a word, so both dates are in one month.
+    (date, other, style) = (draw_date(edit rng), draw_date(edit rng), rng.below(1_000_000))
+    other_date = Date.of(min(other.year, 2026), date.month, other.day) else continue
+    var (first_hand, second_hand) = (random.new(style), random.new(style))
+    name = draw_name_for(date, edit first_hand).name()
+    alike = Written { ..draw_name_for(other_date, edit second_hand), extension: ".wav" }.name()
+      .upper_ascii()
+    strangers: List<Text> = ["a/{name}", "x {name}", "({name}"]
+    paths = [name, alike] + strangers
+    before = rows_by_file(paths, [])
+    after = rows_by_file(paths, [Answer { file: name, date }])
+    if lists(name, date) {
+      expect after[alike].readings == before[alike].readings
+    } else {
+      expect (alike, after[alike].readings.any(each => each.date == other_date)) == (alike, true)
+    }
+
+    for path in strangers { expect after[path].readings == before[path].readings }
+  }
 }
 
 // A habit names a place in the name, which has to mean the same throughout a series.
