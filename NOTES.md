@@ -1,17 +1,6 @@
 # Notes
 
 ## Open questions about the spec
-- **Which numbers are the date, when one name could be written for two?** Where a common way of naming
-  files would otherwise always be in doubt, the common meaning is taken, and the other isn't listed.
-  So rule 2 doesn't hold for a date that's written exactly like one of these, and such a file can be
-  misdated with no warning, as can its whole series. The true date is then refused as an answer.
-  Listing both would be safe, but would leave many more files to open.
-  - A tighter date: `fox03-04-11-07` is read like `trap07-03-04-11`, `trap-2-14-2011_04_03` like
-    `25-04-2011_10_30`, and the name in `Jan25-04-99` as January.
-  - A year and a counter: `t_2011_03_04_11` is 2011-03-04, and not trap 2011.
-  - A time of day: `t_07_03_04_11_10_30` ends in 11:10:30, and not in 10:30. The date in
-    `10-30-00_03-04-11` or `SN120312_030411` is taken for 03:04:11.
-  - A camera's counter: `IMG_030411` has no date.
 - **Which other ways of writing a date should be read?** `25. 4. 2011`, `25 Okt 2011`, `2011年4月3日` and
   `20110403103000` have no date, and a time beside one can be taken for it. Other numbers beside a
   month's name can be too: `trap 7 April 2011` is 7 April, and `Apr 25-26 2011` is in 2026.
@@ -35,13 +24,15 @@
   a tie too.
 
 ## Rules that must always hold
-1. Every date that a file is given is a real calendar date, and a valid reading of its name.
-2. No valid reading of a date is left off its list.
+1. Every date that a file is given is a real calendar date that its name spells.
+2. No valid reading of a date is left off its list, except at a place that's passed over as below.
 3. A name that can be read only one way gets that date, whatever the file times say.
 4. A series that fits two habits equally well stays undecided.
 5. Times that were flattened by copying count for nothing.
 6. Opening a file that the survey chose settles at least as many doubts as it promised.
 7. The survey changes nothing in the archive, and loses no record from the index without saying so.
+8. An answer that's accepted is that file's date.
+9. An answer never changes which numbers are read in a name that isn't alike to its own.
 
 ## Other rules
 **Files**
@@ -77,6 +68,23 @@
   read. Otherwise, numbers after a date with such a year aren't tried as part of it, unless the year
   could be a counter, because it follows a camera's word or is tied to a label.
 - A month's name may run into a day and a four-digit year, as in `Apr032011`.
+- So the first guess misses a date that's written exactly like one of these *lookalikes*:
+  - A tighter date: `fox03-04-11-07` is read like `trap07-03-04-11`, `trap-2-14-2011_04_03` like
+    `25-04-2011_10_30`, and the name in `Jan25-04-99` as January.
+  - A year and a counter: `t_2011_03_04_11` is 2011-03-04, and not trap 2011.
+  - A time of day: `t_07_03_04_11_10_30` ends in 11:10:30, and not in 10:30. The date in
+    `10-30-00_03-04-11` or `SN120312_030411` is taken for 03:04:11.
+  - A camera's counter: `IMG_030411` has no date.
+
+**Moving a date**
+- A *place* is any part of a name that's written like a date, even one that's passed over as a label, a
+  counter or a time. A time with colons isn't one. It's known by the word or number at which it starts.
+- Names are *alike* if they're in one folder and differ only in their numbers, case and extension,
+  however their accents and punctuation were typed. A month's name and an ordinal's ending are words.
+- If an answer isn't among the readings of its file's first guess, all the names alike to it are read
+  at just the places that spell every answer given for them. Numbers before the date are then labels,
+  apart from a camera's counter, and those straight after it are counters.
+- If no place spells all those answers, the run stops with 2, and names one of the files.
 
 **Series**
 - Case, punctuation outside the date, the extension, a camera's counter, and numbers that trail the
@@ -111,5 +119,5 @@
   the worst case among the dates listed as still possible. An empty file is chosen last.
 - An answer can put a file back in doubt, if it rules out the habit whose clue had dated that file.
   `settles` doesn't subtract those.
-- An answer may be any reading of the name, even one that a clue had put out. One that isn't a reading,
-  contradicts another for that file, or names no file with a readable date stops the run.
+- An answer may be any reading of the name, even one that a clue had put out. One that no place in
+  the name spells, contradicts another for that file, or names no file stops the run.

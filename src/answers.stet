@@ -42,7 +42,9 @@ pub fn apply(answers: [Answer], edit records: [Record]) {
   proved require every record in records { record.answer is none }
 
   claim every at, record in records {
-    record.file == (old records)[at].file and record.period == (old records)[at].period
+    record.file == (old records)[at].file
+      and record.period == (old records)[at].period
+      and record.moved_to == (old records)[at].moved_to
   }
 
   // Each record gets its own answer and no other, and no answer goes unused.
@@ -115,4 +117,4 @@ fn by_file(answers: [Answer]) -> Map<Text, Date> {
   dates
 }
 
-fn refusal(file: Str, reason: Str) -> BadAnswer { BadAnswer { message: "{file}: {reason}" } }
+pub fn refusal(file: Str, reason: Str) -> BadAnswer { BadAnswer { message: "{file}: {reason}" } }

@@ -17,7 +17,7 @@ pub fn name_of(path: Str) -> Str { path.cut_last('/').1 else path }
 pub fn File.name(self) -> Str { name_of(@path) }
 
 // This ends in a slash, unless the file is at the archive's top.
-pub fn File.folder(self) -> Str { @path.trim_suffix(@name()) }
+pub fn folder_of(path: Str) -> Str { path.trim_suffix(name_of(path)) }
 
 // Lists the regular files below `top`, apart from hidden ones. No link below it is followed.
 pub fn list(top: Path) -> Listing {

@@ -5,6 +5,7 @@ import ./answers { Answer }
 import ./archive { File, name_of }
 import ./evidence { habits_of, leaders }
 import ./groups { Group }
+import ./moves { Moves }
 import ./names { stamps_in }
 import ./readings { Reading, is_valid }
 import ./records { Record, count_at }
@@ -44,12 +45,12 @@ pub fn of(files: [File], known: [Answer], settings: Settings) -> List<Row> {
     }
   }
 
-  // A row lists just the valid readings of its own file's name.
+  // A row lists just the valid readings of its own file's name, where the answers put its date.
   claim if succeeds {
-    every each in result {
+    Moves(known, settings.period) returns moves and every each in result {
       every reading: Reading {
         each.readings.has(reading)
-          == is_valid(reading, stamps_in(name_of(each.file)), settings.period)
+          == is_valid(reading, stamps_in(name_of(each.file), moves.of(each.file)), settings.period)
       }
     }
   }

@@ -149,6 +149,15 @@ test "an answer finds a date that was taken for a label or a counter" with scena
   })
 }
 
+test "answers that no one place spells stop the run" with scenarios {
+  with_archive(["fox25-04-11-1.csv", "fox02-05-11-12.csv"], () => {
+    write_file("s.csv", "file,date\nfox25-04-11-1.csv,2011-04-25\nfox02-05-11-12.csv,2012-11-05\n")
+    outcome = run("index traps --answers s.csv")
+    expect outcome is CommandResult { exit_code: 2, stdout: "", .. }
+    expect outcome.stderr.starts_with("dayfirst: fox02-05-11-12.csv: no one place spells")
+  })
+}
+
 test "the sheet of files to open comes back as answers" with scenarios {
   with_archive(["=a, b/03-04-11", "=a, b/05-06-11", "c/03-04-2011"], () => {
     sheet = run("ask traps -n 1").stdout

@@ -4,8 +4,12 @@ import time { Date }
 import unicode
 import ./readings { Field, FieldValue, Form, Order, Period, Stamp, readings_of }
 
+// Where a date starts, counted in a name's words and numbers. They're counted before any is left
+// out, so a place means the same in all the names that have one outline.
+pub data Place { word: Size }
+
 // A run of digits or of letters. `gap` is the punctuation before it.
-type Token { text: Str, gap: Str, is_ordinal: Bool = false }
+type Token { text: Str, gap: Str, place: Place, is_ordinal: Bool = false }
 
 // The tokens from `start` up to `end`, which look like a date.
 type Window { start: Size, end: Size, stamp: Stamp, separator: Str }
@@ -20,9 +24,32 @@ const this_century = Period {
   until: Date { year: 2099, month: 12, day: 31 },
 }
 
-pub fn stamps_in(name: Str) -> List<Stamp> {
+// Reads the name at the places that an answer has moved its date to, or else at the likely ones.
+pub fn stamps_in(name: Str, moved_to: List<Place>? = none) -> List<Stamp> {
   plain = plainly_typed(name)
-  date_windows(tokens_of(without_extension(plain))).map(window => window.stamp)
+  date_windows(tokens_of(without_extension(plain)), moved_to).map(window => window.stamp)
+}
+
+// Lists all that's written like a date, even if it's more likely a label, a counter or a time.
+pub fn places_in(name: Str) -> List<(Place, Stamp)> {
+  plain = plainly_typed(name)
+  tokens = tokens_of(without_extension(plain))
+  all_windows(tokens).map(window => (tokens[window.start].place, window.stamp))
+}
+
+// Returns the name in lower case and without its extension, with a 0 for each number.
+pub fn outline_of(name: Str) -> Text {
+  plain = plainly_typed(name)
+  var outline = ""
+  for c in without_extension(plain).chars {
+    if not c.is_digit() {
+      outline.push_char(c)
+    } else if not outline.ends_with("0") {
+      outline.push('0')
+    }
+  }
+
+  unicode.lower(outline)
 }
 
 // What two names in a folder must have in common to be in one series.
@@ -30,10 +57,10 @@ pub type Grouping = wording | folder
 
 // Returns what's left of a name without its dates' values, its counters and its punctuation, such
 // as "trap 7 NN-NN-NN". A number that may or may not be part of the date is marked with a "?".
-pub fn pattern_of(name: Str, grouping: Grouping) -> Text {
+pub fn pattern_of(name: Str, grouping: Grouping, moved_to: List<Place>? = none) -> Text {
   plain = plainly_typed(name)
   tokens = tokens_of(without_extension(plain))
-  windows = date_windows(tokens)
+  windows = date_windows(tokens, moved_to)
   var parts = List<Text>(), at = 0, is_after_date = false, takes_label = true
   while at < tokens.size {
     token = tokens[at]
@@ -150,7 +177,8 @@ fn tokens_of(stem: Str) -> List<Token> {
     if follows_digit and ending_before_month(stem[start..end]) is some(size) { end = start + size }
 
     if kind is not :punctuation {
-      tokens.push(Token { text: stem[start..end], gap: stem[gap_start..start] })
+      place = Place { word: tokens.size }
+      tokens.push(Token { text: stem[start..end], gap: stem[gap_start..start], place })
       gap_start = end
     }
 
@@ -344,13 +372,10 @@ fn separated_window(tokens: [Token], start: Size) -> Window? {
   Window { start, end: start + 3, stamp, separator }
 }
 
-// Six or eight digits are a date only if they make one, since most such numbers are ids. Six that
-// start with 00 or follow a camera's word are a counter.
+// Six or eight digits are a date only if they make one, since most such numbers are ids.
 fn compact_window(tokens: [Token], start: Size) -> Window? {
   digits = tokens[start].text
   if not tokens[start].is_number() { return month_and_digits(tokens, start) }
-  if digits.starts_with("00") { return none }
-  if digits.size == 6 and follows_camera_word(tokens, start) { return none }
   layouts = match digits.size {
     6 => [stamp_of(digits[..2], digits[2..4], digits[4..]), none]
     8 => [
@@ -377,7 +402,7 @@ fn month_and_digits(tokens: [Token], start: Size) -> Window? {
   Window { start, end: start + 2, stamp, separator: "" }
 }
 
-fn date_windows(tokens: [Token]) -> List<Window> {
+fn all_windows(tokens: [Token]) -> List<Window> {
   var all = List<Window>()
   for start in 0..tokens.size {
     if (separated_window(tokens, start) else compact_window(tokens, start)) is some(window) {
@@ -385,7 +410,25 @@ fn date_windows(tokens: [Token]) -> List<Window> {
     }
   }
 
+  all
+}
+
+fn date_windows(tokens: [Token], moved_to: List<Place>?) -> List<Window> {
+  var all = all_windows(tokens)
+  if moved_to is some(places) {
+    return all.filter(window => places.has(tokens[window.start].place))
+  }
+
+  all.retain(window => not is_counter(tokens, window.start))
   likely_dates(all, tokens)
+}
+
+// Six digits are taken for a counter if they start with 00 or follow a camera's word.
+fn is_counter(tokens: [Token], at: Size) -> Bool {
+  digits = tokens[at].text
+  digits.size == 6
+    and tokens[at].is_number()
+    and (digits.starts_with("00") or follows_camera_word(tokens, at))
 }
 
 // Leaves out the windows that are better explained as labels, counters or times of day.

@@ -1,30 +1,31 @@
 // A file, with every valid reading of its name.
 import time { Date }
 import ./archive { File }
-import ./names
+import ./names { Place }
 import ./readings { FieldValue, Habit, Period, Reading, Stamp, is_valid, readings_of }
 
 pub type Record {
   pub readonly file: File,
+  pub readonly moved_to: List<Place>?,  // where its name is read, if an answer has moved its date
   pub readonly stamps: List<Stamp>,
   pub readonly period: Period,
   pub readonly readings: List<Reading>,
   pub readonly answer: Date? = none,
   pub readonly is_flattened: Bool = false,  // its modification time comes from a copy
 }
-  claim @stamps == names.stamps_in(@file.name())
+  claim @stamps == names.stamps_in(@file.name(), @moved_to)
   claim every reading in @readings { is_valid(reading, @stamps, @period) }
   claim every reading: Reading {
     if is_valid(reading, @stamps, @period) { @readings.has(reading) }
   }
   claim if @answer is some(date) { @has_reading(date) }
 
-pub fn Record.new(take file: File, period: Period) -> Record {
-  claim result.file == file and result.period == period
+pub fn Record.new(take file: File, period: Period, take moved_to: List<Place>? = none) -> Record {
+  claim result.file == file and result.period == period and result.moved_to == moved_to
   claim result.answer is none and not result.is_flattened
 
-  stamps = names.stamps_in(file.name())
-  Record { readings: readings_of(stamps, period), file, stamps, period }
+  stamps = names.stamps_in(file.name(), moved_to)
+  Record { readings: readings_of(stamps, period), file, moved_to, stamps, period }
 }
 
 // Lists the habits that could have written this name.
@@ -114,7 +115,10 @@ pub spec fn count_at(records: [Record], path: Str) -> Int {
 // Says that this is one of those records, though its time may since have been marked as flattened.
 pub spec fn Record.comes_from(self, records: [Record]) -> Bool {
   any source in records {
-    source.file == @file and source.period == @period and source.answer == @answer
+    source.file == @file
+      and source.period == @period
+      and source.moved_to == @moved_to
+      and source.answer == @answer
   }
 }
 

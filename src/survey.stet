@@ -1,8 +1,9 @@
 // Sorts an archive's files into series, and settles each as far as its evidence allows.
 import ./answers { Answer, is_answer_for }
-import ./archive { File }
+import ./archive { File, folder_of }
 import ./file_times
 import ./groups { Group, shared_habits }
+import ./moves { Moves }
 import ./names { Grouping }
 import ./readings { Period }
 import ./records { Record, count_at }
@@ -53,14 +54,25 @@ pub fn Survey.new(files: [File], known: [Answer], settings: Settings) -> Survey 
     }
   }
 
-  var (readable, unread) = read_names(files, settings.period)
+  // Each name is read where the answers put its date.
+  claim if succeeds {
+    Moves(known, settings.period) returns moves
+      and (every record in result.unread { record.moved_to == moves.of(record.file.path) })
+      and every series in result.series {
+        every group in series.groups {
+          every record in group.records { record.moved_to == moves.of(record.file.path) }
+        }
+      }
+  }
+
+  var (readable, unread) = read_names(files, settings.period, Moves(known, settings.period))
   answers.apply(known, edit readable)
   file_times.mark_copies(edit readable)
   Survey { series: series_of(readable, settings), unread }
 }
 
 // Returns the records that have readings, and those that have none.
-fn read_names(files: [File], period: Period) -> (List<Record>, List<Record>) {
+fn read_names(files: [File], period: Period, moves: Moves) -> (List<Record>, List<Record>) {
   claim every path: Text {
     count_at(result.0, path) + count_at(result.1, path) == files.count(file => file.path == path)
   }
@@ -73,9 +85,12 @@ fn read_names(files: [File], period: Period) -> (List<Record>, List<Record>) {
     record.period == period and record.answer is none and record.readings.is_empty()
   }
 
+  claim every record in result.0 { record.moved_to == moves.of(record.file.path) }
+  claim every record in result.1 { record.moved_to == moves.of(record.file.path) }
+
   var readable = List<Record>(), unread = List<Record>()
   for file in files {
-    record = Record(file, period)
+    record = Record(file, period, moves.of(file.path))
     if record.readings.is_empty() { unread.push(record) } else { readable.push(record) }
   }
 
@@ -119,14 +134,14 @@ fn by_title(take readable: List<Record>, grouping: Grouping) -> Map<Text, List<R
         == count_at((old readable)[..at], path)
     }
 
-    file_under(edit sorted, title_of(record.file, grouping), record)
+    file_under(edit sorted, title_of(record, grouping), record)
   }
 
   sorted
 }
 
-fn title_of(file: File, grouping: Grouping) -> Text {
-  file.folder() + names.pattern_of(file.name(), grouping)
+fn title_of(record: Record, grouping: Grouping) -> Text {
+  folder_of(record.file.path) + names.pattern_of(record.file.name(), grouping, record.moved_to)
 }
 
 fn file_under(edit sorted: Map<Text, List<Record>>, title: Str, take record: Record) {
