@@ -143,3 +143,15 @@ test "an answer can put a file back in doubt" {
   answered = survey_of(files, [Answer { file: "11-05-11", date: on("2011-05-11") }])
   expect verdict(answered, "04-04-11") == "2011-04-04 or 2004-04-11"
 }
+
+test "a promise allows for an answer that narrows the places, and so splits a series" {
+  archive = Archive {
+    files: copied(["000403_000403", "050611_070611", "080611_090611"]),
+    settings: Settings { period: usual_period() },
+    known: [Answer { file: "000403_000403", date: on("2000-04-03") }],
+  }
+
+  [question] = questions.choose(Survey(archive.files, archive.known, archive.settings), 5)
+    else panic("one series is in doubt")
+  expect question.settles == archive.worst_case(archive.doubts()[0])
+}
