@@ -155,3 +155,57 @@ test "a promise allows for an answer that narrows the places, and so splits a se
     else panic("one series is in doubt")
   expect question.settles == archive.worst_case(archive.doubts()[0])
 }
+
+// Each layout has a name whose answer is spelled in two places that the first guess passes over.
+const doubled = [
+  ("t1 ##_##", "t1 000403_000403", "2000-04-03"),
+  ("IMG_##_IMG_##", "IMG_030411_IMG_030411", "2011-04-03"),
+  ("t_7_#_#_#_#_30", "t_7_03_04_11_03_30", "2003-04-11"),
+]
+
+// Adds names in one layout, where # is two digits and ## is six, and the answer that moves them.
+fn Archive.add_moved_names(edit self, edit rng: Rng) {
+  (layout, opened, date) = doubled[rng.below(doubled.size)]
+  folder = folders[rng.below(2)]
+  @known.push(Answer { file: "{folder}{opened}", date: on(date) })
+  var paths = Set<Text>()
+  paths.add("{folder}{opened}")
+  for _ in 0..rng.below(10) {
+    var path = "{folder}"
+    for c in layout.replace("##", "###").replace("1", "{1 + rng.below(2)}").chars {
+      path.add(if c is '#' { (3 + rng.below(3)).zero_pad(2) } else { "{c}" })
+    }
+
+    // A name that isn't alike to them may still be in their series.
+    paths.add(
+      if rng.below(5) == 0 { path.replace("t_7_", "t 7 ").replace("_30", "") } else { path }
+    )
+  }
+
+  for path in paths {
+    saved_on = Date { year: 2003 + rng.below(3), month: 3 + rng.below(3), day: 5 }
+    @files.push(File { path, modified: saved_on.start_of_day() })
+  }
+}
+
+test "promises are kept while answers move dates, until no doubt is left" (seed: u32) {
+  var rng = random.new(seed)
+  for _ in 0..3 {
+    var archive = Archive.draw(edit rng)
+    archive.add_moved_names(edit rng)
+    while not archive.doubts().is_empty() {
+      asked = questions.choose(Survey(archive.files, archive.known, archive.settings), 100)
+      expect not asked.is_empty()
+      for question in asked {
+        for date in question.dates {
+          answer = Answer { file: question.file.path, date }
+          expect archive.settled_by([answer]).size >= question.settles
+        }
+      }
+
+      sheet = fill_in(asked, edit rng)
+      expect archive.settled_by(sheet).size >= asked.sum(question => question.settles)
+      archive.known += sheet
+    }
+  }
+}
