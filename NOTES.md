@@ -117,6 +117,9 @@
 **Asking and answering**
 - A round asks about one file of each series, or of each written date in a mixed one. `settles` is
   the worst case among the dates listed as still possible. An empty file is chosen last.
+- Where answers have moved a date to several places, another can narrow them, and so change the series.
+  A file whose answer could do that only promises itself. It doesn't share a round with another such
+  file that's alike to it, or with a file that promises more than itself. The better-ranked one is asked.
 - An answer can put a file back in doubt, if it rules out the habit whose clue had dated that file.
   `settles` doesn't subtract those.
 - An answer may be any reading of the name, even one that a clue had put out. One that no place in

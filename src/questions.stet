@@ -4,12 +4,13 @@ import time { Date }
 import ./archive { File }
 import ./evidence { habits_of, narrow }
 import ./groups { Group }
+import ./moves { likeness_of }
 import ./readings { Habit }
 import ./survey { Survey }
 
 // Whichever of `dates` is found in the file, at least `settles` doubtful files get a date, counting
-// this one.
-pub data Question { file: File, dates: List<Date>, settles: Size, series: Text }
+// this one. `may_move` says that one of them would change the places at which names are read.
+pub data Question { file: File, dates: List<Date>, settles: Size, series: Text, may_move: Bool }
 
 // Returns the best question of each group that has doubts, with the best first. A second question
 // about a group is seldom needed, and which it should be depends on the first answer.
@@ -22,8 +23,27 @@ pub fn choose(survey: Survey, limit: Size) -> List<Question> {
   }
 
   best.sort_by(rank)
-  best.truncate(limit)
-  best
+  var round = without_clashes(best)
+  round.truncate(limit)
+  round
+}
+
+// An answer that moves a date can change other series' names and clues. So it shares a round only
+// with questions that promise just their own file, and with none that could move it elsewhere.
+fn without_clashes(take ranked: List<Question>) -> List<Question> {
+  var round = List<Question>(), moving = Set<Text>(), promises_others = false
+  for question in take ranked {
+    if question.may_move {
+      if promises_others or not moving.add(likeness_of(question.file.path)) { continue }
+    } else if question.settles > 1 {
+      if not moving.is_empty() { continue }
+      promises_others = true
+    }
+
+    round.push(question)
+  }
+
+  round
 }
 
 // An empty file is a last resort, since it has no date in it to find.
@@ -39,7 +59,10 @@ fn questions_about(group: Group, series: Str) -> List<Question> {
   var settled_by = Map<List<Habit>, Size>(), questions = List<Question>()
   for record in doubtful {
     dates = record.dates_under(remaining)
-    var settles = doubtful.size
+
+    // After a move, the names are sorted into series afresh, and only this file's date is certain.
+    may_move = dates.any(date => record.would_lose_a_place(date))
+    var settles = if may_move { 1 } else { doubtful.size }
     for date in dates {
       left = habits_of(narrow(group.possible.filter(fit => record.date_under(fit.habit) == date)))
       settled = settled_by.get_or_insert_by(
@@ -49,7 +72,7 @@ fn questions_about(group: Group, series: Str) -> List<Question> {
       settles = min(settles, settled)
     }
 
-    questions.push(Question { file: record.file, dates, settles, series })
+    questions.push(Question { file: record.file, dates, settles, series, may_move })
   }
 
   questions

@@ -44,6 +44,13 @@ pub fn Record.has_reading(self, date: Date) -> Bool {
   @readings.any(reading => reading.date == date)
 }
 
+// Returns whether the name's date was moved to a place that doesn't spell this answer.
+pub fn Record.would_lose_a_place(self, answer: Date) -> Bool {
+  places = @moved_to else return false
+  spelling = @readings.filter(reading => reading.date == answer)
+  Set.of(spelling.map(reading => reading.habit.position)).size < places.size
+}
+
 // Keeps the date that someone found in the file. Returns false if it isn't a reading of the name.
 pub fn Record.confirm(edit self, date: Date) -> Bool {
   claim result == (old self).has_reading(date)

@@ -209,3 +209,18 @@ test "promises are kept while answers move dates, until no doubt is left" (seed:
     }
   }
 }
+
+test "once a date has been moved to one place, its series is asked about as any other is" {
+  files = copied(["fox01-01-11-1", "fox03-04-11-1", "fox05-06-11-1", "a/3-4-2011", "a/5-6-2011"])
+  survey = survey_of(files, [Answer { file: "fox01-01-11-1", date: on("2011-01-01") }])
+  expect questions.choose(survey, 5).map(question => question.settles) == [2, 2]
+}
+
+test "a round has one file that may move the date in alike names, and no promise that it could break" {
+  paths = ["1 000403_000403", "2 050611_070611", "3 050611_070611", "a/3-4-2011"]
+  known = [Answer { file: paths[0], date: on("2000-04-03") }]
+  expect questions.choose(survey_of(copied(paths), known), 5).map(each => copy each.file.path)
+    == ["2 050611_070611", "a/3-4-2011"]
+  asked = questions.choose(survey_of(copied(paths + ["a/5-6-2011"]), known), 5)
+  expect asked.map(each => copy each.file.path) == ["a/3-4-2011"]
+}
