@@ -85,6 +85,8 @@
   at just the places that spell every answer given for them. Numbers before the date are then labels,
   apart from a camera's counter, and those straight after it are counters.
 - If no place spells all those answers, the run stops with 2, and names one of the files.
+- `report` names a file to check in a series if no answer has moved the date of any of its names. It's the
+  first, by path, in which a passed-over place spells a date in the period that isn't among its readings.
 
 **Series**
 - Case, punctuation outside the date, the extension, a camera's counter, and numbers that trail the

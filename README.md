@@ -40,10 +40,25 @@ wrong option, folder or answer, and with 3 if output was lost.
 A date is three numbers (`03-04-11`, `3.4.2011`, `2011_04_03`), six or eight digits, or two numbers
 and a month's name (`3rd April 11`, `3 de abril de 2011`). It's read day first, month first and year
 first. A series is the names in one folder that have the same words, trap numbers and date layout.
+Names such as `03_04_11_1` split into a series for each day, since the 03 could be a trap's number.
+Use `--group folder` for those.
+
 Where the date could be in several places, as in `trap_2_14_2011_04_03`, each is read. But a date
-that's written exactly like a commoner kind of name can be missed, and **its files misdated with no
-warning**: `trap_07_03_04_11_10_30` is taken for 07_03_04 at 11:10:30. NOTES.md begins with those,
-so look for them in your archive.
+that's written exactly like a commoner kind of name is passed over, and **its files can be misdated
+until you answer for one of them**: `trap_07_03_04_11_10_30` is taken for 07_03_04 at 11:10:30.
+`index` and `ask` don't warn of that, but `report` does, under the series' heading:
+
+      check fox25-04-11-1.csv: other numbers in it could be the date
+
+Open that file, and add its path and true date to a sheet of answers. If that date is spelled by the
+other numbers, they're read instead, in every name that's *alike*: in the same folder, and differing
+only in its numbers, case and extension. If the first guess was right, nothing moves and the line
+stays. Most such lines are only for a time of day or a trap's number.
+- Each folder and wording needs its own answer, and alike names can't have their dates in different
+  places. If no one place spells all their answers, the run stops.
+- An answer that the first guess spells too, as `11-11-11` often is, moves nothing. Open another file.
+- A file whose first guess is "no date" or "impossible", such as `IMG_030411`, is in no series and gets
+  no line. Look for those at the end of the index, and answer for them in the same way.
 
 The index gives each date's basis:
 

@@ -180,6 +180,25 @@ test "the report ends with the files to open" with scenarios {
   })
 }
 
+test "the report says where other numbers could be the date" with scenarios {
+  with_archive(["fi/fox25-04-11-1.csv", "gu/moth 25-04-2011.csv"], () => {
+    expect run("report traps") == CommandResult {
+      stdout: """
+        2 files: 2 dated, 0 undecided, 0 impossible, 0 with no date
+
+        fi/fox 25 NN-NN-NN (1 file): year first
+          check fox25-04-11-1.csv: other numbers in it could be the date
+          year first: fits; one visit; file times were flattened
+
+        gu/moth NN-NN-YYYY (1 file): day first
+          day first: fits; one visit; file times were flattened
+          month first: ruled out by moth 25-04-2011.csv
+
+        """,
+    }
+  })
+}
+
 test "hidden files and folders aren't records" with scenarios {
   with_archive(["._03-04-11.jpg", ".trash/03-04-11.jpg"], () => {
     expect run("index traps").stdout.lines().size == 1

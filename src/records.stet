@@ -51,6 +51,12 @@ pub fn Record.would_lose_a_place(self, answer: Date) -> Bool {
   Set.of(spelling.map(reading => reading.habit.position)).size < places.size
 }
 
+// Returns whether a place that was passed over spells a date that isn't among the readings.
+pub fn Record.spells_another_date(self) -> Bool {
+  stamps = names.places_in(@file.name()).map(((_, stamp)) => stamp)
+  readings_of(stamps, @period).any(reading => not @has_reading(reading.date))
+}
+
 // Keeps the date that someone found in the file. Returns false if it isn't a reading of the name.
 pub fn Record.confirm(edit self, date: Date) -> Bool {
   claim result == (old self).has_reading(date)

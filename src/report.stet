@@ -1,5 +1,6 @@
 // Explains a survey to a person: each series' habit and the evidence for it, and what to open next.
 import printf
+import ./archive { name_of }
 import ./evidence { Evidence }
 import ./index
 import ./questions { Question }
@@ -41,6 +42,10 @@ fn series_lines(series: Series) -> List<Text> {
   }
 
   var lines: List<Text> = ["{series.title} ({files(size)}): {conclusion}"]
+  if path_to_check(series) is some(path) {
+    lines.push("  check {name_of(path)}: other numbers in it could be the date")
+  }
+
   for position in 0..stamp_count {
     for order in Order.all {
       is_conceivable = series.groups.any(
@@ -53,6 +58,19 @@ fn series_lines(series: Series) -> List<Text> {
   }
 
   lines
+}
+
+// Returns the first file whose answer could move the series' date, unless one already has.
+fn path_to_check(series: Series) -> Text? {
+  if series.groups.any(group => group.records.any(record => record.moved_to is not none)) {
+    return none
+  }
+
+  // Each group's records are in order of path.
+  series.groups
+    .filter_map(group => group.records.first_where(record => record.spells_another_date()))
+    .map(record => copy record.file.path)
+    .min()
 }
 
 fn title(habit: Habit, stamp_count: Size) -> Text {

@@ -42,6 +42,33 @@ test "an answer that rules a habit out is named" {
   expect text(survey, []).contains("month first: ruled out by the answer for 03-04-2011\n")
 }
 
+// Lists the names that the report says to check.
+fn checks(paths: [Str], known: [Answer] = []) -> List<Text> {
+  report = text(survey_of(copied(paths), known), [])
+  report.lines().filter_map(line => line.strip_prefix("  check ")).map(rest => copy rest.cut(':').0)
+}
+
+test "the name to check is the first whose other numbers spell another date" {
+  expect checks(["a/05-04-11_09-11-12", "a/03-04-11_14-30-00", "a/04-04-11_10-11-12"])
+    == ["04-04-11_10-11-12"]
+
+  // This series is mixed, and the first of its groups has the later name.
+  expect checks(["T 04-25-2011 14-30-00", "T 25-04-2011 10-11-12", "t 04-25-2011 10-11-12"])
+    == ["T 25-04-2011 10-11-12"]
+}
+
+test "there's nothing to check if the other numbers spell no new date in the period" {
+  expect checks([each("t_07_03_04_11", "03-04-11_03-04-11", "03-04-11_10-11-35", "IMG_030411")])
+    == []
+}
+
+test "the line goes once an answer has moved the date, and stays if it fits the guess" {
+  paths = ["fox25-04-11-1", "fox02-05-11-12"]
+  expect checks(paths, [Answer { file: paths[0], date: on("2011-04-25") }]) == []
+  expect checks(paths[..1], [Answer { file: paths[0], date: on("2004-11-01") }])
+    == ["fox25-04-11-1"]
+}
+
 table Piece | text: Str {
   number    | "03"
   numbers   | "04_11_"

@@ -9,6 +9,7 @@ import ./index
 import ./names
 import ./readings { Order }
 import ./records { Record }
+import ./report
 
 // A word or a number, and the punctuation before it.
 data Part { gap: Text, text: Text }
@@ -280,6 +281,16 @@ test "an opened file is believed, whatever name its date is written in" (seed: u
   }
 
   expect refused == []
+}
+
+test "a name that has readings, but not its true date, is one to check" (seed: u32) {
+  var rng = random.new(seed)
+  for _ in 0..500 {
+    written = draw(edit rng)
+    name = written.name()
+    if dates_in(name).is_empty() or lists(name, written.date) { continue }
+    expect report.text(survey_of(copied([name])), []).contains("\n  check {name}: ")
+  }
 }
 
 fn rows_by_file(paths: [Text], known: [Answer]) -> Map<Text, index.Row> {
