@@ -36,6 +36,20 @@ test "each place where the date could be has its own readings" with scenarios {
   })
 }
 
+test "a night's catch is dated by its last day" with scenarios {
+  with_archive(["Apr 25-26 2011.csv", "May 2-3, 2011.csv", "Apr-25-26_1930.csv"], () => {
+    expect run("index traps") == CommandResult {
+      stdout: """
+        date,file,basis,still_possible,readings,series
+        2011-04-26,Apr 25-26 2011.csv,name,,MDY 2011-04-26,MONTH NN YYYY
+        2011-05-03,"May 2-3, 2011.csv",name,,MDY 2011-05-03,MONTH NN YYYY
+        2026-04-25,Apr-25-26_1930.csv,name,,MDY 2026-04-25,MONTH-NN-NN
+
+        """,
+    }
+  })
+}
+
 test "the period rules readings out" with scenarios {
   with_archive(["25-04-11"], () => {
     expect run_command("index traps --until 2020-01-01").stdout.contains("2011-04-25,25-04-11,name")
