@@ -378,6 +378,30 @@ test "a spoken date is read, and its day is never taken for the year" (seed: u32
   }
 }
 
+test "two days are read and grouped as if only the last were written" (seed: u32) {
+  var rng = random.new(seed)
+  for _ in 0..100 {
+    date = draw_date(edit rng)
+    if date.day == 1 { continue }
+    (first_day, width) = (1 + rng.below(date.day - 1), 1 + rng.below(2))
+    start = pick(edit rng, ["", "trap 7 ", "t12_", "night of "])
+      + month_words[date.month - 1]
+      + pick(edit rng, [" ", " ", ". "])
+    first = first_day.zero_pad(width)
+      + pick(edit rng, ["", "", english_ending(first_day)])
+      + pick(edit rng, ["-", "-", "–", " - "])
+    rest = date.day.zero_pad(width)
+      + pick(edit rng, ["", "", english_ending(date.day)])
+      + pick(edit rng, [" ", ", ", "_"])
+      + "{date.year}"
+      + pick(edit rng, ["", ".csv", " fox", " (2)", " 10.11.12", " 10:30"])
+    (name, plain) = (start + first + rest, start + rest)
+    expect (name, lists(name, date)) == (name, true)
+    expect (name, dates_in(name)) == (name, dates_in(plain))
+    expect names.pattern_of(name, :wording) == names.pattern_of(plain, :wording)
+  }
+}
+
 test "a time of day before the year changes no reading" (seed: u32) {
   var rng = random.new(seed)
   for _ in 0..100 {
