@@ -1,9 +1,12 @@
 # Notes
 
 ## Open questions about the spec
+- **Is `Jan 03-04-2011` a night in January, or Jan's record of 03-04-2011?** It fits the rule for two
+  days, but that would leave two valid readings off its list, against rule 2. So where the days and the
+  year are a real date by themselves, with a dash before the year, they're read as that date.
 - **Which other ways of writing a date should be read?** `25. 4. 2011`, `25 Okt 2011`, `2011年4月3日` and
   `20110403103000` have no date, and a time beside one can be taken for it. Other numbers beside a
-  month's name can be too: `trap 7 April 2011` is 7 April, and `Apr 25-26 2011` is in 2026.
+  month's name can be too: `trap 7 April 2011` is 7 April.
 - **Which century, if the period is longer than one?** A two-digit year is only read in the hundred
   years that end with `--until`. So with `--until 2099-12-31`, `30-04-99` is in 2099, and 1999 isn't
   listed. Both could be listed, or such a period refused.
@@ -53,6 +56,9 @@
   the links in `3rd of April` and `3 de abril de 2011` are passed over. After a month, the number
   may still be a year, as in `30Apr11ST02`, unless a four-digit year follows.
 - A time with colons may come before a four-digit year, as in `Apr 4 10:30:00 UTC 2011`.
+- A month's name, a space, two rising days joined by a dash, and a four-digit year are read and grouped
+  as if only the last day were written, so the first day is in no place. The month may have a dot, the
+  days may be ordinals, and the dash may have a space on each side.
 - An extension is up to five letters and digits. It starts with a letter, apart from `.3gp`, its kin
   and `.7z`, and isn't a month and a number, as in `3.Apr11`.
 - Six digits that start with 00, or follow a camera's word such as IMG, are a counter and not a date.

@@ -185,7 +185,49 @@ fn tokens_of(stem: Str) -> List<Token> {
     start = end
   }
 
-  without_inner_time(without_little_words(tokens))
+  without_inner_time(without_little_words(without_first_days(tokens)))
+}
+
+// Reduces "Apr 25-26 2011" to its last day.
+fn without_first_days(take tokens: List<Token>) -> List<Token> {
+  var first = 1
+  while first < tokens.size {
+    if last_of_two_days(tokens, first) is some(last) {
+      tokens[last].gap = tokens[first].gap
+      tokens.remove_range(first, last)
+    }
+
+    first += 1
+  }
+
+  tokens
+}
+
+fn last_of_two_days(words: [Token], first: Size) -> Size? {
+  if words[first].gap is not " " | ". " { return none }
+  last = after_day(words, first)
+  is_range = try day_at(words, first) < try day_at(words, last)
+    and words[last].gap is "-" | " - "
+    and has_month(words, first - 1)
+    and has_form(words, after_day(words, last), :four_digits)
+
+  // The three numbers of "Jan 03-04-2011" are a date by themselves, and Jan may be who wrote it.
+  if not is_range or (separated_window(words, first) is some(own) and is_some_day(own.stamp)) {
+    return none
+  }
+
+  last
+}
+
+fn day_at(words: [Token], at: Size) -> Int? {
+  if not has_short_number(words, at) { return none }
+  day = try words[at].text.to_int()
+  if 1 <= day <= 31 { day } else { none }
+}
+
+fn after_day(words: [Token], at: Size) -> Size {
+  has_ending = has_word(words, at + 1, english_endings) and words[at + 1].gap is ""
+  if has_ending { at + 2 } else { at + 1 }
 }
 
 // The date command puts the time and its zone before the year, as in "Apr 4 10:30:00 UTC 2011".

@@ -91,6 +91,22 @@ test "a month may be named" {
   expect found(each("3 fox 11", "April 2011", "3 4 Apr", "Apr May 11")) == ""
 }
 
+test "only two rising days between a month and a four-digit year are a range" {
+  expect found(each("Apr 26-26 2011", "Apr 26-26")) == "4/26/26"
+  expect found(each("Apr-25-26 2011", "Apr 25_26 2011", "Apr 25-26 11", "Apr 25-26 1030"))
+    .starts_with("4/25/26")
+  expect found("Apr 26-25 2011") == "4/26/25"
+  expect found("Apr 25-99 2011") == "4/25/99"
+  expect found("Apr 00-11 2011") == "4/0/11"
+  expect found("Apr 25-26-2011") == "4/26/2011"
+  expect found("Apr 25-26 2011 to May 2-3 2011").ends_with("5/3/2011")
+}
+
+test "three numbers that are a real date aren't lost to a month's name before them" {
+  expect found("Jan 03-04-2011") == "3/4/2011"
+  expect found("May 03-14-2011") == "3/14/2011"
+}
+
 test "letters are only an ordinal's ending beside a month's name" {
   expect found(each("trap3e 03-04-11", "03-04-11 2nd", "03Apr11e", "03Apr11TH", "03Apr11e_01"))
     == "3/4/11"
