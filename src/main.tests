@@ -50,6 +50,31 @@ test "a night's catch is dated by its last day" with scenarios {
   })
 }
 
+test "dots with spaces, short months and fourteen digits are read" with scenarios {
+  paths = [
+    "25. 4. 2011 10.11.12.csv",
+    "3. 5. 2011.csv",
+    "25 Okt 2011.csv",
+    "3 févr. 2012.csv",
+    "20110403103000.jpg",
+    "20110403256100.jpg",
+  ]
+  with_archive(paths, () => {
+    expect run("index traps") == CommandResult {
+      stdout: """
+        date,file,basis,still_possible,readings,series
+        2011-04-03,20110403103000.jpg,name,,YMD 2011-04-03,YYYYNNNN
+        2011-04-25,25. 4. 2011 10.11.12.csv,name,,DMY 2011-04-25,NN. NN. YYYY
+        2011-05-03,3. 5. 2011.csv,neighbors,,DMY 2011-05-03 | MDY 2011-03-05,NN. NN. YYYY
+        2011-10-25,25 Okt 2011.csv,name,,DMY 2011-10-25,NN MONTH YYYY
+        2012-02-03,3 févr. 2012.csv,name,,DMY 2012-02-03,NN MONTH YYYY
+        ,20110403256100.jpg,no date,,,
+
+        """,
+    }
+  })
+}
+
 test "the period rules readings out" with scenarios {
   with_archive(["25-04-11"], () => {
     expect run_command("index traps --until 2020-01-01").stdout.contains("2011-04-25,25-04-11,name")
