@@ -124,7 +124,7 @@ fn draw(edit rng: Rng) -> Written { draw_name_for(draw_date(edit rng), edit rng)
 
 fn draw_name_for(date: Date, edit rng: Rng) -> Written {
   has_full_year = rng.below(2) == 0
-  usual = pick(edit rng, ["_", "_", "-", ".", " "])
+  usual = pick(edit rng, ["_", "_", "-", ".", " ", ". "])
   separator = pick(edit rng, [usual, usual, usual, "", "-", ".", "_"])
 
   var parts = List<Part>()
@@ -399,6 +399,54 @@ test "two days are read and grouped as if only the last were written" (seed: u32
     expect (name, lists(name, date)) == (name, true)
     expect (name, dates_in(name)) == (name, dates_in(plain))
     expect names.pattern_of(name, :wording) == names.pattern_of(plain, :wording)
+  }
+}
+
+// Returns all that the survey takes from a name.
+fn as_read(name: Str) -> (List<Date>, Text, Bool) {
+  record = Record(copied([name])[0], usual_period())
+  (dates_in(name), names.pattern_of(name, :wording), record.spells_another_date())
+}
+
+test "fourteen digits are read and grouped like a date and its time" (seed: u32) {
+  var rng = random.new(seed)
+  for _ in 0..100 {
+    date = draw_date(edit rng)
+    day = "{date}".replace("-", "")
+    clock = [24, 60, 60].map(limit => rng.below(limit).zero_pad(2)).join("")
+    start = pick(edit rng, ["", "IMG_", "trap7-", "t_07_03_", "fox", "Apr "])
+    ending = pick(edit rng, ["", ".jpg", "_1", "-04-11", "b", " (2)"])
+    name = start + day + clock + ending
+    expect (name, lists(name, date)) == (name, true)
+    expect (name, as_read(name)) == (name, as_read("{start}{day}_{clock}{ending}"))
+  }
+}
+
+test "a short month is read wherever its English one is" (seed: u32) {
+  var rng = random.new(seed)
+  (english, shorts) = each(
+    ("Jan", "janv ene"),
+    ("Feb", "févr fev"),
+    ("Mar", "mär mrz mrt"),
+    ("Apr", "avr abr"),
+    ("Jul", "juil"),
+    ("Oct", "okt"),
+    ("Dec", "déc dez dic"),
+  )
+  date = draw_date(edit rng)
+  (day, year) = (date.day, date.year)
+  for short in shorts.words() {
+    month = pick(edit rng, [short, unicode.upper(short), unicode.nfd(short)])
+    for form in [
+      "{day} # {year}",
+      "{day}. #. {year}",
+      "t7_{day}#11",
+      "# {day}, {year}",
+      "{day}.#11",
+    ] {
+      name = form.replace("#", month)
+      expect (name, as_read(name)) == (name, as_read(form.replace("#", english)))
+    }
   }
 }
 
