@@ -4,9 +4,6 @@
 - **Is `Jan 03-04-2011` a night in January, or Jan's record of 03-04-2011?** It fits the rule for two
   days, but that would leave two valid readings off its list, against rule 2. So where the days and the
   year are a real date by themselves, with a dash before the year, they're read as that date.
-- **Which other ways of writing a date should be read?** `25. 4. 2011`, `25 Okt 2011`, `2011年4月3日` and
-  `20110403103000` have no date, and a time beside one can be taken for it. Other numbers beside a
-  month's name can be too: `trap 7 April 2011` is 7 April.
 - **Which century, if the period is longer than one?** A two-digit year is only read in the hundred
   years that end with `--until`. So with `--until 2099-12-31`, `30-04-99` is in 2099, and 1999 isn't
   listed. Both could be listed, or such a period refused.
@@ -48,10 +45,14 @@
 **Names**
 - A two-digit year is the latest such year up to that of `--until`. A four-digit one is from 1800 to
   2199. A single digit is never a year.
-- Three numbers need the same separator twice: `-`, `.`, `_` or a space. Any kind of dash or space
-  will do, an accent may be a character of its own, and invisible marks are ignored.
-- Months' names are known in English, French, German, Spanish, Italian, Portuguese and Dutch, but
-  abbreviations only in English.
+- Three numbers need the same separator twice: `-`, `.`, `_`, a space, or a dot and a space. Any kind
+  of dash or space will do, an accent may be a character of its own, and invisible marks are ignored.
+- Fourteen digits are read and grouped like `20110403_103000`, if they're a real year, month, day and time.
+- Months' names are known in English, French, German, Spanish, Italian, Portuguese and Dutch. Their
+  abbreviations are the English ones, and janv, ene, févr, fev, mär, mrz, mrt, avr, abr, juil, okt, déc,
+  dez and dic.
+- Other ways of writing a date, such as `2011年4月3日`, aren't read, and a time beside one can be taken
+  for it. So can other numbers beside a month's name: `trap 7 April 2011` is 7 April.
 - Beside a month's name, a number with an ordinal's ending (`3rd`, `1er`, `2e`, `1º`) is the day, and
   the links in `3rd of April` and `3 de abril de 2011` are passed over. After a month, the number
   may still be a year, as in `30Apr11ST02`, unless a four-digit year follows.

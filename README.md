@@ -37,9 +37,11 @@ wrong option, folder or answer, and with 3 if output was lost.
 
 ## How it decides
 
-A date is three numbers (`03-04-11`, `3.4.2011`, `2011_04_03`), six or eight digits, or two numbers
-and a month's name (`3rd April 11`, `3 de abril de 2011`). It's read day first, month first and year
-first. A series is the names in one folder that have the same words, trap numbers and date layout.
+A date is three numbers (`03-04-11`, `3. 4. 2011`, `2011_04_03`), six or eight digits, fourteen with
+the time, or two numbers and a month's name (`3rd April 11`, `3 de abril de 2011`, `3 Okt 2011`). It's
+read day first, month first and year first. A night's catch, `Apr 25-26 2011`, gets its last day.
+
+A series is the names in one folder that have the same words, trap numbers and date layout.
 Names such as `03_04_11_1` split into a series for each day, since the 03 could be a trap's number.
 Use `--group folder` for those.
 

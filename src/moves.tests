@@ -66,6 +66,11 @@ test "a place is the same in names that lose different words" {
   expect row_of(paths[1], paths[..1], [answer(paths[0], "2011-04-03")]).date == on("2011-04-30")
 }
 
+test "the two halves of fourteen digits are different places" {
+  row = row_of("20090101201112", ["20090101101112"], [answer("20090101101112", "2012-11-10")])
+  expect row.date == on("2012-11-20") and row.series == "20090101 NNNNNN"
+}
+
 test "a slip is blamed on its own file, and not on an answer that moves the date" {
   files = copied(["fox25-04-11-1", "fox02-05-11-12"])
   (good, slip) = (answer("fox25-04-11-1", "2011-04-25"), answer("fox02-05-11-12", "2011-05-03"))

@@ -5,8 +5,8 @@ import unicode
 import ./readings { Field, FieldValue, Form, Order, Period, Stamp, readings_of }
 
 // Where a date starts, counted in a name's words and numbers. They're counted before any is left
-// out, so a place means the same in all the names that have one outline.
-pub data Place { word: Size }
+// out or split, so a place means the same in all the names that have one outline.
+pub data Place { word: Size, digits_before: Size = 0 }
 
 // A run of digits or of letters. `gap` is the punctuation before it.
 type Token { text: Str, gap: Str, place: Place, is_ordinal: Bool = false }
@@ -185,7 +185,30 @@ fn tokens_of(stem: Str) -> List<Token> {
     start = end
   }
 
-  without_inner_time(without_little_words(without_first_days(tokens)))
+  without_inner_time(without_little_words(without_first_days(with_times_apart(tokens))))
+}
+
+// Makes 20110403103000 into 20110403_103000.
+fn with_times_apart(take tokens: List<Token>) -> List<Token> {
+  for at in reverse 0..tokens.size {
+    Token { text, place, .. } = tokens[at]
+    if not is_date_and_time(text) { continue }
+    tokens[at].text = text[..8]
+    tokens.insert(at + 1, Token {
+      text: text[8..],
+      gap: "_",
+      place: Place { ..place, digits_before: 8 },
+    })
+  }
+
+  tokens
+}
+
+fn is_date_and_time(text: Str) -> Bool {
+  if text.size != 14 { return false }
+  digits = text.parse_digits(10) else return false
+  is_time = digits / 10_000 % 100 < 24 and digits / 100 % 100 < 60 and digits % 100 < 60
+  is_time and stamp_of(text[..4], text[4..6], text[6..8]) is some(stamp) and is_some_day(stamp)
 }
 
 // Reduces "Apr 25-26 2011" to its last day.
@@ -316,21 +339,21 @@ fn has_short_number(words: [Token], at: Int) -> Bool {
 
 fn has_month(words: [Token], at: Int) -> Bool { has_form(words, at, :month_name) }
 
-// In English, French, German, Spanish, Italian, Portuguese and Dutch. Only English is abbreviated,
-// since short forms such as "set" and "out" are ordinary words in a trap record's name.
+// In English, French, German, Spanish, Italian, Portuguese and Dutch. Some short forms, such as
+// "set" and "out", are left out, since they're ordinary words in a trap record's name.
 const month_names = [
-  "jan january janvier januar enero gennaio janeiro januari",
-  "feb february février fevrier februar febrero febbraio fevereiro februari",
-  "mar march mars märz maerz marzo março maart",
-  "apr april avril abril aprile",
+  "jan janv ene january janvier januar enero gennaio janeiro januari",
+  "feb févr fev february février fevrier februar febrero febbraio fevereiro februari",
+  "mar mär mrz mrt march mars märz maerz marzo março maart",
+  "apr avr abr april avril abril aprile",
   "may mai mayo maggio maio mei",
   "jun june juin juni junio giugno junho",
-  "jul july juillet juli julio luglio julho",
+  "jul juil july juillet juli julio luglio julho",
   "aug august août aout agosto augustus",
   "sep sept september septembre septiembre settembre setembro",
-  "oct october octobre oktober octubre ottobre outubro",
+  "oct okt october octobre oktober octubre ottobre outubro",
   "nov november novembre noviembre novembro",
-  "dec december décembre decembre dezember diciembre dicembre dezembro",
+  "dec déc dez dic december décembre decembre dezember diciembre dicembre dezembro",
 ]
 
 const months_by_name: Map<Text, FieldValue> = index_months()
@@ -395,7 +418,7 @@ fn is_some_day(stamp: Stamp) -> Bool {
 fn separated_window(tokens: [Token], start: Size) -> Window? {
   [first, second, third, ..] = tokens[start..] else return none
   is_numeric = first.is_number() and second.is_number()
-  if is_numeric and (second.gap != third.gap or second.gap is not "-" | "." | "_" | " ") {
+  if is_numeric and (second.gap != third.gap or second.gap is not "-" | "." | "_" | " " | ". ") {
     return none
   }
 

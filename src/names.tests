@@ -7,8 +7,9 @@ test "a date is three numbers with one separator" {
     == "3/4/11"
   expect found(each("St.Ives 03-04-11", "piège03-04-11é.txt")) == "3/4/11"
   expect found("2011-04-03.csv") == "2011/4/3"
-  expect found(each("", ".", "notes.txt", "03-04", "03-04_11", "1.2.3", "103-04-11", "03-2011-04"))
-    == ""
+  expect found(
+    each("", ".", "notes.txt", "03-04", "03-04_11", "1.2.3", "103-04-11", "03-2011-04", "3.4. 11")
+  ) == ""
 }
 
 test "a trap's number or a counter isn't part of the date" {
@@ -84,11 +85,29 @@ test "a date may be six or eight digits" {
   expect found("SN120312_03-04-11") == "12/3/12 3/4/11"
 }
 
+test "fourteen digits are only a date if they're a real day and time, with the year first" {
+  expect found(each("20120229235959", "20120229000000")) == "2012/2/29"
+  expect found(
+    each(
+      "20110229103000",
+      "20111303103000",
+      "20110403240000",
+      "20110403106000",
+      "20110403103060",
+      "03042011103000",
+      "17990403103000",
+      "2011040310300",
+      "201104031030000",
+    )
+  ) == ""
+}
+
 test "a month may be named" {
   expect found(each("3 Apr 11", "03APR11", "trap7_3. avril 11", "03-Apr-11_12")) == "3/4/11"
   expect found("März 4, 2011.txt") == "3/4/2011"
   expect found("May_03-04-11") == "3/4/11"
-  expect found(each("3 fox 11", "April 2011", "3 4 Apr", "Apr May 11")) == ""
+  expect found(each("3 fox 11", "April 2011", "3 4 Apr", "Apr May 11", "3 set 11", "3 out 11"))
+    == ""
 }
 
 test "only two rising days between a month and a four-digit year are a range" {
