@@ -91,6 +91,31 @@ test "by default, the period is from 1950 until tomorrow" with scenarios {
   })
 }
 
+test "a period may touch 100 calendar years, and no more" with scenarios {
+  with_archive(["30-04-99.csv"], () => {
+    for period in ["--until 2049-12-31", "--from 1900-12-31 --until 1999-12-31"] {
+      expect run_command("index traps {period}") == CommandResult {
+        stdout: """
+          date,file,basis,still_possible,readings,series
+          1999-04-30,30-04-99.csv,name,,DMY 1999-04-30,NN-NN-NN
+
+          """,
+      }
+    }
+
+    command = each("index", "ask", "report")
+    period = each(
+      "--until 2099-12-31",
+      "--until 2050-01-01",
+      "--from 1850-01-01",
+      "--from 1900-12-31 --until 2000-01-01",
+    )
+    outcome = run_command("{command} traps {period}")
+    expect outcome is CommandResult { exit_code: 2, stdout: "", .. }
+    expect outcome.stderr.contains("the limit is 100")
+  })
+}
+
 test "a file with nothing in it isn't the one to open" with scenarios {
   with_archive(["05-06-11"], () => {
     write_file("traps/03-04-11", "")
