@@ -14,15 +14,8 @@ type Token { text: Str, gap: Str, place: Place, is_ordinal: Bool = false }
 // The tokens from `start` up to `end`, which look like a date.
 type Window { start: Size, end: Size, stamp: Stamp, separator: Str }
 
-const known_years = Period {
-  from: Date { year: 1800, month: 1, day: 1 },
-  until: Date { year: 2199, month: 12, day: 31 },
-}
-
-const this_century = Period {
-  from: Date { year: 2000, month: 1, day: 1 },
-  until: Date { year: 2099, month: 12, day: 31 },
-}
+const earliest_year = 1800
+const latest_year = 2199
 
 // Reads the name at the places that an answer has moved its date to, or else at the likely ones.
 pub fn stamps_in(name: Str, moved_to: List<Place>? = none) -> List<Stamp> {
@@ -384,9 +377,7 @@ fn field_of(text: Str) -> Field? {
   value = try text.parse_digits(10)
 
   // Other four-digit numbers are counters, ids or times of day.
-  if form is :four_digits and not (known_years.from.year <= value <= known_years.until.year) {
-    return none
-  }
+  if form is :four_digits and not (earliest_year <= value <= latest_year) { return none }
 
   Field { value, form }
 }
@@ -410,8 +401,14 @@ fn if_shaped(stamp: Stamp) -> Stamp? {
 
 // A short year is read in this century, or 290200 would fall in 2100, which isn't a leap year.
 fn is_some_day(stamp: Stamp) -> Bool {
-  has_full_year = stamp.first.form is :four_digits or stamp.third.form is :four_digits
-  not readings_of([stamp], if has_full_year { known_years } else { this_century }).is_empty()
+  full_year = [stamp.first, stamp.third].first_where(field => field.form is :four_digits)?.value
+  start = (full_year else 2000) / 100 * 100
+  century = Period {
+    from: Date { year: start, month: 1, day: 1 },
+    until: Date { year: start + 99, month: 12, day: 31 },
+  }
+
+  not readings_of([stamp], century).is_empty()
 }
 
 // Three numbers need the same separator between them. Beside a month's name, any will do.

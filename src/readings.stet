@@ -15,8 +15,13 @@ pub data Field { value: FieldValue, form: Form }
 // Three fields, in the order in which a name has them.
 pub data Stamp { first: Field, second: Field, third: Field }
 
+// In a period that touched any more, two digits could mean two years.
+pub const most_years = 100
+
+pub fn years_touched(from: Date, until: Date) -> Int { until.year - from.year + 1 }
+
 // The days on which a record could have been made, including both ends.
-pub data Period { from: Date, until: Date }
+pub data Period { from: Date, until: Date } where years_touched(@from, @until) <= most_years
 
 // A way of writing dates. `position` says which stamp is the date, if a name has several.
 pub data Habit { position: Size, order: Order }
@@ -105,16 +110,16 @@ pub spec fn is_real(date: Date) -> Bool {
 
 pub spec fn means(stamp: Stamp, order: Order, period: Period, date: Date) -> Bool {
   period.from <= date <= period.until and match order {
-    :day_first => spells(stamp.first, stamp.second, stamp.third, period, date)
-    :month_first => spells(stamp.second, stamp.first, stamp.third, period, date)
-    :year_first => spells(stamp.third, stamp.second, stamp.first, period, date)
+    :day_first => spells(stamp.first, stamp.second, stamp.third, date)
+    :month_first => spells(stamp.second, stamp.first, stamp.third, date)
+    :year_first => spells(stamp.third, stamp.second, stamp.first, date)
   }
 }
 
-spec fn spells(day: Field, month: Field, year: Field, period: Period, date: Date) -> Bool {
+spec fn spells(day: Field, month: Field, year: Field, date: Date) -> Bool {
   is_year = match year.form {
     :four_digits => year.value == date.year
-    :two_digits => year.value == date.year % 100 and period.until.year - date.year < 100
+    :two_digits => year.value == date.year % 100
     else => false
   }
 

@@ -31,7 +31,7 @@ test "29 February needs a leap year" {
   expect listed("29-02-12") == "DMY 2012-02-29"
   expect listed("29-02-00") == "DMY 2000-02-29"
   expect listed("29-02-11") == ""
-  expect listed("29-02-1900", Period { ..usual_period(), from: on("1890-01-01") }) == ""
+  expect listed("29-02-1900", Period { from: on("1890-01-01"), until: on("1989-12-31") }) == ""
 }
 
 test "a reading has to fall in the period" {
