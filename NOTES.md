@@ -4,24 +4,6 @@
 - **Is `Jan 03-04-2011` a night in January, or Jan's record of 03-04-2011?** It fits the rule for two
   days, but that would leave two valid readings off its list, against rule 2. So where the days and the
   year are a real date by themselves, with a dash before the year, they're read as that date.
-- **Which century, if the period is longer than one?** A two-digit year is only read in the hundred
-  years that end with `--until`. So with `--until 2099-12-31`, `30-04-99` is in 2099, and 1999 isn't
-  listed. Both could be listed, or such a period refused.
-- **Do files with no date show a copy?** They're taken not to, since a card of IMG_0001.jpg may well
-  be saved with that day's sheet. So a copy goes unnoticed if all its dated files look recent, and
-  each series in it has one visit.
-- **What's a series, and a visit, while the date's place is in doubt?** The numbers that may be labels
-  are kept apart. So `03_04_11_1` and `10_04_11_1` are two series, and most such files stay undecided.
-  And `03_04_2011_09_15` and `03_04_2011_10_15` are two visits, which can outvote another.
-- **Who shares a habit?** The spec says "seem to". By default a series is narrow: one folder, one
-  wording, one trap number. A series that's too narrow leaves a doubt open, while one that's too
-  wide gives a wrong date, so widening it is the user's choice.
-- **Is one odd name a slip, or a second writer?** Nothing in a name tells them apart, so it's taken
-  for a second writer, and the series' names then say nothing about each other.
-- **Is year-day-month a habit?** It's taken not to be. So 2011-04-03 is unambiguous, and 2011-25-04
-  is impossible.
-- **How much better must one habit fit?** The spec only rules out a tie. A slight lead is treated as
-  a tie too.
 
 ## Rules that must always hold
 1. Every date that a file is given is a real calendar date that its name spells.
@@ -43,8 +25,10 @@
 - A name that a spreadsheet would run as a formula gets a `'` before it in a CSV.
 
 **Names**
-- A two-digit year is the latest such year up to that of `--until`. A four-digit one is from 1800 to
-  2199. A single digit is never a year.
+- A two-digit year is the one such year in the period, so a period that touches more than 100 calendar
+  years is refused, counting the defaults. A four-digit one is from 1800 to 2199. A single digit is
+  never a year.
+- Year-day-month is no habit. So 2011-04-03 is unambiguous, and 2011-25-04 is impossible.
 - Three numbers need the same separator twice: `-`, `.`, `_`, a space, or a dot and a space. Any kind
   of dash or space will do, an accent may be a character of its own, and invisible marks are ignored.
 - Fourteen digits are read and grouped like `20110403_103000`, if they're a real year, month, day and time.
@@ -96,13 +80,15 @@
   first, by path, in which a passed-over place spells a date in the period that isn't among its readings.
 
 **Series**
+- By default a series is narrow: one folder, one wording, one trap number.
 - Case, punctuation outside the date, the extension, a camera's counter, and numbers that trail the
   date or a label after it don't separate series. So `03-04-11_7` and `03-04-11_8` are one series.
   But a number that could be either a label or part of the date does, as the 03 of `03_04_11_7`.
 - The numbers around a year that two dates share don't, since either pair may be the day and month.
 - An impossible date is in no series, and says nothing about its neighbors.
-- If no one habit fits all of a series' names and answers, it's mixed. Then only files with the very
-  same written date inform each other.
+- If no one habit fits all of a series' names and answers, it's mixed, even for one odd name. Then only
+  files with the very same written date inform each other.
+- A slight lead of one habit over another is a tie.
 - A file in an undecided series is still dated if all the remaining habits agree on it.
 
 **Rhythm**
@@ -116,12 +102,13 @@
 **File times**
 - A time supports a reading from the day before it to 14 days after, in UTC. Each visit counts once.
   Files are of one visit if they have the same numbers, with or without leading zeros, in every place
-  where the series' names could have their date.
+  where the series' names could have their date. So while the place is in doubt, `03_04_2011_09_15` and
+  `03_04_2011_10_15` are two visits.
 - A habit wins if it leaves fewer than half as many visits unsupported as another. So a lone file can
   be dated by its own time.
 - Times are flattened if files anywhere were saved at most a minute apart, and the time of any of them
   supports no reading, or if a series' different visits were saved at most an hour apart. Only files
-  with a readable date are looked at. A flattened time can still show that one beside it is too.
+  with a readable date are looked at, so those with none show no copy. A flattened time can still show that one beside it is too.
 
 **Asking and answering**
 - A round asks about one file of each series, or of each written date in a mixed one. `settles` is

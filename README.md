@@ -28,7 +28,7 @@ write its date in the sheet as YYYY-MM-DD, and the rest of the series follows:
 | Option | Meaning |
 |-|-|
 | `--answers FILE` | A CSV with the columns `file` and `date`. Give one for each round of `ask` |
-| `--from DATE`, `--until DATE` | When the records could have been made. By default, from 1950 until tomorrow. A tight period settles many names by itself |
+| `--from DATE`, `--until DATE` | When the records could have been made. By default, from 1950 until tomorrow. It may touch at most 100 calendar years. A tight period settles many names by itself |
 | `--every DAYS` | The usual interval between visits. By default, each series' own is looked for |
 | `--group folder` | Ignore names' wording, for an archive in which each folder is one person's |
 
@@ -81,8 +81,7 @@ they misdate fewer than 1 in 500 of the doubtful files. NOTES.md has the exact t
 
 **Proved of the index's rows,** for any files that were listed, and any fields found in their names:
 - Each file has exactly one row, and there are no others.
-- A row lists every reading of its own file's name that's a real date in the period, and no other. A
-  two-digit year is only tried in the hundred years that end with `--until`.
+- A row lists every reading of its own file's name that's a real date in the period, and no other.
 - A row's date is one of those readings. A name with only one date gets it, and an answered file gets
   its own answer, whatever the rhythm and the file times say.
 

@@ -9,7 +9,7 @@ import ./archive
 import ./index
 import ./names { Grouping }
 import ./questions
-import ./readings { Period }
+import ./readings { Period, most_years, years_touched }
 import ./report
 import ./rhythm { Days }
 import ./survey { Settings, Survey }
@@ -52,7 +52,17 @@ const default_from = Date { year: 1950, month: 1, day: 1 }
 
 // The period ends tomorrow by default, since that's already today in some volunteers' countries.
 fn Options.period(self, now: Moment) -> Period {
-  Period { from: @from else default_from, until: @until else time.date(now + 24h) }
+  (from, until) = (@from else default_from, @until else time.date(now + 24h))
+  if from > until { fail cli.invalid("dayfirst", "--from is after --until") }
+  years = years_touched(from, until)
+  if years > most_years {
+    fail cli.invalid(
+      "dayfirst",
+      "the period from {from} until {until} touches {years} calendar years, and the limit is {most_years}",
+    )
+  }
+
+  Period { from, until }
 }
 
 fn Command.folder(self) -> Path {
@@ -110,11 +120,7 @@ fn run_survey(options: Options, settings: Settings) -> u8 {
 
 fn main() -> u8 {
   options = cli.read<Options>("dayfirst") catch e { return cli.report(e) }
-  period = options.period(Clock.now())
-  if period.from > period.until {
-    return cli.report(cli.invalid("dayfirst", "--from is after --until"))
-  }
-
+  period = options.period(Clock.now()) catch e { return cli.report(e) }
   settings = Settings { period, grouping: options.group, usual_interval: options.interval }
   run_survey(options, settings) catch e {
     match e {

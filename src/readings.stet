@@ -63,7 +63,7 @@ pub fn Stamp.date_in(self, order: Order, period: Period) -> Date? {
   if period.from <= date <= period.until { date } else { none }
 }
 
-// Two digits mean the latest year that ends in them.
+// Two digits mean the latest year that ends in them, since no earlier one is in the period.
 fn full_year(year: Field, latest: time.Year) -> Int? {
   if year.form is :four_digits { return year.value }
   if year.value > 99 { return none }
