@@ -81,11 +81,17 @@ they misdate fewer than 1 in 500 of the doubtful files. NOTES.md has the exact t
 
 **Proved of the index's rows,** for any files that were listed, and any fields found in their names:
 - Each file has exactly one row, and there are no others.
-- A row lists every reading of its own file's name that's a real date in the period, and no other.
+- A row lists every reading that's a real date in the period, and no other, at the places where its own
+  file's name is read. Those are always places that the name has.
+- A name is read at its first guess unless there's an answer for a name that's alike.
 - A row's date is one of those readings. A name with only one date gets it, and an answered file gets
   its own answer, whatever the rhythm and the file times say.
 
-**Proved of the step that hands answers to files:** it ignores none, and only refuses one that
+**Proved of the step that moves dates,** given which answers are alike, which places spell each, and
+whether it fits the first guess: names are moved just if one of their answers doesn't fit, to just the
+places that spell them all. That step only stops the run if there's no such place.
+
+**Proved of the step that then hands answers to files:** it ignores none, and only refuses one that
 contradicts another, isn't a reading of its file's name, or names none of the files that it's given.
 
 **Proved within a series,** or within each part of a mixed one:
@@ -95,24 +101,28 @@ contradicts another, isn't a reading of its file's name, or names none of the fi
 - A habit's file-time score counts each visit once, and takes nothing from the times that are marked
   as flattened.
 
-**Proved of a name:** once three fields that end in a four-digit year have been found, they aren't
-passed over as labels, counters or a time. Nor are three that begin with one, unless the punctuation
+**Proved of a name:** once three fields that end in a four-digit year have been found, the first guess
+doesn't pass them over as labels, counters or a time. Nor three that begin with one, unless the punctuation
 ties them to something else.
 
 The proofs cover runs that finish, and don't rule out a crash. What comes before and after them is
 **only tested:**
 - Finding the fields in a name. Known dates are written after labels, and before counters and times of
   day, and have to be among the readings, apart from the four kinds of lookalike in NOTES.md. So do
-  dates with ordinals, and those from `date`. Accents, dashes and extensions mustn't change them.
+  dates with ordinals, and those from `date`. Accents, dashes and extensions mustn't change them. Two
+  days, fourteen digits and short months are compared with the forms that they stand for.
+- Which names are alike, and which places spell an answer. A known date has to be accepted in any of
+  those names, lookalikes included, and to correct the names that were written the same way and no
+  others. A name whose readings miss its true date has to get a `check` line.
 - Which times are marked as flattened, which is compared with a plain model, and which files are of
   one visit.
 - Sorting names into series, scoring rhythms, and how large a lead counts. Swapping every day and
   month mustn't change a date, and a series that's its own mirror image has to stay undecided.
 - The files to open, and the number that each promises to settle. These are compared with trying
   each date that's still possible, over several series and rounds, with and without `--every`, and
-  with whole sheets answered at once.
+  with whole sheets answered at once. Where an answer could move dates, the promise is only a minimum.
 - Listing the folder. On a failing disk, the index is whole or the exit code isn't 0.
-- Reading sheets of answers, each row's basis and dates still possible, and writing the CSV and the
+- Refusing a long period, reading sheets of answers, each row's basis and dates still possible, and writing the CSV and the
   report.
 
 **Checked as it runs:** the program's limits let it read only what its command line names, and write

@@ -136,6 +136,8 @@ fn is_far_from_readings(record: Record) -> Bool {
 
 // Sorts the records by time, and judges each run of two or more that has no longer pause in it.
 fn mark_bursts(edit records: [Record], pause: Duration, is_copy: fn([Record]) -> Bool) {
+  claim are_same_files(records, old records)
+
   records.sort_by(record => record.file.modified)
   var start = 0
   for end in 1..=records.size {

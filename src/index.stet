@@ -5,7 +5,7 @@ import ./answers { Answer }
 import ./archive { File, name_of }
 import ./evidence { habits_of, leaders }
 import ./groups { Group }
-import ./moves { Moves }
+import ./moves { Moves, likeness_of }
 import ./names { stamps_in }
 import ./readings { Reading, is_valid }
 import ./records { Record, count_at }
@@ -51,6 +51,18 @@ pub fn of(files: [File], known: [Answer], settings: Settings) -> List<Row> {
       every reading: Reading {
         each.readings.has(reading)
           == is_valid(reading, stamps_in(name_of(each.file), moves.of(each.file)), settings.period)
+      }
+    }
+  }
+
+  // An answer changes no reading of a name that isn't alike to its own.
+  claim if succeeds {
+    every each in result {
+      if every answer in known { likeness_of(answer.file) != likeness_of(each.file) } {
+        every reading: Reading {
+          each.readings.has(reading)
+            == is_valid(reading, stamps_in(name_of(each.file)), settings.period)
+        }
       }
     }
   }

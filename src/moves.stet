@@ -2,24 +2,34 @@
 import ./answers { Answer, refusal }
 import ./archive { folder_of, name_of }
 import ./names { Place }
-import ./readings { Period, readings_of }
+import ./readings { Period, Stamp, readings_of }
 
 // The places at which names are read, for each likeness whose date an answer has moved.
-pub type Moves { places: Map<Text, List<Place>> }
+pub type Moves { pub readonly places: Map<Text, List<Place>> }
 
 // Two files' names are alike if this is the same for both.
 pub fn likeness_of(path: Str) -> Text { folder_of(path) + names.outline_of(name_of(path)) }
 
 pub fn Moves.new(known: [Answer], period: Period) -> Moves {
-  // An answer that its name doesn't spell anywhere is a slip. It's refused with the other slips.
-  spelled = known.filter(answer => not places_for(answer, period).is_empty())
-  var places = Map<Text, List<Place>>()
-  for likeness, alike in spelled.group_by(answer => likeness_of(answer.file)) {
-    if alike.all(answer => fits_first_guess(answer, period)) { continue }
-    places[likeness] = shared_places(alike, period)
+  claim succeeds or not known.is_empty()
+  claim if succeeds {
+    every likeness, _ in result.places {
+      any answer in known { likeness_of(answer.file) == likeness }
+    }
   }
 
-  Moves { places }
+  // An answer that no place spells is a slip. It moves nothing, and `answers.apply` refuses it.
+  var findings = List<Finding>()
+  for answer in known {
+    invariant every finding in findings {
+      known.has(finding.answer) and finding.likeness == likeness_of(finding.answer.file)
+    }
+
+    finding = Finding(answer, period)
+    if not finding.places.is_empty() { findings.push(finding) }
+  }
+
+  Moves { places: moved_places(findings) }
 }
 
 // Returns the places at which to read this file's name, or none if the first guess stands.
@@ -27,30 +37,76 @@ pub fn Moves.of(self, path: Str) -> List<Place>? {
   if @places.is_empty() { none } else { @places.get(likeness_of(path)) }
 }
 
-fn fits_first_guess(answer: Answer, period: Period) -> Bool {
-  readings_of(names.stamps_in(name_of(answer.file)), period)
-    .any(reading => reading.date == answer.date)
+// What one answer shows. `places` are those in its file's name that spell it.
+type Finding { answer: Answer, likeness: Text, places: List<Place>, fits_first_guess: Bool }
+
+fn Finding.new(answer: Answer, period: Period) -> Finding {
+  claim result.answer == answer and result.likeness == likeness_of(answer.file)
+
+  name = name_of(answer.file)
+  Finding {
+    answer,
+    likeness: likeness_of(answer.file),
+    places: names.places_in(name)
+      .filter(((_, stamp)) => spell([stamp], answer, period))
+      .map(((place, _)) => place),
+    fits_first_guess: spell(names.stamps_in(name), answer, period),
+  }
 }
 
-// Lists the places in the file's name that spell the answer.
-fn places_for(answer: Answer, period: Period) -> List<Place> {
-  names.places_in(name_of(answer.file))
-    .filter(((_, stamp)) => readings_of([stamp], period).any(each => each.date == answer.date))
-    .map(((place, _)) => place)
+fn spell(stamps: [Stamp], answer: Answer, period: Period) -> Bool {
+  readings_of(stamps, period).any(reading => reading.date == answer.date)
 }
 
-fn shared_places(alike: [Answer], period: Period) -> List<Place> {
-  var shared = places_for(alike[0], period)
-  for answer in alike {
-    own = places_for(answer, period)
-    shared.retain(place => own.has(place))
+fn moved_places(findings: [Finding]) -> Map<Text, List<Place>> {
+  // Alike names are moved just if one of their answers doesn't fit the first guess.
+  claim if succeeds {
+    every likeness: Text {
+      result.has(likeness) == any finding in findings {
+        finding.likeness == likeness and not finding.fits_first_guess
+      }
+    }
+  }
+
+  // They're then read at just the places that spell all their answers.
+  claim if succeeds {
+    every likeness, places in result {
+      every place: Place { places.has(place) == spells_all(place, likeness, findings) }
+    }
+  }
+
+  // The answers are only refused if there's no such place.
+  claim succeeds or any finding in findings {
+    not finding.fits_first_guess
+      and every place: Place { not spells_all(place, finding.likeness, findings) }
+  }
+
+  var moved = Map<Text, List<Place>>()
+  for finding in findings {
+    if not finding.fits_first_guess { moved[finding.likeness] = finding.places }
+  }
+
+  for at, Finding { answer, likeness, places, .. } in findings {
+    invariant every key, left in moved {
+      every place: Place {
+        (not left.has(place) or spells_all(place, key, findings[..at]))
+          and (left.has(place) or not spells_all(place, key, findings))
+      }
+    }
+
+    edit shared = moved.get(likeness) else continue
+    shared.retain(place => places.has(place))
     if shared.is_empty() {
       fail refusal(
         answer.file,
-        "no one place spells both {answer.date} and the other answers for names alike to it, such as {alike[0].file}",
+        "no one place spells both {answer.date} and the other answers for names alike to it",
       )
     }
   }
 
-  shared
+  moved
+}
+
+spec fn spells_all(place: Place, likeness: Str, findings: [Finding]) -> Bool {
+  every finding in findings { finding.likeness != likeness or finding.places.has(place) }
 }

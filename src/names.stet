@@ -19,6 +19,15 @@ const latest_year = 2199
 
 // Reads the name at the places that an answer has moved its date to, or else at the likely ones.
 pub fn stamps_in(name: Str, moved_to: List<Place>? = none) -> List<Stamp> {
+  // Wherever it's read, it's only read at places that it has.
+  claim if places_in(name) returns all {
+    every stamp in result {
+      any (place, written) in all {
+        written == stamp and (moved_to is not some(places) or places.has(place))
+      }
+    }
+  }
+
   plain = plainly_typed(name)
   date_windows(tokens_of(without_extension(plain)), moved_to).map(window => window.stamp)
 }
@@ -476,6 +485,11 @@ fn all_windows(tokens: [Token]) -> List<Window> {
 }
 
 fn date_windows(tokens: [Token], moved_to: List<Place>?) -> List<Window> {
+  claim every window in result {
+    all_windows(tokens).has(window)
+      and (moved_to is not some(places) or places.has(tokens[window.start].place))
+  }
+
   var all = all_windows(tokens)
   if moved_to is some(places) {
     return all.filter(window => places.has(tokens[window.start].place))
@@ -495,6 +509,8 @@ fn is_counter(tokens: [Token], at: Size) -> Bool {
 
 // Leaves out the windows that are better explained as labels, counters or times of day.
 fn likely_dates(all: [Window], tokens: [Token]) -> List<Window> {
+  claim every window in result { all.has(window) }
+
   // A date that ends in a four-digit year is never lost to the numbers around it.
   claim every window in all {
     if window.stamp.third.form is :four_digits { result.has(window) }
