@@ -51,3 +51,15 @@ with open("opened.csv", "w") as sheet:
 
 assert rows("ask", "--answers", "opened.csv") == []
 assert {row["file"]: row["date"] for row in rows("index", "--answers", "opened.csv")} == truth
+
+# One answer moves the date in a huge series whose first guess is wrong.
+for frame in range(10 * volunteers):
+    date = datetime.date(2011, 4, 30) - datetime.timedelta(days=frame % 3000)
+    add(f"fox/fox{date.strftime('%d-%m-%y')}-1 ({frame}).csv", date)
+
+assert "\n  check fox" in run("report", "--answers", "opened.csv")
+with open("opened.csv", "a") as sheet:
+    sheet.write("fox/fox30-04-11-1 (0).csv,2011-04-30\n")
+
+assert "\n  check fox" not in run("report", "--answers", "opened.csv")
+assert {row["file"]: row["date"] for row in rows("index", "--answers", "opened.csv")} == truth
