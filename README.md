@@ -55,7 +55,7 @@ until you answer for one of them**: `trap_07_03_04_11_10_30` is taken for 07_03_
 Open that file, and add its path and true date to a sheet of answers. If that date is spelled by the
 other numbers, they're read instead, in every name that's *alike*: in the same folder, and differing
 only in its numbers, case and extension. If the first guess was right, nothing moves and the line
-stays. Most such lines are only for a time of day or a trap's number.
+stays. An ordinary time of day or trap number can bring that line too.
 - Each folder and wording needs its own answer, and alike names can't have their dates in different
   places. If no one place spells all their answers, the run stops.
 - An answer that the first guess spells too, as `11-11-11` often is, moves nothing. Open another file.
@@ -102,8 +102,8 @@ contradicts another, isn't a reading of its file's name, or names none of the fi
   as flattened.
 
 **Proved of a name:** once three fields that end in a four-digit year have been found, the first guess
-doesn't pass them over as labels, counters or a time. Nor three that begin with one, unless the punctuation
-ties them to something else.
+doesn't pass them over as labels, counters or a time. Nor does it pass over three that begin with one,
+unless the punctuation ties them to something else.
 
 The proofs cover runs that finish, and don't rule out a crash. What comes before and after them is
 **only tested:**
@@ -122,10 +122,10 @@ The proofs cover runs that finish, and don't rule out a crash. What comes before
   each date that's still possible, over several series and rounds, with and without `--every`, and
   with whole sheets answered at once. Where an answer could move dates, the promise is only a minimum.
 - Listing the folder. On a failing disk, the index is whole or the exit code isn't 0.
-- Refusing a long period, reading sheets of answers, each row's basis and dates still possible, and writing the CSV and the
-  report.
+- Refusing a long period, reading sheets of answers, each row's basis and dates still possible, and
+  writing the CSV and the report.
 
 **Checked as it runs:** the program's limits let it read only what its command line names, and write
 no file.
 
-An archive of 800,000 files takes about 3 seconds, once it's in the disk's cache, and 750 MB.
+An archive of 800,000 files takes about 3 seconds, once it's in the disk's cache, and 760 MB.

@@ -255,7 +255,7 @@ test "a date is among the readings of any name that it's written in" (seed: u32)
   expect 8 * lookalikes < draws
 }
 
-test "a lookalike is taken for what NOTES.md says" {
+test "a lookalike is first taken for what NOTES.md says" {
   (name, date) = each(
     ("fox03-04-11-07", "2007-11-04"),
     ("t_07_03_04_11-12", "2004-03-07"),
