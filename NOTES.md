@@ -108,7 +108,8 @@
   be dated by its own time.
 - Times are flattened if files anywhere were saved at most a minute apart, and the time of any of them
   supports no reading, or if a series' different visits were saved at most an hour apart. Only files
-  with a readable date are looked at, so those with none show no copy. A flattened time can still show that one beside it is too.
+  with a readable date are looked at, so those with none show no copy. A flattened time can still show
+  that one beside it is too.
 
 **Asking and answering**
 - A round asks about one file of each series, or of each written date in a mixed one. `settles` is
