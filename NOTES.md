@@ -1,12 +1,13 @@
 # Notes
 
 ## Open questions about the spec
-- **Is `Jan 03-04-2011` a night in January, or Jan's record of 03-04-2011?** It fits the rule for two
-  days, but that would leave two valid readings off its list, against rule 2. So where the days and the
-  year are a real date by themselves, with a dash before the year, they're read as that date.
+- **Should an answer find a date in a folder whose first guess is "no date", such as `photo 030411`?** It
+  does in a file's name. But the ticket only tries the folder that a file takes its readings from, so
+  such an answer stops the run.
 
 ## Rules that must always hold
-1. Every date that a file is given is a real calendar date that its name spells.
+1. Every date that a file is given is a real calendar date that its own name spells. Only if that has no
+   date, and with `--folder-dates`, it's one that the name of the nearest folder with a date spells.
 2. No valid reading of a date is left off its list, except at a place that's passed over as below.
 3. A name that can be read only one way gets that date, whatever the file times say.
 4. A series that fits two habits equally well stays undecided.
@@ -14,13 +15,15 @@
 6. Opening a file that the survey chose settles at least as many doubts as it promised.
 7. The survey changes nothing in the archive, and loses no record from the index without saying so.
 8. An answer that's accepted is that file's date.
-9. An answer never changes which numbers are read in a name that isn't alike to its own.
+9. An answer never changes which numbers are read in a name that isn't alike to its file's, or to
+   that of the folder whose readings the file takes.
+10. The files that take their readings from one folder all get the same date, or all stay undecided.
 
 ## Other rules
 **Files**
 - Only regular files are records. Links, pipes, and files and folders whose names start with a dot
   are passed over. The folder that the command line names may be a link.
-- Dates in folders' names aren't read.
+- Dates in folders' names are only read with `--folder-dates`.
 - A byte of a name that isn't UTF-8 is printed as a private-use character, which an answer can repeat.
 - A name that a spreadsheet would run as a formula gets a `'` before it in a CSV.
 
@@ -43,7 +46,9 @@
 - A time with colons may come before a four-digit year, as in `Apr 4 10:30:00 UTC 2011`.
 - A month's name, a space, two rising days joined by a dash, and a four-digit year are read and grouped
   as if only the last day were written, so the first day is in no place. The month may have a dot, the
-  days may be ordinals, and the dash may have a space on each side.
+  days may be ordinals, and the dash may have a space on each side. But where the days and the year are
+  a real date by themselves, with a dash before the year, they're read as that date. So `Jan 03-04-2011`
+  has two readings.
 - An extension is up to five letters and digits. It starts with a letter, apart from `.3gp`, its kin
   and `.7z`, and isn't a month and a number, as in `3.Apr11`.
 - Six digits that start with 00, or follow a camera's word such as IMG, are a counter and not a date.
@@ -87,7 +92,8 @@
 - The numbers around a year that two dates share don't, since either pair may be the day and month.
 - An impossible date is in no series, and says nothing about its neighbors.
 - If no one habit fits all of a series' names and answers, it's mixed, even for one odd name. Then only
-  files with the very same written date inform each other.
+  files with the very same written date inform each other. If even their answers differ, only those
+  that take one folder's readings do.
 - A slight lead of one habit over another is a tie.
 - A file in an undecided series is still dated if all the remaining habits agree on it.
 
@@ -121,3 +127,27 @@
   `settles` doesn't subtract those.
 - An answer may be any reading of the name, even one that a clue had put out. One that no place in
   the name spells, contradicts another for that file, or names no file stops the run.
+
+**Folders' dates, with `--folder-dates`**
+- A folder's name is read as a file's is, but has no extension. The folder on the command line is never
+  read. A folder is *dated* if its name has a reading.
+- A file whose name has no date, not even an impossible one, takes the readings of the nearest folder
+  above it whose name has one. If that date is impossible, so is the file.
+- In a series' title, each dated folder stands as its pattern, without its wording under `--group folder`.
+  For a file that takes a folder's readings, the title ends at that folder, with a slash. Files with one
+  title are one series.
+- Such a file counts for neighbors, rhythm, file times and flattening as if its own name had the
+  folder's date, so a folder is one visit. `settles` counts files.
+- Under a series' heading, `report` names a file by its path from the first dated folder on. The `check`
+  line covers the places in a file's own name, and in that of the folder whose readings it takes.
+- An answer for such a file settles the folder's others, as their neighbor. Two different answers for
+  them stop the run with 2, and name one of the files.
+- An answer that isn't among such a file's readings moves the date in its own name, if a place there
+  spells it, and otherwise in the folder's and the alike folders'. The readings that count are those
+  after other answers have moved folders' dates, in whatever order the answers come.
+- Alike names are in the very same folder, and a file's is never alike to a folder's.
+- A move can leave a name with no date, so that a file takes its readings from further up. An answer that
+  one of the names on the way there spells is still taken for that name's, and may stop the run. So `ask`
+  doesn't choose a file for which it would list such a date.
+- Without the option, `report` says under its totals how many files with no date it would give readings
+  to, if there are any.
