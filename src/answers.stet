@@ -44,6 +44,7 @@ pub fn apply(answers: [Answer], edit records: [Record]) {
   claim every at, record in records {
     record.file == (old records)[at].file
       and record.period == (old records)[at].period
+      and record.folder == (old records)[at].folder
       and record.moved_to == (old records)[at].moved_to
   }
 

@@ -12,12 +12,27 @@ pub data File {
 // `problems` has a message for each folder or file that had to be left out.
 pub data Listing { files: List<File>, problems: List<Text> }
 
-pub fn name_of(path: Str) -> Str { path.cut_last('/').1 else path }
+// A folder's path and name end in a slash, which tells them from a file's.
+pub fn name_of(path: Str) -> Str { path[folder_of(path).size..] }
 
 pub fn File.name(self) -> Str { name_of(@path) }
 
-// This ends in a slash, unless the file is at the archive's top.
-pub fn folder_of(path: Str) -> Str { path.trim_suffix(name_of(path)) }
+// Returns the folder that a file or a folder is in. The archive's top has an empty path.
+pub fn folder_of(path: Str) -> Str {
+  slash = path.trim_suffix("/").find_last('/') else return ""
+  path[..slash + 1]
+}
+
+// Lists the folders on the way to the archive's top, nearest first. The top isn't one of them.
+pub fn folders_above(path: Str) -> List<Str> {
+  var folders = List<Str>(), folder = folder_of(path)
+  while not folder.is_empty() {
+    folders.push(folder)
+    folder = folder_of(folder)
+  }
+
+  folders
+}
 
 // Lists the regular files below `top`, apart from hidden ones. No link below it is followed.
 pub fn list(top: Path) -> Listing {

@@ -45,23 +45,27 @@ pub fn of(files: [File], known: [Answer], settings: Settings) -> List<Row> {
     }
   }
 
-  // A row lists just the valid readings of its own file's name, where the answers put its date.
+  // A row lists just the valid readings of the name that its file takes them from, where the
+  // answers put its date.
   claim if succeeds {
-    Moves(known, settings.period) returns moves and every each in result {
-      every reading: Reading {
-        each.readings.has(reading)
-          == is_valid(reading, stamps_in(name_of(each.file), moves.of(each.file)), settings.period)
+    Moves(known, settings.period, settings.reads_folders) returns moves and every each in result {
+      if moves.source_of(each.file) returns source {
+        every reading: Reading {
+          each.readings.has(reading)
+            == is_valid(reading, stamps_in(name_of(source), moves.of(source)), settings.period)
+        }
       }
     }
   }
 
   // An answer changes no reading of a name that isn't alike to its own.
   claim if succeeds {
-    every each in result {
-      if every answer in known { likeness_of(answer.file) != likeness_of(each.file) } {
+    Moves(known, settings.period, settings.reads_folders) returns moves and every each in result {
+      if moves.source_of(each.file) returns source
+          and every answer in known { likeness_of(answer.file) != likeness_of(source) } {
         every reading: Reading {
           each.readings.has(reading)
-            == is_valid(reading, stamps_in(name_of(each.file)), settings.period)
+            == is_valid(reading, stamps_in(name_of(source)), settings.period)
         }
       }
     }

@@ -21,6 +21,7 @@ data Options {
   until: Date?,                // the latest (default tomorrow)
   interval: Days?,             // the usual number of days between visits, if you know it
   group: Grouping = :wording,  // what the names in a series share
+  folder_dates: Bool,          // give a file with no date that of the nearest folder with one
   command: Command,
 }
 
@@ -41,6 +42,7 @@ Options is cli.Cli {
   until as "--until YYYY-MM-DD",
   interval as "--every DAYS",
   group as "--group",
+  folder_dates as "--folder-dates",
   command as "COMMAND"
 }
 
@@ -121,7 +123,13 @@ fn run_survey(options: Options, settings: Settings) -> u8 {
 fn main() -> u8 {
   options = cli.read<Options>("dayfirst") catch e { return cli.report(e) }
   period = options.period(Clock.now()) catch e { return cli.report(e) }
-  settings = Settings { period, grouping: options.group, usual_interval: options.interval }
+  settings = Settings {
+    period,
+    grouping: options.group,
+    usual_interval: options.interval,
+    reads_folders: options.folder_dates,
+  }
+
   run_survey(options, settings) catch e {
     match e {
       BadAnswer(bad) => warn(bad.message)

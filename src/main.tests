@@ -263,6 +263,95 @@ test "the report says where other numbers could be the date" with scenarios {
   })
 }
 
+test "with --folder-dates, a file with no date takes its folder's" with scenarios {
+  paths = [
+    "ann/03-04-11/DCIM/IMG_0001.JPG",
+    "ann/03-04-11/IMG_0002.JPG",
+    "ann/30-04-11/IMG_0001.JPG",
+    "ann/notes.txt",
+    "bo/03-04-11.old/IMG_0001.JPG",
+  ]
+  with_archive(paths, () => {
+    expect run("index traps --folder-dates") == CommandResult {
+      stdout: """
+        date,file,basis,still_possible,readings,series
+        2011-04-03,ann/03-04-11/DCIM/IMG_0001.JPG,neighbors,,DMY 2011-04-03 | MDY 2011-03-04 | YMD 2003-04-11,ann/NN-NN-NN/
+        2011-04-03,ann/03-04-11/IMG_0002.JPG,neighbors,,DMY 2011-04-03 | MDY 2011-03-04 | YMD 2003-04-11,ann/NN-NN-NN/
+        2011-04-30,ann/30-04-11/IMG_0001.JPG,name,,DMY 2011-04-30,ann/NN-NN-NN/
+        ,ann/notes.txt,no date,,,
+        ,bo/03-04-11.old/IMG_0001.JPG,undecided,2011-04-03 | 2011-03-04 | 2003-04-11,DMY 2011-04-03 | MDY 2011-03-04 | YMD 2003-04-11,bo/NN-NN-NN old/
+
+        """,
+    }
+  })
+}
+
+test "the nearest date is read, even an impossible one, but never the top folder's" with scenarios {
+  paths = [
+    "x.jpg",
+    "copy 2018-01-02/30-04-11/a.jpg",
+    "copy 2018-01-02/31-02-2011/b.jpg",
+    "copy 2018-01-02/30-04-11/moth 2011-05-07.csv",
+    "copy 2018-01-02/30-04-11/moth 2011-02-30.csv",
+  ]
+  with_archive([], () => {
+    for path in paths { write_file("2019-06-01/{path}", "2 stoats") }
+    expect run("index 2019-06-01 --folder-dates") == CommandResult {
+      stdout: """
+        date,file,basis,still_possible,readings,series
+        2011-04-30,copy 2018-01-02/30-04-11/a.jpg,name,,DMY 2011-04-30,copy YYYY-NN-NN/NN-NN-NN/
+        2011-05-07,copy 2018-01-02/30-04-11/moth 2011-05-07.csv,name,,YMD 2011-05-07,copy YYYY-NN-NN/NN-NN-NN/moth YYYY-NN-NN
+        ,copy 2018-01-02/30-04-11/moth 2011-02-30.csv,impossible,,,
+        ,copy 2018-01-02/31-02-2011/b.jpg,impossible,,,
+        ,x.jpg,no date,,,
+
+        """,
+    }
+  })
+}
+
+test "the files of different visits' folders are one series" with scenarios {
+  paths = [
+    "cy/04-04-11/IMG_1.JPG",
+    "cy/04-04-11/sheet 04-04-11.csv",
+    "cy/11-04-11/IMG_1.JPG",
+    "cy/11-04-11/sheet 11-04-11.csv",
+    "cy/18-04-11/IMG_1.JPG",
+    "cy/18-04-11/sheet 18-04-11.csv",
+    "cy/25-04-11/IMG_1.JPG",
+    "cy/25-04-11/sheet 25-04-11.csv",
+  ]
+  with_archive(paths, () => {
+    expect run("index traps --folder-dates") == CommandResult {
+      stdout: """
+        date,file,basis,still_possible,readings,series
+        2011-04-04,cy/04-04-11/IMG_1.JPG,rhythm,,DMY 2011-04-04 | MDY 2011-04-04 | YMD 2004-04-11,cy/NN-NN-NN/
+        2011-04-04,cy/04-04-11/sheet 04-04-11.csv,rhythm,,DMY 2011-04-04 | MDY 2011-04-04 | YMD 2004-04-11,cy/NN-NN-NN/sheet NN-NN-NN
+        2011-04-11,cy/11-04-11/IMG_1.JPG,neighbors,,DMY 2011-04-11 | MDY 2011-11-04 | YMD 2011-04-11,cy/NN-NN-NN/
+        2011-04-11,cy/11-04-11/sheet 11-04-11.csv,neighbors,,DMY 2011-04-11 | MDY 2011-11-04 | YMD 2011-04-11,cy/NN-NN-NN/sheet NN-NN-NN
+        2011-04-18,cy/18-04-11/IMG_1.JPG,rhythm,,DMY 2011-04-18 | YMD 2018-04-11,cy/NN-NN-NN/
+        2011-04-18,cy/18-04-11/sheet 18-04-11.csv,rhythm,,DMY 2011-04-18 | YMD 2018-04-11,cy/NN-NN-NN/sheet NN-NN-NN
+        2011-04-25,cy/25-04-11/IMG_1.JPG,rhythm,,DMY 2011-04-25 | YMD 2025-04-11,cy/NN-NN-NN/
+        2011-04-25,cy/25-04-11/sheet 25-04-11.csv,rhythm,,DMY 2011-04-25 | YMD 2025-04-11,cy/NN-NN-NN/sheet NN-NN-NN
+
+        """,
+    }
+  })
+}
+
+test "--group folder ignores dated folders' wording" with scenarios {
+  paths = ["di/pond 03-04-11/IMG_1.JPG", "di/pond 03-04-11/IMG_2.JPG", "di/wood 05-06-11/IMG_1.JPG"]
+  with_archive(paths, () => {
+    expect run("ask traps --folder-dates --group folder") == CommandResult {
+      stdout: """
+        file,date,still_possible,settles,series
+        di/pond 03-04-11/IMG_1.JPG,,2011-04-03 | 2011-03-04 | 2003-04-11,3,di/NN-NN-NN/
+
+        """,
+    }
+  })
+}
+
 test "hidden files and folders aren't records" with scenarios {
   with_archive(["._03-04-11.jpg", ".trash/03-04-11.jpg"], () => {
     expect run("index traps").stdout.lines().size == 1

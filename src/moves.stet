@@ -1,17 +1,21 @@
 // Lets an answer correct the first guess at which numbers in a name are its date.
 import ./answers { Answer, refusal }
-import ./archive { folder_of, name_of }
+import ./archive { folder_of, folders_above, name_of }
 import ./names { Place }
 import ./readings { Period, Stamp, readings_of }
 
-// The places at which names are read, for each likeness whose date an answer has moved.
-pub type Moves { pub readonly places: Map<Text, List<Place>> }
+// Which names are read, and where.
+pub type Moves {
+  pub readonly places: Map<Text, List<Place>>,  // for each likeness whose date an answer has moved
+  pub readonly reads_folders: Bool,
+}
 
-// Two files' names are alike if this is the same for both.
+// Two files' names, or two folders', are alike if this is the same for both.
 pub fn likeness_of(path: Str) -> Text { folder_of(path) + names.outline_of(name_of(path)) }
 
-pub fn Moves.new(known: [Answer], period: Period) -> Moves {
+pub fn Moves.new(known: [Answer], period: Period, reads_folders: Bool) -> Moves {
   claim succeeds or not known.is_empty()
+  claim if succeeds { result.reads_folders == reads_folders }
   claim if succeeds {
     every likeness, _ in result.places {
       any answer in known { likeness_of(answer.file) == likeness }
@@ -29,13 +33,27 @@ pub fn Moves.new(known: [Answer], period: Period) -> Moves {
     if not finding.places.is_empty() { findings.push(finding) }
   }
 
-  Moves { places: moved_places(findings) }
+  Moves { places: moved_places(findings), reads_folders }
 }
 
-// Returns the places at which to read this file's name, or none if the first guess stands.
+// Returns the places at which to read this name, or none if the first guess stands.
 pub fn Moves.of(self, path: Str) -> List<Place>? {
   if @places.is_empty() { none } else { @places.get(likeness_of(path)) }
 }
+
+// Returns whether this name has a date where it's read, even an impossible one.
+pub fn Moves.has_date(self, path: Str) -> Bool {
+  not names.stamps_in(name_of(path), @of(path)).is_empty()
+}
+
+// Returns the folder whose readings this file takes, or none if it keeps its own.
+pub fn Moves.folder_for(self, path: Str) -> Str? {
+  if not @reads_folders or @has_date(path) { return none }
+  folders_above(path).first_where(folder => @has_date(folder))
+}
+
+// Returns the path of the file or the folder whose name gives this file its readings.
+pub fn Moves.source_of(self, path: Str) -> Str { @folder_for(path) else path }
 
 // What one answer shows. `places` are those in its file's name that spell it.
 type Finding { answer: Answer, likeness: Text, places: List<Place>, fits_first_guess: Bool }

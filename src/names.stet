@@ -1,5 +1,5 @@
-// Finds the dates in a file's name. Where it's unclear which numbers are the date, as in
-// trap_07_03_04_11, each possibility is kept for the evidence to decide.
+// Finds the dates in a file's or a folder's name. Where it's unclear which numbers are the date, as
+// in trap_07_03_04_11, each possibility is kept for the evidence to decide.
 import time { Date }
 import unicode
 import ./readings { Field, FieldValue, Form, Order, Period, Stamp, readings_of }
@@ -150,6 +150,7 @@ fn plainly_typed(name: Str) -> Text {
 const numbered_extensions: List<Text> = ["3gp", "3g2", "3gpp", "7z"]
 
 // The last part of 03.04.11 isn't an extension, and nor is that of 3.Apr11 or "St.Ives 03-04-11".
+// A folder's name has none, since it ends in a slash.
 fn without_extension(name: Str) -> Str {
   (stem, some(extension)) = name.cut_last('.') else return name
   is_extension = 1 <= extension.size <= 5

@@ -1,32 +1,42 @@
-// A file, with every valid reading of its name.
+// A file, with every valid reading of its name, or of the folder's that stands in for it.
 import time { Date }
-import ./archive { File }
+import ./archive { File, name_of }
 import ./names { Place }
 import ./readings { FieldValue, Habit, Period, Reading, Stamp, is_valid, readings_of }
 
 pub type Record {
   pub readonly file: File,
-  pub readonly moved_to: List<Place>?,  // where its name is read, if an answer has moved its date
+  pub readonly folder: Text?,           // the one whose name is read in place of the file's
+  pub readonly moved_to: List<Place>?,  // where the name is read, if an answer has moved its date
   pub readonly stamps: List<Stamp>,
   pub readonly period: Period,
   pub readonly readings: List<Reading>,
   pub readonly answer: Date? = none,
   pub readonly is_flattened: Bool = false,  // its modification time comes from a copy
 }
-  claim @stamps == names.stamps_in(@file.name(), @moved_to)
+  claim @stamps == names.stamps_in(name_of(@folder else @file.path), @moved_to)
   claim every reading in @readings { is_valid(reading, @stamps, @period) }
   claim every reading: Reading {
     if is_valid(reading, @stamps, @period) { @readings.has(reading) }
   }
   claim if @answer is some(date) { @has_reading(date) }
 
-pub fn Record.new(take file: File, period: Period, take moved_to: List<Place>? = none) -> Record {
-  claim result.file == file and result.period == period and result.moved_to == moved_to
+pub fn Record.new(
+  take file: File,
+  period: Period,
+  take folder: Text? = none,
+  take moved_to: List<Place>? = none,
+) -> Record {
+  claim result.file == file and result.period == period
+  claim result.folder == folder and result.moved_to == moved_to
   claim result.answer is none and not result.is_flattened
 
-  stamps = names.stamps_in(file.name(), moved_to)
-  Record { readings: readings_of(stamps, period), file, moved_to, stamps, period }
+  stamps = names.stamps_in(name_of(folder else file.path), moved_to)
+  Record { readings: readings_of(stamps, period), file, folder, moved_to, stamps, period }
 }
+
+// Returns the path of the file or the folder whose name is read.
+pub fn Record.source(self) -> Str { @folder else @file.path }
 
 // Lists the habits that could have written this name.
 pub fn Record.habits(self) -> List<Habit> { @readings.map(reading => reading.habit) }
@@ -127,11 +137,12 @@ pub spec fn count_at(records: [Record], path: Str) -> Int {
 
 // Says that this is one of those records, though its time may since have been marked as flattened.
 pub spec fn Record.comes_from(self, records: [Record]) -> Bool {
-  any source in records {
-    source.file == @file
-      and source.period == @period
-      and source.moved_to == @moved_to
-      and source.answer == @answer
+  any original in records {
+    original.file == @file
+      and original.period == @period
+      and original.folder == @folder
+      and original.moved_to == @moved_to
+      and original.answer == @answer
   }
 }
 

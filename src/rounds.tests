@@ -135,6 +135,30 @@ test "every round keeps its promises, until no doubt is left" (seed: u32) {
   }
 }
 
+// Puts each file in a folder of its name. The files of one visit are then in one folder.
+fn Archive.in_folders(self) -> Archive {
+  files = @files.map(file => File {
+    ..file,
+    path: file.path.replace(" (", if file.path.size % 2 == 0 { "/IMG_(" } else { "/DCIM/(" }),
+  })
+
+  Archive { files, settings: Settings { ..@settings, reads_folders: true } }
+}
+
+test "a file is dated by its folder as if its own name had that date" (seed: u32) {
+  var rng = random.new(seed)
+  for _ in 0..10 {
+    archive = Archive.draw(edit rng)
+    moved = archive.in_folders()
+    rows = Map.of(archive.rows(), row => (copy row.file, copy row))
+    moved_rows = Map.of(moved.rows(), row => (copy row.file, copy row))
+    for at, file in archive.files {
+      (row, path) = (rows[file.path], moved.files[at].path)
+      expect moved_rows[path] == Row { ..row, file: path, series: "{row.series}/" }
+    }
+  }
+}
+
 test "an answer can put a file back in doubt" {
   // Two times suit month first and one suits day first, so only month first beats year first.
   files = [saved("04-04-11", "2011-04-04T12:00"), saved("11-05-11", "2011-11-05T12:00")]

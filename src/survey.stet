@@ -1,7 +1,8 @@
 // Sorts an archive's files into series, and settles each as far as its evidence allows.
 import ./answers { Answer, is_answer_for }
-import ./archive { File, folder_of }
+import ./archive { File, folder_of, name_of }
 import ./file_times
+import ./folders
 import ./groups { Group, shared_habits }
 import ./moves { Moves }
 import ./names { Grouping }
@@ -9,7 +10,12 @@ import ./readings { Period }
 import ./records { Record, count_at }
 import ./rhythm { Days }
 
-pub data Settings { period: Period, grouping: Grouping = :wording, usual_interval: Days? = none }
+pub data Settings {
+  period: Period,
+  grouping: Grouping = :wording,
+  usual_interval: Days? = none,
+  reads_folders: Bool = false,
+}
 
 // A series is one group, unless it's mixed, which means that no one habit fits all its names and
 // answers.
@@ -30,6 +36,12 @@ pub spec fn count_in(groups: [Group], path: Str) -> Int {
 // Says that a record was read for this period, and has the answer that was given for its path.
 pub spec fn is_faithful(record: Record, known: [Answer], period: Period) -> Bool {
   record.period == period and is_answer_for(record.file.path, record.answer, known)
+}
+
+// Says that a record has the name that its file takes its readings from, read in the right places.
+pub spec fn follows(record: Record, moves: Moves) -> Bool {
+  record.folder == moves.folder_for(record.file.path)
+    and record.moved_to == moves.of(record.source())
 }
 
 pub fn Survey.new(files: [File], known: [Answer], settings: Settings) -> Survey {
@@ -56,19 +68,20 @@ pub fn Survey.new(files: [File], known: [Answer], settings: Settings) -> Survey 
 
   // Each name is read where the answers put its date.
   claim if succeeds {
-    Moves(known, settings.period) returns moves
-      and (every record in result.unread { record.moved_to == moves.of(record.file.path) })
+    Moves(known, settings.period, settings.reads_folders) returns moves
+      and (every record in result.unread { follows(record, moves) })
       and every series in result.series {
         every group in series.groups {
-          every record in group.records { record.moved_to == moves.of(record.file.path) }
+          every record in group.records { follows(record, moves) }
         }
       }
   }
 
-  var (readable, unread) = read_names(files, settings.period, Moves(known, settings.period))
+  moves = Moves(known, settings.period, settings.reads_folders)
+  var (readable, unread) = read_names(files, settings.period, moves)
   answers.apply(known, edit readable)
   file_times.mark_copies(edit readable)
-  Survey { series: series_of(readable, settings), unread }
+  Survey { series: series_of(readable, moves, settings), unread }
 }
 
 // Returns the records that have readings, and those that have none.
@@ -85,19 +98,20 @@ fn read_names(files: [File], period: Period, moves: Moves) -> (List<Record>, Lis
     record.period == period and record.answer is none and record.readings.is_empty()
   }
 
-  claim every record in result.0 { record.moved_to == moves.of(record.file.path) }
-  claim every record in result.1 { record.moved_to == moves.of(record.file.path) }
+  claim every record in result.0 { follows(record, moves) }
+  claim every record in result.1 { follows(record, moves) }
 
   var readable = List<Record>(), unread = List<Record>()
   for file in files {
-    record = Record(file, period, moves.of(file.path))
+    folder = moves.folder_for(file.path)
+    record = Record(file, period, folder, moves.of(folder else file.path))
     if record.readings.is_empty() { unread.push(record) } else { readable.push(record) }
   }
 
   (readable, unread)
 }
 
-fn series_of(take readable: List<Record>, settings: Settings) -> List<Series> {
+fn series_of(take readable: List<Record>, moves: Moves, settings: Settings) -> List<Series> {
   claim every path: Text {
     result.sum(series => count_in(series.groups, path)) == count_at(readable, path)
   }
@@ -109,7 +123,7 @@ fn series_of(take readable: List<Record>, settings: Settings) -> List<Series> {
   }
 
   var series = List<Series>()
-  for title, records in take by_title(readable, settings.grouping) {
+  for title, records in take by_title(readable, moves, settings.grouping) {
     series.push(Series(title, records, settings.usual_interval))
   }
 
@@ -118,7 +132,11 @@ fn series_of(take readable: List<Record>, settings: Settings) -> List<Series> {
 }
 
 // Unlike `group_by`, this moves the records, so that a large archive isn't held twice.
-fn by_title(take readable: List<Record>, grouping: Grouping) -> Map<Text, List<Record>> {
+fn by_title(
+  take readable: List<Record>,
+  moves: Moves,
+  grouping: Grouping,
+) -> Map<Text, List<Record>> {
   claim every path: Text {
     result.values().sum(records => count_at(records, path)) == count_at(readable, path)
   }
@@ -134,14 +152,18 @@ fn by_title(take readable: List<Record>, grouping: Grouping) -> Map<Text, List<R
         == count_at((old readable)[..at], path)
     }
 
-    file_under(edit sorted, title_of(record, grouping), record)
+    file_under(edit sorted, title_of(record, moves, grouping), record)
   }
 
   sorted
 }
 
-fn title_of(record: Record, grouping: Grouping) -> Text {
-  folder_of(record.file.path) + names.pattern_of(record.file.name(), grouping, record.moved_to)
+fn title_of(record: Record, moves: Moves, grouping: Grouping) -> Text {
+  source = record.source()
+  pattern = names.pattern_of(name_of(source), grouping, record.moved_to)
+  if not moves.reads_folders { return folder_of(source) + pattern }
+  ending = if record.folder is none { "" } else { "/" }
+  folders.title_above(source, moves, record.period, grouping) + pattern + ending
 }
 
 fn file_under(edit sorted: Map<Text, List<Record>>, title: Str, take record: Record) {
