@@ -1,5 +1,5 @@
 // What's shown of the folders whose names have a reading, which are called dated.
-import ./archive { folders_above, name_of }
+import ./archive { folder_of, folders_above, name_of }
 import ./moves { Moves }
 import ./names { Grouping }
 import ./readings { Period, readings_of }
@@ -21,4 +21,11 @@ pub fn title_above(path: Str, moves: Moves, period: Period, grouping: Grouping) 
   }
 
   title
+}
+
+// Returns a file's path from the first dated folder on, or its name if it has no such folder.
+pub fn short_path(path: Str, moves: Moves, period: Period) -> Text {
+  first = folders_above(path).last_where(folder => is_dated(folder, moves, period))
+    else return name_of(path)
+  path[folder_of(first).size..]
 }

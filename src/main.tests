@@ -352,6 +352,31 @@ test "--group folder ignores dated folders' wording" with scenarios {
   })
 }
 
+test "the report names a file from its first dated folder on" with scenarios {
+  paths = [
+    "ann/03-04-2011/IMG_1.JPG",
+    "ann/25-04-2011/DCIM/IMG_1.JPG",
+    "ann/25-04-2011/DCIM/IMG_2.JPG",
+    "fi/fox25-04-11-1/a.jpg",
+  ]
+  with_archive(paths, () => {
+    expect run("report traps --folder-dates") == CommandResult {
+      stdout: """
+        4 files: 4 dated, 0 undecided, 0 impossible, 0 with no date
+
+        ann/NN-NN-YYYY/ (3 files): day first
+          day first: fits; no steady rhythm, with a typical gap of 22 days; file times were flattened
+          month first: ruled out by 25-04-2011/DCIM/IMG_1.JPG and 1 more
+
+        fi/fox 25 NN-NN-NN/ (1 file): year first
+          check fox25-04-11-1/a.jpg: other numbers in it could be the date
+          year first: fits; one visit; file times were flattened
+
+        """,
+    }
+  })
+}
+
 test "hidden files and folders aren't records" with scenarios {
   with_archive(["._03-04-11.jpg", ".trash/03-04-11.jpg"], () => {
     expect run("index traps").stdout.lines().size == 1

@@ -61,9 +61,12 @@ pub fn Record.would_lose_a_place(self, answer: Date) -> Bool {
   Set.of(spelling.map(reading => reading.habit.position)).size < places.size
 }
 
-// Returns whether a place that was passed over spells a date that isn't among the readings.
+// Returns whether a place that was passed over, in the file's name or in the folder's that's read,
+// spells a date that isn't among the readings.
 pub fn Record.spells_another_date(self) -> Bool {
-  stamps = names.places_in(@file.name()).map(((_, stamp)) => stamp)
+  var places = names.places_in(@file.name())
+  if @folder is some(folder) { places += names.places_in(name_of(folder)) }
+  stamps = places.map(((_, stamp)) => stamp)
   readings_of(stamps, @period).any(reading => not @has_reading(reading.date))
 }
 

@@ -1,15 +1,16 @@
 // Explains a survey to a person: each series' habit and the evidence for it, and what to open next.
 import printf
-import ./archive { name_of }
 import ./evidence { Evidence }
+import ./folders { short_path }
 import ./index
+import ./moves { Moves }
 import ./questions { Question }
 import ./readings { Habit, Order }
 import ./survey { Series, Survey }
 
 pub fn text(survey: Survey, to_open: [Question]) -> Text {
   var lines: List<Text> = [totals(index.rows(survey))]
-  for series in survey.series { lines += [""] + series_lines(series) }
+  for series in survey.series { lines += [""] + series_lines(series, survey.moves) }
   if not to_open.is_empty() { lines += ["", "Open these next:"] }
   for question in to_open {
     lines.push("  {question.file.path}  settles at least {question.settles}")
@@ -31,7 +32,7 @@ fn totals(rows: [index.Row]) -> Text {
 
 fn files(count: Int) -> Text { count.with_noun("file", "files") }
 
-fn series_lines(series: Series) -> List<Text> {
+fn series_lines(series: Series, moves: Moves) -> List<Text> {
   // The names in a series have the same pattern, and so the same number of stamps.
   stamp_count = series.groups[0].records[0].stamps.size
   size = series.groups.sum(group => group.records.size)
@@ -43,7 +44,8 @@ fn series_lines(series: Series) -> List<Text> {
 
   var lines: List<Text> = ["{series.title} ({files(size)}): {conclusion}"]
   if path_to_check(series) is some(path) {
-    lines.push("  check {name_of(path)}: other numbers in it could be the date")
+    name = short_path(path, moves, series.groups[0].records[0].period)
+    lines.push("  check {name}: other numbers in it could be the date")
   }
 
   for position in 0..stamp_count {
@@ -53,7 +55,7 @@ fn series_lines(series: Series) -> List<Text> {
       )
       if not is_conceivable { continue }
       habit = Habit { position, order }
-      lines.push("  {title(habit, stamp_count)}: {finding(series, habit)}")
+      lines.push("  {title(habit, stamp_count)}: {finding(series, habit, moves)}")
     }
   }
 
@@ -81,13 +83,13 @@ fn title(habit: Habit, stamp_count: Size) -> Text {
   }
 }
 
-fn finding(series: Series, habit: Habit) -> Text {
+fn finding(series: Series, habit: Habit, moves: Moves) -> Text {
   misfits =
     series.groups.flat_map(group => group.records.filter(record => not record.allows(habit)))
   if misfits.first() is some(first) {
     cause = if first.is_read_by(habit) { "the answer for " } else { "" }
     others = if misfits.size > 1 { " and {misfits.size - 1} more" } else { "" }
-    return "ruled out by {cause}{first.file.name()}{others}"
+    return "ruled out by {cause}{short_path(first.file.path, moves, first.period)}{others}"
   }
 
   group = series.groups[0]

@@ -1,5 +1,5 @@
 import ./answers { Answer }
-import ./helpers { copied, on, saved, survey_of, usual_period }
+import ./helpers { copied, on, saved, survey_of, survey_with_folders, usual_period }
 import ./survey { Settings }
 
 test "the report gives the evidence for and against each habit" {
@@ -69,6 +69,28 @@ test "the line goes once an answer has moved the date, and stays if it fits the 
     == ["fox25-04-11-1"]
 }
 
+fn with_folders(paths: [Str]) -> Text { text(survey_with_folders(copied(paths)), []) }
+
+test "a file is named from the first dated folder on, whichever name has its date" {
+  name = each("25-04-2011.csv", "2018-01-02/x/25-04-2011.csv", "2018-01-02/25-04-2011/x/a.jpg")
+  expect with_folders(["ann/31-02-2011/{name}"]).contains("month first: ruled out by {name}\n")
+}
+
+test "a file that takes a folder's readings is checked for its own name and that folder's" {
+  path = each("30-04-11/IMG_030411.jpg", "30-04-11_10-11-12/DCIM/a.jpg")
+  expect with_folders(["ann/{path}"]).contains("\n  check {path}: ")
+}
+
+test "no other folder's name brings a file to be checked" {
+  path = each(
+    "30-04-11/IMG_300411.jpg",
+    "30-04-11/photo 030411/a.jpg",
+    "fox25-04-11-1/30-04-11/a.jpg",
+    "fox25-04-11-1/30-04-11.csv",
+  )
+  expect not with_folders([path]).contains("check")
+}
+
 table Piece | text: Str {
   number    | "03"
   numbers   | "04_11_"
@@ -86,11 +108,13 @@ table Piece | text: Str {
 test "any names can be reported, and each is in the index once" (
   names: List<List<Piece>>,
   by_folder: Bool,
+  reads_folders: Bool,
 ) {
   paths = Set.of(names.map(pieces => pieces.map(piece => piece.text).join(""))).keys()
   settings = Settings {
     period: usual_period(),
     grouping: if by_folder { :folder } else { :wording },
+    reads_folders,
   }
 
   surveyed = Survey(copied(paths.map(path => path[..])), [], settings)

@@ -22,7 +22,11 @@ pub data Settings {
 pub data Series { title: Text, groups: List<Group> }
 
 // `unread` has the files whose names hold no date, or only an impossible one.
-pub type Survey { pub readonly series: List<Series>, pub readonly unread: List<Record> }
+pub type Survey {
+  pub readonly series: List<Series>,
+  pub readonly unread: List<Record>,
+  pub readonly moves: Moves,
+}
   claim every record in @unread { record.readings.is_empty() }
 
 pub spec fn Survey.count_at(self, path: Str) -> Int {
@@ -81,7 +85,7 @@ pub fn Survey.new(files: [File], known: [Answer], settings: Settings) -> Survey 
   var (readable, unread) = read_names(files, settings.period, moves)
   answers.apply(known, edit readable)
   file_times.mark_copies(edit readable)
-  Survey { series: series_of(readable, moves, settings), unread }
+  Survey { series: series_of(readable, moves, settings), unread, moves }
 }
 
 // Returns the records that have readings, and those that have none.
