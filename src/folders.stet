@@ -3,10 +3,10 @@ import ./archive { folder_of, folders_above, name_of }
 import ./moves { Moves }
 import ./names { Grouping }
 import ./readings { Period, readings_of }
+import ./records { Record }
 
 fn is_dated(folder: Str, moves: Moves, period: Period) -> Bool {
-  moves.reads_folders
-    and not readings_of(names.stamps_in(name_of(folder), moves.of(folder)), period).is_empty()
+  not readings_of(names.stamps_in(name_of(folder), moves.of(folder)), period).is_empty()
 }
 
 // Returns the folders above a file or a folder, with each dated one as its pattern.
@@ -25,7 +25,24 @@ pub fn title_above(path: Str, moves: Moves, period: Period, grouping: Grouping) 
 
 // Returns a file's path from the first dated folder on, or its name if it has no such folder.
 pub fn short_path(path: Str, moves: Moves, period: Period) -> Text {
+  if not moves.reads_folders { return name_of(path) }
   first = folders_above(path).last_where(folder => is_dated(folder, moves, period))
     else return name_of(path)
   path[folder_of(first).size..]
+}
+
+// Counts the files with no date that would have readings if folders' names were read.
+pub fn count_overlooked(unread: [Record], moves: Moves) -> Size {
+  // A folder may have thousands of pictures, so the names above it are only read once.
+  var gives_readings = Map<Text, Bool>(), count = 0
+  for Record { file, stamps, period, .. } in unread {
+    if not stamps.is_empty() { continue }
+    gains = gives_readings.get_or_insert_by(
+      folder_of(file.path),
+      () => moves.nearest_date_above(file.path) is some(folder) and is_dated(folder, moves, period),
+    )
+    if gains { count += 1 }
+  }
+
+  count
 }

@@ -377,6 +377,24 @@ test "the report names a file from its first dated folder on" with scenarios {
   })
 }
 
+test "the report says what --folder-dates would add" with scenarios {
+  paths = [
+    "ann/03-04-11/IMG_1.JPG",
+    "ann/03-04-11/IMG_2.JPG",
+    "ann/31-02-2011/IMG_1.JPG",
+    "notes.txt",
+  ]
+  with_archive(paths, () => {
+    expect run("report traps") == CommandResult {
+      stdout: """
+        4 files: 0 dated, 0 undecided, 0 impossible, 4 with no date
+        --folder-dates would give readings to 2 more files
+
+        """,
+    }
+  })
+}
+
 test "hidden files and folders aren't records" with scenarios {
   with_archive(["._03-04-11.jpg", ".trash/03-04-11.jpg"], () => {
     expect run("index traps").stdout.lines().size == 1

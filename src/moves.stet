@@ -48,7 +48,11 @@ pub fn Moves.has_date(self, path: Str) -> Bool {
 
 // Returns the folder whose readings this file takes, or none if it keeps its own.
 pub fn Moves.folder_for(self, path: Str) -> Str? {
-  if not @reads_folders or @has_date(path) { return none }
+  if not @reads_folders or @has_date(path) { none } else { @nearest_date_above(path) }
+}
+
+// Returns the nearest folder above this file whose name has a date.
+pub fn Moves.nearest_date_above(self, path: Str) -> Str? {
   folders_above(path).first_where(folder => @has_date(folder))
 }
 

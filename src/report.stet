@@ -1,7 +1,7 @@
 // Explains a survey to a person: each series' habit and the evidence for it, and what to open next.
 import printf
 import ./evidence { Evidence }
-import ./folders { short_path }
+import ./folders { count_overlooked, short_path }
 import ./index
 import ./moves { Moves }
 import ./questions { Question }
@@ -10,6 +10,11 @@ import ./survey { Series, Survey }
 
 pub fn text(survey: Survey, to_open: [Question]) -> Text {
   var lines: List<Text> = [totals(index.rows(survey))]
+  overlooked = count_overlooked(survey.unread, survey.moves)
+  if overlooked > 0 {
+    lines.push("--folder-dates would give readings to {overlooked.with_noun("more file")}")
+  }
+
   for series in survey.series { lines += [""] + series_lines(series, survey.moves) }
   if not to_open.is_empty() { lines += ["", "Open these next:"] }
   for question in to_open {

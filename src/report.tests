@@ -91,6 +91,25 @@ test "no other folder's name brings a file to be checked" {
   expect not with_folders([path]).contains("check")
 }
 
+test "only the files that would gain readings are counted, straight under the totals" {
+  paths = [
+    "30-04-11/DCIM/a.jpg",
+    "30-04-11/31-02-2011/a.jpg",
+    "30-04-11/31-02-2011.csv",
+    "30-04-11/30-04-11.csv",
+  ]
+  expect text(survey_of(copied(paths)), []).lines()[1..3]
+    == ["--folder-dates would give readings to 1 more file", ""]
+  expect not text(survey_of(copied(paths[1..])), []).contains("--folder-dates")
+  expect not with_folders(paths).contains("--folder-dates")
+}
+
+test "without the option, a file in a dated folder is named and checked as any other is" {
+  report = text(survey_of(copied(["fox25-04-11-1/25-04-2011.csv"])), [])
+  expect report.contains("\nfox25-04-11-1/NN-NN-YYYY (1 file)") and not report.contains("check")
+  expect report.contains("ruled out by 25-04-2011.csv\n")
+}
+
 table Piece | text: Str {
   number    | "03"
   numbers   | "04_11_"
