@@ -118,4 +118,31 @@ fn by_file(answers: [Answer]) -> Map<Text, Date> {
   dates
 }
 
+// A folder is one visit, so the files that take its readings can't have different answers.
+pub fn check_folders(records: [Record]) {
+  claim fails == any first in records {
+    any second in records { contradict_each_other(first, second) }
+  }
+
+  var dates = Map<Text, Date>()
+  for record in records {
+    (some(folder), some(date)) = (record.folder, record.answer) else continue
+    earlier = dates.get_or_insert(folder, date)
+    if earlier != date {
+      fail refusal(
+        record.file.path,
+        "its folder's files are answered with both {earlier} and {date}",
+      )
+    }
+  }
+}
+
+spec fn contradict_each_other(first: Record, second: Record) -> Bool {
+  first.folder is not none
+    and first.folder == second.folder
+    and first.answer is some(date)
+    and second.answer is some(other)
+    and date != other
+}
+
 pub fn refusal(file: Str, reason: Str) -> BadAnswer { BadAnswer { message: "{file}: {reason}" } }

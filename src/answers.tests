@@ -1,4 +1,5 @@
-import ./helpers { copied, on, survey_of, verdict }
+import ./helpers { copied, on, survey_of, survey_with_folders, verdict }
+import ./questions
 
 fn answer(file: Str, date: Str) -> Answer { Answer { file, date: on(date) } }
 
@@ -57,4 +58,35 @@ test "an answer that can't be right is refused" {
   }
 
   expect survey_of(files, [answer(each("notes", "gone"), "2011-04-03")]) fails BadAnswer { .. }
+}
+
+test "a folder's files may be answered alike, and a file with its own date differently" {
+  files = copied(["3-4-2011/a", "3-4-2011/b", "3-4-2011/x/c", "3-4-2011/3-4-2011"])
+  survey = survey_with_folders(files, [
+    answer("3-4-2011/a", "2011-04-03"),
+    answer("3-4-2011/b", "2011-04-03"),
+    answer("3-4-2011/3-4-2011", "2011-03-04"),
+  ])
+  expect files.map(file => verdict(survey, file.path)) == [
+    "2011-04-03 by answer",
+    "2011-04-03 by answer",
+    "2011-04-03 by neighbors",
+    "2011-03-04 by answer",
+  ]
+}
+
+test "a folder's files stay together where folders with the very same date have different answers" {
+  files = copied([
+    "3-4-2011 (1)/a", "3-4-2011 (1)/b",
+    "3-4-2011 (2)/a", "3-4-2011 (2)/x/b",
+    "3-4-2011 (3)/a", "3-4-2011 (3)/b",
+  ])
+  survey = survey_with_folders(files, [
+    answer("3-4-2011 (1)/a", "2011-04-03"),
+    answer("3-4-2011 (2)/a", "2011-03-04"),
+  ])
+  expect verdict(survey, "3-4-2011 (1)/b") == "2011-04-03 by neighbors"
+  expect verdict(survey, "3-4-2011 (2)/x/b") == "2011-03-04 by neighbors"
+  expect verdict(survey, "3-4-2011 (3)/b") == "2011-04-03 or 2011-03-04"
+  expect questions.choose(survey, 5).map(question => question.settles) == [2]
 }

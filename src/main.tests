@@ -395,6 +395,18 @@ test "the report says what --folder-dates would add" with scenarios {
   })
 }
 
+test "two different answers for one folder stop the run" with scenarios {
+  with_archive(["03-04-11/IMG_1.JPG", "03-04-11/DCIM/IMG_2.JPG"], () => {
+    write_file(
+      "s.csv",
+      "file,date\n03-04-11/IMG_1.JPG,2011-04-03\n03-04-11/DCIM/IMG_2.JPG,2011-03-04\n",
+    )
+    outcome = run("{each("index", "ask", "report")} traps --folder-dates --answers s.csv")
+    expect outcome is CommandResult { exit_code: 2, stdout: "", .. }
+    expect outcome.stderr.starts_with("dayfirst: 03-04-11/") and outcome.stderr.contains("IMG_")
+  })
+}
+
 test "hidden files and folders aren't records" with scenarios {
   with_archive(["._03-04-11.jpg", ".trash/03-04-11.jpg"], () => {
     expect run("index traps").stdout.lines().size == 1

@@ -59,6 +59,11 @@ fn Archive.rows(self, more: [Answer] = []) -> List<Row> {
   index.of(@files, @known + more, @settings)
 }
 
+// Returns the name that has a drawn file's date, which is its visit's folder's if it's in one.
+fn Archive.source_of(self, path: Str) -> Text {
+  if @settings.reads_folders { path.replace("/IMG_(", "/DCIM/").cut_text("/DCIM/").0 } else { path }
+}
+
 fn Archive.doubts(self) -> List<Row> { @rows().filter(row => row.basis is :undecided) }
 
 // Lists the doubtful files that these answers would give a date.
@@ -116,15 +121,20 @@ fn play_round(edit archive: Archive, limit: Size, edit rng: Rng) {
 fn open_unasked(edit archive: Archive, edit rng: Rng) {
   rows = archive.rows()
   row = rows[rng.below(rows.size)]
-  if archive.known.any(answer => answer.file == row.file) { return }
+  if archive.known.any(answer => archive.source_of(answer.file) == archive.source_of(row.file)) {
+    return
+  }
+
   date = row.readings[rng.below(row.readings.size)].date
   archive.known.push(Answer { file: row.file, date })
 }
 
 test "every round keeps its promises, until no doubt is left" (seed: u32) {
+  uses_folders = each(false, true)
   var rng = random.new(seed)
   for _ in 0..5 {
     var archive = Archive.draw(edit rng)
+    if uses_folders { archive = archive.in_folders() }
     while not archive.doubts().is_empty() {
       // Each round answers a new file, so the rounds have to end.
       answered = Set.of(archive.known.map(answer => copy answer.file))

@@ -84,6 +84,7 @@ pub fn Survey.new(files: [File], known: [Answer], settings: Settings) -> Survey 
   moves = Moves(known, settings.period, settings.reads_folders)
   var (readable, unread) = read_names(files, settings.period, moves)
   answers.apply(known, edit readable)
+  answers.check_folders(readable)
   file_times.mark_copies(edit readable)
   Survey { series: series_of(readable, moves, settings), unread, moves }
 }
@@ -192,7 +193,7 @@ fn Series.new(take title: Text, take records: List<Record>, usual_interval: Days
 }
 
 // In a mixed series, only the files that have the very same date are still taken to share a habit,
-// and not even those if their answers differ.
+// and if their answers differ, only those that take one folder's readings.
 fn groups_of(take records: List<Record>, usual_interval: Days?) -> List<Group> {
   claim every path: Text { count_in(result, path) == count_at(records, path) }
   claim every group in result {
@@ -229,6 +230,9 @@ fn groups_of_visit(visit: [Record], usual_interval: Days?) -> List<Group> {
 
   if not shared_habits(visit).is_empty() { return [Group(visit, usual_interval)] }
   var groups = List<Group>()
-  for record in visit { groups.push(Group([record], usual_interval)) }
+  for _, records in visit.group_by(record => copy record.source()) {
+    groups.push(Group(records, usual_interval))
+  }
+
   groups
 }
