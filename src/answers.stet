@@ -75,7 +75,8 @@ pub fn apply(answers: [Answer], edit records: [Record]) {
 
     date = dates.get(record.file.path) else continue
     if not record.confirm(date) {
-      fail refusal(record.file.path, "{date} isn't a reading of its name")
+      name = if record.folder is none { "its name" } else { "its folder's name" }
+      fail refusal(record.file.path, "{date} isn't a reading of {name}")
     }
 
     used.add(record.file.path)

@@ -6,7 +6,7 @@ import ./readings { Period, readings_of }
 import ./records { Record }
 
 fn is_dated(folder: Str, moves: Moves, period: Period) -> Bool {
-  not readings_of(names.stamps_in(name_of(folder), moves.of(folder)), period).is_empty()
+  not readings_of(moves.stamps_at(folder), period).is_empty()
 }
 
 // Returns the folders above a file or a folder, with each dated one as its pattern.

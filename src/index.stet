@@ -5,7 +5,7 @@ import ./answers { Answer }
 import ./archive { File, name_of }
 import ./evidence { habits_of, leaders }
 import ./groups { Group }
-import ./moves { Moves, likeness_of }
+import ./moves { Moves, likeness_of, may_move }
 import ./names { stamps_in }
 import ./readings { Reading, is_valid }
 import ./records { Record, count_at }
@@ -58,11 +58,13 @@ pub fn of(files: [File], known: [Answer], settings: Settings) -> List<Row> {
     }
   }
 
-  // An answer changes no reading of a name that isn't alike to its own.
+  // An answer changes no reading of a name that isn't alike to its file's, or to a folder's
+  // that's read above it.
   claim if succeeds {
     Moves(known, settings.period, settings.reads_folders) returns moves and every each in result {
-      if moves.source_of(each.file) returns source
-          and every answer in known { likeness_of(answer.file) != likeness_of(source) } {
+      if moves.source_of(each.file) returns source and every answer in known {
+        not may_move(answer, likeness_of(source), settings.reads_folders)
+      } {
         every reading: Reading {
           each.readings.has(reading)
             == is_valid(reading, stamps_in(name_of(source)), settings.period)

@@ -395,6 +395,35 @@ test "the report says what --folder-dates would add" with scenarios {
   })
 }
 
+test "an answer moves the date in its file's own name, or else in alike folders'" with scenarios {
+  paths = [
+    "fi/fox25-04-11-1/a.jpg",
+    "fi/fox25-04-11-1/b.jpg",
+    "fi/fox02-05-11-12/a.jpg",
+    "gu/fox25-04-11-1/a.jpg",
+    "hu/30-04-11/IMG_030411.jpg",
+    "hu/30-04-11/IMG_0001.jpg",
+  ]
+  with_archive(paths, () => {
+    write_file(
+      "s.csv",
+      "file,date\nfi/fox25-04-11-1/a.jpg,2011-04-25\nhu/30-04-11/IMG_030411.jpg,2011-04-03\n",
+    )
+    expect run("index traps --folder-dates --answers s.csv") == CommandResult {
+      stdout: """
+        date,file,basis,still_possible,readings,series
+        2004-11-01,gu/fox25-04-11-1/a.jpg,name,,YMD 2004-11-01,gu/fox 25 NN-NN-NN/
+        2011-04-03,hu/30-04-11/IMG_030411.jpg,answer,,DMY 2011-04-03 | MDY 2011-03-04 | YMD 2003-04-11,hu/NN-NN-NN/img NNNNNN
+        2011-04-25,fi/fox25-04-11-1/a.jpg,answer,,DMY 2011-04-25 | YMD 2025-04-11,fi/fox NN-NN-NN/
+        2011-04-25,fi/fox25-04-11-1/b.jpg,neighbors,,DMY 2011-04-25 | YMD 2025-04-11,fi/fox NN-NN-NN/
+        2011-04-30,hu/30-04-11/IMG_0001.jpg,name,,DMY 2011-04-30,hu/NN-NN-NN/
+        2011-05-02,fi/fox02-05-11-12/a.jpg,neighbors,,DMY 2011-05-02 | MDY 2011-02-05 | YMD 2002-05-11,fi/fox NN-NN-NN/
+
+        """,
+    }
+  })
+}
+
 test "two different answers for one folder stop the run" with scenarios {
   with_archive(["03-04-11/IMG_1.JPG", "03-04-11/DCIM/IMG_2.JPG"], () => {
     write_file(

@@ -1,4 +1,5 @@
 // Lets an answer correct the first guess at which numbers in a name are its date.
+import time { Date }
 import ./answers { Answer, refusal }
 import ./archive { folder_of, folders_above, name_of }
 import ./names { Place }
@@ -18,22 +19,25 @@ pub fn Moves.new(known: [Answer], period: Period, reads_folders: Bool) -> Moves 
   claim if succeeds { result.reads_folders == reads_folders }
   claim if succeeds {
     every likeness, _ in result.places {
-      any answer in known { likeness_of(answer.file) == likeness }
+      any answer in known { may_move(answer, likeness, reads_folders) }
     }
   }
 
-  // An answer that no place spells is a slip. It moves nothing, and `answers.apply` refuses it.
-  var findings = List<Finding>()
-  for answer in known {
-    invariant every finding in findings {
-      known.has(finding.answer) and finding.likeness == likeness_of(finding.answer.file)
-    }
-
-    finding = Finding(answer, period)
-    if not finding.places.is_empty() { findings.push(finding) }
+  var moves = Moves { places: Map(), reads_folders }
+  if reads_folders {
+    // Whether an answer is for a file's own name depends on its folder's readings. So the answers
+    // that can only be for folders move those first.
+    for_folders = known.filter(answer => not is_spelled_in(answer.file, answer.date, period))
+    moves.places = moved_places(moves.findings(for_folders, period))
   }
 
-  Moves { places: moved_places(findings), reads_folders }
+  Moves { places: moved_places(moves.findings(known, period)), reads_folders }
+}
+
+// Says that these names are alike to the answered file's, or to a folder's that's read above it.
+pub spec fn may_move(answer: Answer, likeness: Str, reads_folders: Bool) -> Bool {
+  likeness_of(answer.file) == likeness
+    or (reads_folders and folders_above(answer.file).any(folder => likeness_of(folder) == likeness))
 }
 
 // Returns the places at which to read this name, or none if the first guess stands.
@@ -41,10 +45,10 @@ pub fn Moves.of(self, path: Str) -> List<Place>? {
   if @places.is_empty() { none } else { @places.get(likeness_of(path)) }
 }
 
+pub fn Moves.stamps_at(self, path: Str) -> List<Stamp> { names.stamps_in(name_of(path), @of(path)) }
+
 // Returns whether this name has a date where it's read, even an impossible one.
-pub fn Moves.has_date(self, path: Str) -> Bool {
-  not names.stamps_in(name_of(path), @of(path)).is_empty()
-}
+fn Moves.has_date(self, path: Str) -> Bool { not @stamps_at(path).is_empty() }
 
 // Returns the folder whose readings this file takes, or none if it keeps its own.
 pub fn Moves.folder_for(self, path: Str) -> Str? {
@@ -59,25 +63,86 @@ pub fn Moves.nearest_date_above(self, path: Str) -> Str? {
 // Returns the path of the file or the folder whose name gives this file its readings.
 pub fn Moves.source_of(self, path: Str) -> Str { @folder_for(path) else path }
 
-// What one answer shows. `places` are those in its file's name that spell it.
-type Finding { answer: Answer, likeness: Text, places: List<Place>, fits_first_guess: Bool }
-
-fn Finding.new(answer: Answer, period: Period) -> Finding {
-  claim result.answer == answer and result.likeness == likeness_of(answer.file)
-
-  name = name_of(answer.file)
-  Finding {
-    answer,
-    likeness: likeness_of(answer.file),
-    places: names.places_in(name)
-      .filter(((_, stamp)) => spell([stamp], answer, period))
-      .map(((place, _)) => place),
-    fits_first_guess: spell(names.stamps_in(name), answer, period),
-  }
+// Lists the names that could give a file its readings, nearest first.
+fn Moves.names_for(self, path: Str) -> List<Str> {
+  if @reads_folders { [path] + folders_above(path) } else { [path] }
 }
 
-fn spell(stamps: [Stamp], answer: Answer, period: Period) -> Bool {
-  readings_of(stamps, period).any(reading => reading.date == answer.date)
+// Lists those of them that are passed over for a folder's, since they have no date.
+fn Moves.dateless_names(self, path: Str) -> List<Str> {
+  source = @source_of(path)
+  @names_for(path).filter(name => name.size > source.size)
+}
+
+// Returns whether the answer is a reading that its file takes from a folder, and no move is why.
+fn Moves.fits_folder(self, answer: Answer, period: Period) -> Bool {
+  @folder_for(answer.file) is some(folder)
+    and spell(@stamps_at(folder), answer.date, period)
+    and @dateless_names(answer.file).all(name => @of(name) is none)
+}
+
+// What one answer shows of one name. `places` are those in the name that spell it.
+type Finding { answer: Answer, likeness: Text, places: List<Place>, fits_first_guess: Bool }
+
+// Says which name each answer is for, given the folders' dates that have been moved so far.
+fn Moves.findings(self, known: [Answer], period: Period) -> List<Finding> {
+  claim every finding in result {
+    any answer in known { may_move(answer, finding.likeness, @reads_folders) }
+  }
+
+  // An answer that no place spells is a slip. It moves nothing, and `answers.apply` refuses it.
+  choices = known.map(answer => @candidates(answer, period)).filter(each => not each.is_empty())
+
+  // A name whose date is moved takes the answers that it spells from the folders above it, so the
+  // deepest names are settled first.
+  var moving = Set<Text>()
+  for each in choices.sorted_by(each => -folder_of(each[each.size - 1].likeness).size) {
+    chosen = first_moved(each, moving)
+    if not chosen.fits_first_guess { moving.add(chosen.likeness) }
+  }
+
+  choices.map(each => first_moved(each, moving))
+}
+
+// Returns the first candidate whose date is moved, or else the last.
+fn first_moved(candidates: [Finding], moving: Set<Text>) -> Finding {
+  candidates.first_where(finding => moving.has(finding.likeness))
+    else candidates[candidates.size - 1]
+}
+
+// Lists the names that spell an answer, from the file's own up to the first that it could move.
+fn Moves.candidates(self, answer: Answer, period: Period) -> List<Finding> {
+  claim every finding in result { may_move(answer, finding.likeness, @reads_folders) }
+
+  var found = List<Finding>()
+  for path in @names_for(answer.file) {
+    places = places_that_spell(path, answer.date, period)
+    if places.is_empty() { continue }
+
+    // An answer finds no date in a folder's name that has none, and nor does one that fits the
+    // folder find a date in its file's.
+    guess = names.stamps_in(name_of(path))
+    stays_dateless = guess.is_empty() and (path != answer.file or @fits_folder(answer, period))
+    fits_first_guess = stays_dateless or spell(guess, answer.date, period)
+    found.push(Finding { answer, likeness: likeness_of(path), places, fits_first_guess })
+    if not stays_dateless { break }
+  }
+
+  found
+}
+
+fn places_that_spell(path: Str, date: Date, period: Period) -> List<Place> {
+  names.places_in(name_of(path))
+    .filter(((_, stamp)) => spell([stamp], date, period))
+    .map(((place, _)) => place)
+}
+
+fn is_spelled_in(path: Str, date: Date, period: Period) -> Bool {
+  not places_that_spell(path, date, period).is_empty()
+}
+
+fn spell(stamps: [Stamp], date: Date, period: Period) -> Bool {
+  readings_of(stamps, period).any(reading => reading.date == date)
 }
 
 fn moved_places(findings: [Finding]) -> Map<Text, List<Place>> {

@@ -1,5 +1,5 @@
 import ./answers { BadAnswer }
-import ./helpers { copied, on, survey_of, verdict }
+import ./helpers { copied, on, survey_of, survey_with_folders, verdict }
 import ./index { Row }
 
 fn answer(file: Str, date: Str) -> Answer { Answer { file, date: on(date) } }
@@ -77,4 +77,89 @@ test "a slip is blamed on its own file, and not on an answer that moves the date
   expect survey_of(files, each([good, slip], [slip, good])) fails BadAnswer {
     message: "fox02-05-11-12: 2011-05-03 isn't a reading of its name",
   }
+}
+
+// Returns the verdict on each of these files, which mustn't depend on the order of the answers.
+fn with_folders(paths: [Str], known: [Answer]) -> List<Text> {
+  survey = survey_with_folders(copied(paths), known)
+  expect index.rows(survey_with_folders(copied(paths), known.reversed())) == index.rows(survey)
+  paths.map(path => verdict(survey, path))
+}
+
+test "an answer that's among a folder's readings moves nothing, though the file's name spells it" {
+  paths = ["03-04-11/IMG_030411.jpg", "03-04-11/IMG_050611.jpg"]
+  expect with_folders(paths, [answer(paths[0], "2011-04-03")])
+    == ["2011-04-03 by answer", "2011-04-03 by neighbors"]
+}
+
+test "the same goes for the readings that another answer has given the folder" {
+  paths = ["fox25-04-11-1/a", "fox02-05-11-12/IMG_020511", "fox02-05-11-12/IMG_300611"]
+  expect with_folders(paths, [answer(paths[0], "2011-04-25"), answer(paths[1], "2011-05-02")])
+    == ["2011-04-25 by answer", "2011-05-02 by answer", "2011-05-02 by neighbors"]
+}
+
+test "a file's own name is tried before the other places in its folder's" {
+  paths = ["fox25-04-11-1/IMG_250411", "fox25-04-11-1/IMG_0001"]
+  expect with_folders(paths, [answer(paths[0], "2011-04-25")])
+    == ["2011-04-25 by answer", "2004-11-01 by name"]
+}
+
+test "once its own name has a date, a file's answer says nothing about its folder" {
+  paths = ["3-4-2011/IMG_300611", "3-4-2011/IMG_030411", "3-4-2011/a"]
+  known = [answer(paths[0], "2011-06-30"), answer(paths[1], "2011-04-03")]
+  expect with_folders(paths, known)[2] == "2011-04-03 or 2011-03-04"
+}
+
+test "a folder's date is only moved in the folders that are beside it" {
+  paths = [
+    "2018-01-02/fox25-04-11-1/a",
+    "2018-01-02/Fox30-04-11-1/DCIM/a",
+    "2018-01-02/fox30-04-11-1.csv",
+    "2018-01-02/fox30-04-11-1.old/a",
+    "2018-01-03/fox30-04-11-1/a",
+  ]
+  expect with_folders(paths, [answer(paths[0], "2011-04-25")])[1..]
+    == ["2011-04-30 by name", "2004-11-01 by name", "2004-11-01 by name", "2004-11-01 by name"]
+}
+
+test "a moved folder has its new pattern in every title" {
+  paths = ["fox25-04-11-1/a", "fox25-04-11-1/25-04-11", "fox02-05-11-12/02-05-11"]
+  survey = survey_with_folders(copied(paths), [answer(paths[0], "2011-04-25")])
+  expect survey.series.map(series => copy series.title)
+    == ["fox NN-NN-NN/", "fox NN-NN-NN/NN-NN-NN"]
+}
+
+test "an answer can move an impossible date in a folder's name" {
+  path = "fox25-04-11-45/a"
+  expect with_folders([path], []) == ["impossible"]
+  expect with_folders([path], [answer(path, "2011-04-25")]) == ["2011-04-25 by answer"]
+}
+
+test "a name that loses its date gives way to the next folder, which then takes its answers" {
+  (moved, lost) = each(("fox25-04-11-1", "fox125-04-11-1"), ("fox25-04-11-1/a", "fox125-04-11-1/a"))
+  paths: List<Text> = ["t20-06-11-1/{moved}", "t20-06-11-1/{lost}", "t20-06-11-1/a"]
+  known = [answer(paths[0], "2011-04-25"), answer(paths[1], "2011-06-20")]
+  expect with_folders(paths.map(path => path[..]), known)
+    == ["2011-04-25 by answer", "2011-06-20 by answer", "2011-06-20 by neighbors"]
+}
+
+test "an answer that neither the file's name nor its folder's spells is refused" {
+  path =
+    each("30-06-11/a", "25-04-11/30-06-11/a", "fox25-04-11-1/30-06-11/a", "30-06-11/photo 250411/a")
+  expect survey_with_folders(copied([path]), [answer(path, "2011-04-25")]) fails BadAnswer {
+    message: "{path}: 2011-04-25 isn't a reading of its folder's name",
+  }
+}
+
+test "a folder's date is no answer for a file that has its own, or without the option" {
+  path = each("25-04-11/26-04-11", "fox25-04-11-1/31-02-2011", "photo 250411/a")
+  expect survey_with_folders(copied([path]), [answer(path, "2011-04-25")]) fails BadAnswer { .. }
+  expect survey_of(copied(["25-04-11/a"]), [answer("25-04-11/a", "2011-04-25")]) fails BadAnswer {
+    ..,
+  }
+}
+
+test "alike folders can't have their dates in different places" {
+  known = [answer("fox25-04-11-1/a", "2011-04-25"), answer("fox02-05-11-12/a", "2012-11-05")]
+  expect survey_with_folders(copied(known.map(each => each.file[..])), known) fails BadAnswer { .. }
 }
