@@ -81,6 +81,15 @@ fn Moves.fits_folder(self, answer: Answer, period: Period) -> Bool {
     and @dateless_names(answer.file).all(name => @of(name) is none)
 }
 
+// Returns whether one of these readings of a file's folder, given as the file's answer, could be
+// taken for a nearer name's. That only happens after a move has left one of those with no date.
+pub fn Moves.would_miss_folder(self, path: Str, dates: [Date], period: Period) -> Bool {
+  if not @reads_folders or @places.is_empty() { return false }
+  nearer = @dateless_names(path)
+  nearer.any(name => @of(name) is not none)
+    and nearer.any(name => dates.any(date => is_spelled_in(name, date, period)))
+}
+
 // What one answer shows of one name. `places` are those in the name that spell it.
 type Finding { answer: Answer, likeness: Text, places: List<Place>, fits_first_guess: Bool }
 

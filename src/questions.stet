@@ -4,13 +4,13 @@ import time { Date }
 import ./archive { File }
 import ./evidence { habits_of, narrow }
 import ./groups { Group }
-import ./moves { likeness_of }
+import ./moves { Moves, likeness_of }
 import ./readings { Habit }
 import ./survey { Survey }
 
 // Whichever of `dates` is found in the file, at least `settles` doubtful files get a date, counting
-// this one. `may_move` says that one of them would change the places at which names are read.
-pub data Question { file: File, dates: List<Date>, settles: Size, series: Text, may_move: Bool }
+// this one. `may_move` is the likeness of the names whose places one of them would change.
+pub data Question { file: File, dates: List<Date>, settles: Size, series: Text, may_move: Text? }
 
 // Returns the best question of each group that has doubts, with the best first. A second question
 // about a group is seldom needed, and which it should be depends on the first answer.
@@ -18,7 +18,8 @@ pub fn choose(survey: Survey, limit: Size) -> List<Question> {
   var best = List<Question>()
   for series in survey.series {
     for group in series.groups {
-      if questions_about(group, series.title).min_by(rank) is some(question) { best.push(question) }
+      questions = questions_about(group, series.title, survey.moves)
+      if questions.min_by(rank) is some(question) { best.push(question) }
     }
   }
 
@@ -33,8 +34,8 @@ pub fn choose(survey: Survey, limit: Size) -> List<Question> {
 fn without_clashes(take ranked: List<Question>) -> List<Question> {
   var round = List<Question>(), moving = Set<Text>(), promises_others = false
   for question in take ranked {
-    if question.may_move {
-      if promises_others or not moving.add(likeness_of(question.file.path)) { continue }
+    if question.may_move is some(likeness) {
+      if promises_others or not moving.add(likeness) { continue }
     } else if question.settles > 1 {
       if not moving.is_empty() { continue }
       promises_others = true
@@ -51,7 +52,7 @@ fn rank(question: Question) -> (Bool, Int, Str) {
   (question.file.is_empty, -question.settles, question.file.path)
 }
 
-fn questions_about(group: Group, series: Str) -> List<Question> {
+fn questions_about(group: Group, series: Str, moves: Moves) -> List<Question> {
   remaining = habits_of(group.remaining)
   doubtful = group.records.filter(record => record.agreed_date(remaining) is none)
 
@@ -59,10 +60,16 @@ fn questions_about(group: Group, series: Str) -> List<Question> {
   var settled_by = Map<List<Habit>, Size>(), questions = List<Question>()
   for record in doubtful {
     dates = record.dates_under(remaining)
+    if moves.would_miss_folder(record.file.path, dates, record.period) { continue }
 
     // After a move, the names are sorted into series afresh, and only this file's date is certain.
-    may_move = dates.any(date => record.would_lose_a_place(date))
-    var settles = if may_move { 1 } else { doubtful.size }
+    may_move: Text? = if dates.any(date => record.would_lose_a_place(date)) {
+      likeness_of(record.source())
+    } else {
+      none
+    }
+
+    var settles = if may_move is not none { 1 } else { doubtful.size }
     for date in dates {
       left = habits_of(narrow(group.possible.filter(fit => record.date_under(fit.habit) == date)))
       settled = settled_by.get_or_insert_by(

@@ -4,7 +4,9 @@ import random { Rng }
 import time { Date }
 import ./answers { Answer }
 import ./archive { File }
-import ./helpers { copied, name_for, on, saved, survey_of, usual_period, verdict }
+import ./helpers {
+  copied, name_for, on, saved, survey_of, survey_with_folders, usual_period, verdict,
+}
 import ./index { Row }
 import ./names { Grouping }
 import ./questions { Question }
@@ -222,25 +224,28 @@ fn Archive.add_moved_names(edit self, edit rng: Rng) {
   }
 }
 
+// Tries each date of each question, and then answers the whole round. Returns how many were asked.
+fn Archive.keep_promises(edit self, edit rng: Rng) -> Size {
+  asked = questions.choose(Survey(@files, @known, @settings), 100)
+  for question in asked {
+    for date in question.dates {
+      answer = Answer { file: question.file.path, date }
+      expect @settled_by([answer]).size >= question.settles
+    }
+  }
+
+  sheet = fill_in(asked, edit rng)
+  expect @settled_by(sheet).size >= asked.sum(question => question.settles)
+  @known += sheet
+  asked.size
+}
+
 test "promises are kept while answers move dates, until no doubt is left" (seed: u32) {
   var rng = random.new(seed)
   for _ in 0..3 {
     var archive = Archive.draw(edit rng)
     archive.add_moved_names(edit rng)
-    while not archive.doubts().is_empty() {
-      asked = questions.choose(Survey(archive.files, archive.known, archive.settings), 100)
-      expect not asked.is_empty()
-      for question in asked {
-        for date in question.dates {
-          answer = Answer { file: question.file.path, date }
-          expect archive.settled_by([answer]).size >= question.settles
-        }
-      }
-
-      sheet = fill_in(asked, edit rng)
-      expect archive.settled_by(sheet).size >= asked.sum(question => question.settles)
-      archive.known += sheet
-    }
+    while not archive.doubts().is_empty() { expect archive.keep_promises(edit rng) > 0 }
   }
 }
 
@@ -257,4 +262,107 @@ test "a round has one file that may move the date in alike names, and no promise
     == ["2 050611_070611", "a/3-4-2011"]
   asked = questions.choose(survey_of(copied(paths + ["a/5-6-2011"]), known), 5)
   expect asked.map(each => copy each.file.path) == ["a/3-4-2011"]
+}
+
+test "a round has one file that may move the date in alike folders" {
+  paths = ["1 000403_000403 050505/a", "2 050611_070611 060606/b", "3 050611_070611 060606/c"]
+  survey = survey_with_folders(copied(paths), [Answer { file: paths[0], date: on("2000-04-03") }])
+  expect questions.choose(survey, 5).map(each => (copy each.file.path, each.settles))
+    == [(paths[1], 1)]
+}
+
+test "a file isn't chosen if a date of its folder's would be taken for its own name's" {
+  paths = ["3-4-2011/IMG_300611_7", "3-4-2011/IMG_7_030411", "3-4-2011/IMG_8_1"]
+  survey = survey_with_folders(copied(paths), [Answer { file: paths[0], date: on("2011-06-30") }])
+  expect questions.choose(survey, 5).map(each => (copy each.file.path, each.settles))
+    == [(paths[2], 2)]
+}
+
+// Names with a date, a passed-over one or none. Each # is a number, and each % six digits or fewer.
+const nested_layouts = [
+  "a",
+  "#-#-#",
+  "#-#-# (#)",
+  "t#-#-#-#",
+  "t_#_#_#_#_#_30",
+  "IMG_%",
+  "IMG_%_%",
+  "IMG_%_IMG_%_x%",
+]
+
+// The numbers are few, so that the names on one path often spell the same date.
+fn draw_name(layout: Str, edit rng: Rng) -> Text {
+  var name = ""
+  for c in layout.chars {
+    match c {
+      '#' => name.add(if rng.below(12) == 0 { "100" } else { "0{3 + rng.below(2)}" })
+      '%' if rng.below(4) == 0 => name.add("7")
+      '%' => for _ in 0..3 { name.add("0{3 + rng.below(2)}") }
+      else => name.push_char(c)
+    }
+  }
+
+  name
+}
+
+// Folders up to three deep, in which the names at one depth are mostly alike.
+fn Archive.draw_nested(edit rng: Rng) -> Archive {
+  layouts = List.filled_by(3, _ => nested_layouts[rng.below(nested_layouts.size)])
+  var parents: List<Text> = [""], paths = Set<Text>()
+  for depth, layout in layouts {
+    var inner = List<Text>()
+    for parent in parents {
+      for _ in 0..=rng.below(3) {
+        path = parent + draw_name(if rng.below(5) == 0 { "a" } else { layout }, edit rng)
+        if depth == 2 or rng.below(5) == 0 {
+          paths.add("{path}.jpg")
+        } else {
+          inner.push("{path}/")
+        }
+      }
+    }
+
+    parents = inner
+  }
+
+  files = paths.map(path => File {
+    path,
+    modified: Date { year: 2003 + rng.below(2), month: 3 + rng.below(2), day: 5 }.start_of_day()
+      + 1h * rng.below(24),
+  })
+
+  grouping = Grouping.all[rng.below(2)]
+  Archive { files, settings: Settings { period: usual_period(), grouping, reads_folders: true } }
+}
+
+// Someone opens a file and finds any date there. It's kept unless it stops the run.
+fn Archive.answer_at_random(edit self, edit rng: Rng) {
+  answer = Answer {
+    file: @files[rng.below(@files.size)].path,
+    date: Date { year: 2003 + rng.below(2), month: 3 + rng.below(2), day: 3 + rng.below(2) },
+  }
+
+  _ = @rows([answer]) catch _ { return }
+  @known.push(answer)
+}
+
+fn Archive.expect_one_date_in_each_folder(self) {
+  moves = Survey(@files, @known, @settings).moves
+  var dates = Map<Text, Date?>()
+  for row in @rows() {
+    expect dates.get_or_insert(moves.source_of(row.file), row.date) == row.date
+  }
+}
+
+test "in nested folders, promises are kept and each folder has one date" (seed: u32) {
+  var rng = random.new(seed)
+  for _ in 0..3 {
+    var archive = Archive.draw_nested(edit rng)
+    for _ in 0..3 {
+      for _ in 0..rng.below(6) { archive.answer_at_random(edit rng) }
+      archive.expect_one_date_in_each_folder()
+      expect Archive { ..archive, known: archive.known.reversed() }.rows() == archive.rows()
+      _ = archive.keep_promises(edit rng)
+    }
+  }
 }
