@@ -10,7 +10,7 @@ import ./helpers {
 import ./index { Row }
 import ./names { Grouping }
 import ./questions { Question }
-import ./readings { Order }
+import ./readings { Order, readings_of }
 import ./rhythm { Days }
 import ./survey { Settings, Survey }
 
@@ -278,17 +278,9 @@ test "a file isn't chosen if a date of its folder's would be taken for its own n
     == [(paths[2], 2)]
 }
 
-// Names with a date, a passed-over one or none. Each # is a number, and each % six digits or fewer.
-const nested_layouts = [
-  "a",
-  "#-#-#",
-  "#-#-# (#)",
-  "t#-#-#-#",
-  "t_#_#_#_#_#_30",
-  "IMG_%",
-  "IMG_%_%",
-  "IMG_%_IMG_%_x%",
-]
+// Names with a date, a passed-over one or none. Each # is a number, and each % six digits or one.
+const folder_layouts = ["a", "#-#-# (#)", "t#-#-#-#", "t_#_#_#_#_#_30", "IMG_%_IMG_%_x%"]
+const file_layouts = ["a%", "t#-#-#-#", "IMG_%", "IMG_%_%", "IMG_%_%_x%"]
 
 // The numbers are few, so that the names on one path often spell the same date.
 fn draw_name(layout: Str, edit rng: Rng) -> Text {
@@ -296,8 +288,7 @@ fn draw_name(layout: Str, edit rng: Rng) -> Text {
   for c in layout.chars {
     match c {
       '#' => name.add(if rng.below(12) == 0 { "100" } else { "0{3 + rng.below(2)}" })
-      '%' if rng.below(4) == 0 => name.add("7")
-      '%' => for _ in 0..3 { name.add("0{3 + rng.below(2)}") }
+      '%' => name.add(["7", "030404", "040303", "030303"][rng.below(4)])
       else => name.push_char(c)
     }
   }
@@ -305,43 +296,43 @@ fn draw_name(layout: Str, edit rng: Rng) -> Text {
   name
 }
 
-// Folders up to three deep, in which the names at one depth are mostly alike.
+// Files in one or two levels of folders. The names at one level are mostly alike.
 fn Archive.draw_nested(edit rng: Rng) -> Archive {
-  layouts = List.filled_by(3, _ => nested_layouts[rng.below(nested_layouts.size)])
-  var parents: List<Text> = [""], paths = Set<Text>()
-  for depth, layout in layouts {
-    var inner = List<Text>()
-    for parent in parents {
-      for _ in 0..=rng.below(3) {
-        path = parent + draw_name(if rng.below(5) == 0 { "a" } else { layout }, edit rng)
-        if depth == 2 or rng.below(5) == 0 {
-          paths.add("{path}.jpg")
-        } else {
-          inner.push("{path}/")
-        }
-      }
-    }
-
-    parents = inner
+  var parents: List<Text> = [""]
+  for _ in 0..=rng.below(2) {
+    layout = folder_layouts[rng.below(folder_layouts.size)]
+    parents = parents.flat_map(
+      parent => List.filled_by(1 + rng.below(3), _ => "{parent}{draw_name(layout, edit rng)}/")
+    )
   }
 
+  layout = file_layouts[rng.below(file_layouts.size)]
+  var paths = Set<Text>()
+  for parent in parents {
+    for _ in 0..=rng.below(4) {
+      paths.add(parent + draw_name(if rng.below(3) == 0 { "b#" } else { layout }, edit rng))
+    }
+  }
+
+  // Some are empty, so that `ask` doesn't always choose a folder's first.
   files = paths.map(path => File {
     path,
-    modified: Date { year: 2003 + rng.below(2), month: 3 + rng.below(2), day: 5 }.start_of_day()
-      + 1h * rng.below(24),
+    modified: Date { year: 2003 + rng.below(20), month: 3 + rng.below(2), day: 5 }.start_of_day(),
+    is_empty: rng.below(3) == 0,
   })
 
   grouping = Grouping.all[rng.below(2)]
   Archive { files, settings: Settings { period: usual_period(), grouping, reads_folders: true } }
 }
 
-// Someone opens a file and finds any date there. It's kept unless it stops the run.
+// Someone opens a file, and finds a date that's anywhere in its path. It's kept unless it stops the
+// run.
 fn Archive.answer_at_random(edit self, edit rng: Rng) {
-  answer = Answer {
-    file: @files[rng.below(@files.size)].path,
-    date: Date { year: 2003 + rng.below(2), month: 3 + rng.below(2), day: 3 + rng.below(2) },
-  }
-
+  file = @files[rng.below(@files.size)].path
+  places = file.split('/').list().flat_map(name => names.places_in(name))
+  spelled = readings_of(places.map(((_, stamp)) => stamp), usual_period())
+  reading = rng.choice(spelled) else return
+  answer = Answer { file, date: reading.date }
   _ = @rows([answer]) catch _ { return }
   @known.push(answer)
 }
@@ -356,10 +347,10 @@ fn Archive.expect_one_date_in_each_folder(self) {
 
 test "in nested folders, promises are kept and each folder has one date" (seed: u32) {
   var rng = random.new(seed)
-  for _ in 0..3 {
+  for _ in 0..40 {
     var archive = Archive.draw_nested(edit rng)
-    for _ in 0..3 {
-      for _ in 0..rng.below(6) { archive.answer_at_random(edit rng) }
+    for _ in 0..2 {
+      for _ in 0..=rng.below(4) { archive.answer_at_random(edit rng) }
       archive.expect_one_date_in_each_folder()
       expect Archive { ..archive, known: archive.known.reversed() }.rows() == archive.rows()
       _ = archive.keep_promises(edit rng)
