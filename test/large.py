@@ -63,3 +63,32 @@ with open("opened.csv", "a") as sheet:
 
 assert "\n  check fox" not in run("report", "--answers", "opened.csv")
 assert {row["file"]: row["date"] for row in rows("index", "--answers", "opened.csv")} == truth
+
+# Each volunteer makes a folder for each visit, on the 3rd of every month. One writes a lookalike.
+os.mkdir("cameras")
+os.chdir("cameras")
+truth.clear()
+for volunteer in range(volunteers // 5):
+    layout = ["%d-%m-%y", "%m-%d-%y", "%y-%m-%d"][volunteer % 3] if volunteer else "fox%d-%m-%y-1"
+    for month in range(1, 11):
+        date = datetime.date(2011, month, 3)
+        visit = f"{volunteer}/{date.strftime(layout)}"
+        add(f"{visit}/sheet {date.strftime('%d-%m-%y')}.csv", date)
+        for frame in range(39):
+            add(f"{visit}/DCIM/100MEDIA/IMG_{frame:04}.JPG", date)
+
+hint = f"--folder-dates would give readings to {len(truth) // 40 * 39:,} more files"
+assert run("report").splitlines()[1] == hint
+assert "\n  check fox03-01-11-1/DCIM/100MEDIA/IMG_0000.JPG: " in run("report", "--folder-dates")
+
+with open("opened.csv", "w") as sheet:
+    sheet.write("file,date\n0/fox03-02-11-1/DCIM/100MEDIA/IMG_0007.JPG,2011-02-03\n")
+
+options = ["--folder-dates", "--answers", "opened.csv"]
+questions = rows("ask", "-n", str(len(truth)), *options)
+assert questions[0]["settles"] == str(39 * 10)
+with open("opened.csv", "a") as sheet:
+    sheet.writelines(f"{row['file']},{truth[row['file']]}\n" for row in questions)
+
+assert rows("ask", *options) == []
+assert {row["file"]: row["date"] for row in rows("index", *options)} == truth
