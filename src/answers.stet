@@ -126,7 +126,15 @@ pub fn check_folders(records: [Record]) {
   }
 
   var dates = Map<Text, Date>()
-  for record in records {
+  for at, record in records {
+    invariant every done in records[..at] {
+      if done.folder is some(its) and done.answer is not none { dates.get(its) == done.answer }
+    }
+
+    invariant every its, given in dates {
+      any done in records[..at] { done.folder == its and done.answer == given }
+    }
+
     (some(folder), some(date)) = (record.folder, record.answer) else continue
     earlier = dates.get_or_insert(folder, date)
     if earlier != date {

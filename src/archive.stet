@@ -19,14 +19,44 @@ pub fn File.name(self) -> Str { name_of(@path) }
 
 // Returns the folder that a file or a folder is in. The archive's top has an empty path.
 pub fn folder_of(path: Str) -> Str {
+  claim result.is_empty() or (result.size < path.size and path[result.size - 1] == '/')
+  claim path.starts_with(result)
+  claim every at in result.size..path.size - 1 { path[at] != '/' }
+
   slash = path.trim_suffix("/").find_last('/') else return ""
   path[..slash + 1]
 }
 
 // Lists the folders on the way to the archive's top, nearest first. The top isn't one of them.
 pub fn folders_above(path: Str) -> List<Str> {
+  // They're the path up to each of its slashes.
+  claim every folder in result {
+    0 < folder.size < path.size and path.starts_with(folder) and path[folder.size - 1] == '/'
+  }
+
+  claim every at in 0..path.size - 1 {
+    if path[at] == '/' {
+      any folder in result { folder.size == at + 1 }
+    }
+  }
+
+  claim every at in 0..result.size {
+    every later in at + 1..result.size { result[later].size < result[at].size }
+  }
+
   var folders = List<Str>(), folder = folder_of(path)
   while not folder.is_empty() {
+    invariant every at in folder.size..path.size - 1 {
+      if path[at] == '/' {
+        any done in folders { done.size == at + 1 }
+      }
+    }
+
+    invariant every done in folders { folder.size < done.size }
+    invariant every at in 0..folders.size {
+      every later in at + 1..folders.size { folders[later].size < folders[at].size }
+    }
+
     folders.push(folder)
     folder = folder_of(folder)
   }

@@ -52,6 +52,19 @@ fn Moves.has_date(self, path: Str) -> Bool { not @stamps_at(path).is_empty() }
 
 // Returns the folder whose readings this file takes, or none if it keeps its own.
 pub fn Moves.folder_for(self, path: Str) -> Str? {
+  // A folder is only read for a file with no date of its own, and then if any has one.
+  claim (result is not none)
+    == (@reads_folders
+      and not @has_date(path)
+      and any folder in folders_above(path) { @has_date(folder) })
+
+  // It's the nearest that does.
+  claim if result is some(folder) {
+    folders_above(path).has(folder)
+      and @has_date(folder)
+      and every other in folders_above(path) { other.size <= folder.size or not @has_date(other) }
+  }
+
   if not @reads_folders or @has_date(path) { none } else { @nearest_date_above(path) }
 }
 

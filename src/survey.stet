@@ -229,8 +229,26 @@ fn groups_of_visit(visit: [Record], usual_interval: Days?) -> List<Group> {
   }
 
   if not shared_habits(visit).is_empty() { return [Group(visit, usual_interval)] }
+
+  sources = visit.group_by(record => copy record.source())
+  prove every path: Text {
+    sources.entry_list().sum(source => count_at(source.value, path)) == count_at(visit, path)
+  } by {
+    sum_by_groups(
+      visit,
+      record => copy record.source(),
+      sources,
+      record => Int(record.file.path == path),
+    )
+  }
+
   var groups = List<Group>()
-  for _, records in visit.group_by(record => copy record.source()) {
+  for _, records in sources {
+    invariant every path: Text {
+      count_in(groups, path) + _rest.entry_list().sum(left => count_at(left.value, path))
+        == count_at(visit, path)
+    }
+
     groups.push(Group(records, usual_interval))
   }
 
