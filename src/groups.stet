@@ -95,3 +95,20 @@ pub fn Group.date_of(self, at: Size) -> Date? {
 
   @records[at].agreed_date(habits_of(@remaining))
 }
+
+// The files that take their readings from one folder all get the same date, or all stay undecided.
+// `Survey` claims that they're all in one group.
+pub proof fn one_date_for_a_folder(group: Group, first: Size, second: Size) {
+  require first < group.records.size, second < group.records.size
+  require group.records[first].shares_folder(group.records[second])
+
+  claim group.date_of(first) == group.date_of(second)
+
+  (one, other) = (group.records[first], group.records[second])
+  habits = habits_of(group.remaining)
+  prove one.stamps == other.stamps
+  prove every reading in one.readings { other.readings.has(reading) }
+  prove every reading in other.readings { one.readings.has(reading) }
+  prove if one.agreed_date(habits) is some(date) { other.agreed_date(habits) == date }
+  prove if other.agreed_date(habits) is some(date) { one.agreed_date(habits) == date }
+}

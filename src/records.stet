@@ -108,6 +108,14 @@ pub fn Record.agreed_date(self, habits: [Habit]) -> Date? {
     }
   }
 
+  // It's only none if they read no date, or two different ones.
+  claim result is not none or every one in @readings {
+    not habits.has(one.habit)
+      or any other in @readings { habits.has(other.habit) and other.date != one.date }
+  }
+
+  claim result is none or any reading in @readings { habits.has(reading.habit) }
+
   first = try @readings.first_where(reading => habits.has(reading.habit))
   is_agreed = @readings.all(reading => reading.date == first.date or not habits.has(reading.habit))
   if is_agreed { first.date } else { none }
@@ -147,6 +155,14 @@ pub spec fn Record.comes_from(self, records: [Record]) -> Bool {
       and original.moved_to == @moved_to
       and original.answer == @answer
   }
+}
+
+// Says that two files take their readings from one folder, whose name is read in one way.
+pub spec fn Record.shares_folder(self, other: Record) -> Bool {
+  @folder is not none
+    and @folder == other.folder
+    and @moved_to == other.moved_to
+    and @period == other.period
 }
 
 // Says that no record was lost, repeated or altered, except for its order and that mark.

@@ -28,6 +28,9 @@ pub type Survey {
   pub readonly moves: Moves,
 }
   claim every record in @unread { record.readings.is_empty() }
+  claim every series in @series {
+    every other in @series { split_no_folder(series.groups, other.groups) }
+  }
 
 pub spec fn Survey.count_at(self, path: Str) -> Int {
   count_at(@unread, path) + @series.sum(series => count_in(series.groups, path))
@@ -35,6 +38,19 @@ pub spec fn Survey.count_at(self, path: Str) -> Int {
 
 pub spec fn count_in(groups: [Group], path: Str) -> Int {
   groups.sum(group => count_at(group.records, path))
+}
+
+// Says that no folder's files are split between one of these groups and a different one of those.
+pub spec fn split_no_folder(these: [Group], those: [Group]) -> Bool {
+  every group in these {
+    every other in those {
+      every first in group.records {
+        every second in other.records {
+          if first.shares_folder(second) { group == other }
+        }
+      }
+    }
+  }
 }
 
 // Says that a record was read for this period, and has the answer that was given for its path.
@@ -127,13 +143,38 @@ fn series_of(take readable: List<Record>, moves: Moves, settings: Settings) -> L
     }
   }
 
+  claim every series in result {
+    every other in result { split_no_folder(series.groups, other.groups) }
+  }
+
+  sorted = by_title(readable, moves, settings.grouping)
+  spec titles = sorted.keys()
   var series = List<Series>()
-  for title, records in take by_title(readable, moves, settings.grouping) {
+  for title, records in take sorted {
+    invariant every at, done in series { done.title == titles[at] }
+    invariant every done in series {
+      is_titled(done, moves, settings.grouping) and split_no_folder(done.groups, done.groups)
+    }
+
     series.push(Series(title, records, settings.usual_interval))
+  }
+
+  prove every one in series {
+    every other in series { one.title != other.title or one == other }
+  }
+
+  prove every one in series {
+    every other in series { split_no_folder(one.groups, other.groups) }
   }
 
   series.sort_by(each => each.title[..])
   series
+}
+
+spec fn is_titled(series: Series, moves: Moves, grouping: Grouping) -> Bool {
+  every group in series.groups {
+    every record in group.records { title_of(record, moves, grouping) == series.title }
+  }
 }
 
 // Unlike `group_by`, this moves the records, so that a large archive isn't held twice.
@@ -148,6 +189,10 @@ fn by_title(
 
   claim every _, records in result {
     every record in records { readable.has(record) }
+  }
+
+  claim every title, records in result {
+    every record in records { title_of(record, moves, grouping) == title }
   }
 
   var sorted = Map<Text, List<Record>>()
@@ -187,6 +232,8 @@ fn Series.new(take title: Text, take records: List<Record>, usual_interval: Days
     every record in group.records { record.comes_from(records) }
   }
 
+  claim result.title == title and split_no_folder(result.groups, result.groups)
+
   file_times.mark_sittings(edit records)
   records.sort_by(record => record.file.path[..])
   Series { title, groups: groups_of(records, usual_interval) }
@@ -199,6 +246,8 @@ fn groups_of(take records: List<Record>, usual_interval: Days?) -> List<Group> {
   claim every group in result {
     every record in group.records { records.has(record) }
   }
+
+  claim split_no_folder(result, result)
 
   if not shared_habits(records).is_empty() { return [Group(records, usual_interval)] }
 
@@ -216,6 +265,11 @@ fn groups_of(take records: List<Record>, usual_interval: Days?) -> List<Group> {
         == count_at(records, path)
     }
 
+    invariant split_no_folder(groups, groups)
+    invariant every group in groups {
+      every record in group.records { not _rest.has(record.stamps) }
+    }
+
     groups += groups_of_visit(visit, usual_interval)
   }
 
@@ -227,6 +281,8 @@ fn groups_of_visit(visit: [Record], usual_interval: Days?) -> List<Group> {
   claim every group in result {
     every record in group.records { visit.has(record) }
   }
+
+  claim split_no_folder(result, result)
 
   if not shared_habits(visit).is_empty() { return [Group(visit, usual_interval)] }
 
@@ -247,6 +303,11 @@ fn groups_of_visit(visit: [Record], usual_interval: Days?) -> List<Group> {
     invariant every path: Text {
       count_in(groups, path) + _rest.entry_list().sum(left => count_at(left.value, path))
         == count_at(visit, path)
+    }
+
+    invariant split_no_folder(groups, groups)
+    invariant every group in groups {
+      every record in group.records { not _rest.has(record.source()) }
     }
 
     groups.push(Group(records, usual_interval))
