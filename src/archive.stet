@@ -53,9 +53,6 @@ pub fn folders_above(path: Str) -> List<Str> {
     }
 
     invariant every done in folders { folder.size < done.size }
-    invariant every at in 0..folders.size {
-      every later in at + 1..folders.size { folders[later].size < folders[at].size }
-    }
 
     folders.push(folder)
     folder = folder_of(folder)

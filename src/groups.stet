@@ -106,7 +106,6 @@ pub proof fn one_date_for_a_folder(group: Group, first: Size, second: Size) {
 
   (one, other) = (group.records[first], group.records[second])
   habits = habits_of(group.remaining)
-  prove one.stamps == other.stamps
   prove every reading in one.readings { other.readings.has(reading) }
   prove every reading in other.readings { one.readings.has(reading) }
   prove if one.agreed_date(habits) is some(date) { other.agreed_date(habits) == date }

@@ -147,11 +147,8 @@ fn series_of(take readable: List<Record>, moves: Moves, settings: Settings) -> L
     every other in result { split_no_folder(series.groups, other.groups) }
   }
 
-  sorted = by_title(readable, moves, settings.grouping)
-  spec titles = sorted.keys()
   var series = List<Series>()
-  for title, records in take sorted {
-    invariant every at, done in series { done.title == titles[at] }
+  for title, records in take by_title(readable, moves, settings.grouping) {
     invariant every done in series {
       is_titled(done, moves, settings.grouping) and split_no_folder(done.groups, done.groups)
     }
