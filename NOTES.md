@@ -4,6 +4,10 @@
 - **Should an answer find a date in a folder whose first guess is "no date", such as `photo 030411`?** It
   does in a file's name. But the ticket only tries the folder that a file takes its readings from, so
   such an answer stops the run.
+- **Are "such a file's readings" its folder's first guess, or what other answers have moved it to?** They're
+  taken to be the moved ones, since `ask` lists those and has to keep its promise. So an answer for
+  `fox02-05-11-12/IMG_020511.jpg` moves the date in the picture's name, until another answer moves the
+  folder's date to 02-05-11. From then on it's an answer for the folder.
 
 ## Rules that must always hold
 1. Every date that a file is given is a real calendar date that its own name spells. Only if that has no
@@ -15,8 +19,8 @@
 6. Opening a file that the survey chose settles at least as many doubts as it promised.
 7. The survey changes nothing in the archive, and loses no record from the index without saying so.
 8. An answer that's accepted is that file's date.
-9. An answer never changes which numbers are read in a name that isn't alike to its file's, or to
-   that of the folder whose readings the file takes.
+9. An answer never changes which numbers are read in a name that isn't alike to its own. With
+   `--folder-dates`, answers only change names that are alike to an answered file's, or to a folder's above it.
 10. The files that take their readings from one folder all get the same date, or all stay undecided.
 
 ## Other rules
@@ -122,7 +126,8 @@
   the worst case among the dates listed as still possible. An empty file is chosen last.
 - Where answers have moved a date to several places, another can narrow them, and so change the series.
   A file whose answer could do that only promises itself. It doesn't share a round with another such
-  file that's alike to it, or with a file that promises more than itself. The better-ranked one is asked.
+  file whose date is in an alike name, or with a file that promises more than itself. The better-ranked
+  one is asked.
 - An answer can put a file back in doubt, if it rules out the habit whose clue had dated that file.
   `settles` doesn't subtract those.
 - An answer may be any reading of the name, even one that a clue had put out. One that no place in
@@ -143,11 +148,11 @@
 - An answer for such a file settles the folder's others, as their neighbor. Two different answers for
   them stop the run with 2, and name one of the files.
 - An answer that isn't among such a file's readings moves the date in its own name, if a place there
-  spells it, and otherwise in the folder's and the alike folders'. The readings that count are those
-  after other answers have moved folders' dates, in whatever order the answers come.
+  spells it, and otherwise in the folder's and the alike folders'. If none there does either, the run
+  stops with 2. The order of the answers makes no difference.
 - Alike names are in the very same folder, and a file's is never alike to a folder's.
 - A move can leave a name with no date, so that a file takes its readings from further up. An answer that
-  one of the names on the way there spells is still taken for that name's, and may stop the run. So `ask`
-  doesn't choose a file for which it would list such a date.
+  one of the names on the way there spells can still be taken for that name's, and may stop the run. So
+  `ask` doesn't choose a file for which it would list such a date, even if its series has no other.
 - Without the option, `report` says under its totals how many files with no date it would give readings
   to, if there are any.

@@ -31,9 +31,38 @@ write its date in the sheet as YYYY-MM-DD, and the rest of the series follows:
 | `--from DATE`, `--until DATE` | When the records could have been made. By default, from 1950 until tomorrow. It may touch at most 100 calendar years. A tight period settles many names by itself |
 | `--every DAYS` | The usual interval between visits. By default, each series' own is looked for |
 | `--group folder` | Ignore names' wording, for an archive in which each folder is one person's |
+| `--folder-dates` | Give a file with no date that of the nearest folder above it that has one |
 
 It exits with 1 if part of the archive couldn't be read (the rest is still printed), with 2 for a
 wrong option, folder or answer, and with 3 if output was lost.
+
+## A folder for each visit
+
+Camera-trap volunteers often date a folder, and leave the pictures' names alone:
+
+    mkdir -p cameras/ann/{03-04-11,30-04-11}/DCIM cameras/bo/{03-04-11,05-06-11}
+    touch cameras/ann/{03-04-11,30-04-11}/DCIM/IMG_000{1,2}.JPG
+    touch cameras/bo/{03-04-11,05-06-11}/IMG_000{1,2}.JPG
+
+    dayfirst report cameras                 # --folder-dates would give readings to 8 more files
+    dayfirst index cameras --folder-dates   # Ann's 30-04-11 shows that she writes the day first
+    dayfirst ask cameras --folder-dates     # one of Bo's pictures settles all four
+
+A file with no date takes the readings of the nearest folder above it whose name has one. If that date
+is impossible, so is the file. A file with a date of its own, even an impossible one, keeps its own.
+In a series' title, a folder whose name has a reading stands as its pattern. So Ann's pictures are the
+series `ann/NN-NN-NN/`, and a sheet in each of her folders would be in `ann/NN-NN-NN/sheet NN-NN-NN`.
+
+An answer for one picture settles all that take their date from its folder, and two different answers
+for them stop the run. The option has these limits:
+- **The date is the visit's,** so answer with that, and not with the day of one picture.
+- **A folder such as `backup 2019-06-01` is taken for a visit,** unless it's the one on the command
+  line, which is never read.
+- A date that's spread over folders, as in `2011/04/03`, isn't read.
+- A folder's name can be misread as a file's can (see below), and then gets a `check` line. An answer
+  moves the date in the picture's own name if that spells it, and otherwise in the folder's and in the
+  alike folders' beside it. But it can't find a date in a folder whose first guess is "no date", such
+  as `photo 030411`.
 
 ## How it decides
 
@@ -81,18 +110,26 @@ they misdate fewer than 1 in 500 of the doubtful files. NOTES.md has the exact t
 
 **Proved of the index's rows,** for any files that were listed, and any fields found in their names:
 - Each file has exactly one row, and there are no others.
-- A row lists every reading that's a real date in the period, and no other, at the places where its own
+- A row lists every reading that's a real date in the period, and no other, at the places where its
   file's name is read. Those are always places that the name has.
-- A name is read at its first guess unless there's an answer for a name that's alike.
+- That name is the file's own. Only with `--folder-dates`, and if its own has no date, it's that of the
+  nearest folder above it that has one.
+- A name is read at its first guess unless there's an answer for a file whose name is alike or, with
+  `--folder-dates`, for a file below a folder whose name is.
 - A row's date is one of those readings. A name with only one date gets it, and an answered file gets
   its own answer, whatever the rhythm and the file times say.
 
-**Proved of the step that moves dates,** given which answers are alike, which places spell each, and
-whether it fits the first guess: names are moved just if one of their answers doesn't fit, to just the
-places that spell them all. That step only stops the run if there's no such place.
+**Proved of the step that moves dates,** given which name each answer is for, which names are alike,
+which places spell each answer, and whether it fits the first guess: names are moved just if one of their
+answers doesn't fit, to just the places that spell them all. That step only stops the run if there's no
+such place.
 
 **Proved of the step that then hands answers to files:** it ignores none, and only refuses one that
-contradicts another, isn't a reading of its file's name, or names none of the files that it's given.
+contradicts another, isn't among its file's readings, or names none of the files that it's given. The
+next step stops the run just if two files that take one folder's readings have different answers.
+
+**Proved of the survey,** before it's made into rows: the files that take their readings from one folder
+are in one series, and in one part of it if it's mixed. There they all get the same date, or none does.
 
 **Proved within a series,** or within each part of a mixed one:
 - A habit is dropped only if a name or an answer rules it out, or a clue favors another over it.
@@ -114,13 +151,17 @@ The proofs cover runs that finish, and don't rule out a crash. What comes before
 - Which names are alike, and which places spell an answer. A known date has to be accepted in any of
   those names, lookalikes included, and to correct the names that were written the same way and no
   others. A name whose readings miss its true date has to get a `check` line.
+- Whether an answer is for a file's own name or a folder's, and that the order of answers doesn't matter.
+- That a file is dated by its folder just as it would be if its own name had that date, and that a
+  folder's files still have one date in the index.
 - Which times are marked as flattened, which is compared with a plain model, and which files are of
   one visit.
 - Sorting names into series, scoring rhythms, and how large a lead counts. Swapping every day and
   month mustn't change a date, and a series that's its own mirror image has to stay undecided.
 - The files to open, and the number that each promises to settle. These are compared with trying
-  each date that's still possible, over several series and rounds, with and without `--every`, and
-  with whole sheets answered at once. Where an answer could move dates, the promise is only a minimum.
+  each date that's still possible, over several series and rounds, with and without `--every` and
+  `--folder-dates`, and with whole sheets answered at once. Where an answer could move dates, the promise
+  is only a minimum.
 - Listing the folder. On a failing disk, the index is whole or the exit code isn't 0.
 - Refusing a long period, reading sheets of answers, each row's basis and dates still possible, and
   writing the CSV and the report.
@@ -128,4 +169,5 @@ The proofs cover runs that finish, and don't rule out a crash. What comes before
 **Checked as it runs:** the program's limits let it read only what its command line names, and write
 no file.
 
-An archive of 800,000 files takes about 3 seconds, once it's in the disk's cache, and 760 MB.
+An archive of 800,000 files takes about 3 seconds, once it's in the disk's cache, and 780 MB, or
+900 MB if they take their dates from folders.
