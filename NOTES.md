@@ -20,7 +20,8 @@
 7. The survey changes nothing in the archive, and loses no record from the index without saying so.
 8. An answer that's accepted is that file's date.
 9. An answer never changes which numbers are read in a name that isn't alike to its own. With
-   `--folder-dates`, answers only change names that are alike to an answered file's, or to a folder's above it.
+   `--folder-dates`, answers only change names that are alike to an answered file's, or to a
+   folder's above it.
 10. The files that take their readings from one folder all get the same date, or all stay undecided.
 
 ## Other rules
