@@ -1,13 +1,9 @@
 # Notes
 
 ## Open questions about the spec
-- **Should an answer find a date in a folder whose first guess is "no date", such as `photo 030411`?** It
-  does in a file's name. But the ticket only tries the folder that a file takes its readings from, so
-  such an answer stops the run.
-- **Are "such a file's readings" its folder's first guess, or what other answers have moved it to?** They're
-  taken to be the moved ones, since `ask` lists those and has to keep its promise. So an answer for
-  `fox02-05-11-12/IMG_020511.jpg` moves the date in the picture's name, until another answer moves the
-  folder's date to 02-05-11. From then on it's an answer for the folder.
+- **Should a slip with only one date, such as `30-04-11` under `--habit .=month`, stay undecided?** The
+  ticket says that a slip does, but rule 3 says that such a name gets its date. Rule 3 is kept: the file
+  is dated by `name`, isn't asked about, and is still counted on `report`'s `slip` line.
 
 ## Rules that must always hold
 1. Every date that a file is given is a real calendar date that its own name spells. Only if that has no
@@ -23,6 +19,8 @@
    `--folder-dates`, answers only change names that are alike to an answered file's, or to a
    folder's above it.
 10. The files that take their readings from one folder all get the same date, or all stay undecided.
+11. A date with the basis `habit` is the file's reading in the order stated for it.
+12. A file below no stated folder has the same row as without `--habit`.
 
 ## Other rules
 **Files**
@@ -151,9 +149,31 @@
 - An answer that isn't among such a file's readings moves the date in its own name, if a place there
   spells it, and otherwise in the folder's and the alike folders'. If none there does either, the run
   stops with 2. The order of the answers makes no difference.
+- Those readings are the folder's after other answers have moved its date. So an answer for
+  `fox02-05-11-12/IMG_020511.jpg` moves the date in the picture's name, until another answer moves the
+  folder's date to 02-05-11. From then on it's an answer for the folder.
+- An answer finds no date in a folder whose first guess is "no date", such as `photo 030411`.
 - Alike names are in the very same folder, and a file's is never alike to a folder's.
 - A move can leave a name with no date, so that a file takes its readings from further up. An answer that
   one of the names on the way there spells can still be taken for that name's, and may stop the run. So
   `ask` doesn't choose a file for which it would list such a date, even if its series has no other.
 - Without the option, `report` says under its totals how many files with no date it would give readings
   to, if there are any.
+
+**Stated habits, with `--habit FOLDER=ORDER`**
+- FOLDER ends at the last `=`, and may end in a slash. It's the folder of exactly that path if there is one,
+  and otherwise the one that the index prints that way. A file follows the nearest stated folder above it.
+- The stated order rules out the others. As with an answer, that doesn't change the evidence for the habits
+  that are left, which differ only in their places.
+- The basis is `name` if the name has one date, or else `answer` if the file was opened, or else `habit` if
+  the stated order gives it one date, even where its neighbors would have too.
+- A file is a *slip* if it has readings but none in the stated order, or if a file of its series with the
+  very same written date has an answer that the order doesn't give.
+- Slips are grouped as in a mixed series, and no clue dates one. They say nothing about the other files'
+  dates, but a slip's time can still show that theirs were flattened.
+- In `report`, a stated series' heading gives the order and no place, even if all its files are slips.
+- The run stops with 2, and names the folder, for a missing or unknown order, a folder with no record below
+  it, or two different orders for one folder. With `--folder-dates`, so does a folder that's dated once
+  answers have moved dates, or is inside one.
+- It also stops if one series' files would follow different habits, since rule 12 couldn't be kept. That
+  takes `--folder-dates`, and a folder that's literally named like a dated one's pattern, as `NN-NN-NN` is.
