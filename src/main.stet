@@ -12,6 +12,7 @@ import ./questions
 import ./readings { Period, most_years, years_touched }
 import ./report
 import ./rhythm { Days }
+import ./stated { BadHabit }
 import ./survey { Settings, Survey }
 
 // Settles ambiguous dates, such as 03-04-11, in the names of the files below a folder.
@@ -22,6 +23,7 @@ data Options {
   interval: Days?,             // the usual number of days between visits, if you know it
   group: Grouping = :wording,  // what the names in a series share
   folder_dates: Bool,          // give a file with no date that of the nearest folder with one
+  habits: List<Text>,          // the order of the dates below a folder: day, month or year
   command: Command,
 }
 
@@ -43,6 +45,7 @@ Options is cli.Cli {
   interval as "--every DAYS",
   group as "--group",
   folder_dates as "--folder-dates",
+  habits as "--habit FOLDER=ORDER",
   command as "COMMAND"
 }
 
@@ -97,11 +100,20 @@ fn read_answers(sheets: [cli.File]) -> List<Answer> {
   known
 }
 
-// Returns the exit code. It fails, and prints nothing, if the folder or the answers can't be used.
-fn run_survey(options: Options, settings: Settings) -> u8 {
+// Returns the exit code. It fails, and prints nothing, if the folder, an answer or a habit is
+// wrong.
+fn run_survey(options: Options, period: Period) -> u8 {
   known = read_answers(options.answers)
   listing = archive.list(options.command.folder())
   for problem in listing.problems { warn("left out {problem}") }
+  settings = Settings {
+    period,
+    grouping: options.group,
+    usual_interval: options.interval,
+    reads_folders: options.folder_dates,
+    orders: stated.parse(options.habits, listing.files),
+  }
+
   output = match options.command {
     :report(_, ask) => {
       survey = Survey(listing.files, known, settings)
@@ -123,16 +135,10 @@ fn run_survey(options: Options, settings: Settings) -> u8 {
 fn main() -> u8 {
   options = cli.read<Options>("dayfirst") catch e { return cli.report(e) }
   period = options.period(Clock.now()) catch e { return cli.report(e) }
-  settings = Settings {
-    period,
-    grouping: options.group,
-    usual_interval: options.interval,
-    reads_folders: options.folder_dates,
-  }
-
-  run_survey(options, settings) catch e {
+  run_survey(options, period) catch e {
     match e {
       BadAnswer(bad) => warn(bad.message)
+      BadHabit(bad) => warn(bad.message)
       io.Error(reason) => warn("{reason}")
     }
 

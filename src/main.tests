@@ -436,6 +436,22 @@ test "two different answers for one folder stop the run" with scenarios {
   })
 }
 
+test "a habit that can't be followed stops the run, and its folder is named" with scenarios {
+  with_archive(["ann/03-04-11.csv", "moths/03-04-11.csv", "bo/.hidden"], () => {
+    (habits, message) = each(
+      ("ann", "ann: it has to end in =day, =month or =year"),
+      ("ann=", "ann=: it has to end in =day, =month or =year"),
+      ("ann=week", "ann=week: it has to end in =day, =month or =year"),
+      ("anne=day", "anne=day: the archive has no file below such a folder"),
+      ("bo=day", "bo=day: the archive has no file below such a folder"),
+      ("moths=day --habit moths=month", "moths: it's stated as both day and month"),
+      ("moths=day --habit moths/=year", "moths/: it's stated as both day and year"),
+    )
+    expect run("{each("index", "ask", "report")} traps --habit {habits}")
+      == CommandResult { exit_code: 2, stderr: "dayfirst: --habit {message}\n" }
+  })
+}
+
 test "hidden files and folders aren't records" with scenarios {
   with_archive(["._03-04-11.jpg", ".trash/03-04-11.jpg"], () => {
     expect run("index traps").stdout.lines().size == 1

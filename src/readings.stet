@@ -1,10 +1,10 @@
 // The ways to read three written fields, such as 03-04-11, as a date.
 import time { Date }
 
-pub table Order | code: Str | title: Str {
-  day_first     | "DMY"     | "day first"
-  month_first   | "MDY"     | "month first"
-  year_first    | "YMD"     | "year first"
+pub table Order | code: Str | title: Str    | word: Str {
+  day_first     | "DMY"     | "day first"   | "day"
+  month_first   | "MDY"     | "month first" | "month"
+  year_first    | "YMD"     | "year first"  | "year"
 }
 
 // An ordinal, such as 13th, can only be a day.

@@ -9,12 +9,14 @@ import ./names { Grouping }
 import ./readings { Period }
 import ./records { Record, count_at }
 import ./rhythm { Days }
+import ./stated { Orders }
 
 pub data Settings {
   period: Period,
   grouping: Grouping = :wording,
   usual_interval: Days? = none,
   reads_folders: Bool = false,
+  orders: Orders = Map(),
 }
 
 // A series is one group, unless it's mixed, which means that no one habit fits all its names and

@@ -1,0 +1,59 @@
+// The orders in which volunteers are known to write dates, as stated for their folders.
+import csv
+import system
+import ./archive { File, folder_of, folders_above }
+import ./readings { Order }
+
+// A `--habit` that can't be followed.
+pub data BadHabit { message: Text }
+
+// The order for each stated folder, by its path. As elsewhere, the top's is empty, and any other's
+// ends in a slash.
+pub type Orders = Map<Text, Order>
+
+// Reads arguments such as ann=day, which have to name folders that have some of these files.
+pub fn parse(arguments: [Text], files: [File]) -> Orders {
+  var orders = Orders()
+  if arguments.is_empty() { return orders }
+
+  folders = folders_of(files)
+  for argument in arguments {
+    (typed, word) = argument.cut_last('=')
+    order = Order.all.first_where(each => word == each.word)
+      else fail refusal(argument, "it has to end in =day, =month or =year")
+    folder = meanings_of(typed).first_where(path => folders.has(path))
+      else fail refusal(argument, "the archive has no file below such a folder")
+    earlier = orders.get_or_insert(folder, order)
+    if earlier != order {
+      fail refusal(typed, "it's stated as both {earlier.word} and {order.word}")
+    }
+  }
+
+  orders
+}
+
+fn folders_of(files: [File]) -> Set<Text> {
+  var folders = Set<Text>()
+  for file in files {
+    if not folders.add(folder_of(file.path)) { continue }
+    for folder in folders_above(file.path) { folders.add(folder) }
+    folders.add("")
+  }
+
+  folders
+}
+
+// Lists the paths that a typed folder could mean: itself, and the one that the index prints so.
+fn meanings_of(typed: Str) -> List<Text> {
+  path = "{typed.trim_suffix("/")}/"
+  if path == "./" { return [""] }
+
+  // An argument's private-use characters arrive escaped again. The 0 stands for a file's name,
+  // since whether a cell gets a ' can depend on its digits.
+  printed = system.raw_name_bytes(path).into_text() else copy path
+  [path, folder_of(csv.unescape_formula("{printed}0"))]
+}
+
+pub fn refusal(folder: Str, reason: Str) -> BadHabit {
+  BadHabit { message: "--habit {folder}: {reason}" }
+}
