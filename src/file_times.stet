@@ -1,7 +1,7 @@
 // What modification times say about dates, once those that came from copying are set aside.
 import time { Date }
 import ./readings { Habit }
-import ./records { Record, VisitKey, are_same_files, date_places }
+import ./records { Record, VisitKey, are_same_files }
 
 // A record is saved soon after its visit. Times are read in UTC, where that can be the day before.
 const days_before_visit = 1
@@ -119,10 +119,9 @@ pub fn mark_copies(edit records: [Record]) {
 }
 
 // Within a series, files of different visits that were written in one sitting tell of the sitting.
-pub fn mark_sittings(edit series: [Record]) {
+pub fn mark_sittings(edit series: [Record], places: [Size]) {
   claim are_same_files(series, old series)
 
-  places = date_places(series)
   mark_bursts(
     edit series,
     sitting_pause,

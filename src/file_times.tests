@@ -2,6 +2,7 @@ import ./archive { File }
 import ./helpers { copied, saved, survey_of, usual_period, verdict }
 import ./index
 import ./readings { Order }
+import ./records { date_places }
 
 const in_doubt = "2011-04-03 or 2011-03-04"
 
@@ -189,7 +190,7 @@ test "just the times that NOTES.md calls flattened are marked" (saves: Saves) {
   mark_copies(edit marked)
   expect flattened(marked) == flattened(copies)
   marked = all.reversed()
-  mark_sittings(edit marked)
+  mark_sittings(edit marked, date_places(marked))
   expect flattened(marked) == flattened(sittings)
 }
 

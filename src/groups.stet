@@ -2,13 +2,21 @@
 import time { Date }
 import ./evidence { Evidence, Fit, habits_of, narrow }
 import ./file_times { Support }
-import ./readings { Habit, is_valid }
+import ./readings { Habit, Order, is_valid }
 import ./records { Record, date_places }
 import ./rhythm { Days, Rhythm }
 
+// How records stand to the order that's stated for them.
+pub type Standing = unstated | fitting(Order) | slips
+
+pub fn Standing.admits(self, habit: Habit) -> Bool {
+  self is not :fitting(order) or habit.order == order
+}
+
 pub type Group {
+  pub readonly standing: Standing,
   pub readonly records: List<Record>,
-  pub readonly possible: List<Fit>,   // the habits that every name and answer allows
+  pub readonly possible: List<Fit>,   // the habits that the standing, names and answers allow
   pub readonly remaining: List<Fit>,  // those of them that the clues leave in question
 }
   claim not @remaining.is_empty()
@@ -28,25 +36,31 @@ pub type Group {
     }
   }
 
-// Lists the habits that all of these records allow.
-pub fn shared_habits(records: [Record]) -> List<Habit> {
+// Lists the habits that all of these records allow, in any order that they fit.
+pub fn shared_habits(records: [Record], standing: Standing) -> List<Habit> {
   claim every habit: Habit {
-    result.has(habit) == (not records.is_empty() and records.all(record => record.allows(habit)))
+    result.has(habit)
+      == (not records.is_empty()
+        and standing.admits(habit)
+        and records.all(record => record.allows(habit)))
   }
 
   first = records.first() else return []
-  first.habits().filter(habit => records.all(record => record.allows(habit)))
+  first.habits()
+    .filter(habit => standing.admits(habit) and records.all(record => record.allows(habit)))
 }
 
-pub fn Group.new(take records: List<Record>, usual_interval: Days?) -> Group {
-  claim result.records == records
+pub fn Group.new(take records: List<Record>, standing: Standing, usual_interval: Days?) -> Group {
+  claim result.records == records and result.standing == standing
 
-  // Only a name or an answer can make a habit impossible.
+  // Only a name, an answer or a stated order can make a habit impossible.
   claim every habit: Habit {
-    if result.records.all(record => record.allows(habit)) { habits_of(result.possible).has(habit) }
+    if standing.admits(habit) and result.records.all(record => record.allows(habit)) {
+      habits_of(result.possible).has(habit)
+    }
   }
 
-  habits = shared_habits(records)
+  habits = shared_habits(records, standing)
   if habits.is_empty() { panic("a group's records share a habit") }
 
   // A counter that's mistaken for part of the date has a steadier rhythm than any visitor.
@@ -58,7 +72,9 @@ pub fn Group.new(take records: List<Record>, usual_interval: Days?) -> Group {
     Fit { habit, evidence: Evidence { rhythm, times: Support.of(records, habit, places) } }
   })
 
-  Group { remaining: narrow(possible), possible, records }
+  // A slip is looked at, and never guessed.
+  remaining = if standing is :slips { copy possible } else { narrow(possible) }
+  Group { standing, remaining, possible, records }
 }
 
 // Returns the date of the record at this position, or none if it's still in doubt.

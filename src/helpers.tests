@@ -28,6 +28,10 @@ pub fn survey_with_folders(files: [File], known: [Answer] = []) -> Survey {
   Survey(files, known, Settings { period: usual_period(), reads_folders: true })
 }
 
+pub fn survey_with_habit(order: Order, files: [File], known: [Answer] = []) -> Survey {
+  Survey(files, known, Settings { period: usual_period(), orders: Map.of_pairs([("", order)]) })
+}
+
 // Returns what the index says of one file, as in "2011-04-03 by neighbors".
 pub fn verdict(survey: Survey, path: Str) -> Text {
   rows = index.rows(survey)

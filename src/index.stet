@@ -15,6 +15,7 @@ import ./survey { Series, Settings, Survey, count_in }
 pub table Basis | words: Str {
   own_name      | "name"
   answer        | "answer"
+  habit         | "habit"
   neighbors     | "neighbors"
   rhythm        | "rhythm"
   file_times    | "file times"
@@ -171,6 +172,11 @@ fn row(series: Str, group: Group, at: Size) -> Row {
 fn basis_of_date(record: Record, group: Group) -> Basis {
   if record.agreed_date(record.habits()) is not none { return :own_name }
   if record.answer is not none { return :answer }
+  if group.standing is :fitting(order)
+      and record.agreed_date(record.habits().filter(habit => habit.order == order)) is not none {
+    return :habit
+  }
+
   if record.agreed_date(habits_of(group.possible)) is not none { return :neighbors }
 
   // Only the clues that spoke against this record's other dates are named.

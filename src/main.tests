@@ -436,6 +436,108 @@ test "two different answers for one folder stop the run" with scenarios {
   })
 }
 
+test "a stated habit dates the files below its folder, and no others" with scenarios {
+  paths = [
+    "ann/t1/03-04-11.csv",
+    "ann/t2/05-06-11.csv",
+    "ann/t2/30-06-11.csv",
+    "ann/t2/31-02-11.csv",
+    "ann/notes.txt",
+    "anna/03-04-11.csv",
+    "bo/03-04-11.csv",
+  ]
+  with_archive(paths, () => {
+    expect run("index traps --habit ann=day --habit bo=month") == CommandResult {
+      stdout: """
+        date,file,basis,still_possible,readings,series
+        2011-03-04,bo/03-04-11.csv,habit,,DMY 2011-04-03 | MDY 2011-03-04 | YMD 2003-04-11,bo/NN-NN-NN
+        2011-04-03,ann/t1/03-04-11.csv,habit,,DMY 2011-04-03 | MDY 2011-03-04 | YMD 2003-04-11,ann/t1/NN-NN-NN
+        2011-06-05,ann/t2/05-06-11.csv,habit,,DMY 2011-06-05 | MDY 2011-05-06 | YMD 2005-06-11,ann/t2/NN-NN-NN
+        2011-06-30,ann/t2/30-06-11.csv,name,,DMY 2011-06-30,ann/t2/NN-NN-NN
+        ,ann/notes.txt,no date,,,
+        ,ann/t2/31-02-11.csv,impossible,,,
+        ,anna/03-04-11.csv,undecided,2011-04-03 | 2011-03-04 | 2003-04-11,DMY 2011-04-03 | MDY 2011-03-04 | YMD 2003-04-11,anna/NN-NN-NN
+
+        """,
+    }
+  })
+}
+
+test "a file follows the nearest stated folder, whatever its rhythm" with scenarios {
+  paths = [
+    "bo/03-04-11.csv",
+    "bo/moths/03-04-11.csv",
+    "cy/04-04-11.csv",
+    "cy/11-04-11.csv",
+    "cy/18-04-11.csv",
+    "cy/25-04-11.csv",
+  ]
+  with_archive(paths, () => {
+    expect run("index traps --habit bo/moths=month --habit .=year --habit bo=day")
+      == CommandResult {
+        stdout: """
+          date,file,basis,still_possible,readings,series
+          2004-04-11,cy/04-04-11.csv,habit,,DMY 2011-04-04 | MDY 2011-04-04 | YMD 2004-04-11,cy/NN-NN-NN
+          2011-03-04,bo/moths/03-04-11.csv,habit,,DMY 2011-04-03 | MDY 2011-03-04 | YMD 2003-04-11,bo/moths/NN-NN-NN
+          2011-04-03,bo/03-04-11.csv,habit,,DMY 2011-04-03 | MDY 2011-03-04 | YMD 2003-04-11,bo/NN-NN-NN
+          2011-04-11,cy/11-04-11.csv,habit,,DMY 2011-04-11 | MDY 2011-11-04 | YMD 2011-04-11,cy/NN-NN-NN
+          2018-04-11,cy/18-04-11.csv,habit,,DMY 2011-04-18 | YMD 2018-04-11,cy/NN-NN-NN
+          2025-04-11,cy/25-04-11.csv,habit,,DMY 2011-04-25 | YMD 2025-04-11,cy/NN-NN-NN
+
+          """,
+      }
+  })
+}
+
+test "slips are asked about by written date" with scenarios {
+  paths = [
+    "bo/03-04-11.csv",
+    "bo/05-06-11.csv",
+    "bo/05-06-11.jpg",
+    "bo/13-04-11.csv",
+    "bo/13-04-11.jpg",
+    "bo/14-04-11.csv",
+    "cy/03-04-11.csv",
+  ]
+  with_archive(paths, () => {
+    expect run("ask traps --habit bo=month") == CommandResult {
+      stdout: """
+        file,date,still_possible,settles,series
+        bo/13-04-11.csv,,2011-04-13 | 2013-04-11,2,bo/NN-NN-NN
+        bo/14-04-11.csv,,2011-04-14 | 2014-04-11,1,bo/NN-NN-NN
+        cy/03-04-11.csv,,2011-04-03 | 2011-03-04 | 2003-04-11,1,cy/NN-NN-NN
+
+        """,
+    }
+  })
+}
+
+test "an answer in another order settles the files with that written date" with scenarios {
+  paths = [
+    "bo/03-04-11.csv",
+    "bo/05-06-11.csv",
+    "bo/05-06-11.jpg",
+    "bo/13-04-11.csv",
+    "bo/13-04-11.jpg",
+    "bo/14-04-11.csv",
+  ]
+  with_archive(paths, () => {
+    write_file("opened.csv", "file,date\nbo/13-04-11.csv,2011-04-13\nbo/05-06-11.csv,2011-06-05\n")
+    expect run("index traps --habit bo=month --answers opened.csv") == CommandResult {
+      stdout: """
+        date,file,basis,still_possible,readings,series
+        2011-03-04,bo/03-04-11.csv,habit,,DMY 2011-04-03 | MDY 2011-03-04 | YMD 2003-04-11,bo/NN-NN-NN
+        2011-04-13,bo/13-04-11.csv,answer,,DMY 2011-04-13 | YMD 2013-04-11,bo/NN-NN-NN
+        2011-04-13,bo/13-04-11.jpg,neighbors,,DMY 2011-04-13 | YMD 2013-04-11,bo/NN-NN-NN
+        2011-06-05,bo/05-06-11.csv,answer,,DMY 2011-06-05 | MDY 2011-05-06 | YMD 2005-06-11,bo/NN-NN-NN
+        2011-06-05,bo/05-06-11.jpg,neighbors,,DMY 2011-06-05 | MDY 2011-05-06 | YMD 2005-06-11,bo/NN-NN-NN
+        ,bo/14-04-11.csv,undecided,2011-04-14 | 2014-04-11,DMY 2011-04-14 | YMD 2014-04-11,bo/NN-NN-NN
+
+        """,
+    }
+  })
+}
+
 test "a habit that can't be followed stops the run, and its folder is named" with scenarios {
   with_archive(["ann/03-04-11.csv", "moths/03-04-11.csv", "bo/.hidden"], () => {
     (habits, message) = each(

@@ -2,7 +2,7 @@
 import time { Date }
 import ./archive { File, name_of }
 import ./names { Place }
-import ./readings { FieldValue, Habit, Period, Reading, Stamp, is_valid, readings_of }
+import ./readings { FieldValue, Habit, Order, Period, Reading, Stamp, is_valid, readings_of }
 
 pub type Record {
   pub readonly file: File,
@@ -48,6 +48,10 @@ pub fn Record.is_read_by(self, habit: Habit) -> Bool {
 // Returns whether this habit can read the name, and gives the date that was found in the file.
 pub fn Record.allows(self, habit: Habit) -> Bool {
   @is_read_by(habit) and (@answer is none or @agreed_date([habit]) == @answer)
+}
+
+pub fn Record.allows_order(self, order: Order) -> Bool {
+  @readings.any(reading => reading.habit.order == order and @allows(reading.habit))
 }
 
 pub fn Record.has_reading(self, date: Date) -> Bool {

@@ -54,6 +54,12 @@ fn meanings_of(typed: Str) -> List<Text> {
   [path, folder_of(csv.unescape_formula("{printed}0"))]
 }
 
+// Returns the order that's stated for the nearest folder above this file, if there's any.
+pub fn order_for(path: Str, orders: Orders) -> Order? {
+  if orders.is_empty() { return none }
+  orders.get(folders_above(path).first_where(folder => orders.has(folder)) else "")
+}
+
 pub fn refusal(folder: Str, reason: Str) -> BadHabit {
   BadHabit { message: "--habit {folder}: {reason}" }
 }

@@ -1,4 +1,5 @@
-import ./helpers { copied }
+import ./answers { Answer }
+import ./helpers { copied, on, saved, survey_of, survey_with_habit, verdict }
 
 fn parsed(arguments: [Text]) -> List<(Text, Order)> {
   paths = [
@@ -43,4 +44,77 @@ test "a file, a part of a name or a path from elsewhere is no folder" {
 
 test "an empty archive has no file below its top" {
   expect parse([".=day"], []) fails BadHabit { .. }
+}
+
+// Returns the verdict on the first of these files, when their folder is stated to be month first.
+fn first_among(paths: [Str], known: [Answer] = []) -> Text {
+  verdict(survey_with_habit(:month_first, copied(paths), known), paths[0])
+}
+
+fn found(file: Str, date: Str) -> Answer { Answer { file, date: on(date) } }
+
+test "the stated order is the basis, unless the name or an answer is" {
+  expect first_among(["03-04-11", "04-30-11"]) == "2011-03-04 by habit"
+  expect first_among(["04-30-11", "03-04-11"]) == "2011-04-30 by name"
+  known = [found("03-04-11.csv", "2011-03-04")]
+  expect first_among(["03-04-11.csv"], known) == "2011-03-04 by answer"
+  expect first_among(["03-04-11.jpg", "03-04-11.csv"], known) == "2011-03-04 by habit"
+}
+
+test "a file's time doesn't overrule the stated order, or date a slip" {
+  files = [saved("a/03-04-11", "2011-04-03T12:00"), saved("b/13-04-11", "2011-04-13T12:00")]
+  expect verdict(survey_of(files), "a/03-04-11") == "2011-04-03 by file times"
+  expect verdict(survey_of(files), "b/13-04-11") == "2011-04-13 by file times"
+  survey = survey_with_habit(:month_first, files)
+  expect verdict(survey, "a/03-04-11") == "2011-03-04 by habit"
+  expect verdict(survey, "b/13-04-11") == "2011-04-13 or 2013-04-11"
+}
+
+test "a slip with only one date still gets it, and says nothing about any other file" {
+  expect first_among(["30-04-11"]) == "2011-04-30 by name"
+  expect first_among(["2011-04-03"]) == "2011-04-03 by name"
+  expect first_among(["03-04-11", "30-04-11"]) == "2011-03-04 by habit"
+  expect first_among(["13-04-11", "30-04-11"]) == "2011-04-13 or 2013-04-11"
+}
+
+test "neighbors, answers and file times choose among the places" {
+  name = "03-04-11 to 05-06-11"
+  expect first_among([name]) == "2011-03-04 or 2011-05-06"
+  expect first_among([name, "03-05-11 to 13-06-11"]) == "2011-03-04 by neighbors"
+  expect first_among(["03-05-11 to 13-06-11", name]) == "2011-03-05 by habit"
+  other = "03-05-11 to 05-07-11"
+  expect first_among([name, other], [found(other, "2011-05-07")]) == "2011-05-06 by neighbors"
+  timed = survey_with_habit(:month_first, [saved(name, "2011-05-06T12:00")])
+  expect verdict(timed, name) == "2011-05-06 by file times"
+}
+
+test "names that fit the order in no one place still keep to it" {
+  paths = ["03-04-11 to 05-06-11", "03-05-11 to 13-06-11", "13-03-11 to 05-06-11"]
+  expect first_among(paths) == "2011-03-04 or 2011-05-06"
+  expect first_among(paths.reversed()) == "2011-05-06 by habit"
+}
+
+test "a slip says nothing about the place, or about which files are of one visit" {
+  (name, other, slip) = ("03-04-11 to 05-06-11", "03-04-11 to 07-06-11", "13-04-11 to 31-06-11")
+  files = [saved(name, "2011-03-04T12:00"), saved(other, "2011-03-04T12:30")] + copied([slip])
+  expect verdict(survey_with_habit(:month_first, files), name) == "2011-03-04 or 2011-05-06"
+}
+
+test "a slip's time can show that another's was flattened" {
+  (name, slip) = ("03-04-11 to 05-06-11", "13-04-11 to 15-06-11")
+  files = [saved(name, "2011-03-04T12:00"), saved(slip, "2011-03-04T12:30")]
+  expect verdict(survey_with_habit(:month_first, files), name) == "2011-03-04 or 2011-05-06"
+}
+
+test "an answer in another order makes slips only of its series' files with that written date" {
+  known = [found("05-06-11.csv", "2011-06-05")]
+  expect first_among(["05-06-11.jpg", "05-06-11.csv"], known) == "2011-06-05 by neighbors"
+  expect first_among(["05-07-11.jpg", "05-06-11.csv"], known) == "2011-05-07 by habit"
+  expect first_among(["t 05-06-11.jpg", "05-06-11.csv"], known) == "2011-05-06 by habit"
+}
+
+test "if a written date's answers differ, its other files have all their dates possible" {
+  known = [found("05-06-11.csv", "2011-06-05"), found("05-06-11.txt", "2011-05-06")]
+  expect first_among(["05-06-11.jpg", "05-06-11.csv", "05-06-11.txt"], known)
+    == "2011-06-05 or 2011-05-06 or 2005-06-11"
 }

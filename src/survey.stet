@@ -3,11 +3,11 @@ import ./answers { Answer, is_answer_for }
 import ./archive { File, folder_of, name_of }
 import ./file_times
 import ./folders
-import ./groups { Group, shared_habits }
+import ./groups { Group, Standing, shared_habits }
 import ./moves { Moves }
 import ./names { Grouping }
-import ./readings { Period }
-import ./records { Record, count_at }
+import ./readings { Order, Period, Stamp }
+import ./records { Record, count_at, date_places }
 import ./rhythm { Days }
 import ./stated { Orders }
 
@@ -20,8 +20,8 @@ pub data Settings {
 }
 
 // A series is one group, unless it's mixed, which means that no one habit fits all its names and
-// answers.
-pub data Series { title: Text, groups: List<Group> }
+// answers, or has slips, which don't fit its stated order.
+pub data Series { title: Text, stated_order: Order?, groups: List<Group> }
 
 // `unread` has the files whose names hold no date, or only an impossible one.
 pub type Survey {
@@ -155,7 +155,8 @@ fn series_of(take readable: List<Record>, moves: Moves, settings: Settings) -> L
       is_titled(done, moves, settings.grouping) and split_no_folder(done.groups, done.groups)
     }
 
-    series.push(Series(title, records, settings.usual_interval))
+    order = stated.order_for(records[0].file.path, settings.orders)
+    series.push(Series(title, records, order, settings.usual_interval))
   }
 
   prove every one in series {
@@ -225,7 +226,12 @@ fn file_under(edit sorted: Map<Text, List<Record>>, title: Str, take record: Rec
   sorted.get_or_insert(title, []).push(record)
 }
 
-fn Series.new(take title: Text, take records: List<Record>, usual_interval: Days?) -> Series {
+fn Series.new(
+  take title: Text,
+  take records: List<Record>,
+  stated_order: Order?,
+  usual_interval: Days?,
+) -> Series {
   claim every path: Text { count_in(result.groups, path) == count_at(records, path) }
   claim every group in result.groups {
     every record in group.records { record.comes_from(records) }
@@ -233,14 +239,36 @@ fn Series.new(take title: Text, take records: List<Record>, usual_interval: Days
 
   claim result.title == title and split_no_folder(result.groups, result.groups)
 
-  file_times.mark_sittings(edit records)
+  slipped = slipped_dates(records, stated_order)
+  places = if slipped.is_empty() {
+    date_places(records)
+  } else {
+    date_places(records.filter(record => not slipped.has(record.stamps)))
+  }
+
+  file_times.mark_sittings(edit records, places)
   records.sort_by(record => record.file.path[..])
-  Series { title, groups: groups_of(records, usual_interval) }
+  slips = records.filter(record => slipped.has(record.stamps))
+  records.retain(record => not slipped.has(record.stamps))
+  standing: Standing = if stated_order is some(order) { :fitting(order) } else { :unstated }
+  groups = groups_of(records, standing, usual_interval) + groups_of(slips, :slips, usual_interval)
+  Series { title, stated_order, groups }
 }
 
-// In a mixed series, only the files that have the very same date are still taken to share a habit,
-// and if their answers differ, only those that take one folder's readings.
-fn groups_of(take records: List<Record>, usual_interval: Days?) -> List<Group> {
+// Returns the written dates whose files are slips, since a name or an answer isn't in the order.
+fn slipped_dates(records: [Record], stated_order: Order?) -> Set<List<Stamp>> {
+  var slipped = Set<List<Stamp>>()
+  order = stated_order else return slipped
+  for record in records {
+    if not record.allows_order(order) { slipped.add(record.stamps) }
+  }
+
+  slipped
+}
+
+// In a mixed series, and among slips, only the files that have the very same date are still taken
+// to share a habit, and if their answers differ, only those that take one folder's readings.
+fn groups_of(take records: List<Record>, standing: Standing, usual_interval: Days?) -> List<Group> {
   claim every path: Text { count_in(result, path) == count_at(records, path) }
   claim every group in result {
     every record in group.records { records.has(record) }
@@ -248,7 +276,9 @@ fn groups_of(take records: List<Record>, usual_interval: Days?) -> List<Group> {
 
   claim split_no_folder(result, result)
 
-  if not shared_habits(records).is_empty() { return [Group(records, usual_interval)] }
+  if standing is not :slips and not shared_habits(records, standing).is_empty() {
+    return [Group(records, standing, usual_interval)]
+  }
 
   visits = records.group_by(record => copy record.stamps)
   prove every path: Text {
@@ -269,13 +299,13 @@ fn groups_of(take records: List<Record>, usual_interval: Days?) -> List<Group> {
       every record in group.records { not _rest.has(record.stamps) }
     }
 
-    groups += groups_of_visit(visit, usual_interval)
+    groups += groups_of_visit(visit, standing, usual_interval)
   }
 
   groups
 }
 
-fn groups_of_visit(visit: [Record], usual_interval: Days?) -> List<Group> {
+fn groups_of_visit(visit: [Record], standing: Standing, usual_interval: Days?) -> List<Group> {
   claim every path: Text { count_in(result, path) == count_at(visit, path) }
   claim every group in result {
     every record in group.records { visit.has(record) }
@@ -283,7 +313,9 @@ fn groups_of_visit(visit: [Record], usual_interval: Days?) -> List<Group> {
 
   claim split_no_folder(result, result)
 
-  if not shared_habits(visit).is_empty() { return [Group(visit, usual_interval)] }
+  if not shared_habits(visit, standing).is_empty() {
+    return [Group(visit, standing, usual_interval)]
+  }
 
   sources = visit.group_by(record => copy record.source())
   prove every path: Text {
@@ -309,7 +341,7 @@ fn groups_of_visit(visit: [Record], usual_interval: Days?) -> List<Group> {
       every record in group.records { not _rest.has(record.source()) }
     }
 
-    groups.push(Group(records, usual_interval))
+    groups.push(Group(records, standing, usual_interval))
   }
 
   groups
