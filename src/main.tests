@@ -538,6 +538,41 @@ test "an answer in another order settles the files with that written date" with 
   })
 }
 
+test "the report says which habits were stated, and names their slips" with scenarios {
+  paths = [
+    "ann/03-04-11.csv",
+    "bo/03-04-11.csv",
+    "bo/05-06-11.csv",
+    "bo/05-06-11.jpg",
+    "bo/13-04-11.csv",
+    "bo/13-04-11.jpg",
+    "bo/14-04-11.csv",
+    "cy/30-04-11.csv",
+  ]
+  with_archive(paths, () => {
+    expect run("report traps --habit ann=day --habit bo=month") == CommandResult {
+      stdout: """
+        8 files: 5 dated, 3 undecided, 0 impossible, 0 with no date
+
+        ann/NN-NN-NN (1 file): day first, as stated
+
+        bo/NN-NN-NN (6 files): month first, as stated
+          slip: 13-04-11.csv and 2 more
+
+        cy/NN-NN-NN (1 file): day first
+          day first: fits; one visit; file times were flattened
+          month first: ruled out by 30-04-11.csv
+          year first: ruled out by 30-04-11.csv
+
+        Open these next:
+          bo/13-04-11.csv  settles at least 2
+          bo/14-04-11.csv  settles at least 1
+
+        """,
+    }
+  })
+}
+
 test "a habit that can't be followed stops the run, and its folder is named" with scenarios {
   with_archive(["ann/03-04-11.csv", "moths/03-04-11.csv", "bo/.hidden"], () => {
     (habits, message) = each(

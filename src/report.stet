@@ -6,6 +6,7 @@ import ./index
 import ./moves { Moves }
 import ./questions { Question }
 import ./readings { Habit, Order }
+import ./records { Record }
 import ./survey { Series, Survey }
 
 pub fn text(survey: Survey, to_open: [Question]) -> Text {
@@ -41,17 +42,13 @@ fn series_lines(series: Series, moves: Moves) -> List<Text> {
   // The names in a series have the same pattern, and so the same number of stamps.
   stamp_count = series.groups[0].records[0].stamps.size
   size = series.groups.sum(group => group.records.size)
-  conclusion = match series.groups {
-    [group] if group.remaining.size == 1 => title(group.remaining[0].habit, stamp_count)
-    [_] => "undecided"
-    else => "mixed, since no one habit fits them all"
-  }
-
-  var lines: List<Text> = ["{series.title} ({files(size)}): {conclusion}"]
+  var lines: List<Text> = ["{series.title} ({files(size)}): {conclusion(series, stamp_count)}"]
   if path_to_check(series) is some(path) {
     name = short_path(path, moves, series.groups[0].records[0].period)
     lines.push("  check {name}: other numbers in it could be the date")
   }
+
+  if series.stated_order is not none { return lines + slip_lines(series, moves) }
 
   for position in 0..stamp_count {
     for order in Order.all {
@@ -65,6 +62,28 @@ fn series_lines(series: Series, moves: Moves) -> List<Text> {
   }
 
   lines
+}
+
+fn conclusion(series: Series, stamp_count: Size) -> Text {
+  if series.stated_order is some(order) { return "{order.title}, as stated" }
+  match series.groups {
+    [group] if group.remaining.size == 1 => title(group.remaining[0].habit, stamp_count)
+    [_] => "undecided"
+    else => "mixed, since no one habit fits them all"
+  }
+}
+
+fn slip_lines(series: Series, moves: Moves) -> List<Text> {
+  slips =
+    series.groups.flat_map(group => if group.standing is :slips { copy group.records } else { [] })
+  first = slips.min_by(record => record.file.path[..]) else return []
+  ["  slip: {name_and_others(first, slips.size, moves)}"]
+}
+
+// Names the first of `count` files, and says how many more there are.
+fn name_and_others(first: Record, count: Size, moves: Moves) -> Text {
+  others = if count > 1 { " and {count - 1} more" } else { "" }
+  short_path(first.file.path, moves, first.period) + others
 }
 
 // Returns the first file whose answer could move the series' date, unless one already has.
@@ -93,8 +112,7 @@ fn finding(series: Series, habit: Habit, moves: Moves) -> Text {
     series.groups.flat_map(group => group.records.filter(record => not record.allows(habit)))
   if misfits.first() is some(first) {
     cause = if first.is_read_by(habit) { "the answer for " } else { "" }
-    others = if misfits.size > 1 { " and {misfits.size - 1} more" } else { "" }
-    return "ruled out by {cause}{short_path(first.file.path, moves, first.period)}{others}"
+    return "ruled out by {cause}{name_and_others(first, misfits.size, moves)}"
   }
 
   group = series.groups[0]

@@ -1,5 +1,7 @@
 import ./answers { Answer }
-import ./helpers { copied, on, saved, survey_of, survey_with_folders, usual_period }
+import ./helpers {
+  copied, on, saved, survey_of, survey_with_folders, survey_with_habit, usual_period,
+}
 import ./survey { Settings }
 
 test "the report gives the evidence for and against each habit" {
@@ -110,6 +112,29 @@ test "without the option, a file in a dated folder is named and checked as any o
   expect report.contains("ruled out by 25-04-2011.csv\n")
 }
 
+test "a stated series keeps its check line, and its slips are counted even if they're dated" {
+  paths = [
+    "a/03-04-11", "a/05-06-11.csv", "a/05-06-11.jpg", "a/13-04-11", "a/30-04-11",
+    "b/2011-04-03",
+    "c/fox25-04-11-1", "c/fox25-04-11-13",
+  ]
+  known = [Answer { file: "a/05-06-11.jpg", date: on("2011-06-05") }]
+  expect text(survey_with_habit(:month_first, copied(paths), known), []) == """
+    8 files: 7 dated, 1 undecided, 0 impossible, 0 with no date
+
+    a/NN-NN-NN (5 files): month first, as stated
+      slip: 05-06-11.csv and 3 more
+
+    b/YYYY-NN-NN (1 file): month first, as stated
+      slip: 2011-04-03
+
+    c/fox 25 NN-NN-NN (2 files): month first, as stated
+      check fox25-04-11-1: other numbers in it could be the date
+      slip: fox25-04-11-1
+
+    """
+}
+
 table Piece | text: Str {
   number    | "03"
   numbers   | "04_11_"
@@ -128,12 +153,14 @@ test "any names can be reported, and each is in the index once" (
   names: List<List<Piece>>,
   by_folder: Bool,
   reads_folders: Bool,
+  order: Order?,
 ) {
   paths = Set.of(names.map(pieces => pieces.map(piece => piece.text).join(""))).keys()
   settings = Settings {
     period: usual_period(),
     grouping: if by_folder { :folder } else { :wording },
     reads_folders,
+    orders: if order is some(given) { Map.of_pairs([("", given)]) } else { Map() },
   }
 
   surveyed = Survey(copied(paths.map(path => path[..])), [], settings)
