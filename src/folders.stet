@@ -5,7 +5,7 @@ import ./names { Grouping }
 import ./readings { Period, readings_of }
 import ./records { Record }
 
-fn is_dated(folder: Str, moves: Moves, period: Period) -> Bool {
+pub fn is_dated(folder: Str, moves: Moves, period: Period) -> Bool {
   not readings_of(moves.stamps_at(folder), period).is_empty()
 }
 

@@ -37,7 +37,7 @@ pub data Row {
 
 // Surveys the files, and returns their index. Its claims are the rules as a user sees them.
 pub fn of(files: [File], known: [Answer], settings: Settings) -> List<Row> {
-  claim succeeds or not known.is_empty()
+  claim succeeds or not known.is_empty() or not settings.orders.is_empty()
 
   // Each file has one row, and there are no others.
   claim if succeeds {

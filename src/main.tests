@@ -573,6 +573,68 @@ test "the report says which habits were stated, and names their slips" with scen
   })
 }
 
+test "a stated habit reads folders' dates too" with scenarios {
+  paths = [
+    "bo/03-04-11/DCIM/IMG_1.JPG",
+    "bo/03-04-11/IMG_2.JPG",
+    "bo/13-04-11/IMG_1.JPG",
+    "bo/03-04-11 to 05-06-11.csv",
+  ]
+  with_archive(paths, () => {
+    expect run("index traps --folder-dates --habit bo=month") == CommandResult {
+      stdout: """
+        date,file,basis,still_possible,readings,series
+        2011-03-04,bo/03-04-11/DCIM/IMG_1.JPG,habit,,DMY 2011-04-03 | MDY 2011-03-04 | YMD 2003-04-11,bo/NN-NN-NN/
+        2011-03-04,bo/03-04-11/IMG_2.JPG,habit,,DMY 2011-04-03 | MDY 2011-03-04 | YMD 2003-04-11,bo/NN-NN-NN/
+        ,bo/03-04-11 to 05-06-11.csv,undecided,2011-03-04 | 2011-05-06,DMY#1 2011-04-03 | MDY#1 2011-03-04 | YMD#1 2003-04-11 | DMY#2 2011-06-05 | MDY#2 2011-05-06 | YMD#2 2005-06-11,bo/NN-NN-NN to NN-NN-NN
+        ,bo/13-04-11/IMG_1.JPG,undecided,2011-04-13 | 2013-04-11,DMY 2011-04-13 | YMD 2013-04-11,bo/NN-NN-NN/
+
+        """,
+    }
+  })
+}
+
+test "the report names a slip from its first dated folder on" with scenarios {
+  with_archive(["bo/03-04-11/a.jpg", "bo/13-04-11/DCIM/a.jpg", "bo/13-04-11/b.jpg"], () => {
+    expect run("report traps --folder-dates --habit bo=month").stdout.contains(
+      "\nbo/NN-NN-NN/ (3 files): month first, as stated\n  slip: 13-04-11/DCIM/a.jpg and 1 more\n"
+    )
+  })
+}
+
+test "with --folder-dates, a dated folder can't be stated, and nor can one inside it"
+    with scenarios {
+  with_archive(["bo/03-04-11/DCIM/05-06-11.jpg", "bo/31-02-2011/05-06-11.jpg"], () => {
+    (command, folder) = (each("index", "ask", "report"), each("bo/03-04-11", "bo/03-04-11/DCIM"))
+    expect run("{command} traps --folder-dates --habit {folder}=day") == CommandResult {
+      exit_code: 2,
+      stderr: "dayfirst: --habit {folder}: with --folder-dates, it can't be a dated folder or inside one\n",
+    }
+
+    expect run("{command} traps --habit {folder}=day").exit_code == 0
+    expect run("{command} traps --folder-dates --habit bo/31-02-2011=day --habit .=year").exit_code
+      == 0
+  })
+}
+
+test "a folder that an answer gives a reading is dated" with scenarios {
+  with_archive(["fox30-04-11-99/a.jpg"], () => {
+    write_file("s.csv", "file,date\nfox30-04-11-99/a.jpg,2011-04-30\n")
+    arguments = "index traps --from 2000-01-01 --folder-dates --habit fox30-04-11-99=day"
+    expect run(arguments).exit_code == 0
+    expect run("{arguments} --answers s.csv").stderr.contains("can't be a dated folder")
+  })
+}
+
+test "a habit isn't stated for part of a series" with scenarios {
+  with_archive(["NN-NN-NN/30-04-11", "01-02-11/03-04-11"], () => {
+    outcome = run("index traps --folder-dates --habit NN-NN-NN=month")
+    expect outcome is CommandResult { exit_code: 2, stdout: "", .. }
+    expect outcome.stderr.contains("would split") and outcome.stderr.contains("NN-NN-NN/30-04-11")
+    expect run("index traps --folder-dates --habit .=month").exit_code == 0
+  })
+}
+
 test "a habit that can't be followed stops the run, and its folder is named" with scenarios {
   with_archive(["ann/03-04-11.csv", "moths/03-04-11.csv", "bo/.hidden"], () => {
     (habits, message) = each(

@@ -2,7 +2,10 @@
 import csv
 import system
 import ./archive { File, folder_of, folders_above }
-import ./readings { Order }
+import ./folders { is_dated }
+import ./moves { Moves }
+import ./readings { Order, Period }
+import ./records { Record }
 
 // A `--habit` that can't be followed.
 pub data BadHabit { message: Text }
@@ -16,12 +19,12 @@ pub fn parse(arguments: [Text], files: [File]) -> Orders {
   var orders = Orders()
   if arguments.is_empty() { return orders }
 
-  folders = folders_of(files)
+  found = folders_of(files)
   for argument in arguments {
     (typed, word) = argument.cut_last('=')
     order = Order.all.first_where(each => word == each.word)
       else fail refusal(argument, "it has to end in =day, =month or =year")
-    folder = meanings_of(typed).first_where(path => folders.has(path))
+    folder = meanings_of(typed).first_where(path => found.has(path))
       else fail refusal(argument, "the archive has no file below such a folder")
     earlier = orders.get_or_insert(folder, order)
     if earlier != order {
@@ -33,14 +36,14 @@ pub fn parse(arguments: [Text], files: [File]) -> Orders {
 }
 
 fn folders_of(files: [File]) -> Set<Text> {
-  var folders = Set<Text>()
+  var found = Set<Text>()
   for file in files {
-    if not folders.add(folder_of(file.path)) { continue }
-    for folder in folders_above(file.path) { folders.add(folder) }
-    folders.add("")
+    if not found.add(folder_of(file.path)) { continue }
+    for folder in folders_above(file.path) { found.add(folder) }
+    found.add("")
   }
 
-  folders
+  found
 }
 
 // Lists the paths that a typed folder could mean: itself, and the one that the index prints so.
@@ -60,6 +63,33 @@ pub fn order_for(path: Str, orders: Orders) -> Order? {
   orders.get(folders_above(path).first_where(folder => orders.has(folder)) else "")
 }
 
-pub fn refusal(folder: Str, reason: Str) -> BadHabit {
+// A series runs across dated folders, so a habit that's stated for one would split it.
+pub fn check_undated(orders: Orders, moves: Moves, period: Period) {
+  if not moves.reads_folders { return }
+  for folder, _ in orders {
+    if ([folder[..]] + folders_above(folder)).any(each => is_dated(each, moves, period)) {
+      fail refusal(
+        folder.trim_suffix("/"),
+        "with --folder-dates, it can't be a dated folder or inside one",
+      )
+    }
+  }
+}
+
+// Returns the order that a series' files follow. They can only differ if a folder is literally
+// named like a dated one's pattern, and then a file that follows none would lose its neighbors.
+pub fn order_of_series(records: [Record], orders: Orders) -> Order? {
+  first = try records.first()
+  order = order_for(first.file.path, orders)
+  if records.first_where(record => order_for(record.file.path, orders) != order) is some(other) {
+    fail BadHabit {
+      message: "--habit would split the series of {first.file.path} and {other.file.path}",
+    }
+  }
+
+  order
+}
+
+fn refusal(folder: Str, reason: Str) -> BadHabit {
   BadHabit { message: "--habit {folder}: {reason}" }
 }

@@ -67,7 +67,7 @@ pub spec fn follows(record: Record, moves: Moves) -> Bool {
 }
 
 pub fn Survey.new(files: [File], known: [Answer], settings: Settings) -> Survey {
-  claim succeeds or not known.is_empty()
+  claim succeeds or not known.is_empty() or not settings.orders.is_empty()
 
   // Each file is in the survey once.
   claim if succeeds {
@@ -100,6 +100,7 @@ pub fn Survey.new(files: [File], known: [Answer], settings: Settings) -> Survey 
   }
 
   moves = Moves(known, settings.period, settings.reads_folders)
+  stated.check_undated(settings.orders, moves, settings.period)
   var (readable, unread) = read_names(files, settings.period, moves)
   answers.apply(known, edit readable)
   answers.check_folders(readable)
@@ -135,18 +136,25 @@ fn read_names(files: [File], period: Period, moves: Moves) -> (List<Record>, Lis
 }
 
 fn series_of(take readable: List<Record>, moves: Moves, settings: Settings) -> List<Series> {
-  claim every path: Text {
-    result.sum(series => count_in(series.groups, path)) == count_at(readable, path)
-  }
-
-  claim every series in result {
-    every group in series.groups {
-      every record in group.records { record.comes_from(readable) }
+  claim succeeds or not settings.orders.is_empty()
+  claim if succeeds {
+    every path: Text {
+      result.sum(series => count_in(series.groups, path)) == count_at(readable, path)
     }
   }
 
-  claim every series in result {
-    every other in result { split_no_folder(series.groups, other.groups) }
+  claim if succeeds {
+    every series in result {
+      every group in series.groups {
+        every record in group.records { record.comes_from(readable) }
+      }
+    }
+  }
+
+  claim if succeeds {
+    every series in result {
+      every other in result { split_no_folder(series.groups, other.groups) }
+    }
   }
 
   var series = List<Series>()
@@ -155,7 +163,7 @@ fn series_of(take readable: List<Record>, moves: Moves, settings: Settings) -> L
       is_titled(done, moves, settings.grouping) and split_no_folder(done.groups, done.groups)
     }
 
-    order = stated.order_for(records[0].file.path, settings.orders)
+    order = stated.order_of_series(records, settings.orders)
     series.push(Series(title, records, order, settings.usual_interval))
   }
 

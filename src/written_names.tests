@@ -272,7 +272,7 @@ test "an opened file is believed, whatever name its date is written in" (seed: u
   for _ in 0..200 {
     written = draw(edit rng)
     answer = Answer { file: written.name(), date: written.date }
-    survey = survey_of(copied([answer.file]), [answer]) catch e {
+    survey = survey_of(copied([answer.file]), [answer]) catch answers.BadAnswer(e) {
       refused.push(e.message)
       continue
     }
