@@ -131,19 +131,23 @@ fn open_unasked(edit archive: Archive, edit rng: Rng) {
   archive.known.push(Answer { file: row.file, date })
 }
 
+fn play_rounds(edit archive: Archive, edit rng: Rng) {
+  while not archive.doubts().is_empty() {
+    // Each round answers a new file, so the rounds have to end.
+    answered = Set.of(archive.known.map(answer => copy answer.file))
+    expect archive.doubts().all(doubt => not answered.has(doubt.file))
+    play_round(edit archive, if rng.below(2) == 0 { 1 + rng.below(2) } else { 100 }, edit rng)
+    if rng.below(2) == 0 { open_unasked(edit archive, edit rng) }
+  }
+}
+
 test "every round keeps its promises, until no doubt is left" (seed: u32) {
   uses_folders = each(false, true)
   var rng = random.new(seed)
   for _ in 0..5 {
     var archive = Archive.draw(edit rng)
     if uses_folders { archive = archive.in_folders() }
-    while not archive.doubts().is_empty() {
-      // Each round answers a new file, so the rounds have to end.
-      answered = Set.of(archive.known.map(answer => copy answer.file))
-      expect archive.doubts().all(doubt => not answered.has(doubt.file))
-      play_round(edit archive, if rng.below(2) == 0 { 1 + rng.below(2) } else { 100 }, edit rng)
-      if rng.below(2) == 0 { open_unasked(edit archive, edit rng) }
-    }
+    play_rounds(edit archive, edit rng)
   }
 }
 
@@ -355,5 +359,136 @@ test "in nested folders, promises are kept and each folder has one date" (seed: 
       expect Archive { ..archive, known: archive.known.reversed() }.rows() == archive.rows()
       _ = archive.keep_promises(edit rng)
     }
+  }
+}
+
+// States orders for the top and the volunteers' folders, whatever order their names really have.
+fn Archive.state_habits(edit self, edit rng: Rng) {
+  if rng.below(3) == 0 { @settings.orders[""] = Order.all[rng.below(3)] }
+  for folder in folders {
+    if rng.below(2) == 0 { @settings.orders[folder] = Order.all[rng.below(3)] }
+  }
+}
+
+fn Archive.order_for(self, path: Str) -> Order? {
+  @settings.orders.get("{path.cut('/').0}/") else @settings.orders.get("")
+}
+
+fn dates_in(row: Row, order: Order? = none) -> List<Date> {
+  readings = row.readings.filter(reading => order is none or reading.habit.order == order)
+  Set.of(readings.map(reading => reading.date)).keys()
+}
+
+// Works out each row from the ticket's words, and the row that the file has with no habit stated.
+fn Archive.expect_stated_rows(self) {
+  plain = Archive { ..self, settings: Settings { ..@settings, orders: Map() } }.rows()
+  rows = Map.of(@rows(), row => (copy row.file, copy row))
+  moves = Survey(@files, @known, @settings).moves
+  opened = plain.filter(row => @known.any(answer => answer.file == row.file))
+  for before in plain {
+    (row, source) = (rows[before.file], moves.source_of(before.file))
+    order = @order_for(row.file) else {
+      expect row == before
+      continue
+    }
+
+    if before.basis is :own_name | :answer | :impossible | :no_date {
+      expect row == before
+      continue
+    }
+
+    twins = opened.filter(other => {
+      other.series == row.series
+        and moves.stamps_at(moves.source_of(other.file)) == moves.stamps_at(source)
+    })
+
+    fitting = dates_in(row, order)
+    undecided = Row { ..before, date: none, basis: :undecided, still_possible: dates_in(row) }
+    dated = Row { ..before, date: fitting.first(), basis: :habit, still_possible: [] }
+    if fitting.is_empty() or twins.any(twin => fitting.all(date => date != twin.date)) {
+      agree = twins.all(twin => twin.date == twins[0].date)
+      expect row == match twins.first_where(twin => agree or moves.source_of(twin.file) == source) {
+        some(twin) => Row { ..dated, date: twin.date, basis: :neighbors }
+        none => undecided
+      }
+    } else if fitting.size == 1 {
+      expect row == dated
+    } else if row.date is some(date) {
+      expect fitting.has(date) and row.basis is :neighbors | :file_times
+      expect row == Row { ..dated, date, basis: row.basis }
+    } else {
+      expect row.still_possible.all(date => fitting.has(date))
+      expect row == Row { ..undecided, still_possible: row.still_possible }
+    }
+  }
+}
+
+test "stated habits give the rows that the ticket describes, and ask keeps its promises" (
+  seed: u32,
+) {
+  uses_folders = each(false, true)
+  var rng = random.new(seed)
+  for _ in 0..5 {
+    var archive = Archive.draw(edit rng)
+    if uses_folders { archive = archive.in_folders() }
+    archive.state_habits(edit rng)
+    for _ in 0..=rng.below(4) {
+      archive.expect_stated_rows()
+      open_unasked(edit archive, edit rng)
+    }
+
+    play_rounds(edit archive, edit rng)
+    archive.expect_stated_rows()
+  }
+}
+
+test "stated habits are followed while answers move dates" (seed: u32) {
+  var rng = random.new(seed)
+  var archive = Archive.draw(edit rng)
+  archive.add_moved_names(edit rng)
+  archive.state_habits(edit rng)
+  while not archive.doubts().is_empty() {
+    archive.expect_stated_rows()
+    expect archive.keep_promises(edit rng) > 0
+  }
+}
+
+test "stated habits are followed in nested folders" (seed: u32) {
+  var rng = random.new(seed)
+  for _ in 0..20 {
+    var archive = Archive.draw_nested(edit rng)
+    archive.settings.orders[""] = Order.all[rng.below(3)]
+    for _ in 0..2 {
+      for _ in 0..=rng.below(4) { archive.answer_at_random(edit rng) }
+      archive.expect_stated_rows()
+      archive.expect_one_date_in_each_folder()
+      _ = archive.keep_promises(edit rng)
+    }
+  }
+}
+
+// Numbers that can be a month, and one that can only be a day or a year.
+const numbers = ["03", "04", "13"]
+
+test "leaving out slips that were saved at other times changes no other row" (seed: u32) {
+  var rng = random.new(seed)
+  for _ in 0..20 {
+    var archive = Archive { files: [], settings: Settings { period: usual_period() } }
+    order = Order.all[rng.below(3)]
+    archive.settings.orders[""] = order
+    for at in 0..=rng.below(6) {
+      [a, b, c, d] = List.filled_by(4, _ => numbers[rng.below(3)]) else panic("there are four")
+      day = Date { year: 2011, month: 3 + rng.below(2), day: 4 }
+      path = "{a}-{b}-11 to {c}-{d}-11 ({at})"
+      archive.files.push(File { path, modified: day.start_of_day() + 25m * at })
+    }
+
+    slips = archive.rows().filter(row => dates_in(row, order).is_empty()).map(row => copy row.file)
+    for at, edit file in archive.files {
+      if slips.has(file.path) { file.modified += 2h * (at + 3) }
+    }
+
+    others = Archive { ..archive, files: archive.files.filter(file => not slips.has(file.path)) }
+    expect archive.rows().filter(row => not slips.has(row.file)) == others.rows()
   }
 }
