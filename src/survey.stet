@@ -256,11 +256,41 @@ fn Series.new(
 
   file_times.mark_sittings(edit records, places)
   records.sort_by(record => record.file.path[..])
-  slips = records.filter(record => slipped.has(record.stamps))
-  records.retain(record => not slipped.has(record.stamps))
-  standing: Standing = if stated_order is some(order) { :fitting(order) } else { :unstated }
-  groups = groups_of(records, standing, usual_interval) + groups_of(slips, :slips, usual_interval)
+  groups = match stated_order {
+    none => groups_of(records, :unstated, usual_interval)
+    some(order) => groups_under(order, records, slipped, usual_interval)
+  }
+
   Series { title, stated_order, groups }
+}
+
+// Keeps the slips apart from the files that fit the stated order.
+fn groups_under(
+  order: Order,
+  take records: List<Record>,
+  slipped: Set<List<Stamp>>,
+  usual_interval: Days?,
+) -> List<Group> {
+  claim every path: Text { count_in(result, path) == count_at(records, path) }
+  claim every group in result {
+    every record in group.records { records.has(record) }
+  }
+
+  claim split_no_folder(result, result)
+
+  var fitting = List<Record>(), slips = List<Record>()
+  for at, record in take records {
+    invariant every path: Text {
+      count_at(fitting, path) + count_at(slips, path) == count_at((old records)[..at], path)
+    }
+
+    invariant every done in fitting { (old records).has(done) and not slipped.has(done.stamps) }
+    invariant every done in slips { (old records).has(done) and slipped.has(done.stamps) }
+
+    if slipped.has(record.stamps) { slips.push(record) } else { fitting.push(record) }
+  }
+
+  groups_of(fitting, :fitting(order), usual_interval) + groups_of(slips, :slips, usual_interval)
 }
 
 // Returns the written dates whose files are slips, since a name or an answer isn't in the order.
