@@ -13,6 +13,14 @@ pub fn Standing.admits(self, habit: Habit) -> Bool {
   self is not :fitting(order) or habit.order == order
 }
 
+pub spec fn Standing.suits(self, stated: Order?) -> Bool {
+  match self {
+    :unstated => stated is none
+    :fitting(order) => stated == order
+    :slips => stated is not none
+  }
+}
+
 pub type Group {
   pub readonly standing: Standing,
   pub readonly records: List<Record>,
@@ -20,6 +28,8 @@ pub type Group {
   pub readonly remaining: List<Fit>,  // those of them that the clues leave in question
 }
   claim not @remaining.is_empty()
+  claim every fit in @possible { @standing.admits(fit.habit) }
+  claim if @standing is :slips { @remaining == @possible }
   claim every fit in @remaining { @possible.has(fit) }
   claim every record in @records {
     every fit in @possible { record.allows(fit.habit) }
@@ -109,6 +119,14 @@ pub fn Group.date_of(self, at: Size) -> Date? {
     }
   }
 
+  prove every fit in @remaining { record.allows(fit.habit) }
+  prove if record.answer is some(date) {
+    every reading in record.readings {
+      if habits_of(@remaining).has(reading.habit) { reading.date == date }
+    }
+  }
+
+  prove any reading in record.readings { habits_of(@remaining).has(reading.habit) }
   @records[at].agreed_date(habits_of(@remaining))
 }
 

@@ -4,11 +4,12 @@ import time { Date }
 import ./answers { Answer }
 import ./archive { File, name_of }
 import ./evidence { habits_of, leaders }
-import ./groups { Group }
+import ./groups { Group, Standing }
 import ./moves { Moves, likeness_of, may_move }
 import ./names { stamps_in }
-import ./readings { Reading, is_valid }
+import ./readings { Order, Reading, is_valid }
 import ./records { Record, count_at }
+import ./stated { order_for }
 import ./survey { Series, Settings, Survey, count_in }
 
 // Why a file has its date, or has none.
@@ -87,6 +88,10 @@ pub fn of(files: [File], known: [Answer], settings: Settings) -> List<Row> {
     }
   }
 
+  claim if succeeds {
+    every each in result { keeps_to_order(each, order_for(each.file, settings.orders)) }
+  }
+
   rows(Survey(files, known, settings))
 }
 
@@ -101,6 +106,23 @@ spec fn keeps_to_its_readings(shown: Row) -> Bool {
   }
 }
 
+// A date with the basis `habit` is the file's only one in the order that's stated for it, and no
+// clue gives a file a date that isn't in that order.
+spec fn keeps_to_order(shown: Row, stated: Order?) -> Bool {
+  order = stated else return shown.basis is not :habit
+  is_in_order = any reading in shown.readings {
+    reading.habit.order == order and reading.date == shown.date
+  }
+
+  match shown.basis {
+    :habit => is_in_order and every reading in shown.readings {
+      reading.habit.order != order or reading.date == shown.date
+    }
+    :rhythm | :file_times | :both_clues => is_in_order
+    else => true
+  }
+}
+
 spec fn shows(shown: Row, record: Record) -> Bool {
   shown.file == record.file.path
     and shown.readings == record.readings
@@ -108,9 +130,19 @@ spec fn shows(shown: Row, record: Record) -> Bool {
     and keeps_to_its_readings(shown)
 }
 
+spec fn keeps_to_standing(shown: Row, standing: Standing) -> Bool {
+  match standing {
+    :unstated => shown.basis is not :habit
+    :fitting(order) => keeps_to_order(shown, order)
+    :slips => shown.basis is :own_name | :answer | :neighbors | :undecided
+  }
+}
+
 spec fn shows_one_of(shown: Row, series: Series) -> Bool {
   any group in series.groups {
-    any record in group.records { shows(shown, record) }
+    any record in group.records {
+      shows(shown, record) and keeps_to_standing(shown, group.standing)
+    }
   }
 }
 
@@ -118,7 +150,7 @@ spec fn shows_one_of(shown: Row, series: Series) -> Bool {
 pub fn rows(survey: Survey) -> List<Row> {
   claim every path: Text { rows_for(result, path) == survey.count_at(path) }
   claim every each in result {
-    (any record in survey.unread { shows(each, record) })
+    (each.basis is :no_date | :impossible and any record in survey.unread { shows(each, record) })
       or any series in survey.series { shows_one_of(each, series) }
   }
 
@@ -155,9 +187,17 @@ fn row(series: Str, group: Group, at: Size) -> Row {
 
   // This carries the claims on `date_of` through to the row that's printed.
   claim shows(result, group.records[at]) and result.date == group.date_of(at)
+  claim keeps_to_standing(result, group.standing)
 
   record = group.records[at]
   date = group.date_of(at)
+  prove date == record.agreed_date(habits_of(group.remaining))
+  prove if date is not none {
+    any reading in record.readings {
+      group.standing.admits(reading.habit) and reading.date == date
+    }
+  }
+
   Row {
     date,
     file: record.file.path,
@@ -170,6 +210,18 @@ fn row(series: Str, group: Group, at: Size) -> Row {
 }
 
 fn basis_of_date(record: Record, group: Group) -> Basis {
+  claim if result is :habit {
+    group.standing is :fitting(order) and every one in record.readings {
+      every other in record.readings {
+        if one.habit.order == order and other.habit.order == order { one.date == other.date }
+      }
+    }
+  }
+
+  claim if record.agreed_date(habits_of(group.possible)) is not none {
+    result is :own_name | :answer | :habit | :neighbors
+  }
+
   if record.agreed_date(record.habits()) is not none { return :own_name }
   if record.answer is not none { return :answer }
   if group.standing is :fitting(order)

@@ -59,6 +59,18 @@ fn meanings_of(typed: Str) -> List<Text> {
 
 // Returns the order that's stated for the nearest folder above this file, if there's any.
 pub fn order_for(path: Str, orders: Orders) -> Order? {
+  claim every folder in folders_above(path) {
+    if orders.has(folder) and every other in folders_above(path) {
+      other.size <= folder.size or not orders.has(other)
+    } {
+      result == orders.get(folder)
+    }
+  }
+
+  claim if every folder in folders_above(path) { not orders.has(folder) } {
+    result == orders.get("")
+  }
+
   if orders.is_empty() { return none }
   orders.get(folders_above(path).first_where(folder => orders.has(folder)) else "")
 }
@@ -79,6 +91,11 @@ pub fn check_undated(orders: Orders, moves: Moves, period: Period) {
 // Returns the order that a series' files follow. They can only differ if a folder is literally
 // named like a dated one's pattern, and then a file that follows none would lose its neighbors.
 pub fn order_of_series(records: [Record], orders: Orders) -> Order? {
+  claim succeeds or not orders.is_empty()
+  claim if succeeds {
+    every record in records { order_for(record.file.path, orders) == result }
+  }
+
   first = try records.first()
   order = order_for(first.file.path, orders)
   if records.first_where(record => order_for(record.file.path, orders) != order) is some(other) {

@@ -66,6 +66,15 @@ pub spec fn follows(record: Record, moves: Moves) -> Bool {
     and record.moved_to == moves.of(record.source())
 }
 
+// Says that a series is judged by the order that's stated for each of its files, or by none.
+pub spec fn keeps_to(series: Series, orders: Orders) -> Bool {
+  every group in series.groups {
+    group.standing.suits(series.stated_order) and every record in group.records {
+      stated.order_for(record.file.path, orders) == series.stated_order
+    }
+  }
+}
+
 pub fn Survey.new(files: [File], known: [Answer], settings: Settings) -> Survey {
   claim succeeds or not known.is_empty() or not settings.orders.is_empty()
 
@@ -97,6 +106,10 @@ pub fn Survey.new(files: [File], known: [Answer], settings: Settings) -> Survey 
           every record in group.records { follows(record, moves) }
         }
       }
+  }
+
+  claim if succeeds {
+    every series in result.series { keeps_to(series, settings.orders) }
   }
 
   moves = Moves(known, settings.period, settings.reads_folders)
@@ -157,11 +170,17 @@ fn series_of(take readable: List<Record>, moves: Moves, settings: Settings) -> L
     }
   }
 
+  claim if succeeds {
+    every series in result { keeps_to(series, settings.orders) }
+  }
+
   var series = List<Series>()
   for title, records in take by_title(readable, moves, settings.grouping) {
     invariant every done in series {
       is_titled(done, moves, settings.grouping) and split_no_folder(done.groups, done.groups)
     }
+
+    invariant every done in series { keeps_to(done, settings.orders) }
 
     order = stated.order_of_series(records, settings.orders)
     series.push(Series(title, records, order, settings.usual_interval))
@@ -246,6 +265,8 @@ fn Series.new(
   }
 
   claim result.title == title and split_no_folder(result.groups, result.groups)
+  claim result.stated_order == stated_order
+  claim every group in result.groups { group.standing.suits(stated_order) }
 
   slipped = slipped_dates(records, stated_order)
   places = if slipped.is_empty() {
@@ -277,6 +298,7 @@ fn groups_under(
   }
 
   claim split_no_folder(result, result)
+  claim every group in result { group.standing.suits(order) }
 
   var fitting = List<Record>(), slips = List<Record>()
   for at, record in take records {
@@ -313,6 +335,7 @@ fn groups_of(take records: List<Record>, standing: Standing, usual_interval: Day
   }
 
   claim split_no_folder(result, result)
+  claim every group in result { group.standing == standing }
 
   if standing is not :slips and not shared_habits(records, standing).is_empty() {
     return [Group(records, standing, usual_interval)]
@@ -350,6 +373,7 @@ fn groups_of_visit(visit: [Record], standing: Standing, usual_interval: Days?) -
   }
 
   claim split_no_folder(result, result)
+  claim every group in result { group.standing == standing }
 
   if not shared_habits(visit, standing).is_empty() {
     return [Group(visit, standing, usual_interval)]
