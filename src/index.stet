@@ -95,6 +95,19 @@ pub fn of(files: [File], known: [Answer], settings: Settings) -> List<Row> {
   rows(Survey(files, known, settings))
 }
 
+// A file below no stated folder has the same row as if no habit were stated at all.
+pub proof fn other_rows_are_unchanged(files: [File], known: [Answer], settings: Settings) {
+  spec plain = Settings { ..settings, orders: Map() }
+  claim if of(files, known, settings) returns with_habits
+      and of(files, known, plain) returns without {
+    every each in with_habits {
+      order_for(each.file, settings.orders) is not none or without.has(each)
+    }
+  }
+
+  survey.other_series_are_unchanged(files, known, settings)
+}
+
 spec fn rows_for(all: [Row], path: Str) -> Int { all.count(each => each.file == path) }
 
 // A row's date is one of its readings, and a name that can be read only one way has that date.
@@ -154,22 +167,34 @@ pub fn rows(survey: Survey) -> List<Row> {
       or any series in survey.series { shows_one_of(each, series) }
   }
 
+  // A row depends only on its own series.
+  claim every each in result {
+    (any record in survey.unread { unread_row(record) == each }) or any series in survey.series {
+      series_rows(series) returns _ and series_rows(series).has(each)
+    }
+  }
+
+  claim every record in survey.unread { result.has(unread_row(record)) }
+  claim every series in survey.series {
+    every each in series_rows(series) { result.has(each) }
+  }
+
   var all = survey.unread.map(unread_row)
-  for series in survey.series { add_rows(edit all, series) }
+  for series in survey.series { all += series_rows(series) }
   all.sort_by(each => (each.date is none, (each.date?.day_number() else 0), each.file[..]))
   all
 }
 
-fn add_rows(edit all: List<Row>, series: Series) {
-  claim every path: Text {
-    rows_for(all, path) == rows_for(old all, path) + count_in(series.groups, path)
-  }
+fn series_rows(series: Series) -> List<Row> {
+  claim every path: Text { rows_for(result, path) == count_in(series.groups, path) }
+  claim every each in result { shows_one_of(each, series) }
 
-  claim every each in all { (old all).has(each) or shows_one_of(each, series) }
-
+  var all = List<Row>()
   for group in series.groups {
     for at in 0..group.records.size { all.push(row(series.title, group, at)) }
   }
+
+  all
 }
 
 fn unread_row(record: Record) -> Row {

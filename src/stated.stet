@@ -91,7 +91,7 @@ pub fn check_undated(orders: Orders, moves: Moves, period: Period) {
 // Returns the order that a series' files follow. They can only differ if a folder is literally
 // named like a dated one's pattern, and then a file that follows none would lose its neighbors.
 pub fn order_of_series(records: [Record], orders: Orders) -> Order? {
-  claim succeeds or not orders.is_empty()
+  claim if orders.is_empty() { succeeds and result is none }
   claim if succeeds {
     every record in records { order_for(record.file.path, orders) == result }
   }

@@ -174,6 +174,25 @@ fn series_of(take readable: List<Record>, moves: Moves, settings: Settings) -> L
     every series in result { keeps_to(series, settings.orders) }
   }
 
+  claim if succeeds and settings.orders.is_empty() {
+    every series in result { series.stated_order is none }
+  }
+
+  // Each series is made of its own files and their order, and nothing else.
+  claim if succeeds {
+    by_title(readable, moves, settings.grouping) returns _ and every series in result {
+      by_title(readable, moves, settings.grouping).get(series.title) is some(records)
+        and Series(series.title, records, series.stated_order, settings.usual_interval) returns _
+        and Series(series.title, records, series.stated_order, settings.usual_interval) == series
+    }
+  }
+
+  claim if succeeds {
+    every title, _ in by_title(readable, moves, settings.grouping) {
+      any series in result { series.title == title }
+    }
+  }
+
   var series = List<Series>()
   for title, records in take by_title(readable, moves, settings.grouping) {
     invariant every done in series {
@@ -196,6 +215,16 @@ fn series_of(take readable: List<Record>, moves: Moves, settings: Settings) -> L
 
   series.sort_by(each => each.title[..])
   series
+}
+
+// A series with no stated order is just as it would be if no habit were stated at all.
+pub proof fn other_series_are_unchanged(files: [File], known: [Answer], settings: Settings) {
+  claim if Survey(files, known, settings) returns with_habits
+      and Survey(files, known, Settings { ..settings, orders: Map() }) returns without {
+    with_habits.unread == without.unread and every series in with_habits.series {
+      series.stated_order is not none or without.series.has(series)
+    }
+  }
 }
 
 spec fn is_titled(series: Series, moves: Moves, grouping: Grouping) -> Bool {
