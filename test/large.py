@@ -52,6 +52,20 @@ with open("opened.csv", "w") as sheet:
 assert rows("ask", "--answers", "opened.csv") == []
 assert {row["file"]: row["date"] for row in rows("index", "--answers", "opened.csv")} == truth
 
+# Stating each volunteer's habit leaves nothing to ask. One answer then overrules a wrong habit.
+habits = [f"--habit={each}={['day', 'month', 'year'][each % 3]}" for each in range(volunteers)]
+habits.append("--habit=.=day")
+assert rows("ask", *habits) == []
+assert {row["file"]: row["date"] for row in rows("index", *habits)} == truth
+assert run("report", *habits).count(", as stated\n") == 2 * volunteers + 1
+
+with open("slip.csv", "w") as sheet:
+    sheet.write("file,date\ncamera/IMG_00007_03-04-11.jpg,2011-04-03\n")
+
+options = [*habits, "--habit=camera=month", "--answers", "slip.csv"]
+assert f"  slip: IMG_00000_03-04-11.jpg and {40 * volunteers - 1} more\n" in run("report", *options)
+assert {row["file"]: row["date"] for row in rows("index", *options)} == truth
+
 # One answer moves the date in a huge series whose first guess is wrong.
 for frame in range(10 * volunteers):
     date = datetime.date(2011, 4, 30) - datetime.timedelta(days=frame % 3000)

@@ -22,6 +22,16 @@ expect_text out '2011-04-30,odd/30-04-11.csv,name'
 expect_text out '2011-04-29,odd/caf'
 test "$(wc -l < out)" = 3
 
+# A folder whose name isn't UTF-8 can be stated as it's named, or as the index prints it.
+folder=$(printf 'caf\351')
+mkdir -p "latin/$folder"
+touch "latin/$folder/03-04-11"
+printed=$("$PROGRAM" index latin | tail -n 1 | cut -d, -f2 | cut -d/ -f1)
+for typed in "$folder" "$printed"; do
+  "$PROGRAM" index latin --habit "$typed=month" > out
+  expect_text out "2011-03-04,$printed/03-04-11,habit"
+done
+
 # Real modification times decide a series, until a plain copy flattens them.
 mkdir timed
 touch -d '2011-03-04 18:00 UTC' timed/03-04-2011.csv
