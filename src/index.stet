@@ -167,34 +167,46 @@ pub fn rows(survey: Survey) -> List<Row> {
       or any series in survey.series { shows_one_of(each, series) }
   }
 
-  // A row depends only on its own series.
+  // A row depends only on its own record or series.
   claim every each in result {
-    (any record in survey.unread { unread_row(record) == each }) or any series in survey.series {
-      series_rows(series) returns _ and series_rows(series).has(each)
-    }
+    (any record in survey.unread { unread_row(record) == each })
+      or any series in survey.series { is_row_of(each, series) }
   }
 
   claim every record in survey.unread { result.has(unread_row(record)) }
   claim every series in survey.series {
-    every each in series_rows(series) { result.has(each) }
+    every each: Row {
+      if is_row_of(each, series) { result.has(each) }
+    }
   }
 
   var all = survey.unread.map(unread_row)
-  for series in survey.series { all += series_rows(series) }
+  for series in survey.series { add_rows(edit all, series) }
   all.sort_by(each => (each.date is none, (each.date?.day_number() else 0), each.file[..]))
   all
 }
 
-fn series_rows(series: Series) -> List<Row> {
-  claim every path: Text { rows_for(result, path) == count_in(series.groups, path) }
-  claim every each in result { shows_one_of(each, series) }
+spec fn is_row_of(shown: Row, series: Series) -> Bool {
+  any group in series.groups {
+    any at in 0..group.records.size {
+      row(series.title, group, at) returns _ and row(series.title, group, at) == shown
+    }
+  }
+}
 
-  var all = List<Row>()
+fn add_rows(edit all: List<Row>, series: Series) {
+  claim every path: Text {
+    rows_for(all, path) == rows_for(old all, path) + count_in(series.groups, path)
+  }
+
+  claim every each in all { (old all).has(each) or shows_one_of(each, series) }
+  claim every each: Row {
+    all.has(each) == ((old all).has(each) or is_row_of(each, series))
+  }
+
   for group in series.groups {
     for at in 0..group.records.size { all.push(row(series.title, group, at)) }
   }
-
-  all
 }
 
 fn unread_row(record: Record) -> Row {
