@@ -121,8 +121,8 @@
   that one beside it is too.
 
 **Asking and answering**
-- A round asks about one file of each series, or of each written date in a mixed one. `settles` is
-  the worst case among the dates listed as still possible. An empty file is chosen last.
+- A round asks about one file of each series, or of each written date in a mixed one or among slips.
+  `settles` is the worst case among the dates listed as still possible. An empty file is chosen last.
 - Where answers have moved a date to several places, another can narrow them, and so change the series.
   A file whose answer could do that only promises itself. It doesn't share a round with another such
   file whose date is in an alike name, or with a file that promises more than itself. The better-ranked
@@ -170,7 +170,7 @@
 - A file is a *slip* if it has readings but none in the stated order, or if a file of its series with the
   very same written date has an answer that the order doesn't give.
 - Slips are grouped as in a mixed series, and no clue dates one. They say nothing about the other files'
-  dates, but a slip's time can still show that theirs were flattened.
+  dates, but a slip's time can still show that theirs were flattened, as rule 5 needs.
 - In `report`, a stated series' heading gives the order and no place, even if all its files are slips.
 - The run stops with 2, and names the folder, for a missing or unknown order, a folder with no record below
   it, or two different orders for one folder. With `--folder-dates`, so does a folder that's dated once

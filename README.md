@@ -32,9 +32,38 @@ write its date in the sheet as YYYY-MM-DD, and the rest of the series follows:
 | `--every DAYS` | The usual interval between visits. By default, each series' own is looked for |
 | `--group folder` | Ignore names' wording, for an archive in which each folder is one person's |
 | `--folder-dates` | Give a file with no date that of the nearest folder above it that has one |
+| `--habit FOLDER=ORDER` | The dates below FOLDER are written `day`, `month` or `year` first. Give one for each folder that you know |
 
 It exits with 1 if part of the archive couldn't be read (the rest is still printed), with 2 for a
-wrong option, folder or answer, and with 3 if output was lost.
+wrong option, folder, answer or habit, and with 3 if output was lost.
+
+## When you know a volunteer's habit
+
+State it, and you needn't open a file for each of their traps:
+
+    mkdir -p moths/ann/{t1,t2} moths/bo
+    touch moths/ann/{t1,t2}/03-04-11.csv moths/bo/{03,13}-04-11.csv
+
+    dayfirst index moths --habit ann=day --habit bo=month   # three files are dated by habit
+    dayfirst ask moths --habit ann=day --habit bo=month     # only bo/13-04-11.csv is left
+
+FOLDER is a path as the index prints it, or `.` for the whole archive, and a file follows the nearest
+stated folder above it. The stated order rules out the others, whatever rhythm or file times suggest, so
+**a wrong habit misdates every file that it can read.** If the date could still be in several places in a
+name, the usual evidence chooses among them.
+
+A file that has readings, but none in the stated order, is a *slip*. It says nothing about the files that
+fit, and stays undecided until you answer for it, or for another in its series with the same written date.
+But a name with only one date, such as `30-04-11`, still gets it. An answer in another order is accepted,
+and makes slips of its series' files with that written date. `report` names a series' first slip, dated
+or not:
+
+    bo/NN-NN-NN (2 files): month first, as stated
+      slip: 13-04-11.csv
+
+The run stops for a missing or unknown order, a folder with no file below it, or two orders for one folder.
+With `--folder-dates`, it also stops if you state a dated folder or one inside it, since a series runs across
+those.
 
 ## A folder for each visit
 
@@ -97,14 +126,15 @@ The index gives each date's basis:
 |-|-|
 | name | Only one reading is a real day in the period |
 | answer | Someone opened the file |
+| habit | The order that was stated for its folder gives only one date |
 | neighbors | The series' other names and answers rule out the other readings |
 | rhythm | One habit makes the visits clearly more regular, or keeps them from scattering over decades |
 | file times | The files were saved soon after one habit's dates, and not by a copy |
 | undecided, impossible, no date | The file isn't dated |
 
-Rhythm and file times only choose among the habits that names and answers leave, and if they
-contradict each other, neither counts. They're good evidence but not certain: in made-up archives,
-they misdate fewer than 1 in 500 of the doubtful files. NOTES.md has the exact thresholds.
+Rhythm and file times only choose among the habits that names, answers and any stated order leave, and
+if they contradict each other, neither counts. They're good evidence but not certain: in made-up
+archives, they misdate fewer than 1 in 500 of the doubtful files. NOTES.md has the exact thresholds.
 
 ## What's proved, and what's tested
 
@@ -117,7 +147,11 @@ they misdate fewer than 1 in 500 of the doubtful files. NOTES.md has the exact t
 - A name is read at its first guess unless there's an answer for a file whose name is alike or, with
   `--folder-dates`, for a file below a folder whose name is.
 - A row's date is one of those readings. A name with only one date gets it, and an answered file gets
-  its own answer, whatever the rhythm and the file times say.
+  its own answer, whatever the rhythm, the file times and any stated habit say.
+- A date with the basis `habit` is the file's only one in the order of the nearest stated folder above it.
+  Rhythm and file times never give such a file a date that isn't in that order.
+- A file below no stated folder has the same row as without `--habit`. This and the last rest on a series'
+  files all following one order, which is checked on every run.
 
 **Proved of the step that moves dates,** given which name each answer is for, which names are alike,
 which places spell each answer, and whether it fits the first guess: names are moved just if one of their
@@ -129,10 +163,12 @@ contradicts another, isn't among its file's readings, or names none of the files
 next step stops the run just if two files that take one folder's readings have different answers.
 
 **Proved of the survey,** before it's made into rows: the files that take their readings from one folder
-are in one series, and in one part of it if it's mixed. There they all get the same date, or none does.
+are in one series, and in one part of it if it's mixed or has slips. There they all get the same date, or
+none does.
 
-**Proved within a series,** or within each part of a mixed one:
-- A habit is dropped only if a name or an answer rules it out, or a clue favors another over it.
+**Proved within a series,** or within each part of one that's mixed or has slips:
+- A habit is dropped only if a name, an answer or the stated order rules it out, or a clue favors another
+  over it.
 - Two habits with the same rhythm and file-time scores are kept or dropped together, and a file
   isn't dated while two kept habits disagree about it.
 - A habit's file-time score counts each visit once, and takes nothing from the times that are marked
@@ -154,14 +190,17 @@ The proofs cover runs that finish, and don't rule out a crash. What comes before
 - Whether an answer is for a file's own name or a folder's, and that the order of answers doesn't matter.
 - That a file is dated by its folder just as it would be if its own name had that date, and that a
   folder's files still have one date in the index.
+- Reading and refusing `--habit`, which files are slips, that no clue dates one, that the others get their
+  stated order's date, and that their readings and series stay the same. Rows are compared with a plain
+  model, and with those of the archive without its slips.
 - Which times are marked as flattened, which is compared with a plain model, and which files are of
   one visit.
 - Sorting names into series, scoring rhythms, and how large a lead counts. Swapping every day and
   month mustn't change a date, and a series that's its own mirror image has to stay undecided.
 - The files to open, and the number that each promises to settle. These are compared with trying
-  each date that's still possible, over several series and rounds, with and without `--every` and
-  `--folder-dates`, and with whole sheets answered at once. Where an answer could move dates, the promise
-  is only a minimum.
+  each date that's still possible, over several series and rounds, with and without `--every`,
+  `--folder-dates` and `--habit`, and with whole sheets answered at once. Where an answer could move dates,
+  the promise is only a minimum.
 - Listing the folder. On a failing disk, the index is whole or the exit code isn't 0.
 - Refusing a long period, reading sheets of answers, each row's basis and dates still possible, and
   writing the CSV and the report.
@@ -170,4 +209,4 @@ The proofs cover runs that finish, and don't rule out a crash. What comes before
 no file.
 
 An archive of 800,000 files takes about 3 seconds, once it's in the disk's cache, and 780 MB, or
-900 MB if they take their dates from folders.
+900 MB if they take their dates from folders. Stating 10,000 habits adds about a tenth to the time.
