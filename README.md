@@ -49,7 +49,7 @@ State it, and you needn't open a file for each of their traps:
 
 FOLDER is a path as the index prints it, or `.` for the whole archive, and a file follows the nearest
 stated folder above it. The stated order rules out the others, whatever rhythm or file times suggest, so
-**a wrong habit misdates every file that it can read.** If the date could still be in several places in a
+**a wrong habit can misdate a whole folder.** If the date could still be in several places in a
 name, the usual evidence chooses among them.
 
 A file that has readings, but none in the stated order, is a *slip*. It says nothing about the files that
@@ -149,7 +149,7 @@ archives, they misdate fewer than 1 in 500 of the doubtful files. NOTES.md has t
 - A row's date is one of those readings. A name with only one date gets it, and an answered file gets
   its own answer, whatever the rhythm, the file times and any stated habit say.
 - A date with the basis `habit` is the file's only one in the order of the nearest stated folder above it.
-  Rhythm and file times never give such a file a date that isn't in that order.
+  Rhythm and file times never give a file below a stated folder a date that isn't in that order.
 - A file below no stated folder has the same row as without `--habit`. This and the last rest on a series'
   files all following one order, which is checked on every run.
 

@@ -46,7 +46,7 @@ pub type Group {
     }
   }
 
-// Lists the habits that all of these records allow, in any order that they fit.
+// Lists the habits that all of these records allow, and that their standing admits.
 pub fn shared_habits(records: [Record], standing: Standing) -> List<Habit> {
   claim every habit: Habit {
     result.has(habit)

@@ -297,6 +297,7 @@ fn Series.new(
   claim result.stated_order == stated_order
   claim every group in result.groups { group.standing.suits(stated_order) }
 
+  // A slip's time can show a sitting, but its name has no say in which files are of one visit.
   slipped = slipped_dates(records, stated_order)
   places = if slipped.is_empty() {
     date_places(records)
