@@ -138,48 +138,46 @@ archives, they misdate fewer than 1 in 500 of the doubtful files. NOTES.md has t
 
 ## What's proved, and what's tested
 
-**Proved of the index's rows,** for any files that were listed, and any fields found in their names:
-- Each file has exactly one row, and there are no others.
-- A row lists every reading that's a real date in the period, and no other, at the places where its
-  file's name is read. Those are always places that the name has.
-- That name is the file's own. Only with `--folder-dates`, and if its own has no date, it's that of the
+The proofs cover runs that finish. They don't rule out a crash, or that a good answer or `--habit` stops
+the run. **Nor do they show that a date is the true one:** finding the date in a name is only tested, and
+the rules below take the numbers that were found as given.
+
+**Proved of the index,** before it's written as CSV:
+- Each file that was listed has exactly one row, and there are no others.
+- A row lists every reading of those numbers that's a real date in the period, and no other.
+- The numbers come from the file's own name. With `--folder-dates`, if that has no date, they come from the
   nearest folder above it that has one.
-- A name is read at its first guess unless there's an answer for a file whose name is alike or, with
-  `--folder-dates`, for a file below a folder whose name is.
-- A row's date is one of those readings. A name with only one date gets it, and an answered file gets
+- An answer only changes which numbers are read in names that are alike to its file's or, with
+  `--folder-dates`, to a folder's above that file.
+- A row's date is one of its readings. A name with only one date gets it, and an answered file gets
   its own answer, whatever the rhythm, the file times and any stated habit say.
-- A date with the basis `habit` is the file's only one in the order of the nearest stated folder above it.
-  Rhythm and file times never give a file below a stated folder a date that isn't in that order.
-- A file below no stated folder has the same row as without `--habit`. This and the last rest on a series'
-  files all following one order, which is checked on every run.
+- A date with the basis `habit` is the file's only date in the order of the nearest stated folder above it.
+  Rhythm and file times never give such a file a date in another order.
+- A file below no stated folder has the same row as without `--habit`.
 
-**Proved of the step that moves dates,** given which name each answer is for, which names are alike,
-which places spell each answer, and whether it fits the first guess: names are moved just if one of their
-answers doesn't fit, to just the places that spell them all. That step only stops the run if there's no
-such place.
+The last two need all of a series' files to follow the same stated order, or none. That's checked on every run.
 
-**Proved of the step that then hands answers to files:** it ignores none, and only refuses one that
-contradicts another, isn't among its file's readings, or names none of the files that it's given. The
-next step stops the run just if two files that take one folder's readings have different answers.
+**Proved of single steps.** What's passed to these steps is only tested:
+- *Moving a date.* Alike names are read at other numbers if, and only if, an answer for one of them doesn't
+  fit the first guess. They're then read at every place that spells all their answers, and no other. This
+  step only stops the run if there's no such place.
+- *Giving answers to files.* None is ignored. This step only refuses one that contradicts another, isn't
+  among its file's readings, or names no file with a readable date.
+- *Answers for a folder.* This step stops the run if, and only if, two files that take one folder's readings
+  have different answers.
+- *Choosing among a name's possible dates.* One that ends in a four-digit year is always kept. So is one that
+  begins with such a year, unless the punctuation ties it to something else. An earlier step leaves out
+  cameras' counters, and it's only tested that it spares these dates.
 
-**Proved of the survey,** before it's made into rows: the files that take their readings from one folder
-are in one series, and in one part of it if it's mixed or has slips. There they all get the same date, or
-none does.
-
-**Proved within a series,** or within each part of one that's mixed or has slips:
-- A habit is dropped only if a name, an answer or the stated order rules it out, or a clue favors another
-  over it.
-- Two habits with the same rhythm and file-time scores are kept or dropped together, and a file
+**Proved of weighing the evidence** in a series, or in each part of one that's mixed or has slips:
+- A habit is dropped only if a name, an answer or the stated order rules it out, or a clue favors another.
+- Two possible habits with the same rhythm and file-time scores are kept or dropped together, and a file
   isn't dated while two kept habits disagree about it.
 - A habit's file-time score counts each visit once, and takes nothing from the times that are marked
   as flattened.
+- The files that take their readings from one folder are weighed together, and all get the same date or none.
 
-**Proved of a name:** once three fields that end in a four-digit year have been found, the first guess
-doesn't pass them over as labels, counters or a time. Nor does it pass over three that begin with one,
-unless the punctuation ties them to something else.
-
-The proofs cover runs that finish, and don't rule out a crash. What comes before and after them is
-**only tested:**
+**Only tested:**
 - Finding the fields in a name. Known dates are written after labels, and before counters and times of
   day, and have to be among the readings, apart from the four kinds of lookalike in NOTES.md. So do
   dates with ordinals, and those from `date`. Accents, dashes and extensions mustn't change them. Two
@@ -192,7 +190,9 @@ The proofs cover runs that finish, and don't rule out a crash. What comes before
   folder's files still have one date in the index.
 - Reading and refusing `--habit`, which files are slips, that no clue dates one, that the others get their
   stated order's date, and that their readings and series stay the same. Rows are compared with a plain
-  model, and with those of the archive without its slips.
+  model, and with those of the archive without its slips. These tests miss a known fault: an answer in
+  another order doesn't reach the same date with another counter or time, as from `03-04-11-1` to
+  `03-04-11-2`, which can then be misdated by `habit` (see REVIEWS.md).
 - Which times are marked as flattened, which is compared with a plain model, and which files are of
   one visit.
 - Sorting names into series, scoring rhythms, and how large a lead counts. Swapping every day and
