@@ -144,11 +144,11 @@ the rules below take the numbers that were found as given.
 
 **Proved of the index,** before it's written as CSV:
 - Each file that was listed has exactly one row, and there are no others.
-- A row lists every reading of those numbers that's a real date in the period, and no other.
+- A row lists every reading of the numbers found that's a real date in the period, and no other.
 - The numbers come from the file's own name. With `--folder-dates`, if that has no date, they come from the
   nearest folder above it that has one.
-- An answer only changes which numbers are read in names that are alike to its file's or, with
-  `--folder-dates`, to a folder's above that file.
+- A name is read at its first guess, unless it's alike to an answered file's name or, with
+  `--folder-dates`, to the name of a folder above an answered file.
 - A row's date is one of its readings. A name with only one date gets it, and an answered file gets
   its own answer, whatever the rhythm, the file times and any stated habit say.
 - A date with the basis `habit` is the file's only date in the order of the nearest stated folder above it.
