@@ -130,6 +130,54 @@ test "--group folder makes neighbors of names with different wording" with scena
   })
 }
 
+test "--group folder doesn't take a trap's number in one name for a counter in another"
+    with scenarios {
+  paths = [
+    "bo/25_04_11_1.jpg",
+    "bo/trap_7_25_04_11.csv",
+    "cy/pond 03-04-11.csv",
+    "cy/wood 30-04-11.csv",
+  ]
+  with_archive(paths, () => {
+    expect run("index traps --group folder") == CommandResult {
+      stdout: """
+        date,file,basis,still_possible,readings,series
+        2011-04-03,cy/pond 03-04-11.csv,neighbors,,DMY 2011-04-03 | MDY 2011-03-04 | YMD 2003-04-11,cy/NN-NN-NN
+        2011-04-30,cy/wood 30-04-11.csv,name,,DMY 2011-04-30,cy/NN-NN-NN
+        ,bo/25_04_11_1.jpg,undecided,2011-04-25 | 2025-04-11 | 2004-11-01,DMY#1 2011-04-25 | YMD#1 2025-04-11 | YMD#2 2004-11-01,bo/? NN_NN_NN
+        ,bo/trap_7_25_04_11.csv,undecided,2004-07-25 | 2011-04-25 | 2025-04-11,MDY#1 2004-07-25 | DMY#2 2011-04-25 | YMD#2 2025-04-11,bo/trap ? NN_NN_NN
+
+        """,
+    }
+  })
+}
+
+test "with --group folder, an answer reaches other traps' names with the same words"
+    with scenarios {
+  paths = [
+    "bo/02_05_11_2.jpg",
+    "bo/25_04_11_1.jpg",
+    "bo/trap_7_25_04_11.csv",
+    "bo/trap_8_30_04_11.csv",
+  ]
+  with_archive(paths, () => {
+    write_file(
+      "s.csv",
+      "file,date\nbo/25_04_11_1.jpg,2011-04-25\nbo/trap_7_25_04_11.csv,2011-04-25\n",
+    )
+    expect run("index traps --group folder --answers s.csv") == CommandResult {
+      stdout: """
+        date,file,basis,still_possible,readings,series
+        2011-04-25,bo/25_04_11_1.jpg,answer,,DMY#1 2011-04-25 | YMD#1 2025-04-11 | YMD#2 2004-11-01,bo/? NN_NN_NN
+        2011-04-25,bo/trap_7_25_04_11.csv,answer,,MDY#1 2004-07-25 | DMY#2 2011-04-25 | YMD#2 2025-04-11,bo/trap ? NN_NN_NN
+        2011-04-30,bo/trap_8_30_04_11.csv,neighbors,,MDY#1 2004-08-30 | DMY#2 2011-04-30,bo/trap ? NN_NN_NN
+        2011-05-02,bo/02_05_11_2.jpg,neighbors,,DMY#1 2011-05-02 | MDY#1 2011-02-05 | YMD#1 2002-05-11 | YMD#2 2005-11-02,bo/? NN_NN_NN
+
+        """,
+    }
+  })
+}
+
 test "--every tells monthly visits from daily ones" with scenarios {
   with_archive(["01-03-2011", "01-04-2011", "01-05-2011"], () => {
     expect run("index traps").stdout.contains(",01-03-2011,undecided")
