@@ -2,9 +2,11 @@
 import random
 import time { Date }
 import ./archive { File }
-import ./helpers { name_for, on, survey_of }
+import ./helpers { copied, name_for, on, survey_of, usual_period }
 import ./index
+import ./names { Grouping }
 import ./readings { Order }
+import ./survey { Settings }
 
 table Routine  | shortest_gap: Int | longest_gap: Int {
   daily        | 1                 | 1
@@ -81,4 +83,37 @@ test "the clues settle most doubts, and mislead in under one of 500" {
 
   // Misread, a run of daily visits is just as steady, and rare ones have no rhythm either way.
   if routine is not :daily | :rare { expect 2 * right > doubts }
+}
+
+// Each # is a trap's number or a counter, and @ is the date.
+const layouts = ["@", "#_@", "@_#", "#_@_#", "#_#_@", "@_#_#"]
+
+// Draws one person's files. Each kind of record has its own words, and its own layout.
+fn draw_kinds_of_record(ending: Str, edit rng: random.Rng) -> Map<Text, Date> {
+  (order, has_full_year) = (Order.all[rng.below(3)], rng.below(3) == 0)
+  dates = visits(Routine.all[rng.below(Routine.all.size)], edit rng)
+  var truth = Map<Text, Date>()
+  for wording in ["*", "trap_*", "*_fox"] {
+    layout = wording.replace("*", layouts[rng.below(layouts.size)])
+    for date in dates {
+      name = layout
+        .replace("#", "{1 + rng.below(9)}")
+        .replace("@", name_for(date, order, has_full_year).replace("-", "_"))
+      truth[name + ending] = date
+    }
+  }
+
+  truth
+}
+
+test "one person's names never misdate each other, however they're grouped" (seed: u32) {
+  (grouping, reads_folders) = (each(Grouping.all), each(false, true))
+  var rng = random.new(seed)
+  for _ in 0..10 {
+    truth = draw_kinds_of_record(if reads_folders { "/a.jpg" } else { ".csv" }, edit rng)
+    files = copied(truth.keys().map(path => path[..]))
+    for row in index.of(files, [], Settings { period: usual_period(), grouping, reads_folders }) {
+      if row.basis is :neighbors { expect (row.file, row.date) == (row.file, truth[row.file]) }
+    }
+  }
 }
