@@ -92,7 +92,10 @@
 - Case, punctuation outside the date, the extension, a camera's counter, and numbers that trail the
   date or a label after it don't separate series. So `03-04-11_7` and `03-04-11_8` are one series.
   But a number that could be either a label or part of the date does, as the 03 of `03_04_11_7`.
-- The numbers around a year that two dates share don't, since either pair may be the day and month.
+- Under `--group folder`, a name with two dates keeps its words too, and a month's name that may or may
+  not be part of the date is one of them. A name that answers have left with one place loses them.
+- The numbers around a year that two dates share don't separate series, since either pair may be the day
+  and month.
 - An impossible date is in no series, and says nothing about its neighbors.
 - If no one habit fits all of a series' names and answers, it's mixed, even for one odd name. Then only
   files with the very same written date inform each other. If even their answers differ, only those
@@ -137,7 +140,7 @@
   read. A folder is *dated* if its name has a reading.
 - A file whose name has no date, not even an impossible one, takes the readings of the nearest folder
   above it whose name has one. If that date is impossible, so is the file.
-- In a series' title, each dated folder stands as its pattern, without its wording under `--group folder`.
+- In a series' title, each dated folder stands as its pattern, which `--group folder` shortens as a file's.
   For a file that takes a folder's readings, the title ends at that folder, with a slash. Files with one
   title are one series.
 - Such a file counts for neighbors, rhythm, file times and flattening as if its own name had the

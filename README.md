@@ -30,7 +30,7 @@ write its date in the sheet as YYYY-MM-DD, and the rest of the series follows:
 | `--answers FILE` | A CSV with the columns `file` and `date`. Give one for each round of `ask` |
 | `--from DATE`, `--until DATE` | When the records could have been made. By default, from 1950 until tomorrow. It may touch at most 100 calendar years. A tight period settles many names by itself |
 | `--every DAYS` | The usual interval between visits. By default, each series' own is looked for |
-| `--group folder` | Ignore names' wording, for an archive in which each folder is one person's |
+| `--group folder` | Ignore trap numbers, and most names' words, for an archive in which each folder is one person's |
 | `--folder-dates` | Give a file with no date that of the nearest folder above it that has one |
 | `--habit FOLDER=ORDER` | The dates below FOLDER are written `day`, `month` or `year` first. Give one for each folder that you know |
 
@@ -101,7 +101,9 @@ read day first, month first and year first. A night's catch, `Apr 25-26 2011`, g
 
 A series is the names in one folder that have the same words, trap numbers and date layout.
 Names such as `03_04_11_1` split into a series for each day, since the 03 could be a trap's number.
-Use `--group folder` for those.
+Use `--group folder` for those. It ignores trap numbers, and also a name's words unless its date could be
+in several places. So `trap_7_25_04_11` and `25_04_11_1` stay apart, but **names with the same words can
+still be confused:** `7_25_04_11` and `25_04_11_1` are one series, and misdate each other.
 
 Where the date could be in several places, as in `trap_2_14_2011_04_03`, each is read. But a date
 that's written exactly like a commoner kind of name is passed over, and **its files can be misdated
@@ -196,7 +198,8 @@ The last two need all of a series' files to follow the same stated order, or non
 - Which times are marked as flattened, which is compared with a plain model, and which files are of
   one visit.
 - Sorting names into series, scoring rhythms, and how large a lead counts. Swapping every day and
-  month mustn't change a date, and a series that's its own mirror image has to stay undecided.
+  month mustn't change a date, and a series that's its own mirror image has to stay undecided. One
+  person's differently worded names mustn't misdate each other, with or without `--group folder`.
 - The files to open, and the number that each promises to settle. These are compared with trying
   each date that's still possible, over several series and rounds, with and without `--every`,
   `--folder-dates` and `--habit`, and with whole sheets answered at once. Where an answer could move dates,

@@ -66,7 +66,10 @@ pub fn pattern_of(name: Str, grouping: Grouping, moved_to: List<Place>? = none) 
   var parts = List<Text>(), at = 0, is_after_date = false, takes_label = true
   while at < tokens.size {
     token = tokens[at]
-    text = if grouping is :wording { unicode.lower(token.text) } else { "" }
+
+    // Only its words tell trap_7_25_04_11 from 25_04_11_1, whose date is in the other place.
+    is_kept = grouping is :wording or (windows.size > 1 and not token.is_number())
+    text = if is_kept { unicode.lower(token.text) } else { "" }
     if windows.first_where(window => window.start == at) is some(window) {
       if not windows.any(other => at < other.start < window.end) {
         parts.push(window.shape())

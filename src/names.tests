@@ -157,7 +157,16 @@ test "a pattern keeps labels, and the way that the date is set out" {
   expect pattern("NN NN NN 3-4-11") != pattern("30 4 11 3-4-11")
   expect pattern("trap_07_03_04_11") == "trap 07? NN_NN_NN"
   expect pattern("03-04-11 to 10-04-11") == "NN-NN-NN to NN-NN-NN"
-  expect pattern_of("trap_07_03_04_11 fox", :folder) == "? NN_NN_NN"
+}
+
+test "grouped by folder, a name only keeps its words if its date could be in several places" {
+  expect pattern_of("Trap 7 03_04_11 fox", :folder) == "NN_NN_NN"
+  expect pattern_of("Trap_07_03_04_11 fox 2", :folder) == "trap ? NN_NN_NN fox"
+  expect pattern_of("trap_07_03_04_11/", :folder) == "trap ? NN_NN_NN"
+  expect pattern_of("t7 03-04-11 to 10-04-11", :folder) == "t NN-NN-NN to NN-NN-NN"
+
+  // An answer can leave it only one.
+  expect pattern_of("trap_07_03_04_11", :folder, [Place { word: 2 }]) == "NN_NN_NN"
 }
 
 table Piece | text: Str {
