@@ -586,6 +586,93 @@ test "an answer in another order settles the files with that written date" with 
   })
 }
 
+test "an answer in another order reaches its visit, whatever the counter, time or zeros"
+    with scenarios {
+  paths = [
+    "bo/03-04-11-1.jpg",
+    "bo/03-04-11-2.jpg",
+    "cy/03_04_2011_09_15.jpg",
+    "cy/03_04_2011_10_30.jpg",
+    "cy/05_06_2011_10_30.jpg",
+    "di/03-04-11.csv",
+    "di/3-4-11.jpg",
+  ]
+  with_archive(paths, () => {
+    write_file(
+      "s.csv",
+      """
+        file,date
+        bo/03-04-11-1.jpg,2011-04-03
+        cy/03_04_2011_09_15.jpg,2011-04-03
+        di/03-04-11.csv,2011-04-03
+        """,
+    )
+    expect run("index traps --habit .=month --answers s.csv") == CommandResult {
+      stdout: """
+        date,file,basis,still_possible,readings,series
+        2011-04-03,bo/03-04-11-1.jpg,answer,,DMY#1 2011-04-03 | MDY#1 2011-03-04 | YMD#1 2003-04-11 | YMD#2 2004-11-01,bo/03? NN-NN-NN
+        2011-04-03,bo/03-04-11-2.jpg,neighbors,,DMY#1 2011-04-03 | MDY#1 2011-03-04 | YMD#1 2003-04-11 | YMD#2 2004-11-02,bo/03? NN-NN-NN
+        2011-04-03,cy/03_04_2011_09_15.jpg,answer,,DMY#1 2011-04-03 | MDY#1 2011-03-04 | YMD#2 2011-09-15,cy/NN_NN_YYYY? YYYY_NN_NN
+        2011-04-03,cy/03_04_2011_10_30.jpg,neighbors,,DMY#1 2011-04-03 | MDY#1 2011-03-04 | YMD#2 2011-10-30,cy/NN_NN_YYYY? YYYY_NN_NN
+        2011-04-03,di/03-04-11.csv,answer,,DMY 2011-04-03 | MDY 2011-03-04 | YMD 2003-04-11,di/NN-NN-NN
+        2011-04-03,di/3-4-11.jpg,neighbors,,DMY 2011-04-03 | MDY 2011-03-04,di/NN-NN-NN
+        2011-05-06,cy/05_06_2011_10_30.jpg,habit,,DMY#1 2011-06-05 | MDY#1 2011-05-06 | YMD#2 2011-10-30,cy/NN_NN_YYYY? YYYY_NN_NN
+
+        """,
+    }
+  })
+}
+
+test "the files that an answer reaches are slips, even if a counter fits the order" with scenarios {
+  paths = [
+    "bo/13-04-11-1.jpg",
+    "bo/13-04-11-2.jpg",
+    "bo/13-04-11-3.jpg",
+    "cy/13-04-11-01.jpg",
+    "cy/13-04-11-02.jpg",
+  ]
+  with_archive(paths, () => {
+    write_file("s.csv", "file,date\nbo/13-04-11-1.jpg,2011-04-13\ncy/13-04-11-01.jpg,2011-04-13\n")
+    expect run("report traps --habit .=month --answers s.csv") == CommandResult {
+      stdout: """
+        5 files: 5 dated, 0 undecided, 0 impossible, 0 with no date
+
+        bo/13? NN-NN-NN (3 files): month first, as stated
+          slip: 13-04-11-1.jpg and 2 more
+
+        cy/13? NN-NN-NN (2 files): month first, as stated
+          slip: 13-04-11-01.jpg and 1 more
+
+        """,
+    }
+  })
+}
+
+test "a round asks about one slip of a visit, however its zeros are written" with scenarios {
+  with_archive(["bo/03-04-11.csv", "bo/13-04-11.csv", "bo/13-4-11.jpg", "bo/14-04-11.csv"], () => {
+    expect run("ask traps --habit .=month") == CommandResult {
+      stdout: """
+        file,date,still_possible,settles,series
+        bo/13-04-11.csv,,2011-04-13 | 2013-04-11,2,bo/NN-NN-NN
+        bo/14-04-11.csv,,2011-04-14 | 2014-04-11,1,bo/NN-NN-NN
+
+        """,
+    }
+  })
+}
+
+test "one question does for nine pictures of a visit" with scenarios {
+  with_archive([], () => {
+    for counter in 1..=9 { write_file("traps/13-04-11-{counter}.jpg", "2 stoats") }
+
+    // It only promises itself, since its last date would say nothing about the other eight.
+    expect run("ask traps --habit .=month").stdout.lines()[1..]
+      == ["13-04-11-1.jpg,,2011-04-13 | 2013-04-11 | 2004-11-01,1,13? NN-NN-NN"]
+    write_file("s.csv", "file,date\n13-04-11-1.jpg,2011-04-13\n")
+    expect run("ask traps --habit .=month --answers s.csv").stdout.lines().size == 1
+  })
+}
+
 test "the report says which habits were stated, and names their slips" with scenarios {
   paths = [
     "ann/03-04-11.csv",
