@@ -8,9 +8,10 @@ import ./helpers {
   copied, name_for, on, saved, survey_of, survey_with_folders, usual_period, verdict,
 }
 import ./index { Row }
+import ./moves { Moves }
 import ./names { Grouping }
 import ./questions { Question }
-import ./readings { Order, readings_of }
+import ./readings { Order, Stamp, readings_of }
 import ./rhythm { Days }
 import ./survey { Settings, Survey }
 
@@ -379,6 +380,24 @@ fn dates_in(row: Row, order: Order? = none) -> List<Date> {
   Set.of(readings.map(reading => reading.date)).keys()
 }
 
+fn stamps_of(row: Row, moves: Moves) -> List<Stamp> { moves.stamps_at(moves.source_of(row.file)) }
+
+// Lists the places at which a row spells this date, with the numbers there, as in "#1 3-4-11".
+fn places_of(date: Date?, row: Row, moves: Moves) -> List<Text> {
+  row.readings.filter(reading => reading.date == date).map(reading => {
+    Stamp { first, second, third } = stamps_of(row, moves)[reading.habit.position]
+    "#{reading.habit.position} {first.value}-{second.value}-{third.value}"
+  })
+}
+
+// Returns whether a file is in an opened one's series, and spells its date with the same numbers in
+// the same place.
+fn spells_answer_of(opened: Row, row: Row, moves: Moves) -> Bool {
+  row.series == opened.series
+    and places_of(opened.date, row, moves)
+      .any(place => places_of(opened.date, opened, moves).has(place))
+}
+
 // Works out each row from the ticket's words, and the row that the file has with no habit stated.
 fn Archive.expect_stated_rows(self) {
   plain = Archive { ..self, settings: Settings { ..@settings, orders: Map() } }.rows()
@@ -397,20 +416,23 @@ fn Archive.expect_stated_rows(self) {
       continue
     }
 
-    twins = opened.filter(other => {
-      other.series == row.series
-        and moves.stamps_at(moves.source_of(other.file)) == moves.stamps_at(source)
-    })
-
+    of_visit = opened.filter(other => spells_answer_of(other, row, moves))
+    against = of_visit.filter(other => dates_in(other, order).all(date => date != other.date))
     fitting = dates_in(row, order)
     undecided = Row { ..before, date: none, basis: :undecided, still_possible: dates_in(row) }
     dated = Row { ..before, date: fitting.first(), basis: :habit, still_possible: [] }
-    if fitting.is_empty() or twins.any(twin => fitting.all(date => date != twin.date)) {
-      agree = twins.all(twin => twin.date == twins[0].date)
-      expect row == match twins.first_where(twin => agree or moves.source_of(twin.file) == source) {
-        some(twin) => Row { ..dated, date: twin.date, basis: :neighbors }
-        none => undecided
-      }
+    if not against.is_empty() {
+      among = opened.filter(other => against.any(each => spells_answer_of(each, other, moves)))
+      agree = among.all(other => other.date == among[0].date)
+      expect row
+        == match among.first_where(other => agree or moves.source_of(other.file) == source) {
+          some(other) => Row { ..dated, date: other.date, basis: :neighbors }
+          none => undecided
+        }
+    } else if fitting.size <= 1
+        and (fitting.is_empty() or of_visit.any(other => other.date != fitting[0])) {
+      twin = of_visit.first_where(other => stamps_of(other, moves) == stamps_of(row, moves))
+      expect row == if twin is none { undecided } else { Row { ..dated, basis: :neighbors } }
     } else if fitting.size == 1 {
       expect row == dated
     } else if row.date is some(date) {
@@ -490,5 +512,89 @@ test "leaving out slips that were saved at other times changes no other row" (se
 
     others = Archive { ..archive, files: archive.files.filter(file => not slips.has(file.path)) }
     expect archive.rows().filter(row => not slips.has(row.file)) == others.rows()
+  }
+}
+
+// Each # is one of a few numbers, so that names often have some of theirs in common.
+const visit_layouts = ["#-#-#", "#-#-#-#", "t_#_#_#_#_#", "#_#_2011_#_#", "#-#-11 to #-#-11"]
+
+// One person's files or folders, with counters and times of day, and not always with leading zeros.
+fn Archive.draw_visits(edit rng: Rng) -> Archive {
+  (layout, reads_folders) = (visit_layouts[rng.below(visit_layouts.size)], rng.below(3) == 0)
+  var values = List.filled_by(layout.count("#"), _ => 13), files = List<File>()
+  for at in 0..=rng.below(10) {
+    var name = "{layout}"
+    for edit value in values {
+      if rng.below(if at == 0 { 1 } else { 4 }) == 0 { value = [3, 4, 11, 13][rng.below(4)] }
+      (start, rest) = name.cut('#')
+      name = "{start}{value.zero_pad(if rng.below(5) == 0 { 1 } else { 2 })}{rest else ""}"
+    }
+
+    day = Date { year: 2011, month: 3 + rng.below(2), day: 4 }
+    files.push(File { path: "{name} ({at})", modified: day.start_of_day() + 40m * at })
+  }
+
+  settings = Settings {
+    period: usual_period(),
+    grouping: Grouping.all[rng.below(2)],
+    orders: Map.of_pairs([("", Order.all[rng.below(3)])]),
+  }
+
+  archive = Archive { files, settings }
+  if reads_folders { archive.in_folders() } else { archive }
+}
+
+// Someone opens a file, and finds any of its readings.
+fn Archive.open_any(edit self, edit rng: Rng) {
+  row = rng.choice(@rows()) else return
+  reading = rng.choice(row.readings) else return
+  if @known.all(answer => @source_of(answer.file) != @source_of(row.file)) {
+    @known.push(Answer { file: row.file, date: reading.date })
+  }
+}
+
+test "no file that spells an answer in the same place gets another date by habit" (seed: u32) {
+  var rng = random.new(seed)
+  for _ in 0..30 {
+    var archive = Archive.draw_visits(edit rng)
+    for _ in 0..=rng.below(3) { archive.open_any(edit rng) }
+    (rows, moves) = (archive.rows(), Survey(archive.files, archive.known, archive.settings).moves)
+    for opened in rows.filter(row => archive.known.any(answer => answer.file == row.file)) {
+      for row in rows.filter(row => row.basis is :habit and spells_answer_of(opened, row, moves)) {
+        expect (row.file, row.date) == (row.file, opened.date)
+      }
+    }
+  }
+}
+
+test "answers reach their visits as the ticket describes, and ask keeps its promises" (seed: u32) {
+  var rng = random.new(seed)
+  for _ in 0..15 {
+    var archive = Archive.draw_visits(edit rng)
+    for _ in 0..rng.below(4) { archive.open_any(edit rng) }
+    archive.expect_stated_rows()
+    while not archive.doubts().is_empty() {
+      expect archive.keep_promises(edit rng) > 0
+      archive.expect_stated_rows()
+      archive.expect_one_date_in_each_folder()
+    }
+  }
+}
+
+test "no file is asked about beside one whose answer could settle it" (seed: u32) {
+  var rng = random.new(seed)
+  for _ in 0..15 {
+    var archive = Archive.draw_visits(edit rng)
+    for _ in 0..rng.below(3) { archive.open_any(edit rng) }
+    asked = questions.choose(Survey(archive.files, archive.known, archive.settings), 100)
+    for question in asked {
+      for date in question.dates {
+        settled = archive.settled_by([Answer { file: question.file.path, date }])
+        expect settled
+            .filter(row => asked.any(each => each.file.path == row.file))
+            .map(row => copy row.file)
+          == [question.file.path]
+      }
+    }
   }
 }
