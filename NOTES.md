@@ -1,9 +1,9 @@
 # Notes
 
 ## Open questions about the spec
-- **Should a slip with only one date, such as `30-04-11` under `--habit .=month`, stay undecided?** The
-  ticket says that a slip does, but rule 3 says that such a name gets its date. Rule 3 is kept: the file
-  is dated by `name`, isn't asked about, and is still counted on `report`'s `slip` line.
+- **What if an answer is in the stated order at one place, and spelled in another order at a second?** Under
+  `month`, `11-04-11-11` spells 2011-04-11 both ways. That answer isn't against the habit, so it dates no
+  other file. But rule 13 forbids dating `11-04-11-1` 2011-11-04 by `habit`, so that's an undecided slip.
 
 ## Rules that must always hold
 1. Every date that a file is given is a real calendar date that its own name spells. Only if that has no
@@ -21,6 +21,8 @@
 10. The files that take their readings from one folder all get the same date, or all stay undecided.
 11. A date with the basis `habit` is the file's reading in the order stated for it.
 12. A file below no stated folder has the same row as without `--habit`.
+13. Once a file is answered, no file of its series that spells that date with the same numbers in the
+    same place gets another date by `habit`.
 
 ## Other rules
 **Files**
@@ -126,12 +128,15 @@
 **Asking and answering**
 - A round asks about one file of each series, or of each written date in a mixed one or among slips.
   `settles` is the worst case among the dates listed as still possible. An empty file is chosen last.
+- Two slips don't share a round if both their answers could reach one undecided slip, unless answers about
+  it already differ. A file whose answer could make a slip of one that fits doesn't share a round with one
+  of its series that fits. The better-ranked one is asked, and `settles` leaves out what a new slip would change.
 - Where answers have moved a date to several places, another can narrow them, and so change the series.
   A file whose answer could do that only promises itself. It doesn't share a round with another such
   file whose date is in an alike name, or with a file that promises more than itself. The better-ranked
   one is asked.
-- An answer can put a file back in doubt, if it rules out the habit whose clue had dated that file.
-  `settles` doesn't subtract those.
+- An answer can put a file back in doubt, if it rules out the habit whose clue had dated that file, makes
+  a slip of it or of its neighbor, or differs from another for its visit. `settles` doesn't subtract those.
 - An answer may be any reading of the name, even one that a clue had put out. One that no place in
   the name spells, contradicts another for that file, or names no file stops the run.
 
@@ -170,10 +175,14 @@
   that are left, which differ only in their places.
 - The basis is `name` if the name has one date, or else `answer` if the file was opened, or else `habit` if
   the stated order gives it one date, even where its neighbors would have too.
-- A file is a *slip* if it has readings but none in the stated order, or if a file of its series with the
-  very same written date has an answer that the order doesn't give.
-- Slips are grouped as in a mixed series, and no clue dates one. They say nothing about the other files'
-  dates, but a slip's time can still show that theirs were flattened, as rule 5 needs.
+- An answer that the order doesn't give *reaches* the files of its series that spell that date with the same
+  numbers in the same place. A single digit is never a year, so 2003-04-11 for `03-04-11` doesn't reach `3-4-11`.
+- A file is a *slip* if it has readings but none in the stated order, if an answer reaches it, or if rule 13
+  forbids its date. One with only one date keeps it.
+- A file that an answer reaches stays undecided if any file that the answer reaches has a different one, or
+  if a different one reaches it at another place. Then only an answer for it, or for its folder, dates it.
+- No clue dates a slip. Slips say nothing about the other files' dates, but a slip's time can still show
+  that theirs were flattened, as rule 5 needs.
 - In `report`, a stated series' heading gives the order and no place, even if all its files are slips.
 - The run stops with 2, and names the folder, for a missing or unknown order, a folder with no record below
   it, or two different orders for one folder. With `--folder-dates`, so does a folder that's dated once

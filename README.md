@@ -53,10 +53,14 @@ stated folder above it. The stated order rules out the others, whatever rhythm o
 name, the usual evidence chooses among them.
 
 A file that has readings, but none in the stated order, is a *slip*. It says nothing about the files that
-fit, and stays undecided until you answer for it, or for another in its series with the same written date.
-But a name with only one date, such as `30-04-11`, still gets it. An answer in another order is accepted,
-and makes slips of its series' files with that written date. `report` names a series' first slip, dated
-or not:
+fit, and stays undecided until you answer for it or for another file of its visit. But a name with only
+one date, such as `30-04-11`, still gets it.
+
+An answer in another order is accepted, and reaches every file of its series that spells that date with the
+same numbers in the same place, whatever its counter, time or leading zeros. So one for `03-04-11-1.jpg`
+reaches `03-04-11-2.jpg`. Those files are slips too, and get that date by `neighbors`, unless the answers
+among them differ. `ask` lists one slip of a visit in each round, and `report` names a series' first slip,
+dated or not:
 
     bo/NN-NN-NN (2 files): month first, as stated
       slip: 13-04-11.csv
@@ -192,9 +196,8 @@ The last two need all of a series' files to follow the same stated order, or non
   folder's files still have one date in the index.
 - Reading and refusing `--habit`, which files are slips, that no clue dates one, that the others get their
   stated order's date, and that their readings and series stay the same. Rows are compared with a plain
-  model, and with those of the archive without its slips. These tests miss a known fault: an answer in
-  another order doesn't reach the same date with another counter or time, as from `03-04-11-1` to
-  `03-04-11-2`, which can then be misdated by `habit` (see REVIEWS.md).
+  model, and with those of the archive without its slips. So is which files an answer reaches, and the
+  date that they get, in names with counters, times, two dates and missing zeros.
 - Which times are marked as flattened, which is compared with a plain model, and which files are of
   one visit.
 - Sorting names into series, scoring rhythms, and how large a lead counts. Swapping every day and
@@ -203,7 +206,7 @@ The last two need all of a series' files to follow the same stated order, or non
 - The files to open, and the number that each promises to settle. These are compared with trying
   each date that's still possible, over several series and rounds, with and without `--every`,
   `--folder-dates` and `--habit`, and with whole sheets answered at once. Where an answer could move dates,
-  the promise is only a minimum.
+  or make a slip of a file that fits its stated order, the promise is only a minimum.
 - Listing the folder. On a failing disk, the index is whole or the exit code isn't 0.
 - Refusing a long period, reading sheets of answers, each row's basis and dates still possible, and
   writing the CSV and the report.

@@ -5,19 +5,24 @@ import ./file_times { Support }
 import ./readings { Habit, Order, is_valid }
 import ./records { Record, date_places }
 import ./rhythm { Days, Rhythm }
+import ./slips { Slip }
 
 // How records stand to the order that's stated for them.
-pub type Standing = unstated | fitting(Order) | slips
+pub type Standing = unstated | fitting(Order) | slips(Slip)
 
-pub fn Standing.admits(self, habit: Habit) -> Bool {
-  self is not :fitting(order) or habit.order == order
+pub fn Standing.admits(self, habit: Habit, record: Record) -> Bool {
+  match self {
+    :fitting(order) => habit.order == order
+    :slips(:settled(date)) => record.agreed_date([habit]) == date
+    else => true
+  }
 }
 
 pub spec fn Standing.suits(self, stated: Order?) -> Bool {
   match self {
     :unstated => stated is none
     :fitting(order) => stated == order
-    :slips => stated is not none
+    :slips(_) => stated is not none
   }
 }
 
@@ -28,11 +33,12 @@ pub type Group {
   pub readonly remaining: List<Fit>,  // those of them that the clues leave in question
 }
   claim not @remaining.is_empty()
-  claim every fit in @possible { @standing.admits(fit.habit) }
-  claim if @standing is :slips { @remaining == @possible }
+  claim if @standing is :slips(_) { @remaining == @possible }
   claim every fit in @remaining { @possible.has(fit) }
   claim every record in @records {
-    every fit in @possible { record.allows(fit.habit) }
+    every fit in @possible {
+      @standing.admits(fit.habit, record) and record.allows(fit.habit)
+    }
   }
   claim every fit in @possible {
     fit.evidence.times == Support.of(@records, fit.habit, date_places(@records))
@@ -51,13 +57,12 @@ pub fn shared_habits(records: [Record], standing: Standing) -> List<Habit> {
   claim every habit: Habit {
     result.has(habit)
       == (not records.is_empty()
-        and standing.admits(habit)
-        and records.all(record => record.allows(habit)))
+        and records.all(record => standing.admits(habit, record) and record.allows(habit)))
   }
 
   first = records.first() else return []
   first.habits()
-    .filter(habit => standing.admits(habit) and records.all(record => record.allows(habit)))
+    .filter(habit => records.all(record => standing.admits(habit, record) and record.allows(habit)))
 }
 
 pub fn Group.new(take records: List<Record>, standing: Standing, usual_interval: Days?) -> Group {
@@ -65,7 +70,7 @@ pub fn Group.new(take records: List<Record>, standing: Standing, usual_interval:
 
   // Only a name, an answer or a stated order can make a habit impossible.
   claim every habit: Habit {
-    if standing.admits(habit) and result.records.all(record => record.allows(habit)) {
+    if result.records.all(record => standing.admits(habit, record) and record.allows(habit)) {
       habits_of(result.possible).has(habit)
     }
   }
@@ -83,8 +88,13 @@ pub fn Group.new(take records: List<Record>, standing: Standing, usual_interval:
   })
 
   // A slip is looked at, and never guessed.
-  remaining = if standing is :slips { copy possible } else { narrow(possible) }
+  remaining = if standing is :slips(_) { copy possible } else { narrow(possible) }
   Group { standing, remaining, possible, records }
+}
+
+pub fn Group.has_doubts(self) -> Bool {
+  remaining = habits_of(@remaining)
+  @records.any(record => record.agreed_date(remaining) is none)
 }
 
 // Returns the date of the record at this position, or none if it's still in doubt.

@@ -147,7 +147,7 @@ spec fn keeps_to_standing(shown: Row, standing: Standing) -> Bool {
   match standing {
     :unstated => shown.basis is not :habit
     :fitting(order) => keeps_to_order(shown, order)
-    :slips => shown.basis is :own_name | :answer | :neighbors | :undecided
+    :slips(_) => shown.basis is :own_name | :answer | :neighbors | :undecided
   }
 }
 
@@ -231,7 +231,7 @@ fn row(series: Str, group: Group, at: Size) -> Row {
   prove date == record.agreed_date(habits_of(group.remaining))
   prove if date is not none {
     any reading in record.readings {
-      group.standing.admits(reading.habit) and reading.date == date
+      group.standing.admits(reading.habit, record) and reading.date == date
     }
   }
 
@@ -261,11 +261,7 @@ fn basis_of_date(record: Record, group: Group) -> Basis {
 
   if record.agreed_date(record.habits()) is not none { return :own_name }
   if record.answer is not none { return :answer }
-  if group.standing is :fitting(order)
-      and record.agreed_date(record.habits().filter(habit => habit.order == order)) is not none {
-    return :habit
-  }
-
+  if group.standing is :fitting(order) and record.date_in(order) is not none { return :habit }
   if record.agreed_date(habits_of(group.possible)) is not none { return :neighbors }
 
   // Only the clues that spoke against this record's other dates are named.

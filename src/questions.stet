@@ -5,8 +5,9 @@ import ./archive { File }
 import ./evidence { habits_of, narrow }
 import ./groups { Group }
 import ./moves { Moves, likeness_of }
+import ./reach { Reach, Round }
 import ./readings { Habit }
-import ./survey { Survey }
+import ./survey { Series, Survey }
 
 // Whichever of `dates` is found in the file, at least `settles` doubtful files get a date, counting
 // this one. `may_move` is the likeness of the names whose places one of them would change.
@@ -15,18 +16,30 @@ pub data Question { file: File, dates: List<Date>, settles: Size, series: Text, 
 // Returns the best question of each group that has doubts, with the best first. A second question
 // about a group is seldom needed, and which it should be depends on the first answer.
 pub fn choose(survey: Survey, limit: Size) -> List<Question> {
-  var best = List<Question>()
-  for series in survey.series {
-    for group in series.groups {
-      questions = questions_about(group, series.title, survey.moves)
-      if questions.min_by(rank) is some(question) { best.push(question) }
-    }
-  }
-
+  var best = survey.series.flat_map(series => best_questions(series, survey.moves))
   best.sort_by(rank)
   var round = without_clashes(best)
   round.truncate(limit)
   round
+}
+
+fn best_questions(series: Series, moves: Moves) -> List<Question> {
+  if not series.groups.any(group => group.has_doubts()) { return [] }
+  var reach = series.stated_order.map(order => Reach(series.groups, order))
+  var best = List<(Question, Size)>()
+  for at, group in series.groups {
+    questions = questions_about(group, series.title, moves, edit reach)
+    if questions.min_by(rank) is some(question) { best.push((question, at)) }
+  }
+
+  // The slips of one visit may be in several groups, and one question does for them all.
+  if reach is some(stated) {
+    var round = Round()
+    best.sort_by(((question, _)) => rank(question))
+    best.retain(((question, at)) => round.admit(series.groups[at], question.dates, stated))
+  }
+
+  best.map(((question, _)) => copy question)
 }
 
 // An answer that moves a date can change other series' names and clues. So it shares a round only
@@ -52,7 +65,7 @@ fn rank(question: Question) -> (Bool, Int, Str) {
   (question.file.is_empty, -question.settles, question.file.path)
 }
 
-fn questions_about(group: Group, series: Str, moves: Moves) -> List<Question> {
+fn questions_about(group: Group, series: Str, moves: Moves, edit reach: Reach?) -> List<Question> {
   remaining = habits_of(group.remaining)
   doubtful = group.records.filter(record => record.agreed_date(remaining) is none)
 
@@ -69,16 +82,20 @@ fn questions_about(group: Group, series: Str, moves: Moves) -> List<Question> {
       none
     }
 
-    var settles = if may_move is not none { 1 } else { doubtful.size }
-    for date in dates {
+    counts = dates.map(date => {
       left = habits_of(narrow(group.possible.filter(fit => record.date_under(fit.habit) == date)))
       settled = settled_by.get_or_insert_by(
         left,
         () => doubtful.count(each => each.agreed_date(left) is not none),
       )
-      settles = min(settles, settled)
-    }
+      if edit reach is some(stated) {
+        stated.settled_by(date, record, group, settled)
+      } else {
+        settled
+      }
+    })
 
+    settles = if may_move is not none { 1 } else { counts.min() else panic("a doubt has dates") }
     questions.push(Question { file: record.file, dates, settles, series, may_move })
   }
 

@@ -15,6 +15,11 @@ pub data Field { value: FieldValue, form: Form }
 // Three fields, in the order in which a name has them.
 pub data Stamp { first: Field, second: Field, third: Field }
 
+// Their values, however they're padded.
+pub type Numbers = (FieldValue, FieldValue, FieldValue)
+
+pub fn Stamp.numbers(self) -> Numbers { (@first.value, @second.value, @third.value) }
+
 // In a period that touched any more, two digits could mean two years.
 pub const most_years = 100
 

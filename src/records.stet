@@ -2,7 +2,7 @@
 import time { Date }
 import ./archive { File, name_of }
 import ./names { Place }
-import ./readings { FieldValue, Habit, Order, Period, Reading, Stamp, is_valid, readings_of }
+import ./readings { Habit, Numbers, Order, Period, Reading, Stamp, is_valid, readings_of }
 
 pub type Record {
   pub readonly file: File,
@@ -52,6 +52,15 @@ pub fn Record.allows(self, habit: Habit) -> Bool {
 
 pub fn Record.allows_order(self, order: Order) -> Bool {
   @readings.any(reading => reading.habit.order == order and @allows(reading.habit))
+}
+
+pub fn Record.spells_in(self, order: Order, date: Date) -> Bool {
+  @readings.any(reading => reading.habit.order == order and reading.date == date)
+}
+
+// Returns the name's date in this order, if it has just one.
+pub fn Record.date_in(self, order: Order) -> Date? {
+  @agreed_date(@habits().filter(habit => habit.order == order))
 }
 
 pub fn Record.has_reading(self, date: Date) -> Bool {
@@ -139,11 +148,9 @@ pub fn date_places(records: [Record]) -> List<Size> {
 }
 
 // The numbers that the files of one visit share, however they're padded.
-pub type VisitKey = List<(FieldValue, FieldValue, FieldValue)>
+pub type VisitKey = List<Numbers>
 
-pub fn Record.visit(self, places: [Size]) -> VisitKey {
-  places.map(at => (@stamps[at].first.value, @stamps[at].second.value, @stamps[at].third.value))
-}
+pub fn Record.visit(self, places: [Size]) -> VisitKey { places.map(at => @stamps[at].numbers()) }
 
 // The rest of this file is for the claims that follow each record on its way to the index.
 pub spec fn count_at(records: [Record], path: Str) -> Int {

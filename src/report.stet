@@ -74,8 +74,12 @@ fn conclusion(series: Series, stamp_count: Size) -> Text {
 }
 
 fn slip_lines(series: Series, moves: Moves) -> List<Text> {
-  slips =
-    series.groups.flat_map(group => if group.standing is :slips { copy group.records } else { [] })
+  slips = series.groups.flat_map(group => if group.standing is :slips(_) {
+    copy group.records
+  } else {
+    []
+  })
+
   first = slips.min_by(record => record.file.path[..]) else return []
   ["  slip: {name_and_others(first, slips.size, moves)}"]
 }

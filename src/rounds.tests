@@ -581,6 +581,19 @@ test "answers reach their visits as the ticket describes, and ask keeps its prom
   }
 }
 
+test "among slips, each promise is exact, and the first is the best" (seed: u32) {
+  var rng = random.new(seed)
+  for _ in 0..15 {
+    var archive = Archive.draw_visits(edit rng)
+    slips = archive.rows().filter(row => dates_in(row, archive.settings.orders[""]).is_empty())
+    archive.files.retain(file => slips.any(row => row.file == file.path))
+    while not archive.doubts().is_empty() {
+      play_round(edit archive, 100, edit rng)
+      archive.open_any(edit rng)
+    }
+  }
+}
+
 test "no file is asked about beside one whose answer could settle it" (seed: u32) {
   var rng = random.new(seed)
   for _ in 0..15 {

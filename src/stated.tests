@@ -1,5 +1,7 @@
 import ./answers { Answer }
-import ./helpers { copied, on, saved, survey_of, survey_with_habit, verdict }
+import ./helpers { copied, on, saved, survey_of, survey_with_habit, usual_period, verdict }
+import ./questions
+import ./survey { Settings, Survey }
 
 fn parsed(arguments: [Text]) -> List<(Text, Order)> {
   paths = [
@@ -117,4 +119,68 @@ test "if a written date's answers differ, its other files have all their dates p
   known = [found("05-06-11.csv", "2011-06-05"), found("05-06-11.txt", "2011-05-06")]
   expect first_among(["05-06-11.jpg", "05-06-11.csv", "05-06-11.txt"], known)
     == "2011-06-05 or 2011-05-06 or 2005-06-11"
+}
+
+test "an answer only reaches the names that spell its date with those numbers in that place" {
+  known = [found("03-04-11 to 05-06-11", "2011-04-03")]
+  expect first_among(["3-4-11 to 13-06-11", known[0].file], known) == "2011-04-03 by neighbors"
+  expect first_among(["13-06-11 to 03-04-11", known[0].file], known) == "2011-03-04 by habit"
+  expect first_among(["11-04-03 to 13-06-11", known[0].file], known) == "2003-11-04 by habit"
+
+  // A single digit is never a year.
+  expect first_among(["3-4-11", "03-04-11"], [found("03-04-11", "2003-04-11")])
+    == "2011-03-04 by habit"
+}
+
+test "if a visit's answers differ, none of its other files is dated" {
+  paths = ["03-04-11-1.csv", "03-04-11-1.jpg", "03-04-11-2.jpg"]
+  known = [found(paths[1], "2011-04-03"), found(paths[2], each("2011-03-04", "2004-11-02"))]
+  expect first_among(paths, known) == "2011-04-03 or 2011-03-04 or 2003-04-11 or 2004-11-01"
+}
+
+test "a file that two answers reach at different places isn't dated by either" {
+  paths = ["13-04-2011 to 14-04-2011", "13-04-2011 to 15-04-2011", "12-04-2011 to 14-04-2011"]
+  known = [found(paths[1], "2011-04-13"), found(paths[2], "2011-04-14")]
+  expect first_among(paths, known) == "2011-04-13 or 2011-04-14"
+}
+
+test "an answer that's in the order at one place isn't overruled by habit at another" {
+  known = [found("11-04-11-11", "2011-04-11")]
+  expect first_among(["11-04-11-1", known[0].file], known)
+    == "2011-04-11 or 2011-11-04 or 2004-11-01"
+  expect first_among(["11-04-11-12", known[0].file], known) == "2012-04-11 by neighbors"
+}
+
+fn asked(paths: [Str], known: [Answer] = []) -> List<Text> {
+  questions.choose(survey_with_habit(:month_first, copied(paths), known), 5)
+    .map(each => "{each.file.path}={each.settles}")
+}
+
+test "the files of a visit whose answers differ are each asked about" {
+  paths = ["03-04-11 a", "3-4-11 a", "03-04-11 (a)", "3-4-11 (a)"]
+  known = [found(paths[0], "2011-04-03"), found(paths[1], "2011-03-04")]
+  expect asked(paths, known) == ["03-04-11 (a)=1", "3-4-11 (a)=1"]
+}
+
+test "a promise allows for an answer that makes a slip of the file that ruled a place out" {
+  paths = [
+    "04-03-11 a 03-04-11 a 04-03-11",
+    "03-04-11 a 03-04-11 a 13-04-11",
+    "05-06-11 a 07-06-11 a 08-06-11",
+  ]
+  expect first_among(paths.reversed(), [found(paths[0], "2011-04-03")])
+    == "2011-05-06 or 2011-08-06"
+  expect asked(paths) == ["{paths[2]}=2"]
+}
+
+test "a question that could make a slip is the only one about the files that fit" {
+  paths = ["t_11_11_13_4_4", "t_13_11_13_04_04", "t_11_11_13_11_03", "t_11_11_13_11_4"]
+  settings = Settings {
+    period: usual_period(),
+    grouping: :folder,
+    orders: Map.of_pairs([("", :month_first)]),
+  }
+
+  expect questions.choose(Survey(copied(paths), [], settings), 5).map(each => copy each.file.path)
+    == ["t_11_11_13_11_03"]
 }

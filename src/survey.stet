@@ -9,6 +9,7 @@ import ./names { Grouping }
 import ./readings { Order, Period, Stamp }
 import ./records { Record, count_at, date_places }
 import ./rhythm { Days }
+import ./slips { Slip, slips_among }
 import ./stated { Orders }
 
 pub data Settings {
@@ -298,7 +299,7 @@ fn Series.new(
   claim every group in result.groups { group.standing.suits(stated_order) }
 
   // A slip's time can show a sitting, but its name has no say in which files are of one visit.
-  slipped = slipped_dates(records, stated_order)
+  slipped = if stated_order is some(order) { slips_among(records, order) } else { Map() }
   places = if slipped.is_empty() {
     date_places(records)
   } else {
@@ -319,7 +320,7 @@ fn Series.new(
 fn groups_under(
   order: Order,
   take records: List<Record>,
-  slipped: Set<List<Stamp>>,
+  slipped: Map<List<Stamp>, Slip>,
   usual_interval: Days?,
 ) -> List<Group> {
   claim every path: Text { count_in(result, path) == count_at(records, path) }
@@ -342,22 +343,10 @@ fn groups_under(
     if slipped.has(record.stamps) { slips.push(record) } else { fitting.push(record) }
   }
 
-  groups_of(fitting, :fitting(order), usual_interval) + groups_of(slips, :slips, usual_interval)
+  groups_of(fitting, :fitting(order), usual_interval)
+    + groups_by_date(slips, stamps => :slips(slipped[stamps]), usual_interval)
 }
 
-// Returns the written dates whose files are slips, since a name or an answer isn't in the order.
-fn slipped_dates(records: [Record], stated_order: Order?) -> Set<List<Stamp>> {
-  var slipped = Set<List<Stamp>>()
-  order = stated_order else return slipped
-  for record in records {
-    if not record.allows_order(order) { slipped.add(record.stamps) }
-  }
-
-  slipped
-}
-
-// In a mixed series, and among slips, only the files that have the very same date are still taken
-// to share a habit, and if their answers differ, only those that take one folder's readings.
 fn groups_of(take records: List<Record>, standing: Standing, usual_interval: Days?) -> List<Group> {
   claim every path: Text { count_in(result, path) == count_at(records, path) }
   claim every group in result {
@@ -367,8 +356,28 @@ fn groups_of(take records: List<Record>, standing: Standing, usual_interval: Day
   claim split_no_folder(result, result)
   claim every group in result { group.standing == standing }
 
-  if standing is not :slips and not shared_habits(records, standing).is_empty() {
+  if not shared_habits(records, standing).is_empty() {
     return [Group(records, standing, usual_interval)]
+  }
+
+  groups_by_date(records, _ => standing, usual_interval)
+}
+
+// In a mixed series, and among slips, only the files that have the very same date are still taken
+// to share a habit, and if their answers differ, only those that take one folder's readings.
+fn groups_by_date(
+  take records: List<Record>,
+  standing_of: fn(List<Stamp>) -> Standing,
+  usual_interval: Days?,
+) -> List<Group> {
+  claim every path: Text { count_in(result, path) == count_at(records, path) }
+  claim every group in result {
+    every record in group.records { records.has(record) }
+  }
+
+  claim split_no_folder(result, result)
+  claim every group in result {
+    any record in records { group.standing == standing_of(record.stamps) }
   }
 
   visits = records.group_by(record => copy record.stamps)
@@ -379,7 +388,7 @@ fn groups_of(take records: List<Record>, standing: Standing, usual_interval: Day
   }
 
   var groups = List<Group>()
-  for _, visit in visits {
+  for stamps, visit in visits {
     invariant every path: Text {
       count_in(groups, path) + _rest.entry_list().sum(left => count_at(left.value, path))
         == count_at(records, path)
@@ -390,7 +399,7 @@ fn groups_of(take records: List<Record>, standing: Standing, usual_interval: Day
       every record in group.records { not _rest.has(record.stamps) }
     }
 
-    groups += groups_of_visit(visit, standing, usual_interval)
+    groups += groups_of_visit(visit, standing_of(stamps), usual_interval)
   }
 
   groups
@@ -405,7 +414,7 @@ fn groups_of_visit(visit: [Record], standing: Standing, usual_interval: Days?) -
   claim split_no_folder(result, result)
   claim every group in result { group.standing == standing }
 
-  if not shared_habits(visit, standing).is_empty() {
+  if standing is not :slips(:disputed) and not shared_habits(visit, standing).is_empty() {
     return [Group(visit, standing, usual_interval)]
   }
 
