@@ -50,6 +50,34 @@ test "a night's catch is dated by its last day" with scenarios {
   })
 }
 
+test "a night's last day isn't taken for its year" with scenarios {
+  paths = [
+    "bo/moths_Apr_25-26_2011.csv",
+    "cy/Apr25-26 2011.csv",
+    "di/Apr 25-26 11.csv",
+    "ed/Apr 03-11 12.jpg",
+    "fi/Apr10-11_01.jpg",
+    "gu/Jan_03-04-2011.csv",
+  ]
+  with_archive(paths, () => {
+    expect run("index traps") == CommandResult {
+      stdout: """
+        date,file,basis,still_possible,readings,series
+        2011-04-03,ed/Apr 03-11 12.jpg,name,,MDY 2011-04-03,ed/MONTH NN NN
+        2011-04-10,fi/Apr10-11_01.jpg,name,,MDY 2011-04-10,fi/MONTH-NN-NN
+        2011-04-26,bo/moths_Apr_25-26_2011.csv,name,,MDY 2011-04-26,bo/moths MONTH_NN_YYYY
+        2011-04-26,cy/Apr25-26 2011.csv,name,,MDY 2011-04-26,cy/MONTH NN YYYY
+        2011-04-26,di/Apr 25-26 11.csv,name,,MDY 2011-04-26,di/MONTH NN NN
+        ,gu/Jan_03-04-2011.csv,undecided,2011-04-03 | 2011-03-04,DMY 2011-04-03 | MDY 2011-03-04,gu/jan NN-NN-YYYY
+
+        """,
+    }
+
+    write_file("s.csv", "file,date\nbo/moths_Apr_25-26_2011.csv,2011-04-26\n")
+    expect run("index traps --answers s.csv") == run("index traps")
+  })
+}
+
 test "dots with spaces, short months and fourteen digits are read" with scenarios {
   paths = [
     "25. 4. 2011 10.11.12.csv",
