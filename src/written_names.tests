@@ -383,22 +383,42 @@ test "two days are read and grouped as if only the last were written" (seed: u32
   for _ in 0..100 {
     date = draw_date(edit rng)
     if date.day == 1 { continue }
-    (first_day, width) = (1 + rng.below(date.day - 1), 1 + rng.below(2))
+    (has_full_year, width) = (rng.below(2) == 0, 1 + rng.below(2))
+    first_day = if has_full_year { 1 + rng.below(date.day - 1) } else { date.day - 1 }
     start = pick(edit rng, ["", "trap 7 ", "t12_", "night of "])
       + month_words[date.month - 1]
-      + pick(edit rng, [" ", " ", ". "])
+      + pick(edit rng, if has_full_year { [" ", ". ", "_", ""] } else { [" ", " ", " ", ". "] })
     first = first_day.zero_pad(width)
       + pick(edit rng, ["", "", english_ending(first_day)])
       + pick(edit rng, ["-", "-", "–", " - "])
     rest = date.day.zero_pad(width)
       + pick(edit rng, ["", "", english_ending(date.day)])
-      + pick(edit rng, [" ", ", ", "_"])
-      + "{date.year}"
-      + pick(edit rng, ["", ".csv", " fox", " (2)", " 10.11.12", " 10:30"])
+      + if has_full_year {
+        pick(edit rng, [" ", ", ", "_"])
+          + "{date.year}"
+          + pick(edit rng, ["", ".csv", " fox", " (2)", " 10.11.12", " 10:30"])
+      } else {
+        pick(edit rng, [" ", ", "])
+          + (date.year % 100).zero_pad(2)
+          + pick(edit rng, ["", ".csv", ".mp4", " fox", "/"])
+      }
+
     (name, plain) = (start + first + rest, start + rest)
     expect (name, lists(name, date)) == (name, true)
     expect (name, dates_in(name)) == (name, dates_in(plain))
     expect names.pattern_of(name, :wording) == names.pattern_of(plain, :wording)
+  }
+}
+
+test "a day and a short year are only taken for two days in a night's own form" {
+  (after_month, year, before_counter) =
+    (each(" ", "_", "-", ""), each(10, 11, 12), each(" ", "_", "-"))
+  ending = each("", ".jpg", " (2)", " 30")
+  name = "Apr{after_month}10-{year}{before_counter}09{ending}"
+  is_night = after_month is " " and year == 11 and before_counter is " " and ending is "" | ".jpg"
+  expect (name, lists(name, on("2009-04-{year}"))) == (name, is_night)
+  if before_counter is not "-" {
+    expect (name, lists(name, on("20{year}-04-10"))) == (name, not is_night)
   }
 }
 
