@@ -49,11 +49,11 @@
   the links in `3rd of April` and `3 de abril de 2011` are passed over. After a month, the number
   may still be a year, as in `30Apr11ST02`, unless a four-digit year follows.
 - A time with colons may come before a four-digit year, as in `Apr 4 10:30:00 UTC 2011`.
-- A month's name, a space, two rising days joined by a dash, and a four-digit year are read and grouped
-  as if only the last day were written, so the first day is in no place. The month may have a dot, the
-  days may be ordinals, and the dash may have a space on each side. But where the days and the year are
-  a real date by themselves, with a dash before the year, they're read as that date. So `Jan 03-04-2011`
-  has two readings.
+- A night's catch, in the forms that README.md gives, is read and grouped as if only the last day were
+  written, so the first day is in no place. A month that a space follows may have a dot, the days may be
+  ordinals, the dash may have a space on each side, and the space before a short year may follow other
+  punctuation, as in `Apr. 25th - 26th, 11`. But where the days and the year are a real date by themselves,
+  with a dash before the year, they're read as that date. So `Jan 03-04-2011` has two readings.
 - An extension is up to five letters and digits. It starts with a letter, apart from `.3gp`, its kin
   and `.7z`, and isn't a month and a number, as in `3.Apr11`.
 - Six digits that start with 00, or follow a camera's word such as IMG, are a counter and not a date.

@@ -101,7 +101,17 @@ for them stop the run. The option has these limits:
 
 A date is three numbers (`03-04-11`, `3. 4. 2011`, `2011_04_03`), six or eight digits, fourteen with
 the time, or two numbers and a month's name (`3rd April 11`, `3 de abril de 2011`, `3 Okt 2011`). It's
-read day first, month first and year first. A night's catch, `Apr 25-26 2011`, gets its last day.
+read day first, month first and year first.
+
+A night's catch gets its last day. It's a month's name, two rising days joined by a dash, and a year:
+- Before a four-digit year, the month is followed by a space, `_` or nothing: `Apr 25-26 2011`,
+  `moths_Apr_25-26_2011`, `Apr25-26 2011`.
+- A two-digit year counts only if the days are consecutive, a space follows the month, and the year is
+  the name's last number and follows a space: `Apr 25-26 11`.
+
+**In any other form, two days after a month are taken for a day and a year,** so `Apr-25-26_2011` is put in
+2026. And a name in one of these forms is always a night, even if `Apr 10-11 12` was the twelfth picture of
+10 April 2011. An answer can't correct either, so rename such files.
 
 A series is the names in one folder that have the same words, trap numbers and date layout.
 Names such as `03_04_11_1` split into a series for each day, since the 03 could be a trap's number.

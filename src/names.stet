@@ -233,12 +233,15 @@ fn without_first_days(take tokens: List<Token>) -> List<Token> {
 }
 
 fn last_of_two_days(words: [Token], first: Size) -> Size? {
-  if words[first].gap is not " " | ". " { return none }
+  if words[first].gap is not " " | ". " | "_" | "" { return none }
   last = after_day(words, first)
-  is_range = try day_at(words, first) < try day_at(words, last)
-    and words[last].gap is "-" | " - "
-    and has_month(words, first - 1)
-    and has_form(words, after_day(words, last), :four_digits)
+  (first_day, last_day) = (try day_at(words, first), try day_at(words, last))
+  if words[last].gap is not "-" | " - " or not has_month(words, first - 1) { return none }
+
+  // A short year has to be plainer, since Apr10-11_01 is the first picture of 10 April 2011.
+  year = after_day(words, last)
+  is_range = (first_day < last_day and has_form(words, year, :four_digits))
+    or (first_day + 1 == last_day and words[first].gap is " " | ". " and is_final_year(words, year))
 
   // The three numbers of "Jan 03-04-2011" are a date by themselves, and Jan may be who wrote it.
   if not is_range or (separated_window(words, first) is some(own) and is_some_day(own.stamp)) {
@@ -246,6 +249,13 @@ fn last_of_two_days(words: [Token], first: Size) -> Size? {
   }
 
   last
+}
+
+// Returns whether these are two digits after a space, with no number after them.
+fn is_final_year(words: [Token], at: Size) -> Bool {
+  has_form(words, at, :two_digits)
+    and words[at].gap.ends_with(" ")
+    and not words[at + 1..].any(word => word.is_number())
 }
 
 fn day_at(words: [Token], at: Size) -> Int? {

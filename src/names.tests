@@ -110,10 +110,12 @@ test "a month may be named" {
     == ""
 }
 
-test "only two rising days between a month and a four-digit year are a range" {
+test "only two rising days between a month and a year are a range" {
   expect found(each("Apr 26-26 2011", "Apr 26-26")) == "4/26/26"
-  expect found(each("Apr-25-26 2011", "Apr 25_26 2011", "Apr 25-26 11", "Apr 25-26 1030"))
+  expect found(each("Apr-25-26 2011", "Apr 25_26 2011", "Apr 25-26 11 (2)", "Apr 25-26 1030"))
     .starts_with("4/25/26")
+  expect found("Apr 24-26 11") == "4/24/26"
+  expect found("Apr 25-26 1") == "4/25/26"
   expect found("Apr 26-25 2011") == "4/26/25"
   expect found("Apr 25-99 2011") == "4/25/99"
   expect found("Apr 00-11 2011") == "4/0/11"
@@ -122,7 +124,8 @@ test "only two rising days between a month and a four-digit year are a range" {
 }
 
 test "three numbers that are a real date aren't lost to a month's name before them" {
-  expect found("Jan 03-04-2011") == "3/4/2011"
+  expect found(each("Jan 03-04-2011", "Jan_03-04-2011")) == "3/4/2011"
+  expect found("Jan03-04-2011") == "1/3/4 3/4/2011"
   expect found("May 03-14-2011") == "3/14/2011"
 }
 

@@ -114,6 +114,18 @@ fn add_time(edit parts: List<Part>, edit rng: Rng, usual: Str) {
   }
 }
 
+// 10 Apr 11-12 30 is written as trap 7 Apr 25-26 11 is, so it can't be used for half past twelve.
+fn ends_as_a_night(parts: [Part]) -> Bool {
+  [month, first, last, year] = parts.last_items(4) else return false
+  month_words.has(month.text)
+    and first.gap is " " | ". "
+    and last.gap is "-" | " - "
+    and year.gap.ends_with(" ")
+    and year.text.size == 2
+    and first.text.to_int() is some(day)
+    and last.text.to_int() == day + 1
+}
+
 fn draw_date(edit rng: Rng) -> Date {
   (first, last) = (usual_period().from.day_number(), usual_period().until.day_number())
   days_ago = rng.below(if rng.below(4) == 0 { last - first + 1 } else { 10_000 })
@@ -145,6 +157,7 @@ fn draw_name_for(date: Date, edit rng: Rng) -> Written {
     add(edit parts, draw_gap(edit rng, usual), draw_number(edit rng))
   }
 
+  if ends_as_a_night(parts) { parts[parts.size - 2].text = "00" }
   if rng.below(4) == 0 { add(edit parts, pick(edit rng, ["", "-", "_", " "]), "b") }
   Written {
     date,
@@ -408,6 +421,10 @@ test "two days are read and grouped as if only the last were written" (seed: u32
     expect (name, dates_in(name)) == (name, dates_in(plain))
     expect names.pattern_of(name, :wording) == names.pattern_of(plain, :wording)
   }
+}
+
+test "a time of day that's written just as a night is, is taken for one" {
+  expect as_read("10 Apr 11-12 30") == as_read("10 Apr 12 30")
 }
 
 test "a day and a short year are only taken for two days in a night's own form" {
