@@ -78,6 +78,33 @@ test "a night's last day isn't taken for its year" with scenarios {
   })
 }
 
+test "an hour isn't taken for the year" with scenarios {
+  paths = [
+    "bo/Mon Apr 25 09:15:00 UTC+0100 2011.jpg",
+    "bo/Mon Apr 25 10:30:15 BST 2011.jpg",
+    "bo/Mon Apr 25 10:30:15 GMT+01:00 2011.jpg",
+    "bo/Mon Apr 25 10:30:15.123 2011.jpg",
+    "bo/Mon Apr 25 14:02:00 GMT-05:00 2011.jpg",
+    "cy/Apr 25 10:30:15.jpg",
+    "di/25-Apr-11:10:30:15.jpg",
+  ]
+  with_archive(paths, () => {
+    expect run("index traps") == CommandResult {
+      stdout: """
+        date,file,basis,still_possible,readings,series
+        2011-04-25,bo/Mon Apr 25 09:15:00 UTC+0100 2011.jpg,name,,MDY 2011-04-25,bo/mon MONTH NN YYYY
+        2011-04-25,bo/Mon Apr 25 10:30:15 BST 2011.jpg,name,,MDY 2011-04-25,bo/mon MONTH NN YYYY
+        2011-04-25,bo/Mon Apr 25 10:30:15 GMT+01:00 2011.jpg,name,,MDY 2011-04-25,bo/mon MONTH NN YYYY
+        2011-04-25,bo/Mon Apr 25 10:30:15.123 2011.jpg,name,,MDY 2011-04-25,bo/mon MONTH NN YYYY
+        2011-04-25,bo/Mon Apr 25 14:02:00 GMT-05:00 2011.jpg,name,,MDY 2011-04-25,bo/mon MONTH NN YYYY
+        ,cy/Apr 25 10:30:15.jpg,no date,,,
+        ,di/25-Apr-11:10:30:15.jpg,undecided,2011-04-25 | 2025-04-11,DMY 2011-04-25 | YMD 2025-04-11,di/NN-MONTH-NN
+
+        """,
+    }
+  })
+}
+
 test "dots with spaces, short months and fourteen digits are read" with scenarios {
   paths = [
     "25. 4. 2011 10.11.12.csv",
