@@ -487,6 +487,26 @@ test "a short month is read wherever its English one is" (seed: u32) {
   }
 }
 
+// A time with colons, as the date command, Java, JavaScript or git prints it.
+fn draw_clock(edit rng: Rng) -> Text {
+  seconds = ":{rng.below(60).zero_pad(2)}"
+  fraction = pick(edit rng, ["5", "{rng.below(1000).zero_pad(3)}", "1999", "101112"])
+  (sign, hours) = (pick(edit rng, ["+", "-"]), rng.below(15).zero_pad(2))
+  offset = sign + hours + pick(edit rng, [":00", ":30", "00", "45"])
+  "{rng.below(24).zero_pad(2)}:{rng.below(60).zero_pad(2)}"
+    + pick(edit rng, ["", seconds, "{seconds}.{fraction}", "{seconds},{fraction}"])
+    + pick(edit rng, [
+      "",
+      " UTC",
+      " PM CEST",
+      offset,
+      " {offset}",
+      " GMT{offset}",
+      " UTC{offset} (BST)",
+      " gmt{sign}5",
+    ])
+}
+
 test "a time of day before the year changes no reading" (seed: u32) {
   var rng = random.new(seed)
   for _ in 0..100 {
@@ -494,11 +514,28 @@ test "a time of day before the year changes no reading" (seed: u32) {
     (day, month) = (date.day.zero_pad(1 + rng.below(2)), month_words[date.month - 1])
     start = pick(edit rng, ["", "Mon ", "trap 7 Mon "])
       + pick(edit rng, ["{month} {day}", "{day} {month}"])
-    clock = "{rng.below(24).zero_pad(2)}:{rng.below(60).zero_pad(2)}"
-      + pick(edit rng, ["", ":{rng.below(60).zero_pad(2)}"])
-      + pick(edit rng, ["", " UTC", " PM CEST"])
-    name = "{start} {clock} {date.year}.csv".replace(" ", pick(edit rng, [" ", "_"]))
+    gap = pick(edit rng, [" ", "_"])
+    name = "{start} {draw_clock(edit rng)} {date.year}.csv".replace(" ", gap)
     expect (name, dates_in(name)) == (name, [date])
+    expect (name, as_read(name))
+      == (name, as_read("{start} 10:30 BST {date.year}".replace(" ", gap)))
+
+    // The same goes for a second date.
+    twice = "{start} {draw_clock(edit rng)} 1999 to {name}"
+    expect (twice, lists(twice, date)) == (twice, true)
+  }
+}
+
+test "after a space, the hour of a time with colons is in no place for a date" (seed: u32) {
+  var rng = random.new(seed)
+  for _ in 0..200 {
+    // Whatever comes before it, whole or not, is all that can be read.
+    written = draw(edit rng)
+    start = Written { ..written, parts: written.parts[..rng.below(written.end + 1)], extension: "" }
+    hour = rng.below(24).zero_pad(1 + rng.below(2))
+    rest = pick(edit rng, [":05", ":30:15", ":59:00.123", ":30:15 GMT+01:00", ":30 fox"])
+    name = start.name() + pick(edit rng, [" ", ", ", " - "]) + hour + rest + ".jpg"
+    expect (name, names.places_in(name)) == (name, names.places_in("{start.name()}.jpg"))
   }
 }
 
