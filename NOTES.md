@@ -48,7 +48,10 @@
 - Beside a month's name, a number with an ordinal's ending (`3rd`, `1er`, `2e`, `1º`) is the day, and
   the links in `3rd of April` and `3 de abril de 2011` are passed over. After a month, the number
   may still be a year, as in `30Apr11ST02`, unless a four-digit year follows.
-- A time with colons may come before a four-digit year, as in `Apr 4 10:30:00 UTC 2011`.
+- A time with colons may come before a four-digit year, as in `Apr 4 10:30:00 UTC 2011`. It may have a
+  fraction of a second, and a zone's offset such as `+0100`, `-05:00` or `GMT-5`. None of it separates series.
+- After a space, the hour of such a time is never part of a date, so `Apr 25 10:30:15` and `25 Apr 11:10` have
+  none. An hour is at most 24, and has two digits of minutes after it.
 - A night's catch, in the forms that README.md gives, is read and grouped as if only the last day were
   written, so the first day is in no place. A month that a space follows may have a dot, the days may be
   ordinals, the dash may have a space on each side, and the space before a short year may follow other
@@ -79,7 +82,8 @@
 
 **Moving a date**
 - A *place* is any part of a name that's written like a date, even one that's passed over as a label, a
-  counter or a time. A time with colons isn't one. It's known by the word or number at which it starts.
+  counter or a time. It's known by the word or number at which it starts. Numbers with colons between them
+  aren't one, and no place has the hour of such a time after a space.
 - Names are *alike* if they're in one folder and differ only in their numbers, case and extension,
   however their accents and punctuation were typed. A month's name and an ordinal's ending are words.
 - If an answer isn't among the readings of its file's first guess, all the names alike to it are read

@@ -101,7 +101,8 @@ for them stop the run. The option has these limits:
 
 A date is three numbers (`03-04-11`, `3. 4. 2011`, `2011_04_03`), six or eight digits, fourteen with
 the time, or two numbers and a month's name (`3rd April 11`, `3 de abril de 2011`, `3 Okt 2011`). It's
-read day first, month first and year first.
+read day first, month first and year first. A time with colons may come before the year, as in
+`Mon Apr 25 10:30:15 GMT+01:00 2011`. After a space its hour is never read, so `Apr 25 10:30:15` has no date.
 
 A night's catch gets its last day. It's a month's name, two rising days joined by a dash, and a year:
 - Before a four-digit year, the month is followed by a space, `_` or nothing: `Apr 25-26 2011`,
@@ -196,8 +197,9 @@ The last two need all of a series' files to follow the same stated order, or non
 **Only tested:**
 - Finding the fields in a name. Known dates are written after labels, and before counters and times of
   day, and have to be among the readings, apart from the four kinds of lookalike in NOTES.md. So do
-  dates with ordinals, and those from `date`. Accents, dashes and extensions mustn't change them. Two
-  days, fourteen digits and short months are compared with the forms that they stand for.
+  dates with ordinals, and those from `date` with any zone. Accents, dashes and extensions mustn't change
+  them, and nor may an hour after a space. Two days, fourteen digits and short months are compared with
+  the forms that they stand for.
 - Which names are alike, and which places spell an answer. A known date has to be accepted in any of
   those names, lookalikes included, and to correct the names that were written the same way and no
   others. A name whose readings miss its true date has to get a `check` line.

@@ -191,7 +191,7 @@ fn tokens_of(stem: Str) -> List<Token> {
     start = end
   }
 
-  without_inner_time(without_little_words(without_first_days(with_times_apart(tokens))))
+  without_inner_times(without_little_words(without_first_days(with_times_apart(tokens))))
 }
 
 // Makes 20110403103000 into 20110403_103000.
@@ -270,23 +270,68 @@ fn after_day(words: [Token], at: Size) -> Size {
 }
 
 // The date command puts the time and its zone before the year, as in "Apr 4 10:30:00 UTC 2011".
-fn without_inner_time(take tokens: List<Token>) -> List<Token> {
-  minutes = tokens.find_where(token => token.gap is ":") else return tokens
-  hour = minutes - 1
+fn without_inner_times(take tokens: List<Token>) -> List<Token> {
+  var hour = 2
+  while hour < tokens.size {
+    if year_after_time(tokens, hour) is some(year) {
+      // The year isn't tied to the day, which may yet be the end of another date.
+      tokens[year].gap = " "
+      tokens.remove_range(hour, year)
+    }
+
+    hour += 1
+  }
+
+  tokens
+}
+
+// If a time starts here, between a day and its four-digit year, returns where that year is.
+fn year_after_time(tokens: [Token], hour: Size) -> Size? {
+  if not starts_time(tokens, hour) or tokens[hour].gap is "" | ":" { return none }
   follows_day = (has_month(tokens, hour - 2) and has_short_number(tokens, hour - 1))
     or (has_short_number(tokens, hour - 2) and has_month(tokens, hour - 1))
-  is_time = has_short_number(tokens, hour) and tokens[minutes].follows_hour()
-  if not follows_day or not is_time or tokens[hour].gap is "" { return tokens }
+  if not follows_day { return none }
 
-  rest = tokens[minutes..].find_where(
-    token => token.is_number() and token.gap is not ":" | " +" | " -"
-  ) else return tokens
-  if not has_form(tokens, minutes + rest, :four_digits) { return tokens }
+  var year: Size? = none
+  for at in hour + 1..tokens.size {
+    if not tokens[at].is_number() or tokens[at].gap is ":" | " +" | " -" { continue }
+    is_year = has_form(tokens, at, :four_digits)
+    if is_year { year = at }
 
-  // The year isn't tied to the day, which may yet be the end of another date.
-  tokens[minutes + rest].gap = " "
-  tokens.remove_range(hour, minutes + rest)
-  tokens
+    // The 2011 of 10:30:15.2011 is only a fraction if another year follows.
+    if not is_fraction(tokens, at) and (is_year or not is_offset(tokens, at)) { break }
+  }
+
+  year
+}
+
+// As in 10:30.
+fn starts_time(tokens: [Token], at: Size) -> Bool {
+  tokens.get(at + 1) is some(minutes)
+    and minutes.gap is ":"
+    and minutes.follows_hour()
+    and has_short_number(tokens, at)
+}
+
+// As in 10:30:15.123.
+fn is_fraction(tokens: [Token], at: Size) -> Bool {
+  tokens[at].gap is "." | "," and tokens[at - 1].gap is ":"
+}
+
+// As in GMT+1. A dash may only join words, so it takes more: GMT-5, -0500 or -05:00.
+fn is_offset(tokens: [Token], at: Size) -> Bool {
+  Token { text, gap, .. } = tokens[at]
+  gap.ends_with("+")
+    or (gap.ends_with("-")
+      and (has_word(tokens, at - 1, ["gmt", "utc"]) or text.size == 4 or starts_time(tokens, at)))
+}
+
+// After a space, an hour is never part of a date. The 11 of 25-Apr-11:10:30:15 may be.
+fn is_hour(tokens: [Token], at: Size) -> Bool {
+  starts_time(tokens, at)
+    and tokens[at].gap.ends_with(" ")
+    and tokens[at].text.to_int() is some(hour)
+    and hour <= 24
 }
 
 const english_endings: List<Text> = ["st", "nd", "rd", "th"]
@@ -437,6 +482,7 @@ fn is_some_day(stamp: Stamp) -> Bool {
 // Three numbers need the same separator between them. Beside a month's name, any will do.
 fn separated_window(tokens: [Token], start: Size) -> Window? {
   [first, second, third, ..] = tokens[start..] else return none
+  if is_hour(tokens, start + 1) or is_hour(tokens, start + 2) { return none }
   is_numeric = first.is_number() and second.is_number()
   if is_numeric and (second.gap != third.gap or second.gap is not "-" | "." | "_" | " " | ". ") {
     return none

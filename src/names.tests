@@ -38,8 +38,16 @@ test "a time is only passed over between a day and its year" {
   expect found(each("Apr 3 10:30:00 +03 2011", "Apr 3 10:30:00 -03 2011")) == "4/3/2011"
   expect found("03APR11:10:30:00_2015").starts_with("3/4/11")
   expect found("21 Sept 17 - 07:33:41_1999") == "21/9/17 9/17/1999"
-  expect found("3 Apr 11:10:30") == "3/4/11 4/11/10"
+  expect found(each("Apr 3 10:30:00.2011", "Apr 3 10:30:00-2011", "Apr 3 10:30+2011")) == "4/3/2011"
+  expect found("Apr 3 10:30-4 May 2011") == "4/5/2011"
   expect found("Jan 4 10:30 25-04-2011").ends_with("25/4/2011")
+}
+
+test "only an hour after a space is kept out of a date" {
+  expect found(each("3 Apr 11:10:30", "Apr 3, 11:10", "3 4 11:10", "Apr 3 24:00")) == ""
+  expect found(each("3_Apr_11:10", "3-Apr-11:10:30:15", "3 Apr 11:1")).starts_with("3/4/11")
+  expect found("3 Apr 99:10:30").starts_with("3/4/99")
+  expect pattern("25 04 11 10:30:15") == "NN NN NN"
 }
 
 test "where the date could be in several places, each is kept" {
