@@ -1,4 +1,6 @@
 // These tests run the real main on a simulated machine.
+import io
+import sim
 import server/scenarios { CommandResult, main_host, run_command, start_command, write_file }
 
 // Runs a test's commands on a machine whose folder `traps` has these files.
@@ -875,6 +877,69 @@ test "whatever fails, no record is left out in silence" with scenarios {
     expect whole.exit_code == 0 and whole.stdout.lines().size == 1 + paths.size
     outcome = simulate(() => run("index traps"))
     expect outcome == whole or outcome.exit_code is 1..=3 | 137
+  })
+}
+
+type Change = renamed | moved_back | removed | made_a_file | made_again
+
+fn make_change(change: Change, parent: Path, name: Str) {
+  folder: Path = "{parent}/{name}"
+  match change {
+    :renamed => io.rename(folder, "{parent}/new")
+    :moved_back => io.rename(folder, "traps/a/new")
+    :removed | :made_a_file => io.remove_tree(folder)
+    :made_again => io.rename(folder, "elsewhere")
+  }
+
+  if change is :made_a_file { io.save(folder, "2 stoats") }
+  if change is :made_again { io.make_folders(folder) }
+
+  // A run that lists this hadn't yet seen the folder. To tell one from its replacement, it has to
+  // have looked at it, which it does before it goes into the folder beside it.
+  io.save(if change is :made_again { "{parent}/a/late" } else { "{parent}/late" }, "2 stoats")
+}
+
+const most_operations = 60
+
+test "a folder that a run has seen is listed or named, whenever it's changed" with scenarios {
+  set_time_limit(120s)
+  paths = ["a/1-1-2001", "z/a/2-2-2002", "z/y/3-3-2003", "z/y/x/4-4-2004", "zz/5-5-2005"]
+  with_archive(paths, () => {
+    (change, is_nested, operation) =
+      (each(Change.all), each(false, true), each(1..=most_operations))
+    (outcome, changed) = sim.pause_at_file_operation(
+      operation,
+      1m,
+      () => run("index traps"),
+      _ => if is_nested {
+        make_change(change, "traps/z", "y")
+      } else {
+        make_change(change, "traps", "z")
+      },
+    )
+
+    if operation == most_operations { expect changed is none }
+    expect outcome.exit_code == if outcome.stderr.is_empty() { 0 } else { 1 }
+    expect outcome.stdout.contains(paths[0]) and outcome.stdout.contains(paths[4])
+    if outcome.stdout.contains("late,") { return }
+    for path in paths {
+      names = [path] + archive.folders_above(path).map(folder => folder.trim_suffix("/"))
+      expect outcome.stdout.contains(archive.name_of(path))
+        or names.any(name => outcome.stderr.contains("\"{name}\""))
+    }
+  })
+}
+
+test "a file or a folder that's added during a run brings no warning" with scenarios {
+  with_archive(["a/1-1-2001", "z/2-2-2002"], () => {
+    (outcome, _) = sim.pause_at_file_operation(
+      each(1..=most_operations),
+      1m,
+      () => run("index traps"),
+      _ => for path in ["b", "z/b", "z/c/d"] { write_file("traps/{path}", "2 stoats") },
+    )
+
+    expect outcome is CommandResult { exit_code: 0, stderr: "", .. }
   })
 }
 
