@@ -23,11 +23,15 @@
 12. A file below no stated folder has the same row as without `--habit`.
 13. Once a file is answered, no file of its series that spells that date with the same numbers in the
     same place gets another date by `habit`.
+14. No folder that a run has seen loses its records without a warning. README.md lists the changes that
+    a run can't see.
 
 ## Other rules
 **Files**
 - Only regular files are records. Links, pipes, and files and folders whose names start with a dot
   are passed over. The folder that the command line names may be a link.
+- A folder that's renamed while it's being read keeps its old name in the index, and its unread folders may
+  be named as left out. If another folder has taken a seen one's name, that one's files are listed, with a warning.
 - Dates in folders' names are only read with `--folder-dates`.
 - A byte of a name that isn't UTF-8 is printed as a private-use character, which an answer can repeat.
 - A name that a spreadsheet would run as a formula gets a `'` before it in a CSV.

@@ -37,6 +37,15 @@ write its date in the sheet as YYYY-MM-DD, and the rest of the series follows:
 It exits with 1 if part of the archive couldn't be read (the rest is still printed), with 2 for a
 wrong option, folder, answer or habit, and with 3 if output was lost.
 
+A run reads the archive a folder at a time. If a file or a folder that it has seen is renamed or removed
+before it's read, or another folder takes that folder's name, the run names it on standard error and exits
+with 1. **These changes can't be noticed,** so survey an archive that's at rest:
+- Anything that's added, renamed or removed in a folder that has already been read.
+- A file or a folder that leaves its folder before the run lists that one. If it moves to one that has been
+  read, it's in neither. That includes a folder that's being emptied, but is still there.
+- A name that changes, or passes to another folder, in the moment when its own folder is being listed.
+- On a disk that keeps no creation times, a folder that's removed and made again under the same name.
+
 ## When you know a volunteer's habit
 
 State it, and you needn't open a file for each of their traps:
@@ -219,7 +228,8 @@ The last two need all of a series' files to follow the same stated order, or non
   each date that's still possible, over several series and rounds, with and without `--every`,
   `--folder-dates` and `--habit`, and with whole sheets answered at once. Where an answer could move dates,
   or make a slip of a file that fits its stated order, the promise is only a minimum.
-- Listing the folder. On a failing disk, the index is whole or the exit code isn't 0.
+- Listing the folder. On a failing disk, the index is whole or the exit code isn't 0. A folder that's
+  renamed, removed or replaced before any step of a run is listed or named, once the run has seen it.
 - Refusing a long period, reading sheets of answers, each row's basis and dates still possible, and
   writing the CSV and the report.
 

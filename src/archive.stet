@@ -1,7 +1,8 @@
 // Lists an archive's files. It reads folders and metadata, and never opens a record.
-import file_trees
+import file_details
 import io
 import system
+import unix { FileInfo }
 
 pub data File {
   path: Text,  // below the archive's top
@@ -61,32 +62,117 @@ pub fn folders_above(path: Str) -> List<Str> {
   folders
 }
 
-// Lists the regular files below `top`, apart from hidden ones. No link below it is followed.
+// What tells a folder from another that takes its name, and perhaps its inode too.
+data Identity { device: Int, inode: Int, created: Int? }
+
+type Found = file(File) | folder(path: Text, identity: Identity)
+
+// Lists the regular files below `top`, apart from hidden ones. No link below it is followed. std's
+// walks won't do, since they pass over a folder that has gone without saying so.
 pub fn list(top: Path) -> Listing {
-  var files = List<File>(), problems = List<Text>()
-  file_trees.walk_in(io.Folder.open_to_read(top), entry => {
-    if entry.name.starts_with(".") { return :skip }
-    if entry.event is :failed(reason) { problems.push("{file_trees.error_at(entry, reason)}") }
-    if entry.event is :found(:file) {
-      file = examine(entry) catch e {
-        problems.push("{e}")
-        return :skip
-      }
-
-      files.push(file)
-    }
-
-    :enter
-  })
-
-  Listing { files, problems }
+  archive = io.Folder.open_to_read(top)
+  var listing = Listing { files: [], problems: [] }
+  contents = listing.contents_of(archive, "")
+  listing.add_all(contents, archive, "")
+  listing
 }
 
-fn examine(entry: file_trees.WalkEntry) -> File {
-  metadata = file_trees.metadata_of(entry) else fail file_trees.error_at(entry, :missing)
-  File {
-    path: system.decode_file_name(entry.relative_path),
-    modified: metadata.modified.moment(),
-    is_empty: metadata.size == 0,
+// A long path is slow to open, and few folders can be open at once, so one in this many is kept.
+const levels_per_base = 16
+
+// Adds these, and all that's below them. They're in `base`, which has this path.
+fn Listing.add_all(edit self, take contents: List<Found>, base: io.Folder, base_path: Str) {
+  var waiting = contents
+  while waiting.pop() is some(found) {
+    match take found {
+      :file(file) => @files.push(file)
+      :folder(path, seen) => {
+        below = path[base_path.size..]
+        (folder, inside) = @enter(base, below, path, seen) catch e {
+          @leave_out(path, e.reason)
+          continue
+        }
+
+        if below.count("/") + 1 < levels_per_base {
+          waiting += inside
+        } else {
+          @add_all(inside, folder, "{path}/")
+        }
+      }
+    }
   }
+}
+
+fn Listing.leave_out(edit self, path: Str, reason: system.FsError) {
+  @problems.push("{io.Error { path, reason }}")
+}
+
+// Reads a folder that was seen earlier. If another has its name by now, it says so and reads that.
+fn Listing.enter(
+  edit self,
+  base: io.Folder,
+  below: Str,
+  path: Str,
+  seen: Identity,
+) -> (io.Folder, List<Found>) {
+  var folder = base.subfolder(below)
+  contents = @contents_of(folder, "{path}/")
+
+  // A folder that's removed while it's open only seems to be empty.
+  if contents.is_empty() { folder = base.subfolder(below) }
+  if identity_of(folder) != seen { @leave_out(path, :changed) }
+  (folder, contents)
+}
+
+// Returns what's in a folder, last name first. `prefix` is its path.
+fn Listing.contents_of(edit self, folder: io.Folder, prefix: Str) -> List<Found> {
+  var entries = match FileInfo.read_folder(folder.handle) {
+    :ok(all) => all
+    :failed(reason) => fail folder.error("", reason)
+  }
+
+  // Until a folder has been looked at, another could take its place unnoticed.
+  entries.sort_by(entry => (entry.kind is not :folder, entry.name[..]))
+  var contents = List<Found>()
+  for entry in entries {
+    if entry.name.starts_with(".") { continue }
+    name = entry.text()
+    found = examine(folder, name, entry.kind, prefix + name) catch e {
+      @leave_out(prefix + name, e.reason)
+      continue
+    }
+
+    if take found is some(each) { contents.push(each) }
+  }
+
+  contents.sort_by(found => found.path())
+  contents.reverse()
+  contents
+}
+
+fn Found.path(self) -> Str {
+  match self {
+    :file(file) => file.path
+    :folder(path, _) => path
+  }
+}
+
+// Returns none for a link, a pipe or the like. Some disks don't list their entries' kinds.
+fn examine(folder: io.Folder, name: Str, listed_as: system.FileKind, take path: Text) -> Found? {
+  if listed_as is :folder { return :folder(path, identity_of(folder.subfolder(name))) }
+  if listed_as is not :file | :unknown { return none }
+  stat = folder.stat(name) else fail folder.error(name, :missing)
+  if stat.kind is not :file { return examine(folder, name, stat.kind, path) }
+  :file(File { path, modified: stat.modified.moment(), is_empty: stat.size == 0 })
+}
+
+fn identity_of(folder: io.Folder) -> Identity {
+  metadata = file_details.metadata_of(folder)
+  created = match FileInfo.id_of(folder.handle) {
+    :ok(id) => id.created
+    :unsupported => none
+    :failed(reason) => fail folder.error("", reason)
+  }
+
+  Identity { device: metadata.device, inode: metadata.inode, created }
 }

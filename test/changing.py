@@ -23,10 +23,17 @@ def remove():
     shutil.rmtree("traps/zed")
 
 
+# The new folder may well get the old one's inode.
+def replace():
+    remove()
+    os.mkdir("traps/zed")
+
+
 for frame in range(30_000):
     add(f"traps/ann/cam/IMG_{frame:06}.JPG")
 
-for command, change in [("index", rename), ("report", rename), ("ask", rename), ("index", remove)]:
+runs = [("index", rename), ("report", rename), ("ask", rename), ("index", remove), ("index", replace)]
+for command, change in runs:
     add("traps/zed/03-04-11.csv")
     with open("out", "w") as out:
         process = subprocess.Popen(

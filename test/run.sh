@@ -43,6 +43,17 @@ expect_text out '2011-03-04,03-04-2011.csv,file times'
 "$PROGRAM" index flattened > out
 expect_text out ',03-04-2011.csv,undecided'
 
+# A folder may be deeper than a path can be long, or than the program can keep folders open.
+python3 -c '
+import os
+for name in ["deep"] + 300 * ["a-folder-with-a-long-name"]:
+    os.mkdir(name)
+    os.chdir(name)
+open("30-04-11", "w")'
+(ulimit -n 128; "$PROGRAM" index deep > out)
+expect_text out 'name/30-04-11,name'
+rm -r deep
+
 # Output that's lost is an error.
 code=0
 "$PROGRAM" index traps > /dev/full 2> err || code=$?
