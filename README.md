@@ -177,6 +177,8 @@ the rules below take the numbers that were found as given.
   `--folder-dates`, to the name of a folder above an answered file.
 - A row's date is one of its readings. A name with only one date gets it, and an answered file gets
   its own answer, whatever the rhythm, the file times and any stated habit say.
+- Once a file is answered, no file of its series that spells that date with the same numbers in the same
+  place gets another date by `habit`. That such files get the answer's date is only tested.
 - A date with the basis `habit` is the file's only date in the order of the nearest stated folder above it.
   Rhythm and file times never give such a file a date in another order.
 - A file below no stated folder has the same row as without `--habit`.

@@ -9,8 +9,9 @@ import ./moves { Moves, likeness_of, may_move }
 import ./names { stamps_in }
 import ./readings { Order, Reading, is_valid }
 import ./records { Record, count_at }
+import ./slips { spells_answer_of }
 import ./stated { order_for }
-import ./survey { Series, Settings, Survey, count_in }
+import ./survey { Series, Settings, Survey, count_in, respects_answers }
 
 // Why a file has its date, or has none.
 pub table Basis | words: Str {
@@ -106,6 +107,29 @@ pub proof fn other_rows_are_unchanged(files: [File], known: [Answer], settings: 
   }
 
   survey.other_series_are_unchanged(files, known, settings)
+}
+
+// Once a file is answered, no file of its series that spells that date with the same numbers in the
+// same place gets another date by habit.
+pub proof fn habit_overrules_no_answer(survey: Survey, series: Series, group: Group, at: Size) {
+  require survey.series.has(series), series.groups.has(group), at < group.records.size
+
+  claim if row(series.title, group, at) returns shown and shown.basis is :habit {
+    every other in series.groups {
+      every opened in other.records {
+        if spells_answer_of(opened, group.records[at]) { shown.date == opened.answer }
+      }
+    }
+  }
+
+  prove respects_answers(series)
+
+  shown = row(series.title, group, at)
+  if shown.basis is not :habit { return }
+  :fitting(order) = group.standing else return
+  prove any only in group.records[at].readings {
+    slips.is_only_date(only, order, group.records[at]) and shown.date == only.date
+  }
 }
 
 spec fn rows_for(all: [Row], path: Str) -> Int { all.count(each => each.file == path) }

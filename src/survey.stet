@@ -9,7 +9,7 @@ import ./names { Grouping }
 import ./readings { Order, Period, Stamp }
 import ./records { Record, count_at, date_places }
 import ./rhythm { Days }
-import ./slips { Slip, slips_among }
+import ./slips { Slip, slips_among, would_overrule }
 import ./stated { Orders }
 
 pub data Settings {
@@ -34,6 +34,7 @@ pub type Survey {
   claim every series in @series {
     every other in @series { split_no_folder(series.groups, other.groups) }
   }
+  claim every series in @series { respects_answers(series) }
 
 pub spec fn Survey.count_at(self, path: Str) -> Int {
   count_at(@unread, path) + @series.sum(series => count_in(series.groups, path))
@@ -72,6 +73,19 @@ pub spec fn keeps_to(series: Series, orders: Orders) -> Bool {
   every group in series.groups {
     group.standing.suits(series.stated_order) and every record in group.records {
       stated.order_for(record.file.path, orders) == series.stated_order
+    }
+  }
+}
+
+// Says that no file is left to follow the stated order if that would overrule an answer.
+pub spec fn respects_answers(series: Series) -> Bool {
+  every group in series.groups {
+    every other in series.groups {
+      every record in group.records {
+        every opened in other.records {
+          group.standing is not :fitting(order) or not would_overrule(order, record, opened)
+        }
+      }
     }
   }
 }
@@ -175,6 +189,10 @@ fn series_of(take readable: List<Record>, moves: Moves, settings: Settings) -> L
     every series in result { keeps_to(series, settings.orders) }
   }
 
+  claim if succeeds {
+    every series in result { respects_answers(series) }
+  }
+
   claim if succeeds and settings.orders.is_empty() {
     every series in result { series.stated_order is none }
   }
@@ -200,7 +218,7 @@ fn series_of(take readable: List<Record>, moves: Moves, settings: Settings) -> L
       is_titled(done, moves, settings.grouping) and split_no_folder(done.groups, done.groups)
     }
 
-    invariant every done in series { keeps_to(done, settings.orders) }
+    invariant every done in series { keeps_to(done, settings.orders) and respects_answers(done) }
 
     order = stated.order_of_series(records, settings.orders)
     series.push(Series(title, records, order, settings.usual_interval))
@@ -297,6 +315,7 @@ fn Series.new(
   claim result.title == title and split_no_folder(result.groups, result.groups)
   claim result.stated_order == stated_order
   claim every group in result.groups { group.standing.suits(stated_order) }
+  claim respects_answers(result)
 
   // A slip's time can show a sitting, but its name has no say in which files are of one visit.
   slipped = if stated_order is some(order) { slips_among(records, order) } else { Map() }
@@ -308,6 +327,18 @@ fn Series.new(
 
   file_times.mark_sittings(edit records, places)
   records.sort_by(record => record.file.path[..])
+  prove every order: Order {
+    every record in records {
+      every opened in records {
+        stated_order != order
+          or slipped.has(record.stamps)
+          or not would_overrule(order, record, opened)
+      }
+    }
+  } by {
+    slips.still_not_overruled(order, record, opened, old records)
+  }
+
   groups = match stated_order {
     none => groups_of(records, :unstated, usual_interval)
     some(order) => groups_under(order, records, slipped, usual_interval)
@@ -330,6 +361,11 @@ fn groups_under(
 
   claim split_no_folder(result, result)
   claim every group in result { group.standing.suits(order) }
+  claim every group in result {
+    every record in group.records {
+      group.standing is :slips(_) or not slipped.has(record.stamps)
+    }
+  }
 
   var fitting = List<Record>(), slips = List<Record>()
   for at, record in take records {
