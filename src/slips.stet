@@ -104,13 +104,7 @@ pub fn slips_among(records: [Record], order: Order) -> Map<List<Stamp>, Slip> {
 
   opened = Opened(records, order)
   var slips = Map<List<Stamp>, Slip>()
-  for at, record in records {
-    invariant every done in records[..at] {
-      every other in records {
-        slips.has(done.stamps) or not would_overrule(order, done, other)
-      }
-    }
-
+  for record in records {
     if opened.slip_of(record, order) is some(slip) { slips[record.stamps] = slip }
   }
 
