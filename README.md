@@ -207,10 +207,10 @@ The last two need all of a series' files to follow the same stated order, or non
 
 **Only tested:**
 - Finding the fields in a name. Known dates are written after labels, and before counters and times of
-  day, and have to be among the readings, apart from the four kinds of lookalike in NOTES.md. So do
-  dates with ordinals, and those from `date` with any zone. Accents, dashes and extensions mustn't change
-  them, and nor may an hour after a space. Two days, fourteen digits and short months are compared with
-  the forms that they stand for.
+  day, and have to be among the readings, apart from the four kinds of lookalike in NOTES.md and those
+  that are written just as a night's catch is. So do dates with ordinals, and those from `date`, with a
+  zone's letters or its offset. Accents, dashes and extensions mustn't change them, and nor may an hour
+  after a space. Two days, fourteen digits and short months are compared with the forms that they stand for.
 - Which names are alike, and which places spell an answer. A known date has to be accepted in any of
   those names, lookalikes included, and to correct the names that were written the same way and no
   others. A name whose readings miss its true date has to get a `check` line.
