@@ -11,7 +11,7 @@ def add(path):
 def has_open(process, folder):
     try:
         return any(os.readlink(fd).endswith(folder) for fd in glob.glob(f"/proc/{process.pid}/fd/*"))
-    except FileNotFoundError:
+    except OSError:  # it closed one, or ended, meanwhile
         return False
 
 

@@ -106,3 +106,22 @@ with open("opened.csv", "a") as sheet:
 
 assert rows("ask", *options) == []
 assert {row["file"]: row["date"] for row in rows("index", *options)} == truth
+
+# A picture is taken every minute, and named against the stated habit. One answer dates a visit.
+os.mkdir("../slips")
+os.chdir("../slips")
+truth.clear()
+for day in range(13, 29):
+    for minute in range(1440):
+        add(f"{day}_04_2011_{minute // 60:02}_{minute % 60:02}.jpg", datetime.date(2011, 4, day))
+
+options = ["--habit=.=month", "--answers", "opened.csv"]
+with open("opened.csv", "w") as sheet:
+    sheet.write("file,date\n")
+    sheet.writelines(f"{day}_04_2011_09_15.jpg,2011-04-{day}\n" for day in range(13, 28))
+
+assert [row["file"] for row in rows("ask", "-n", "100", *options)] == ["28_04_2011_01_01.jpg"]
+with open("opened.csv", "a") as sheet:
+    sheet.write("28_04_2011_01_01.jpg,2011-04-28\n")
+
+assert {row["file"]: row["date"] for row in rows("index", *options)} == truth
