@@ -132,6 +132,31 @@ test "dots with spaces, short months and fourteen digits are read" with scenario
   })
 }
 
+test "each volunteer may write a date in their own way, but only within the period" with scenarios {
+  paths = [
+    "ann/3rd of April 11.csv",
+    "bo/3 de abril de 2011.csv",
+    "cy/Apr032011.csv",
+    "di/03 Apr 11.csv",
+    "ed/25–04–2011_10-30-00.jpg",
+    "fi/2004-04-03.csv",
+  ]
+  with_archive(paths, () => {
+    expect run("index traps --from 2005-01-01") == CommandResult {
+      stdout: """
+        date,file,basis,still_possible,readings,series
+        2011-04-03,ann/3rd of April 11.csv,name,,DMY 2011-04-03,ann/NN MONTH NN
+        2011-04-03,bo/3 de abril de 2011.csv,name,,DMY 2011-04-03,bo/NN MONTH YYYY
+        2011-04-03,cy/Apr032011.csv,name,,MDY 2011-04-03,cy/MONTHNNYYYY
+        2011-04-03,di/03 Apr 11.csv,name,,DMY 2011-04-03,di/NN MONTH NN
+        2011-04-25,ed/25–04–2011_10-30-00.jpg,name,,DMY 2011-04-25,ed/NN-NN-YYYY
+        ,fi/2004-04-03.csv,impossible,,,
+
+        """,
+    }
+  })
+}
+
 test "the period rules readings out" with scenarios {
   with_archive(["25-04-11"], () => {
     expect run_command("index traps --until 2020-01-01").stdout.contains("2011-04-25,25-04-11,name")
@@ -244,6 +269,21 @@ test "--every tells monthly visits from daily ones" with scenarios {
   })
 }
 
+test "a stated interval dates each of three visits by rhythm" with scenarios {
+  paths = ["01-03-2011.csv", "01-04-2011.csv", "01-05-2011.csv"]
+  with_archive(paths, () => {
+    expect run("index traps --every 30") == CommandResult {
+      stdout: """
+        date,file,basis,still_possible,readings,series
+        2011-03-01,01-03-2011.csv,rhythm,,DMY 2011-03-01 | MDY 2011-01-03,NN-NN-YYYY
+        2011-04-01,01-04-2011.csv,rhythm,,DMY 2011-04-01 | MDY 2011-01-04,NN-NN-YYYY
+        2011-05-01,01-05-2011.csv,rhythm,,DMY 2011-05-01 | MDY 2011-01-05,NN-NN-YYYY
+
+        """,
+    }
+  })
+}
+
 test "yearly visits aren't dated days apart because some years were missed" with scenarios {
   with_archive(["13-04-11", "13-04-12", "13-04-14", "13-04-16"], () => {
     expect run("index traps --every 365").stdout.contains(",13-04-11,undecided")
@@ -318,6 +358,16 @@ test "an answer finds a date that was taken for a label or a counter" with scena
   })
 }
 
+test "an answer that isn't a reading of its name stops the run" with scenarios {
+  with_archive(["03-04-11.csv"], () => {
+    write_file("s.csv", "file,date\n03-04-11.csv,2011-04-04\n")
+    expect run("index traps --answers s.csv") == CommandResult {
+      exit_code: 2,
+      stderr: "dayfirst: 03-04-11.csv: 2011-04-04 isn't a reading of its name\n",
+    }
+  })
+}
+
 test "answers that no one place spells stop the run" with scenarios {
   with_archive(["fox25-04-11-1.csv", "fox02-05-11-12.csv"], () => {
     write_file("s.csv", "file,date\nfox25-04-11-1.csv,2011-04-25\nfox02-05-11-12.csv,2012-11-05\n")
@@ -340,6 +390,40 @@ test "the sheet of files to open comes back as answers" with scenarios {
     expect output.contains(`"2011-06-05","'=a, b/05-06-11","neighbors"`)
     expect run("ask traps --answers opened.csv").stdout.lines()[1..]
       == ["c/03-04-2011,,2011-04-03 | 2011-03-04,1,c/NN-NN-YYYY"]
+  })
+}
+
+test "-n keeps the best questions, and an empty file is still counted as settled" with scenarios {
+  paths = ["ann/05-06-11.csv", "bo/03-04-2011.csv", "bo/.05-06-2011.csv", "cy/03-04-2011.csv"]
+  with_archive(paths, () => {
+    write_file("traps/ann/03-04-11.csv", "")
+    expect run("ask traps -n 2") == CommandResult {
+      stdout: """
+        file,date,still_possible,settles,series
+        ann/05-06-11.csv,,2011-06-05 | 2011-05-06 | 2005-06-11,2,ann/NN-NN-NN
+        bo/03-04-2011.csv,,2011-04-03 | 2011-03-04,1,bo/NN-NN-YYYY
+
+        """,
+    }
+  })
+}
+
+test "a mixed series is asked about by written date" with scenarios {
+  paths = ["cy/03-04-2011.csv", "cy/03-04-2011.jpg", "cy/04-26-2011.csv", "cy/25-04-2011.csv"]
+  with_archive(paths, () => {
+    expect run("report traps") == CommandResult {
+      stdout: """
+        4 files: 2 dated, 2 undecided, 0 impossible, 0 with no date
+
+        cy/NN-NN-YYYY (4 files): mixed, since no one habit fits them all
+          day first: ruled out by 04-26-2011.csv
+          month first: ruled out by 25-04-2011.csv
+
+        Open these next:
+          cy/03-04-2011.csv  settles at least 2
+
+        """,
+    }
   })
 }
 
@@ -712,6 +796,53 @@ test "a round asks about one slip of a visit, however its zeros are written" wit
         file,date,still_possible,settles,series
         bo/13-04-11.csv,,2011-04-13 | 2013-04-11,2,bo/NN-NN-NN
         bo/14-04-11.csv,,2011-04-14 | 2014-04-11,1,bo/NN-NN-NN
+
+        """,
+    }
+  })
+}
+
+test "two sheets that differ about a written date leave its other files undecided" with scenarios {
+  paths = ["03-04-11.csv", "03-04-11.jpg", "3-4-11.txt", "05-06-11.csv"]
+  with_archive(paths, () => {
+    write_file("one.csv", "file,date\n03-04-11.csv,2011-04-03\n05-06-11.csv,\n")
+    write_file("two.csv", "file;date;note\r\n03-04-11.jpg;2011-03-04;seen\r\n")
+    expect run("index traps --habit .=month --answers one.csv --answers two.csv") == CommandResult {
+      stdout: """
+        date,file,basis,still_possible,readings,series
+        2011-03-04,03-04-11.jpg,answer,,DMY 2011-04-03 | MDY 2011-03-04 | YMD 2003-04-11,NN-NN-NN
+        2011-04-03,03-04-11.csv,answer,,DMY 2011-04-03 | MDY 2011-03-04 | YMD 2003-04-11,NN-NN-NN
+        2011-05-06,05-06-11.csv,habit,,DMY 2011-06-05 | MDY 2011-05-06 | YMD 2005-06-11,NN-NN-NN
+        ,3-4-11.txt,undecided,2011-04-03 | 2011-03-04,DMY 2011-04-03 | MDY 2011-03-04,NN-NN-NN
+
+        """,
+    }
+  })
+}
+
+test "an answer that fits the order at only one place leaves an undecided slip" with scenarios {
+  paths = ["11-04-11-1.jpg", "11-04-11-11.jpg"]
+  with_archive(paths, () => {
+    write_file("s.csv", "file,date\n11-04-11-11.jpg,2011-04-11\n")
+    expect run("index traps --habit .=month --answers s.csv") == CommandResult {
+      stdout: """
+        date,file,basis,still_possible,readings,series
+        2011-04-11,11-04-11-11.jpg,answer,,DMY#1 2011-04-11 | MDY#1 2011-11-04 | YMD#1 2011-04-11 | DMY#2 2011-11-04 | MDY#2 2011-04-11 | YMD#2 2004-11-11,11? NN-NN-NN
+        ,11-04-11-1.jpg,undecided,2011-04-11 | 2011-11-04 | 2004-11-01,DMY#1 2011-04-11 | MDY#1 2011-11-04 | YMD#1 2011-04-11 | YMD#2 2004-11-01,11? NN-NN-NN
+
+        """,
+    }
+  })
+}
+
+test "slips that have one time of day don't share a round" with scenarios {
+  paths = ["13_04_2011_09_15.jpg", "14_04_2011_09_15.jpg", "15_04_2011_10_30.jpg"]
+  with_archive(paths, () => {
+    expect run("ask traps --habit .=month") == CommandResult {
+      stdout: """
+        file,date,still_possible,settles,series
+        13_04_2011_09_15.jpg,,2011-04-13 | 2011-09-15,1,NN_NN_YYYY? YYYY_NN_NN
+        15_04_2011_10_30.jpg,,2011-04-15 | 2011-10-30,1,NN_NN_YYYY? YYYY_NN_NN
 
         """,
     }
