@@ -28,22 +28,19 @@ pub fn stamps_in(name: Str, moved_to: List<Place>? = none) -> List<Stamp> {
     }
   }
 
-  plain = plainly_typed(name)
-  date_windows(tokens_of(without_extension(plain)), moved_to).map(window => window.stamp)
+  date_windows(tokens_of(stem_of(name)), moved_to).map(window => window.stamp)
 }
 
 // Lists all that's written like a date, even if it's more likely a label, a counter or a time.
 pub fn places_in(name: Str) -> List<(Place, Stamp)> {
-  plain = plainly_typed(name)
-  tokens = tokens_of(without_extension(plain))
+  tokens = tokens_of(stem_of(name))
   all_windows(tokens).map(window => (tokens[window.start].place, window.stamp))
 }
 
 // Returns the name in lower case and without its extension, with a 0 for each number.
 pub fn outline_of(name: Str) -> Text {
-  plain = plainly_typed(name)
   var outline = ""
-  for c in without_extension(plain).chars {
+  for c in stem_of(name).chars {
     if not c.is_digit() {
       outline.push_char(c)
     } else if not outline.ends_with("0") {
@@ -60,8 +57,7 @@ pub type Grouping = wording | folder
 // Returns what's left of a name without its dates' values, its counters and its punctuation, such
 // as "trap 7 NN-NN-NN". A number that may or may not be part of the date is marked with a "?".
 pub fn pattern_of(name: Str, grouping: Grouping, moved_to: List<Place>? = none) -> Text {
-  plain = plainly_typed(name)
-  tokens = tokens_of(without_extension(plain))
+  tokens = tokens_of(stem_of(name))
   windows = date_windows(tokens, moved_to)
   var parts = List<Text>(), at = 0, is_after_date = false, takes_label = true
   while at < tokens.size {
@@ -129,6 +125,13 @@ fn Window.shape(self) -> Text {
       :month_name => "MONTH"
     })
     .join(@separator)
+}
+
+// Returns the part of a name that's read, in one spelling however it was typed.
+fn stem_of(name: Str) -> Text {
+  var stem = plainly_typed(name)
+  stem.truncate(without_extension(stem).size)
+  stem
 }
 
 // Joins accents to their letters, leaves out invisible marks, and makes all punctuation ASCII.
@@ -232,19 +235,21 @@ fn without_first_days(take tokens: List<Token>) -> List<Token> {
   tokens
 }
 
-fn last_of_two_days(words: [Token], first: Size) -> Size? {
-  if words[first].gap is not " " | ". " | "_" | "" { return none }
-  last = after_day(words, first)
-  (first_day, last_day) = (try day_at(words, first), try day_at(words, last))
-  if words[last].gap is not "-" | " - " or not has_month(words, first - 1) { return none }
+fn last_of_two_days(tokens: [Token], first: Size) -> Size? {
+  if tokens[first].gap is not " " | ". " | "_" | "" { return none }
+  last = after_day(tokens, first)
+  (first_day, last_day) = (try day_at(tokens, first), try day_at(tokens, last))
+  if tokens[last].gap is not "-" | " - " or not has_month(tokens, first - 1) { return none }
 
   // A short year has to be plainer, since Apr10-11_01 is the first picture of 10 April 2011.
-  year = after_day(words, last)
-  is_range = (first_day < last_day and has_form(words, year, :four_digits))
-    or (first_day + 1 == last_day and words[first].gap is " " | ". " and is_final_year(words, year))
+  year = after_day(tokens, last)
+  is_range = (first_day < last_day and has_form(tokens, year, :four_digits))
+    or (first_day + 1 == last_day
+      and tokens[first].gap is " " | ". "
+      and is_final_year(tokens, year))
 
   // The three numbers of "Jan 03-04-2011" are a date by themselves, and Jan may be who wrote it.
-  if not is_range or (separated_window(words, first) is some(own) and is_some_day(own.stamp)) {
+  if not is_range or (separated_window(tokens, first) is some(own) and is_some_day(own.stamp)) {
     return none
   }
 
@@ -252,20 +257,20 @@ fn last_of_two_days(words: [Token], first: Size) -> Size? {
 }
 
 // Returns whether these are two digits after a space, with no number after them.
-fn is_final_year(words: [Token], at: Size) -> Bool {
-  has_form(words, at, :two_digits)
-    and words[at].gap.ends_with(" ")
-    and not words[at + 1..].any(word => word.is_number())
+fn is_final_year(tokens: [Token], at: Size) -> Bool {
+  has_form(tokens, at, :two_digits)
+    and tokens[at].gap.ends_with(" ")
+    and not tokens[at + 1..].any(token => token.is_number())
 }
 
-fn day_at(words: [Token], at: Size) -> Int? {
-  if not has_short_number(words, at) { return none }
-  day = try words[at].text.to_int()
+fn day_at(tokens: [Token], at: Size) -> Int? {
+  if not has_short_number(tokens, at) { return none }
+  day = try tokens[at].text.to_int()
   if 1 <= day <= 31 { day } else { none }
 }
 
-fn after_day(words: [Token], at: Size) -> Size {
-  has_ending = has_word(words, at + 1, english_endings) and words[at + 1].gap is ""
+fn after_day(tokens: [Token], at: Size) -> Size {
+  has_ending = has_word(tokens, at + 1, english_endings) and tokens[at + 1].gap is ""
   if has_ending { at + 2 } else { at + 1 }
 }
 
@@ -347,58 +352,58 @@ fn ending_before_month(letters: Str) -> Size? {
 }
 
 // Reduces "3rd of April 2011" or "3 de abril de 2011" to its three fields.
-fn without_little_words(words: [Token]) -> List<Token> {
-  var tokens = List<Token>()
-  for at, word in words {
-    is_link = links_day_to_month(words, at)
-      or (has_word(words, at, ["de", "del"]) and links_day_to_month(words, at - 2))
-    if is_link or ends_ordinal(words, at) { continue }
+fn without_little_words(tokens: [Token]) -> List<Token> {
+  var kept = List<Token>()
+  for at, token in tokens {
+    is_link = links_day_to_month(tokens, at)
+      or (has_word(tokens, at, ["de", "del"]) and links_day_to_month(tokens, at - 2))
+    if is_link or ends_ordinal(tokens, at) { continue }
 
     // The 11 of 30Apr11ST02 may be a day, but it may still be a year.
-    is_ordinal = ends_ordinal(words, at + 1)
-      and (has_form(words, at + 2, :four_digits)
-        or not (has_month(words, at - 1) or has_month(words, at - 2)))
-    tokens.push(Token { ..word, is_ordinal })
+    is_ordinal = ends_ordinal(tokens, at + 1)
+      and (has_form(tokens, at + 2, :four_digits)
+        or not (has_month(tokens, at - 1) or has_month(tokens, at - 2)))
+    kept.push(Token { ..token, is_ordinal })
   }
 
-  tokens
+  kept
 }
 
 // The letters after any other number are a label, as in trap3e or 3Apr11e.
-fn ends_ordinal(words: [Token], at: Int) -> Bool {
-  if not has_short_number(words, at - 1) or words.get(at)?.gap != "" { return false }
-  if has_month(words, at + 1) or links_day_to_month(words, at + 1) {
-    return has_word(words, at, ordinal_endings)
+fn ends_ordinal(tokens: [Token], at: Int) -> Bool {
+  if not has_short_number(tokens, at - 1) or tokens.get(at)?.gap != "" { return false }
+  if has_month(tokens, at + 1) or links_day_to_month(tokens, at + 1) {
+    return has_word(tokens, at, ordinal_endings)
   }
 
-  if not has_word(words, at, english_endings) or not has_month(words, at - 2) { return false }
+  if not has_word(tokens, at, english_endings) or not has_month(tokens, at - 2) { return false }
 
   // A short number that's tied to the letters, as in 30-Apr-11ST02, is part of a code.
-  has_form(words, at + 1, :four_digits)
-    or (has_form(words, at + 1, :two_digits)
-      and distance(words[at + 1].gap) >= distance(words[at - 1].gap))
+  has_form(tokens, at + 1, :four_digits)
+    or (has_form(tokens, at + 1, :two_digits)
+      and distance(tokens[at + 1].gap) >= distance(tokens[at - 1].gap))
 }
 
-fn links_day_to_month(words: [Token], at: Int) -> Bool {
-  has_word(words, at, ["of", "de"])
-    and has_month(words, at + 1)
-    and (has_short_number(words, at - 1)
-      or (has_short_number(words, at - 2) and has_word(words, at - 1, ordinal_endings)))
+fn links_day_to_month(tokens: [Token], at: Int) -> Bool {
+  has_word(tokens, at, ["of", "de"])
+    and has_month(tokens, at + 1)
+    and (has_short_number(tokens, at - 1)
+      or (has_short_number(tokens, at - 2) and has_word(tokens, at - 1, ordinal_endings)))
 }
 
-fn has_word(words: [Token], at: Int, choices: [Text]) -> Bool {
-  words.get(at) is some(word) and choices.any(choice => word.text.equals_no_case_ascii(choice))
+fn has_word(tokens: [Token], at: Int, choices: [Text]) -> Bool {
+  tokens.get(at) is some(token) and choices.any(choice => token.text.equals_no_case_ascii(choice))
 }
 
-fn has_form(words: [Token], at: Int, form: Form) -> Bool {
-  words.get(at) is some(word) and field_of(word.text)?.form == form
+fn has_form(tokens: [Token], at: Int, form: Form) -> Bool {
+  tokens.get(at) is some(token) and field_of(token.text)?.form == form
 }
 
-fn has_short_number(words: [Token], at: Int) -> Bool {
-  words.get(at) is some(word) and word.is_number() and word.text.size <= 2
+fn has_short_number(tokens: [Token], at: Int) -> Bool {
+  tokens.get(at) is some(token) and token.is_number() and token.text.size <= 2
 }
 
-fn has_month(words: [Token], at: Int) -> Bool { has_form(words, at, :month_name) }
+fn has_month(tokens: [Token], at: Int) -> Bool { has_form(tokens, at, :month_name) }
 
 // In English, French, German, Spanish, Italian, Portuguese and Dutch. Some short forms, such as
 // "set" and "out", are left out, since they're ordinary words in a trap record's name.
