@@ -1,8 +1,9 @@
 // Finds the dates in a file's or a folder's name. Where it's unclear which numbers are the date, as
 // in trap_07_03_04_11, each possibility is kept for the evidence to decide.
-import time { Date }
 import unicode
-import ./readings { Field, FieldValue, Form, Order, Period, Stamp, readings_of }
+import ./names/fields { field_of, if_shaped, is_some_day, stamp_of }
+import ./names/months { month_of }
+import ./readings { Field, Form, Stamp }
 
 // Where a date starts, counted in a name's words and numbers. They're counted before any is left
 // out or split, so a place means the same in all the names that have one outline.
@@ -13,9 +14,6 @@ type Token { text: Str, gap: Str, place: Place, is_ordinal: Bool = false }
 
 // The tokens from `start` up to `end`, which look like a date.
 type Window { start: Size, end: Size, stamp: Stamp, separator: Str }
-
-const earliest_year = 1800
-const latest_year = 2199
 
 // Reads the name at the places that an answer has moved its date to, or else at the likely ones.
 pub fn stamps_in(name: Str, moved_to: List<Place>? = none) -> List<Stamp> {
@@ -405,83 +403,9 @@ fn has_short_number(tokens: [Token], at: Int) -> Bool {
 
 fn has_month(tokens: [Token], at: Int) -> Bool { has_form(tokens, at, :month_name) }
 
-// In English, French, German, Spanish, Italian, Portuguese and Dutch. Some short forms, such as
-// "set" and "out", are left out, since they're ordinary words in a trap record's name.
-const month_names = [
-  "jan janv ene january janvier januar enero gennaio janeiro januari",
-  "feb févr fev february février fevrier februar febrero febbraio fevereiro februari",
-  "mar mär mrz mrt march mars märz maerz marzo março maart",
-  "apr avr abr april avril abril aprile",
-  "may mai mayo maggio maio mei",
-  "jun june juin juni junio giugno junho",
-  "jul juil july juillet juli julio luglio julho",
-  "aug august août aout agosto augustus",
-  "sep sept september septembre septiembre settembre setembro",
-  "oct okt october octobre oktober octubre ottobre outubro",
-  "nov november novembre noviembre novembro",
-  "dec déc dez dic december décembre decembre dezember diciembre dicembre dezembro",
-]
-
-const months_by_name: Map<Text, FieldValue> = index_months()
-
-fn index_months() -> Map<Text, FieldValue> {
-  var months = Map<Text, FieldValue>()
-  for at, spellings in month_names {
-    for name in spellings.words() { months[name] = at + 1 }
-  }
-
-  months
-}
-
-fn month_of(word: Str) -> FieldValue? { months_by_name.get(unicode.lower(word)) }
-
-fn field_of(text: Str) -> Field? {
-  if not text[0].is_digit() {
-    return Field { value: try month_of(text), form: :month_name }
-  }
-
-  form: Form = match text.size {
-    1 => :one_digit
-    2 => :two_digits
-    4 => :four_digits
-    else => return none
-  }
-
-  value = try text.parse_digits(10)
-
-  // Other four-digit numbers are counters, ids or times of day.
-  if form is :four_digits and not (earliest_year <= value <= latest_year) { return none }
-
-  Field { value, form }
-}
-
 fn Token.field(self) -> Field? {
   field = try field_of(@text)
   if @is_ordinal { Field { ..field, form: :ordinal } } else { field }
-}
-
-fn stamp_of(first: Str, second: Str, third: Str) -> Stamp? {
-  if_shaped(Stamp {
-    first: try field_of(first),
-    second: try field_of(second),
-    third: try field_of(third),
-  })
-}
-
-fn if_shaped(stamp: Stamp) -> Stamp? {
-  if Order.all.any(order => stamp.has_shape_for(order)) { stamp } else { none }
-}
-
-// A short year is read in this century, or 290200 would fall in 2100, which isn't a leap year.
-fn is_some_day(stamp: Stamp) -> Bool {
-  full_year = [stamp.first, stamp.third].first_where(field => field.form is :four_digits)?.value
-  start = (full_year else 2000) / 100 * 100
-  century = Period {
-    from: Date { year: start, month: 1, day: 1 },
-    until: Date { year: start + 99, month: 12, day: 31 },
-  }
-
-  not readings_of([stamp], century).is_empty()
 }
 
 // Three numbers need the same separator between them. Beside a month's name, any will do.
