@@ -2,7 +2,8 @@
 import time { Date }
 import ./answers { Answer, refusal }
 import ./archive { folder_of, folders_above, name_of }
-import ./names { Place }
+import ./names
+import ./names/tokens { Place }
 import ./readings { Period, Stamp, readings_of }
 
 // Which names are read, and where.

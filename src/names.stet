@@ -1,16 +1,13 @@
 // Finds the dates in a file's or a folder's name. Where it's unclear which numbers are the date, as
 // in trap_07_03_04_11, each possibility is kept for the evidence to decide.
 import unicode
-import ./names/fields { field_of, if_shaped, is_some_day, stamp_of }
-import ./names/months { month_of }
-import ./readings { Field, Form, Stamp }
-
-// Where a date starts, counted in a name's words and numbers. They're counted before any is left
-// out or split, so a place means the same in all the names that have one outline.
-pub data Place { word: Size, digits_before: Size = 0 }
-
-// A run of digits or of letters. `gap` is the punctuation before it.
-type Token { text: Str, gap: Str, place: Place, is_ordinal: Bool = false }
+import ./names/fields { if_shaped, is_some_day, stamp_of }
+import ./names/stems { stem_of }
+import ./names/tokens {
+  Place, Token, camera_words, distance, english_endings, follows_camera_word, has_form, has_month,
+  has_short_number, has_word, split_tokens,
+}
+import ./readings { Stamp }
 
 // The tokens from `start` up to `end`, which look like a date.
 type Window { start: Size, end: Size, stamp: Stamp, separator: Str }
@@ -85,7 +82,7 @@ pub fn pattern_of(name: Str, grouping: Grouping, moved_to: List<Place>? = none) 
       // Before the date, "site 3 7" is two labels. After it, "trap 7 (2)" ends in a counter.
       if takes_label { parts.push(text) }
       takes_label = not is_after_date
-    } else if is_after_date and token.introduces_time() {
+    } else if is_after_date and introduces_time(token) {
       takes_label = false
     } else {
       parts.push(text)
@@ -98,20 +95,14 @@ pub fn pattern_of(name: Str, grouping: Grouping, moved_to: List<Place>? = none) 
   parts.filter(part => not part.is_empty()).join(" ")
 }
 
-// The number after one of these counts pictures, and says nothing about who took them.
-const camera_words: List<Text> = ["img", "image", "dsc", "dscf", "dscn", "pict", "photo", "frame"]
-
-fn follows_camera_word(tokens: [Token], at: Size) -> Bool {
-  at > 0 and camera_words.has(tokens[at - 1].text.lower_ascii())
+fn introduces_time(token: Token) -> Bool {
+  (token.text is "T" and token.gap is "") or token.text is "at"
 }
 
-fn Token.is_number(self) -> Bool { @text[0].is_digit() }
-
-fn Token.introduces_time(self) -> Bool { (@text is "T" and @gap is "") or @text is "at" }
-
 // As in 10-30 or 10h30.
-fn Token.follows_hour(self) -> Bool {
-  @text is "h" or (@text.size == 2 and @text.parse_digits(10) is some(minutes) and minutes < 60)
+fn follows_hour(token: Token) -> Bool {
+  token.text is "h"
+    or (token.text.size == 2 and token.text.parse_digits(10) is some(minutes) and minutes < 60)
 }
 
 // This is in capitals, so that no word in a pattern can be mistaken for it.
@@ -125,74 +116,10 @@ fn Window.shape(self) -> Text {
     .join(@separator)
 }
 
-// Returns the part of a name that's read, in one spelling however it was typed.
-fn stem_of(name: Str) -> Text {
-  var stem = plainly_typed(name)
-  stem.truncate(without_extension(stem).size)
-  stem
-}
-
-// Joins accents to their letters, leaves out invisible marks, and makes all punctuation ASCII.
-fn plainly_typed(name: Str) -> Text {
-  if name.is_ascii() { return name }
-  var plain = ""
-  for c in unicode.nfc(name).chars {
-    match unicode.category(c) {
-      :format => {}
-      :dash_punctuation => plain.add("-")
-      :space_separator => plain.add(" ")
-      :open_punctuation | :close_punctuation | :initial_punctuation | :final_punctuation
-          | :other_punctuation if Int(c) >= 0x80 => plain.add(",")
-      else => plain.push_char(c)
-    }
-  }
-
-  plain
-}
-
-// Any other ending that starts with a digit is more likely to be a date's, as in 03.04.11b.
-const numbered_extensions: List<Text> = ["3gp", "3g2", "3gpp", "7z"]
-
-// The last part of 03.04.11 isn't an extension, and nor is that of 3.Apr11 or "St.Ives 03-04-11".
-// A folder's name has none, since it ends in a slash.
-fn without_extension(name: Str) -> Str {
-  (stem, some(extension)) = name.cut_last('.') else return name
-  is_extension = 1 <= extension.size <= 5
-    and (extension[0].is_letter() or numbered_extensions.has(extension.lower_ascii()))
-    and extension.bytes.all(byte => byte.is_letter() or byte.is_digit())
-    and not (extension.size == 5
-      and month_of(extension[..3]) is not none
-      and extension[3].is_digit())
-  if is_extension { stem } else { name }
-}
-
-type ByteKind = digit | letter | punctuation
-
-// All that's left outside ASCII counts as a letter, so no character is ever cut in two.
-fn kind_of(byte: u8) -> ByteKind {
-  if byte.is_digit() { return :digit }
-  if byte.is_letter() or byte >= 0x80 { :letter } else { :punctuation }
-}
-
 fn tokens_of(stem: Str) -> List<Token> {
-  var tokens = List<Token>(), gap_start = 0, start = 0
-  while start < stem.size {
-    kind = kind_of(stem[start])
-    var end = start + 1
-    while end < stem.size and kind_of(stem[end]) == kind { end += 1 }
-    follows_digit = start > 0 and stem[start - 1].is_digit()
-    if follows_digit and ending_before_month(stem[start..end]) is some(size) { end = start + size }
-
-    if kind is not :punctuation {
-      place = Place { word: tokens.size }
-      tokens.push(Token { text: stem[start..end], gap: stem[gap_start..start], place })
-      gap_start = end
-    }
-
-    start = end
-  }
-
-  without_inner_times(without_little_words(without_first_days(with_times_apart(tokens))))
+  without_inner_times(
+    without_little_words(without_first_days(with_times_apart(split_tokens(stem))))
+  )
 }
 
 // Makes 20110403103000 into 20110403_103000.
@@ -312,7 +239,7 @@ fn year_after_time(tokens: [Token], hour: Size) -> Size? {
 fn starts_time(tokens: [Token], at: Size) -> Bool {
   tokens.get(at + 1) is some(minutes)
     and minutes.gap is ":"
-    and minutes.follows_hour()
+    and follows_hour(minutes)
     and has_short_number(tokens, at)
 }
 
@@ -337,17 +264,7 @@ fn is_hour(tokens: [Token], at: Size) -> Bool {
     and hour <= 24
 }
 
-const english_endings: List<Text> = ["st", "nd", "rd", "th"]
 const ordinal_endings: List<Text> = english_endings + ["er", "e", "ste", "de", "º", "°"]
-
-// The letters of 3rdApril are two words. Returns the size of the first.
-fn ending_before_month(letters: Str) -> Size? {
-  ending = try english_endings.first_where(
-    each => letters.first_bytes(each.size).equals_no_case_ascii(each)
-      and month_of(letters[each.size..]) is not none
-  )
-  ending.size
-}
 
 // Reduces "3rd of April 2011" or "3 de abril de 2011" to its three fields.
 fn without_little_words(tokens: [Token]) -> List<Token> {
@@ -387,25 +304,6 @@ fn links_day_to_month(tokens: [Token], at: Int) -> Bool {
     and has_month(tokens, at + 1)
     and (has_short_number(tokens, at - 1)
       or (has_short_number(tokens, at - 2) and has_word(tokens, at - 1, ordinal_endings)))
-}
-
-fn has_word(tokens: [Token], at: Int, choices: [Text]) -> Bool {
-  tokens.get(at) is some(token) and choices.any(choice => token.text.equals_no_case_ascii(choice))
-}
-
-fn has_form(tokens: [Token], at: Int, form: Form) -> Bool {
-  tokens.get(at) is some(token) and field_of(token.text)?.form == form
-}
-
-fn has_short_number(tokens: [Token], at: Int) -> Bool {
-  tokens.get(at) is some(token) and token.is_number() and token.text.size <= 2
-}
-
-fn has_month(tokens: [Token], at: Int) -> Bool { has_form(tokens, at, :month_name) }
-
-fn Token.field(self) -> Field? {
-  field = try field_of(@text)
-  if @is_ordinal { Field { ..field, form: :ordinal } } else { field }
 }
 
 // Three numbers need the same separator between them. Beside a month's name, any will do.
@@ -543,14 +441,6 @@ fn Window.full_year_at(self) -> Int? {
   if @stamp.third.form is :four_digits { @end - 1 } else { none }
 }
 
-// How far apart a gap sets the tokens on its two sides.
-table distance(gap: Str) -> Int {
-  ""         => 0
-  "-" or "." => 1
-  "_"        => 2
-  else       => 3
-}
-
 // Returns whether the first token belongs more closely to the one before it, as the 7 does in
 // trap7-03-04-11.
 fn Window.is_tied_at_start(self, tokens: [Token]) -> Bool {
@@ -583,7 +473,7 @@ fn Window.gives_way(self, all: [Window], tokens: [Token]) -> Bool {
 
   all.any(rival => {
     // A counter or a letter that's tied to the end, as in trap_7_03_04_11b, shows nothing.
-    is_pulled_apart = @is_tied_at_start(tokens) or rival.end > @end or tokens[@end].follows_hour()
+    is_pulled_apart = @is_tied_at_start(tokens) or rival.end > @end or follows_hour(tokens[@end])
     is_pulled_apart
       and rival.overlaps(self)
       and not rival.is_torn(tokens)
@@ -598,7 +488,7 @@ fn Window.can_replace(self, other: Window) -> Bool {
 
 // Returns whether this is a time of day that follows a date, as in 03-04-11_10-30-00.
 fn Window.is_time_after(self, date: Window, tokens: [Token]) -> Bool {
-  follows = @start == date.end or (@start == date.end + 1 and tokens[date.end].introduces_time())
+  follows = @start == date.end or (@start == date.end + 1 and introduces_time(tokens[date.end]))
 
   // In SN120312_03-04-11, the six digits may just as well be a serial number.
   if date.is_compact() and not date.has_full_year() and not @is_compact() { return false }

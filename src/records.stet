@@ -1,7 +1,8 @@
 // A file, with every valid reading of its name, or of the folder's that stands in for it.
 import time { Date }
 import ./archive { File, name_of }
-import ./names { Place }
+import ./names
+import ./names/tokens { Place }
 import ./readings { Habit, Numbers, Order, Period, Reading, Stamp, is_valid, readings_of }
 
 pub type Record {
