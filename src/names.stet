@@ -3,6 +3,10 @@
 import unicode
 import ./names/fields { if_shaped, is_some_day, stamp_of }
 import ./names/stems { stem_of }
+import ./names/times {
+  can_follow_hour, could_be_time, introduces_time, is_surely_hour, with_times_apart,
+  without_inner_times,
+}
 import ./names/tokens {
   Place, Token, camera_words, distance, english_endings, follows_camera_word, has_form, has_month,
   has_short_number, has_word, split_tokens,
@@ -95,16 +99,6 @@ pub fn pattern_of(name: Str, grouping: Grouping, moved_to: List<Place>? = none) 
   parts.filter(part => not part.is_empty()).join(" ")
 }
 
-fn introduces_time(token: Token) -> Bool {
-  (token.text is "T" and token.gap is "") or token.text is "at"
-}
-
-// As in 10-30 or 10h30.
-fn follows_hour(token: Token) -> Bool {
-  token.text is "h"
-    or (token.text.size == 2 and token.text.parse_digits(10) is some(minutes) and minutes < 60)
-}
-
 // This is in capitals, so that no word in a pattern can be mistaken for it.
 fn Window.shape(self) -> Text {
   [@stamp.first, @stamp.second, @stamp.third]
@@ -120,29 +114,6 @@ fn tokens_of(stem: Str) -> List<Token> {
   without_inner_times(
     without_little_words(without_first_days(with_times_apart(split_tokens(stem))))
   )
-}
-
-// Makes 20110403103000 into 20110403_103000.
-fn with_times_apart(take tokens: List<Token>) -> List<Token> {
-  for at in reverse 0..tokens.size {
-    Token { text, place, .. } = tokens[at]
-    if not is_date_and_time(text) { continue }
-    tokens[at].text = text[..8]
-    tokens.insert(at + 1, Token {
-      text: text[8..],
-      gap: "_",
-      place: Place { ..place, digits_before: 8 },
-    })
-  }
-
-  tokens
-}
-
-fn is_date_and_time(text: Str) -> Bool {
-  if text.size != 14 { return false }
-  digits = text.parse_digits(10) else return false
-  is_time = digits / 10_000 % 100 < 24 and digits / 100 % 100 < 60 and digits % 100 < 60
-  is_time and stamp_of(text[..4], text[4..6], text[6..8]) is some(stamp) and is_some_day(stamp)
 }
 
 // Reduces "Apr 25-26 2011" to its last day.
@@ -199,71 +170,6 @@ fn after_day(tokens: [Token], at: Size) -> Size {
   if has_ending { at + 2 } else { at + 1 }
 }
 
-// The date command puts the time and its zone before the year, as in "Apr 4 10:30:00 UTC 2011".
-fn without_inner_times(take tokens: List<Token>) -> List<Token> {
-  var hour = 2
-  while hour < tokens.size {
-    if year_after_time(tokens, hour) is some(year) {
-      // The year isn't tied to the day, which may yet be the end of another date.
-      tokens[year].gap = " "
-      tokens.remove_range(hour, year)
-    }
-
-    hour += 1
-  }
-
-  tokens
-}
-
-// If a time starts here, between a day and its four-digit year, returns where that year is.
-fn year_after_time(tokens: [Token], hour: Size) -> Size? {
-  if not starts_time(tokens, hour) or tokens[hour].gap is "" | ":" { return none }
-  follows_day = (has_month(tokens, hour - 2) and has_short_number(tokens, hour - 1))
-    or (has_short_number(tokens, hour - 2) and has_month(tokens, hour - 1))
-  if not follows_day { return none }
-
-  var year: Size? = none
-  for at in hour + 1..tokens.size {
-    if not tokens[at].is_number() or tokens[at].gap is ":" | " +" | " -" { continue }
-    is_year = has_form(tokens, at, :four_digits)
-    if is_year { year = at }
-
-    // The 2011 of 10:30:15.2011 is only a fraction if another year follows.
-    if not is_fraction(tokens, at) and (is_year or not is_offset(tokens, at)) { break }
-  }
-
-  year
-}
-
-// As in 10:30.
-fn starts_time(tokens: [Token], at: Size) -> Bool {
-  tokens.get(at + 1) is some(minutes)
-    and minutes.gap is ":"
-    and follows_hour(minutes)
-    and has_short_number(tokens, at)
-}
-
-// As in 10:30:15.123.
-fn is_fraction(tokens: [Token], at: Size) -> Bool {
-  tokens[at].gap is "." | "," and tokens[at - 1].gap is ":"
-}
-
-// As in GMT+1. A dash may only join words, so it takes more: GMT-5, -0500 or -05:00.
-fn is_offset(tokens: [Token], at: Size) -> Bool {
-  Token { text, gap, .. } = tokens[at]
-  gap.ends_with("+")
-    or (gap.ends_with("-")
-      and (has_word(tokens, at - 1, ["gmt", "utc"]) or text.size == 4 or starts_time(tokens, at)))
-}
-
-// After a space, an hour is never part of a date. The 11 of 25-Apr-11:10:30:15 may be.
-fn is_hour(tokens: [Token], at: Size) -> Bool {
-  starts_time(tokens, at)
-    and tokens[at].gap.ends_with(" ")
-    and tokens[at].text.to_int() is some(hour)
-    and hour <= 24
-}
-
 const ordinal_endings: List<Text> = english_endings + ["er", "e", "ste", "de", "º", "°"]
 
 // Reduces "3rd of April 2011" or "3 de abril de 2011" to its three fields.
@@ -309,7 +215,7 @@ fn links_day_to_month(tokens: [Token], at: Int) -> Bool {
 // Three numbers need the same separator between them. Beside a month's name, any will do.
 fn separated_window(tokens: [Token], start: Size) -> Window? {
   [first, second, third, ..] = tokens[start..] else return none
-  if is_hour(tokens, start + 1) or is_hour(tokens, start + 2) { return none }
+  if is_surely_hour(tokens, start + 1) or is_surely_hour(tokens, start + 2) { return none }
   is_numeric = first.is_number() and second.is_number()
   if is_numeric and (second.gap != third.gap or second.gap is not "-" | "." | "_" | " " | ". ") {
     return none
@@ -473,7 +379,7 @@ fn Window.gives_way(self, all: [Window], tokens: [Token]) -> Bool {
 
   all.any(rival => {
     // A counter or a letter that's tied to the end, as in trap_7_03_04_11b, shows nothing.
-    is_pulled_apart = @is_tied_at_start(tokens) or rival.end > @end or follows_hour(tokens[@end])
+    is_pulled_apart = @is_tied_at_start(tokens) or rival.end > @end or can_follow_hour(tokens[@end])
     is_pulled_apart
       and rival.overlaps(self)
       and not rival.is_torn(tokens)
@@ -497,12 +403,5 @@ fn Window.is_time_after(self, date: Window, tokens: [Token]) -> Bool {
   runs_on = tokens[@start].gap == @separator and separated_window(tokens, @start + 1) is not none
   if runs_on and not @is_compact() { return false }
 
-  Stamp { first: hour, second: minute, third: second } = @stamp
-  follows
-    and hour.form is not :month_name
-    and minute.form is :two_digits
-    and second.form is :two_digits
-    and hour.value < 24
-    and minute.value < 60
-    and second.value < 60
+  follows and could_be_time(@stamp)
 }
