@@ -2,6 +2,7 @@
 // in trap_07_03_04_11, each possibility is kept for the evidence to decide.
 import unicode
 import ./names/fields { if_shaped, is_some_day, stamp_of }
+import ./names/first_guess { first_guess }
 import ./names/stems { stem_of }
 import ./names/times {
   can_follow_hour, could_be_time, introduces_time, is_surely_hour, with_times_apart,
@@ -11,10 +12,8 @@ import ./names/tokens {
   Place, Token, camera_words, distance, english_endings, follows_camera_word, has_form, has_month,
   has_short_number, has_word, split_tokens,
 }
+import ./names/windows { Window, all_windows, separated_window }
 import ./readings { Stamp }
-
-// The tokens from `start` up to `end`, which look like a date.
-type Window { start: Size, end: Size, stamp: Stamp, separator: Str }
 
 // Reads the name at the places that an answer has moved its date to, or else at the likely ones.
 pub fn stamps_in(name: Str, moved_to: List<Place>? = none) -> List<Stamp> {
@@ -67,12 +66,12 @@ pub fn pattern_of(name: Str, grouping: Grouping, moved_to: List<Place>? = none) 
     text = if is_kept { unicode.lower(token.text) } else { "" }
     if windows.first_where(window => window.start == at) is some(window) {
       if not windows.any(other => at < other.start < window.end) {
-        parts.push(window.shape())
+        parts.push(shape_of(window))
         (at, is_after_date, takes_label) = (window.end, true, false)
       } else if window.stamp.third.form is :four_digits {
         // Two dates share this year. The values of neither are kept, so that a series such as
         // 25_04_2011_10_30 and 26_04_2011_14_30 stays together, and shows which is the date.
-        parts.push("{window.shape()}?")
+        parts.push("{shape_of(window)}?")
         at = window.end - 1
       } else {
         parts.push("{text}?")
@@ -100,14 +99,14 @@ pub fn pattern_of(name: Str, grouping: Grouping, moved_to: List<Place>? = none) 
 }
 
 // This is in capitals, so that no word in a pattern can be mistaken for it.
-fn Window.shape(self) -> Text {
-  [@stamp.first, @stamp.second, @stamp.third]
+fn shape_of(window: Window) -> Text {
+  [window.stamp.first, window.stamp.second, window.stamp.third]
     .map(field => match field.form {
       :one_digit | :two_digits | :ordinal => "NN"
       :four_digits => "YYYY"
       :month_name => "MONTH"
     })
-    .join(@separator)
+    .join(window.separator)
 }
 
 fn tokens_of(stem: Str) -> List<Token> {
@@ -212,196 +211,12 @@ fn links_day_to_month(tokens: [Token], at: Int) -> Bool {
       or (has_short_number(tokens, at - 2) and has_word(tokens, at - 1, ordinal_endings)))
 }
 
-// Three numbers need the same separator between them. Beside a month's name, any will do.
-fn separated_window(tokens: [Token], start: Size) -> Window? {
-  [first, second, third, ..] = tokens[start..] else return none
-  if is_surely_hour(tokens, start + 1) or is_surely_hour(tokens, start + 2) { return none }
-  is_numeric = first.is_number() and second.is_number()
-  if is_numeric and (second.gap != third.gap or second.gap is not "-" | "." | "_" | " " | ". ") {
-    return none
-  }
-
-  // An ordinal only counts as one in a date that names its month.
-  stamp = try if is_numeric {
-    stamp_of(first.text, second.text, third.text)
-  } else {
-    if_shaped(Stamp {
-      first: try first.field(),
-      second: try second.field(),
-      third: try third.field(),
-    })
-  }
-
-  separator = if distance(second.gap) >= distance(third.gap) { second.gap } else { third.gap }
-  Window { start, end: start + 3, stamp, separator }
-}
-
-// Six or eight digits are a date only if they make one, since most such numbers are ids.
-fn compact_window(tokens: [Token], start: Size) -> Window? {
-  digits = tokens[start].text
-  if not tokens[start].is_number() { return month_and_digits(tokens, start) }
-  layouts = match digits.size {
-    6 => [stamp_of(digits[..2], digits[2..4], digits[4..]), none]
-    8 => [
-      stamp_of(digits[..4], digits[4..6], digits[6..]),
-      stamp_of(digits[..2], digits[2..4], digits[4..]),
-    ]
-    else => return none
-  }
-
-  for layout in layouts {
-    if layout is some(stamp) and is_some_day(stamp) {
-      return Window { start, end: start + 1, stamp, separator: "" }
-    }
-  }
-
-  none
-}
-
-// In Apr032011, the six digits are a day and a year, and not the 20th of March.
-fn month_and_digits(tokens: [Token], start: Size) -> Window? {
-  digits = try tokens.get(start + 1)
-  if digits.gap is not "" or digits.text.size != 6 { return none }
-  stamp = try stamp_of(tokens[start].text, digits.text[..2], digits.text[2..])
-  Window { start, end: start + 2, stamp, separator: "" }
-}
-
-fn all_windows(tokens: [Token]) -> List<Window> {
-  var all = List<Window>()
-  for start in 0..tokens.size {
-    if (separated_window(tokens, start) else compact_window(tokens, start)) is some(window) {
-      all.push(window)
-    }
-  }
-
-  all
-}
-
 fn date_windows(tokens: [Token], moved_to: List<Place>?) -> List<Window> {
   claim every window in result {
     all_windows(tokens).has(window)
       and (moved_to is not some(places) or places.has(tokens[window.start].place))
   }
 
-  var all = all_windows(tokens)
-  if moved_to is some(places) {
-    return all.filter(window => places.has(tokens[window.start].place))
-  }
-
-  all.retain(window => not is_counter(tokens, window.start))
-  likely_dates(all, tokens)
-}
-
-// Six digits are taken for a counter if they start with 00 or follow a camera's word.
-fn is_counter(tokens: [Token], at: Size) -> Bool {
-  digits = tokens[at].text
-  digits.size == 6
-    and tokens[at].is_number()
-    and (digits.starts_with("00") or follows_camera_word(tokens, at))
-}
-
-// Leaves out the windows that are better explained as labels, counters or times of day.
-fn likely_dates(all: [Window], tokens: [Token]) -> List<Window> {
-  claim every window in result { all.has(window) }
-
-  // A date that ends in a four-digit year is never lost to the numbers around it.
-  claim every window in all {
-    if window.stamp.third.form is :four_digits { result.has(window) }
-  }
-
-  // Nor is one that begins with such a year, unless it's tied to them.
-  claim every window in all {
-    if window.has_full_year() and not window.is_torn(tokens) { result.has(window) }
-  }
-
-  var kept = List<Window>(), next_free = 0
-  for window in all {
-    if window.gives_way(all, tokens) { continue }
-    if window.has_full_year() {
-      // It's kept even if it overlaps the last. In trap_2_14_2011_04_03, the year may just as well
-      // begin the date as end it.
-      kept.push(window)
-      if not window.may_start_with_counter(tokens) { next_free = window.end }
-    } else if window.start < next_free {
-      continue
-    } else if kept.any(date => window.is_time_after(date, tokens)) {
-      kept.retain(other => other.has_full_year() or not other.overlaps(window))
-      next_free = window.end
-    } else {
-      kept.push(window)
-    }
-  }
-
-  kept
-}
-
-fn Window.overlaps(self, other: Window) -> Bool { @start < other.end and other.start < @end }
-
-fn Window.is_compact(self) -> Bool { @end == @start + 1 }
-
-fn Window.has_full_year(self) -> Bool { @full_year_at() is not none }
-
-// Returns the position of the token that has a four-digit year.
-fn Window.full_year_at(self) -> Int? {
-  if @stamp.first.form is :four_digits { return @start }
-  if @stamp.third.form is :four_digits { @end - 1 } else { none }
-}
-
-// Returns whether the first token belongs more closely to the one before it, as the 7 does in
-// trap7-03-04-11.
-fn Window.is_tied_at_start(self, tokens: [Token]) -> Bool {
-  @start > 0 and distance(tokens[@start].gap) < distance(@separator)
-}
-
-fn Window.is_tied_at_end(self, tokens: [Token]) -> Bool {
-  @end < tokens.size and distance(tokens[@end].gap) < distance(@separator)
-}
-
-fn Window.is_torn(self, tokens: [Token]) -> Bool {
-  @is_tied_at_start(tokens) or @is_tied_at_end(tokens)
-}
-
-// The 2011 of IMG_2011_03_04_11 or trap2011-03-04-11 needn't be a year.
-fn Window.may_start_with_counter(self, tokens: [Token]) -> Bool {
-  @stamp.first.form is :four_digits
-    and (follows_camera_word(tokens, @start) or @is_tied_at_start(tokens))
-}
-
-// Returns whether the punctuation shows that an overlapping window is the date, and this one isn't.
-fn Window.gives_way(self, all: [Window], tokens: [Token]) -> Bool {
-  // However it's tied, 25_04_2011-10-30 may be a date and its time of day.
-  if @stamp.third.form is :four_digits or not @is_torn(tokens) { return false }
-
-  // A date may be tied to its time of day, as in 25_04_11-10-30-00. But in trap7-03-04-11-10-30,
-  // the label only seems to begin one.
-  starts_with_label = @is_tied_at_start(tokens) and not @has_full_year()
-  if not starts_with_label and all.any(time => time.is_time_after(self, tokens)) { return false }
-
-  all.any(rival => {
-    // A counter or a letter that's tied to the end, as in trap_7_03_04_11b, shows nothing.
-    is_pulled_apart = @is_tied_at_start(tokens) or rival.end > @end or can_follow_hour(tokens[@end])
-    is_pulled_apart
-      and rival.overlaps(self)
-      and not rival.is_torn(tokens)
-      and rival.can_replace(self)
-  })
-}
-
-// A date with a four-digit year is only given up for a real one with the same year.
-fn Window.can_replace(self, other: Window) -> Bool {
-  not other.has_full_year() or (@full_year_at() == other.full_year_at() and is_some_day(@stamp))
-}
-
-// Returns whether this is a time of day that follows a date, as in 03-04-11_10-30-00.
-fn Window.is_time_after(self, date: Window, tokens: [Token]) -> Bool {
-  follows = @start == date.end or (@start == date.end + 1 and introduces_time(tokens[date.end]))
-
-  // In SN120312_03-04-11, the six digits may just as well be a serial number.
-  if date.is_compact() and not date.has_full_year() and not @is_compact() { return false }
-
-  // In trap_07_03_04_11_10_30_00, only the last three numbers can be taken for the time.
-  runs_on = tokens[@start].gap == @separator and separated_window(tokens, @start + 1) is not none
-  if runs_on and not @is_compact() { return false }
-
-  follows and could_be_time(@stamp)
+  places = moved_to else return first_guess(tokens)
+  all_windows(tokens).filter(window => places.has(tokens[window.start].place))
 }
