@@ -8,7 +8,7 @@ import ./groups { Group, Standing }
 import ./moves { Moves, likeness_of, may_move }
 import ./names { stamps_in }
 import ./readings { Order, Reading, is_valid }
-import ./records { Record, count_at }
+import ./records { Record }
 import ./slips { spells_answer_of }
 import ./stated { order_for }
 import ./survey { Series, Settings, Survey, count_in, respects_answers }

@@ -1,18 +1,13 @@
 // Finds the dates in a file's or a folder's name. Where it's unclear which numbers are the date, as
 // in trap_07_03_04_11, each possibility is kept for the evidence to decide.
 import unicode
-import ./names/fields { if_shaped, is_some_day, stamp_of }
 import ./names/first_guess { first_guess }
+import ./names/nights { without_first_days }
+import ./names/ordinals { without_little_words }
 import ./names/stems { stem_of }
-import ./names/times {
-  can_follow_hour, could_be_time, introduces_time, is_surely_hour, with_times_apart,
-  without_inner_times,
-}
-import ./names/tokens {
-  Place, Token, camera_words, distance, english_endings, follows_camera_word, has_form, has_month,
-  has_short_number, has_word, split_tokens,
-}
-import ./names/windows { Window, all_windows, separated_window }
+import ./names/times { introduces_time, with_times_apart, without_inner_times }
+import ./names/tokens { Place, Token, camera_words, split_tokens }
+import ./names/windows { Window, all_windows }
 import ./readings { Stamp }
 
 // Reads the name at the places that an answer has moved its date to, or else at the likely ones.
@@ -109,108 +104,6 @@ fn shape_of(window: Window) -> Text {
     .join(window.separator)
 }
 
-fn tokens_of(stem: Str) -> List<Token> {
-  without_inner_times(
-    without_little_words(without_first_days(with_times_apart(split_tokens(stem))))
-  )
-}
-
-// Reduces "Apr 25-26 2011" to its last day.
-fn without_first_days(take tokens: List<Token>) -> List<Token> {
-  var first = 1
-  while first < tokens.size {
-    if last_of_two_days(tokens, first) is some(last) {
-      tokens[last].gap = tokens[first].gap
-      tokens.remove_range(first, last)
-    }
-
-    first += 1
-  }
-
-  tokens
-}
-
-fn last_of_two_days(tokens: [Token], first: Size) -> Size? {
-  if tokens[first].gap is not " " | ". " | "_" | "" { return none }
-  last = after_day(tokens, first)
-  (first_day, last_day) = (try day_at(tokens, first), try day_at(tokens, last))
-  if tokens[last].gap is not "-" | " - " or not has_month(tokens, first - 1) { return none }
-
-  // A short year has to be plainer, since Apr10-11_01 is the first picture of 10 April 2011.
-  year = after_day(tokens, last)
-  is_range = (first_day < last_day and has_form(tokens, year, :four_digits))
-    or (first_day + 1 == last_day
-      and tokens[first].gap is " " | ". "
-      and is_final_year(tokens, year))
-
-  // The three numbers of "Jan 03-04-2011" are a date by themselves, and Jan may be who wrote it.
-  if not is_range or (separated_window(tokens, first) is some(own) and is_some_day(own.stamp)) {
-    return none
-  }
-
-  last
-}
-
-// Returns whether these are two digits after a space, with no number after them.
-fn is_final_year(tokens: [Token], at: Size) -> Bool {
-  has_form(tokens, at, :two_digits)
-    and tokens[at].gap.ends_with(" ")
-    and not tokens[at + 1..].any(token => token.is_number())
-}
-
-fn day_at(tokens: [Token], at: Size) -> Int? {
-  if not has_short_number(tokens, at) { return none }
-  day = try tokens[at].text.to_int()
-  if 1 <= day <= 31 { day } else { none }
-}
-
-fn after_day(tokens: [Token], at: Size) -> Size {
-  has_ending = has_word(tokens, at + 1, english_endings) and tokens[at + 1].gap is ""
-  if has_ending { at + 2 } else { at + 1 }
-}
-
-const ordinal_endings: List<Text> = english_endings + ["er", "e", "ste", "de", "º", "°"]
-
-// Reduces "3rd of April 2011" or "3 de abril de 2011" to its three fields.
-fn without_little_words(tokens: [Token]) -> List<Token> {
-  var kept = List<Token>()
-  for at, token in tokens {
-    is_link = links_day_to_month(tokens, at)
-      or (has_word(tokens, at, ["de", "del"]) and links_day_to_month(tokens, at - 2))
-    if is_link or ends_ordinal(tokens, at) { continue }
-
-    // The 11 of 30Apr11ST02 may be a day, but it may still be a year.
-    is_ordinal = ends_ordinal(tokens, at + 1)
-      and (has_form(tokens, at + 2, :four_digits)
-        or not (has_month(tokens, at - 1) or has_month(tokens, at - 2)))
-    kept.push(Token { ..token, is_ordinal })
-  }
-
-  kept
-}
-
-// The letters after any other number are a label, as in trap3e or 3Apr11e.
-fn ends_ordinal(tokens: [Token], at: Int) -> Bool {
-  if not has_short_number(tokens, at - 1) or tokens.get(at)?.gap != "" { return false }
-  if has_month(tokens, at + 1) or links_day_to_month(tokens, at + 1) {
-    return has_word(tokens, at, ordinal_endings)
-  }
-
-  if not has_word(tokens, at, english_endings) or not has_month(tokens, at - 2) { return false }
-
-  // A short number that's tied to the letters, as in 30-Apr-11ST02, is part of a code.
-  has_form(tokens, at + 1, :four_digits)
-    or (has_form(tokens, at + 1, :two_digits)
-      and distance(tokens[at + 1].gap) >= distance(tokens[at - 1].gap))
-}
-
-fn links_day_to_month(tokens: [Token], at: Int) -> Bool {
-  has_word(tokens, at, ["of", "de"])
-    and has_month(tokens, at + 1)
-    and (has_short_number(tokens, at - 1)
-      or (has_short_number(tokens, at - 2) and has_word(tokens, at - 1, ordinal_endings)))
-}
-
 fn date_windows(tokens: [Token], moved_to: List<Place>?) -> List<Window> {
   claim every window in result {
     all_windows(tokens).has(window)
@@ -219,4 +112,18 @@ fn date_windows(tokens: [Token], moved_to: List<Place>?) -> List<Window> {
 
   places = moved_to else return first_guess(tokens)
   all_windows(tokens).filter(window => places.has(tokens[window.start].place))
+}
+
+// Splits a stem, and rewrites its tokens so that a date's fields stand side by side. The order of
+// the steps matters.
+fn tokens_of(stem: Str) -> List<Token> {
+  // This is first, so that the later steps can't tell 20110403103000 from 20110403_103000.
+  var tokens = with_times_apart(split_tokens(stem))
+
+  // The last ending of "Apr 25th-26th 2011" is only known for one once its day is beside the month.
+  tokens = without_first_days(tokens)
+  tokens = without_little_words(tokens)
+
+  // The time of "4th of April 10:30 2011" is only found straight after a bare day and month.
+  without_inner_times(tokens)
 }

@@ -43,6 +43,11 @@ test "a time is only passed over between a day and its year" {
   expect found("Jan 4 10:30 25-04-2011").ends_with("25/4/2011")
 }
 
+test "one name may need several rewrites" {
+  expect found("Apr 25th-26th 2011") == "4/26/2011"
+  expect found("4th of April 10:30 2011") == "4/4/2011"
+}
+
 test "only an hour after a space is kept out of a date" {
   expect found(each("3 Apr 11:10:30", "Apr 3, 11:10", "3 4 11:10", "Apr 3 24:00")) == ""
   expect found(each("3_Apr_11:10", "3-Apr-11:10:30:15", "3 Apr 11:1")).starts_with("3/4/11")
