@@ -1,7 +1,7 @@
 // What's shown of the folders whose names have a reading, which are called dated.
 import ./archive { folder_of, folders_above, name_of }
 import ./moves { Moves }
-import ./names { Grouping }
+import ./patterns { Grouping, pattern_of }
 import ./readings { Period, readings_of }
 import ./records { Record }
 
@@ -14,7 +14,7 @@ pub fn title_above(path: Str, moves: Moves, period: Period, grouping: Grouping) 
   var title = ""
   for folder in reverse folders_above(path) {
     if is_dated(folder, moves, period) {
-      title.add("{names.pattern_of(name_of(folder), grouping, moves.of(folder))}/")
+      title.add("{pattern_of(name_of(folder), grouping, moves.of(folder))}/")
     } else {
       title.add(name_of(folder))
     }

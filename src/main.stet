@@ -7,7 +7,7 @@ import unix { Terminal }
 import ./answers { Answer, BadAnswer }
 import ./archive
 import ./index
-import ./names { Grouping }
+import ./patterns { Grouping }
 import ./questions
 import ./readings { Period, most_years, years_touched }
 import ./report

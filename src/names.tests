@@ -1,3 +1,5 @@
+import ./patterns { pattern_of }
+
 fn found(name: Str) -> Text {
   stamps_in(name).map(it => "{it.first.value}/{it.second.value}/{it.third.value}").join(" ")
 }
@@ -52,7 +54,7 @@ test "only an hour after a space is kept out of a date" {
   expect found(each("3 Apr 11:10:30", "Apr 3, 11:10", "3 4 11:10", "Apr 3 24:00")) == ""
   expect found(each("3_Apr_11:10", "3-Apr-11:10:30:15", "3 Apr 11:1")).starts_with("3/4/11")
   expect found("3 Apr 99:10:30").starts_with("3/4/99")
-  expect pattern("25 04 11 10:30:15") == "NN NN NN"
+  expect pattern_of("25 04 11 10:30:15", :wording) == "NN NN NN"
 }
 
 test "where the date could be in several places, each is kept" {
@@ -65,7 +67,7 @@ test "a four-digit year may end one date or begin another" {
   expect found(
     each("trap_2_14_2011_04_03", "trap_2_14_2011_04_03_01", "trap_2_14_2011_04_03_10_30_00")
   ) == "2/14/2011 2011/4/3"
-  expect pattern("trap_2_14_2011_04_03") == "trap NN_NN_YYYY? YYYY_NN_NN"
+  expect pattern_of("trap_2_14_2011_04_03", :wording) == "trap NN_NN_YYYY? YYYY_NN_NN"
 
   // This is written just as a date and its time of day are.
   expect found("trap_2_14_2011-04-03") == "2/14/2011 2011/4/3"
@@ -148,41 +150,7 @@ test "letters are only an ordinal's ending beside a month's name" {
   expect found(each("Dejan03-04-11", "7Dejan03-04-11", "StMay03-04-11")) == "3/4/11"
   expect found(each("trap 7 abril de 2011", "3rd 4th 2011", "3 fox of April 2011")) == ""
   expect stamps_in("03Apr11TH")[0].third.form is :two_digits
-  expect pattern("t7 1st of May 2011") == pattern("t7 12 May 2011")
-}
-
-fn pattern(name: Str) -> Text { pattern_of(name, :wording) }
-
-test "a pattern ignores case, punctuation, extensions and counters" {
-  expect pattern(
-    each(
-      "trap7_03-04-11.csv",
-      "Trap 7 3-4-11.JPG",
-      "trap7_03-04-11 (2).csv",
-      "trap7_03-04-11_10-30-00",
-      "trap7_03-04-11T10-30",
-    )
-  ) == "trap 7 NN-NN-NN"
-  expect pattern("IMG_0012_03-04-11") == "img NN-NN-NN"
-  expect pattern("03-04-11_T7_002") == "NN-NN-NN t 7"
-}
-
-test "a pattern keeps labels, and the way that the date is set out" {
-  expect pattern("site 3 7 ÉMILE_03.04.2011") == "site 3 7 émile NN.NN.YYYY"
-  expect pattern("t7 3-Apr-11 20110403") == "t 7 NN-MONTH-NN YYYYNNNN"
-  expect pattern("NN NN NN 3-4-11") != pattern("30 4 11 3-4-11")
-  expect pattern("trap_07_03_04_11") == "trap 07? NN_NN_NN"
-  expect pattern("03-04-11 to 10-04-11") == "NN-NN-NN to NN-NN-NN"
-}
-
-test "grouped by folder, a name only keeps its words if its date could be in several places" {
-  expect pattern_of("Trap 7 03_04_11 fox", :folder) == "NN_NN_NN"
-  expect pattern_of("Trap_07_03_04_11 fox 2", :folder) == "trap ? NN_NN_NN fox"
-  expect pattern_of("trap_07_03_04_11/", :folder) == "trap ? NN_NN_NN"
-  expect pattern_of("t7 03-04-11 to 10-04-11", :folder) == "t NN-NN-NN to NN-NN-NN"
-
-  // An answer can leave it only one.
-  expect pattern_of("trap_07_03_04_11", :folder, [Place { word: 2 }]) == "NN_NN_NN"
+  expect pattern_of("t7 1st of May 2011", :wording) == pattern_of("t7 12 May 2011", :wording)
 }
 
 table Piece | text: Str {
@@ -199,5 +167,5 @@ table Piece | text: Str {
 test "a date at the start is found whatever follows it" (pieces: List<Piece>, rest: Text) {
   name = "25-04-2011 {pieces.map(piece => piece.text).join("")}{rest}"
   expect found(name).starts_with("25/4/2011")
-  expect pattern(name).starts_with("NN-NN-YYYY")
+  expect pattern_of(name, :wording).starts_with("NN-NN-YYYY")
 }

@@ -9,7 +9,8 @@ import ./helpers {
 }
 import ./index { Row }
 import ./moves { Moves }
-import ./names { Grouping }
+import ./names
+import ./patterns { Grouping }
 import ./questions { Question }
 import ./readings { Order, Stamp, readings_of }
 import ./rhythm { Days }

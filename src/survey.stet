@@ -5,7 +5,7 @@ import ./file_times
 import ./folders
 import ./groups { Group, Standing, shared_habits }
 import ./moves { Moves }
-import ./names { Grouping }
+import ./patterns { Grouping, pattern_of }
 import ./readings { Order, Period, Stamp }
 import ./records { Record, count_at, date_places }
 import ./rhythm { Days }
@@ -285,7 +285,7 @@ fn by_title(
 
 fn title_of(record: Record, moves: Moves, grouping: Grouping) -> Text {
   source = record.source()
-  pattern = names.pattern_of(name_of(source), grouping, record.moved_to)
+  pattern = pattern_of(name_of(source), grouping, record.moved_to)
   if not moves.reads_folders { return folder_of(source) + pattern }
   ending = if record.folder is none { "" } else { "/" }
   folders.title_above(source, moves, record.period, grouping) + pattern + ending

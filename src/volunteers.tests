@@ -4,7 +4,7 @@ import time { Date }
 import ./archive { File }
 import ./helpers { copied, name_for, on, survey_of, usual_period }
 import ./index
-import ./names { Grouping }
+import ./patterns { Grouping }
 import ./readings { Order }
 import ./survey { Settings }
 

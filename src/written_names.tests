@@ -7,6 +7,7 @@ import ./answers { Answer }
 import ./helpers { copied, on, survey_of, usual_period }
 import ./index
 import ./names
+import ./patterns { Grouping, pattern_of }
 import ./readings { Order }
 import ./records { Record }
 import ./report
@@ -336,12 +337,12 @@ test "an answer corrects the names that were written the same way, and no others
 }
 
 // A habit names a place in the name, which has to mean the same throughout a series.
-test "names with one pattern have as many places for a date" (seed: u32, grouping: names.Grouping) {
+test "names with one pattern have as many places for a date" (seed: u32, grouping: Grouping) {
   var rng = random.new(seed), places = Map<Text, Int>()
   for _ in 0..draws {
     name = draw(edit rng).name()
     count = names.stamps_in(name).size
-    expect (name, places.get_or_insert(names.pattern_of(name, grouping), count)) == (name, count)
+    expect (name, places.get_or_insert(pattern_of(name, grouping), count)) == (name, count)
   }
 }
 
@@ -419,7 +420,7 @@ test "two days are read and grouped as if only the last were written" (seed: u32
     (name, plain) = (start + first + rest, start + rest)
     expect (name, lists(name, date)) == (name, true)
     expect (name, dates_in(name)) == (name, dates_in(plain))
-    expect names.pattern_of(name, :wording) == names.pattern_of(plain, :wording)
+    expect pattern_of(name, :wording) == pattern_of(plain, :wording)
   }
 }
 
@@ -442,7 +443,7 @@ test "a day and a short year are only taken for two days in a night's own form" 
 // Returns all that the survey takes from a name.
 fn as_read(name: Str) -> (List<Date>, Text, Bool) {
   record = Record(copied([name])[0], usual_period())
-  (dates_in(name), names.pattern_of(name, :wording), record.spells_another_date())
+  (dates_in(name), pattern_of(name, :wording), record.spells_another_date())
 }
 
 test "fourteen digits are read and grouped like a date and its time" (seed: u32) {
@@ -548,7 +549,7 @@ test "names that only differ in how they were typed have the same dates and seri
       .replace(" ", pick(edit rng, [" ", "\u{a0}", "\u{202f}", "\u{3000}"]))
       .replace("(fox)", pick(edit rng, ["(fox)", "“fox”", "«fox»", "¿fox?"]))
     expect (retyped, dates_in(retyped)) == (retyped, dates_in(name))
-    expect names.pattern_of(retyped, :wording) == names.pattern_of(name, :wording)
+    expect pattern_of(retyped, :wording) == pattern_of(name, :wording)
   }
 }
 
@@ -561,7 +562,7 @@ test "an extension, or the lack of one, changes neither a name's dates nor its s
       usual = "{stem}.csv"
       name = stem + pick(edit rng, ["", ".JPG", ".mp4", ".h264", ".3gp", ".3G2", ".7z", ".dec"])
       expect (name, dates_in(name)) == (name, dates_in(usual))
-      expect names.pattern_of(name, :wording) == names.pattern_of(usual, :wording)
+      expect pattern_of(name, :wording) == pattern_of(usual, :wording)
     }
   }
 }
