@@ -25,7 +25,12 @@ pub fn choose(survey: Survey, limit: Size) -> List<Question> {
 
 fn best_questions(series: Series, moves: Moves) -> List<Question> {
   if not series.groups.any(group => group.has_doubts()) { return [] }
-  var reach = series.stated_order.map(order => Reach(series.groups, order))
+  var reach: Reach? = if series.opened is some(opened) {
+    Reach(series.groups, opened)
+  } else {
+    none
+  }
+
   var best = List<(Question, Size)>()
   for at, group in series.groups {
     questions = questions_about(group, series.title, moves, edit reach)

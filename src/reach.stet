@@ -2,35 +2,32 @@
 // that `ask` can keep its promises.
 import time { Date }
 import ./groups { Group }
-import ./readings { Order }
 import ./records { Record }
-import ./slips { Spelling, contradicted_by, overruled_in, spellings_in, spellings_of }
+import ./slips { Opened, Spelling, overruled_in, spellings_in, spellings_of }
 
 // Slips that have the very same numbers, and that no answer has reached.
 type Waiting { spellings: List<Spelling>, files: Size }
 
 // What a series' names and answers spell.
 pub type Reach {
-  order: Order,
+  opened: read Opened,
   waiting: List<Waiting> = [],
   waiting_for: Map<Spelling, List<Size>> = Map(),  // the positions in `waiting` that have each
-  contradicted: Set<Spelling> = Set(),
-  fitting: Set<Spelling> = Set(),    // those in the files that follow the order
-  overruled: Set<Spelling> = Set(),  // those of them that a date by habit overrules
+  fitting: Set<Spelling> = Set(),                  // those in the files that follow the order
+  overruled: Set<Spelling> = Set(),                // those of them that a date by habit overrules
   folder_sizes: Map<Text, Int> = Map(),
   counts: Map<List<Spelling>, Size> = Map(),  // what `count_waiting` has worked out
 }
 
-pub fn Reach.new(groups: [Group], order: Order) -> Reach {
-  var reach = Reach { order }
+pub fn Reach.new(groups: [Group], opened: Opened) -> Reach {
+  var reach = Reach { opened }
   for group in groups {
     if group.standing is :slips(:unsettled) and group.has_doubts() { reach.add_waiting(group) }
     for record in group.records {
-      reach.contradicted.extend(contradicted_by(record))
       if record.folder is some(folder) { reach.folder_sizes.increment(folder) }
       if group.standing is :fitting(_) {
         reach.fitting.extend(spellings_in(record))
-        reach.overruled.extend(overruled_in(record, order))
+        reach.overruled.extend(overruled_in(record, opened.order))
       }
     }
   }
@@ -76,9 +73,12 @@ pub fn Reach.settled_by(
     return if spellings.any(spelling => @overruled.has(spelling)) { own } else { in_group }
   }
 
-  if record.spells_in(@order, date) { return in_group }
-  if spellings.any(spelling => @contradicted.has(spelling)) { return own }
-  @count_waiting(spellings) + if group.standing is :slips(:disputed) { own } else { 0 }
+  match @opened.effect_of(date, record) {
+    :in_order => in_group
+    :settles => @count_waiting(spellings)
+      + if group.standing is :slips(:disputed) { own } else { 0 }
+    :disputes => own
+  }
 }
 
 // The questions about one series that are in a round so far.

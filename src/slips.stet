@@ -28,7 +28,7 @@ pub fn spellings_of(date: Date, record: Record) -> List<Spelling> {
 }
 
 // Lists the spellings in an opened file's name that aren't of its answer.
-pub fn contradicted_by(record: Record) -> List<Spelling> {
+fn contradicted_by(record: Record) -> List<Spelling> {
   answer = record.answer else return []
   spellings_in(record).filter(spelling => spelling.date != answer)
 }
@@ -47,36 +47,52 @@ pub fn overruled_in(record: Record, order: Order) -> List<Spelling> {
   spellings_in(record).filter(spelling => spelling.date != by_habit)
 }
 
-// The spellings of a series' answers.
-type Opened {
+// What a series' answers spell. `slip_of` reads it for the answers that were given, and
+// `Reach.settled_by` for one that might be. They agree, since both go by `effect_of` for an answer
+// in another order, and by `overruled_in` for the files that one in any order makes slips of.
+pub type Opened {
+  pub readonly order: Order,
+  contradicted: Set<Spelling>,       // those in an opened file's name that aren't of its answer
   confirmed: Set<Spelling> = Set(),  // those of any answer
   against: Set<Spelling> = Set(),    // those of an answer that the stated order doesn't give
   disputed: Set<Spelling> = Set(),   // those of such an answer that reaches a different one
 }
 
-fn Opened.new(records: [Record], order: Order) -> Opened {
-  claim every record in records { result.confirms(record) }
+// What an answer does to the other files that have one of its spellings.
+pub type Effect =
+  | in_order  // it doesn't reach them, since the stated order gives its date
+  | settles   // it makes slips of them, and gives them its date
+  | disputes  // it makes slips of them, but one was opened and has another date
 
-  contradicted = Set.of(records.flat_map(contradicted_by))
-  var opened = Opened {}
+pub fn Opened.new(records: [Record], order: Order) -> Opened {
+  claim result.order == order and every record in records { result.confirms(record) }
+
+  var opened = Opened { order, contradicted: Set.of(records.flat_map(contradicted_by)) }
   for at, record in records {
     invariant every done in records[..at] { opened.confirms(done) }
 
     answer = record.answer else continue
-    spellings = spellings_of(answer, record)
+    (spellings, effect) = (spellings_of(answer, record), opened.effect_of(answer, record))
     opened.confirmed.extend(spellings)
-    if record.allows_order(order) { continue }
-    opened.against.extend(spellings)
-    if spellings.any(spelling => contradicted.has(spelling)) { opened.disputed.extend(spellings) }
+    if effect is not :in_order { opened.against.extend(spellings) }
+    if effect is :disputes { opened.disputed.extend(spellings) }
   }
 
   opened
 }
 
+pub fn Opened.effect_of(self, answer: Date, record: Record) -> Effect {
+  if record.spells_in(@order, answer) { return :in_order }
+  is_contradicted = record.readings.any(
+    reading => reading.date == answer and @contradicted.has(spelling_of(reading, record))
+  )
+  if is_contradicted { :disputes } else { :settles }
+}
+
 // Returns none for a file that follows the order.
-fn Opened.slip_of(self, record: Record, order: Order) -> Slip? {
+fn Opened.slip_of(self, record: Record) -> Slip? {
   claim result is not none or every other: Record {
-    not (@confirms(other) and would_overrule(order, record, other))
+    not (@confirms(other) and would_overrule(@order, record, other))
   }
 
   if not @confirmed.is_empty() {
@@ -88,24 +104,25 @@ fn Opened.slip_of(self, record: Record, order: Order) -> Slip? {
 
     // The answer 2011-04-11 for 11-04-11-11 is month first, by its last three numbers. But its
     // first three spell that date too, so the order can't be trusted with 11-04-11-1.
-    if overruled_in(record, order).any(spelling => @confirmed.has(spelling)) { return :unsettled }
+    if overruled_in(record, @order).any(spelling => @confirmed.has(spelling)) { return :unsettled }
   }
 
-  if record.allows_order(order) { none } else { :unsettled }
+  if record.allows_order(@order) { none } else { :unsettled }
 }
 
 // Returns the written dates whose files are slips.
-pub fn slips_among(records: [Record], order: Order) -> Map<List<Stamp>, Slip> {
+pub fn Opened.slips_among(self, records: [Record]) -> Map<List<Stamp>, Slip> {
+  proved require every record in records { @confirms(record) }
+
   claim every record in records {
     every other in records {
-      result.has(record.stamps) or not would_overrule(order, record, other)
+      result.has(record.stamps) or not would_overrule(@order, record, other)
     }
   }
 
-  opened = Opened(records, order)
   var slips = Map<List<Stamp>, Slip>()
   for record in records {
-    if opened.slip_of(record, order) is some(slip) { slips[record.stamps] = slip }
+    if @slip_of(record) is some(slip) { slips[record.stamps] = slip }
   }
 
   slips
@@ -139,7 +156,7 @@ pub spec fn is_only_date(only: Reading, order: Order, record: Record) -> Bool {
     and every other in record.readings { other.habit.order != order or other.date == only.date }
 }
 
-spec fn Opened.confirms(self, record: Record) -> Bool {
+pub spec fn Opened.confirms(self, record: Record) -> Bool {
   every reading in record.readings {
     record.answer != reading.date or @confirmed.has(spelling_of(reading, record))
   }

@@ -9,7 +9,7 @@ import ./patterns { Grouping, pattern_of }
 import ./readings { Order, Period, Stamp }
 import ./records { Record, count_at, date_places }
 import ./rhythm { Days }
-import ./slips { Slip, slips_among, would_overrule }
+import ./slips { Opened, Slip, would_overrule }
 import ./stated { Orders }
 
 pub data Settings {
@@ -22,7 +22,12 @@ pub data Settings {
 
 // A series is one group, unless it's mixed, which means that no one habit fits all its names and
 // answers, or has slips, which don't fit its stated order.
-pub data Series { title: Text, stated_order: Order?, groups: List<Group> }
+pub data Series {
+  title: Text,
+  stated_order: Order?,
+  opened: Opened?,  // what its answers spell, if it has a stated order
+  groups: List<Group>,
+}
 
 // `unread` has the files whose names hold no date, or only an impossible one.
 pub type Survey {
@@ -317,8 +322,10 @@ fn Series.new(
   claim every group in result.groups { group.standing.suits(stated_order) }
   claim respects_answers(result)
 
+  opened = stated_order.map(order => Opened(records, order))
+  slipped = if opened is some(answered) { answered.slips_among(records) } else { Map() }
+
   // A slip's time can show a sitting, but its name has no say in which files are of one visit.
-  slipped = if stated_order is some(order) { slips_among(records, order) } else { Map() }
   places = if slipped.is_empty() {
     date_places(records)
   } else {
@@ -329,14 +336,14 @@ fn Series.new(
   records.sort_by(record => record.file.path[..])
   prove every order: Order {
     every record in records {
-      every opened in records {
+      every other in records {
         stated_order != order
           or slipped.has(record.stamps)
-          or not would_overrule(order, record, opened)
+          or not would_overrule(order, record, other)
       }
     }
   } by {
-    slips.still_not_overruled(order, record, opened, old records)
+    slips.still_not_overruled(order, record, other, old records)
   }
 
   groups = match stated_order {
@@ -344,7 +351,7 @@ fn Series.new(
     some(order) => groups_under(order, records, slipped, usual_interval)
   }
 
-  Series { title, stated_order, groups }
+  Series { title, stated_order, opened, groups }
 }
 
 // Keeps the slips apart from the files that fit the stated order.
