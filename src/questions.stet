@@ -2,11 +2,10 @@
 import csv
 import time { Date }
 import ./archive { File }
-import ./evidence { habits_of, narrow }
+import ./evidence { habits_of }
 import ./groups { Group }
 import ./moves { Moves, likeness_of }
-import ./reach { Reach, Round }
-import ./readings { Habit }
+import ./reach { Doubts, Reach, Round }
 import ./survey { Series, Survey }
 
 // Whichever of `dates` is found in the file, at least `settles` doubtful files get a date, counting
@@ -25,12 +24,7 @@ pub fn choose(survey: Survey, limit: Size) -> List<Question> {
 
 fn best_questions(series: Series, moves: Moves) -> List<Question> {
   if not series.groups.any(group => group.has_doubts()) { return [] }
-  var reach: Reach? = if series.opened is some(opened) {
-    Reach(series.groups, opened)
-  } else {
-    none
-  }
-
+  var reach = Reach(series)
   var best = List<(Question, Size)>()
   for at, group in series.groups {
     questions = questions_about(group, series.title, moves, edit reach)
@@ -38,10 +32,10 @@ fn best_questions(series: Series, moves: Moves) -> List<Question> {
   }
 
   // The slips of one visit may be in several groups, and one question does for them all.
-  if reach is some(stated) {
+  if series.stated_order is not none {
     var round = Round()
     best.sort_by(((question, _)) => rank(question))
-    best.retain(((question, at)) => round.admit(series.groups[at], question.dates, stated))
+    best.retain(((question, at)) => round.admit(series.groups[at], question.dates, reach))
   }
 
   best.map(((question, _)) => copy question)
@@ -70,12 +64,10 @@ fn rank(question: Question) -> (Bool, Int, Str) {
   (question.file.is_empty, -question.settles, question.file.path)
 }
 
-fn questions_about(group: Group, series: Str, moves: Moves, edit reach: Reach?) -> List<Question> {
+fn questions_about(group: Group, series: Str, moves: Moves, edit reach: Reach) -> List<Question> {
   remaining = habits_of(group.remaining)
   doubtful = group.records.filter(record => record.agreed_date(remaining) is none)
-
-  // An answer matters only by the habits that it leaves, and few sets of those can come up.
-  var settled_by = Map<List<Habit>, Size>(), questions = List<Question>()
+  var doubts = Doubts(group, doubtful), questions = List<Question>()
   for record in doubtful {
     dates = record.dates_under(remaining)
     if moves.would_miss_folder(record.file.path, dates, record.period) { continue }
@@ -87,20 +79,13 @@ fn questions_about(group: Group, series: Str, moves: Moves, edit reach: Reach?) 
       none
     }
 
-    counts = dates.map(date => {
-      left = habits_of(narrow(group.possible.filter(fit => record.date_under(fit.habit) == date)))
-      settled = settled_by.get_or_insert_by(
-        left,
-        () => doubtful.count(each => each.agreed_date(left) is not none),
-      )
-      if edit reach is some(stated) {
-        stated.settled_by(date, record, group, settled)
-      } else {
-        settled
-      }
-    })
+    settles = if may_move is not none {
+      1
+    } else {
+      dates.map(date => reach.settled_by(date, record, edit doubts)).min()
+        else panic("a doubt has dates")
+    }
 
-    settles = if may_move is not none { 1 } else { counts.min() else panic("a doubt has dates") }
     questions.push(Question { file: record.file, dates, settles, series, may_move })
   }
 

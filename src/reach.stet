@@ -1,33 +1,53 @@
-// Under a stated order, an answer can reach files outside its own group. This works out which, so
-// that `ask` can keep its promises.
+// Works out how many doubts an answer is sure to settle, so that `ask` can keep its promises. Only
+// under a stated order can an answer reach files outside its own group.
 import time { Date }
+import ./evidence { habits_of, narrow }
 import ./groups { Group }
+import ./readings { Habit }
 import ./records { Record }
-import ./slips { Opened, Spelling, overruled_in, spellings_in, spellings_of }
+import ./slips { Spelling, overruled_in, spellings_in, spellings_of }
+import ./survey { Series }
+
+// A group's undecided files.
+pub type Doubts {
+  group: read Group,
+  records: [Record],
+  counts: Map<List<Habit>, Size> = Map(),  // what `settled_by` has worked out
+}
+
+pub fn Doubts.new(group: Group, records: [Record]) -> Doubts { Doubts { group, records } }
+
+// Counts those that an answer settles, if the group stays as it is. It matters only by the habits
+// that it leaves, and few sets of those can come up.
+fn Doubts.settled_by(edit self, date: Date, record: Record) -> Size {
+  left = habits_of(narrow(@group.possible.filter(fit => record.date_under(fit.habit) == date)))
+  @counts.get_or_insert_by(left, () => @records.count(each => each.agreed_date(left) is not none))
+}
 
 // Slips that have the very same numbers, and that no answer has reached.
 type Waiting { spellings: List<Spelling>, files: Size }
 
-// What a series' names and answers spell.
+// What a series' names spell. None of that is needed, or gathered, if it has no stated order.
 pub type Reach {
-  opened: read Opened,
+  series: read Series,
   waiting: List<Waiting> = [],
   waiting_for: Map<Spelling, List<Size>> = Map(),  // the positions in `waiting` that have each
-  fitting: Set<Spelling> = Set(),                  // those in the files that follow the order
-  overruled: Set<Spelling> = Set(),                // those of them that a date by habit overrules
+  fitting: Set<Spelling> = Set(),  // the spellings in the files that follow the order
+  overruled: Set<Spelling> = Set(),  // those of them that a date by habit overrules
   folder_sizes: Map<Text, Int> = Map(),
   counts: Map<List<Spelling>, Size> = Map(),  // what `count_waiting` has worked out
 }
 
-pub fn Reach.new(groups: [Group], opened: Opened) -> Reach {
-  var reach = Reach { opened }
-  for group in groups {
+pub fn Reach.new(series: Series) -> Reach {
+  var reach = Reach { series }
+  order = series.stated_order else return reach
+  for group in series.groups {
     if group.standing is :slips(:unsettled) and group.has_doubts() { reach.add_waiting(group) }
     for record in group.records {
       if record.folder is some(folder) { reach.folder_sizes.increment(folder) }
       if group.standing is :fitting(_) {
         reach.fitting.extend(spellings_in(record))
-        reach.overruled.extend(overruled_in(record, opened.order))
+        reach.overruled.extend(overruled_in(record, order))
       }
     }
   }
@@ -57,27 +77,35 @@ fn Reach.count_waiting(edit self, spellings: List<Spelling>) -> Size {
   count
 }
 
-// Returns how many doubts this answer is sure to settle, given how many of its own group's it
-// would if the group stayed as it is.
-pub fn Reach.settled_by(
-  edit self,
-  date: Date,
-  record: Record,
-  group: Group,
-  in_group: Size,
-) -> Size {
-  spellings = spellings_of(date, record)
-  own = if record.folder is some(folder) { @folder_sizes[folder] } else { 1 }
-  if group.standing is :fitting(_) {
-    // A file that becomes a slip no longer rules any of the group's habits out.
-    return if spellings.any(spelling => @overruled.has(spelling)) { own } else { in_group }
-  }
+// Counts the files that any answer for this one settles: itself, or all that share its folder's
+// date.
+fn Reach.count_own(self, record: Record) -> Size {
+  if record.folder is some(folder) { @folder_sizes[folder] } else { 1 }
+}
 
-  match @opened.effect_of(date, record) {
-    :in_order => in_group
-    :settles => @count_waiting(spellings)
-      + if group.standing is :slips(:disputed) { own } else { 0 }
-    :disputes => own
+// Returns how many doubts are sure to be settled if this date is found in one of these files.
+pub fn Reach.settled_by(edit self, date: Date, record: Record, edit doubts: Doubts) -> Size {
+  from constants  // It keeps no borrow of the doubts.
+
+  match doubts.group.standing {
+    :unstated => doubts.settled_by(date, record)
+    :fitting(_) => {
+      // A file that becomes a slip no longer rules any of the group's habits out.
+      makes_slips = spellings_of(date, record).any(spelling => @overruled.has(spelling))
+      if makes_slips { @count_own(record) } else { doubts.settled_by(date, record) }
+    }
+    :slips(slip) => {
+      opened = @series.opened else panic("only a series with a stated order has slips")
+      match opened.effect_of(date, record) {
+        :in_order => doubts.settled_by(date, record)
+        :disputes => @count_own(record)
+        :settles => {
+          // A disputed slip isn't among those that are waiting.
+          own = if slip is :disputed { @count_own(record) } else { 0 }
+          own + @count_waiting(spellings_of(date, record))
+        }
+      }
+    }
   }
 }
 
