@@ -1,5 +1,5 @@
 import ./helpers { copied, on, survey_of, survey_with_folders, verdict }
-import ./questions
+import ./rounds
 
 fn answer(file: Str, date: Str) -> Answer { Answer { file, date: on(date) } }
 
@@ -88,5 +88,5 @@ test "a folder's files stay together where folders with the very same date have 
   expect verdict(survey, "3-4-2011 (1)/b") == "2011-04-03 by neighbors"
   expect verdict(survey, "3-4-2011 (2)/x/b") == "2011-03-04 by neighbors"
   expect verdict(survey, "3-4-2011 (3)/b") == "2011-04-03 or 2011-03-04"
-  expect questions.choose(survey, 5).map(question => question.settles) == [2]
+  expect rounds.choose(survey, 5).map(question => question.settles) == [2]
 }

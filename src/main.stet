@@ -12,6 +12,7 @@ import ./questions
 import ./readings { Period, most_years, years_touched }
 import ./report
 import ./rhythm { Days }
+import ./rounds
 import ./stated { BadHabit }
 import ./survey { Settings, Survey }
 
@@ -117,11 +118,11 @@ fn run_survey(options: Options, period: Period) -> u8 {
   output = match options.command {
     :report(_, ask) => {
       survey = Survey(listing.files, known, settings)
-      report.text(survey, questions.choose(survey, ask.count))
+      report.text(survey, rounds.choose(survey, ask.count))
     }
     :index(_) => index.as_csv(index.of(listing.files, known, settings))
     :ask(_, ask) =>
-      questions.as_csv(questions.choose(Survey(listing.files, known, settings), ask.count))
+      questions.as_csv(rounds.choose(Survey(listing.files, known, settings), ask.count))
   }
 
   print(output) catch e {

@@ -1,66 +1,36 @@
-// Chooses the files that are most worth opening.
+// Finds the file that's most worth opening in each group that has doubts.
 import csv
 import time { Date }
 import ./archive { File }
 import ./evidence { habits_of }
 import ./groups { Group }
 import ./moves { Moves, likeness_of }
-import ./reach { Doubts, Reach, Round }
-import ./survey { Series, Survey }
+import ./reach { Doubts, Reach, Stake }
+import ./survey { Series }
 
 // Whichever of `dates` is found in the file, at least `settles` doubtful files get a date, counting
 // this one. `may_move` is the likeness of the names whose places one of them would change.
 pub data Question { file: File, dates: List<Date>, settles: Size, series: Text, may_move: Text? }
 
-// Returns the best question of each group that has doubts, with the best first. A second question
-// about a group is seldom needed, and which it should be depends on the first answer.
-pub fn choose(survey: Survey, limit: Size) -> List<Question> {
-  var best = survey.series.flat_map(series => best_questions(series, survey.moves))
-  best.sort_by(rank)
-  var round = without_clashes(best)
-  round.truncate(limit)
-  round
-}
+// A question, with what decides which others of its series it can be asked beside.
+pub data Candidate { question: Question, stake: Stake? }
 
-fn best_questions(series: Series, moves: Moves) -> List<Question> {
+// Returns the best question of each group that has doubts. A second question about a group is
+// seldom needed, and which it should be depends on the first answer.
+pub fn candidates_in(series: Series, moves: Moves) -> List<Candidate> {
   if not series.groups.any(group => group.has_doubts()) { return [] }
-  var reach = Reach(series)
-  var best = List<(Question, Size)>()
-  for at, group in series.groups {
+  var reach = Reach(series), candidates = List<Candidate>()
+  for group in series.groups {
     questions = questions_about(group, series.title, moves, edit reach)
-    if questions.min_by(rank) is some(question) { best.push((question, at)) }
+    question = questions.min_by(rank) else continue
+    candidates.push(Candidate { stake: reach.stake_in(group, question.dates), question })
   }
 
-  // The slips of one visit may be in several groups, and one question does for them all.
-  if series.stated_order is not none {
-    var round = Round()
-    best.sort_by(((question, _)) => rank(question))
-    best.retain(((question, at)) => round.admit(series.groups[at], question.dates, reach))
-  }
-
-  best.map(((question, _)) => copy question)
-}
-
-// An answer that moves a date can change other series' names and clues. So it shares a round only
-// with questions that promise just their own file, and with none that could move it elsewhere.
-fn without_clashes(take ranked: List<Question>) -> List<Question> {
-  var round = List<Question>(), moving = Set<Text>(), promises_others = false
-  for question in take ranked {
-    if question.may_move is some(likeness) {
-      if promises_others or not moving.add(likeness) { continue }
-    } else if question.settles > 1 {
-      if not moving.is_empty() { continue }
-      promises_others = true
-    }
-
-    round.push(question)
-  }
-
-  round
+  candidates
 }
 
 // An empty file is a last resort, since it has no date in it to find.
-fn rank(question: Question) -> (Bool, Int, Str) {
+pub fn rank(question: Question) -> (Bool, Int, Str) {
   (question.file.is_empty, -question.settles, question.file.path)
 }
 

@@ -1,6 +1,7 @@
 import ./answers { Answer }
 import ./helpers { copied, on, saved, survey_of, verdict }
 import ./index
+import ./rounds { choose }
 
 fn asked(files: [File], limit: Size = 5) -> Text {
   choose(survey_of(files), limit).map(each => "{each.file.path}={each.settles}").join(" ")

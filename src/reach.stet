@@ -24,25 +24,54 @@ fn Doubts.settled_by(edit self, date: Date, record: Record) -> Size {
   @counts.get_or_insert_by(left, () => @records.count(each => each.agreed_date(left) is not none))
 }
 
-// Slips that have the very same numbers, and that no answer has reached.
-type Waiting { spellings: List<Spelling>, files: Size }
+// Slips that have the very same numbers.
+type Twins { spellings: List<Spelling>, files: Size }
+
+// A series' undecided slips that no answer has reached.
+type Waiting {
+  all: List<Twins> = [],
+  by_spelling: Map<Spelling, List<Size>> = Map(),  // the indexes in `all` that have each
+}
+
+fn Waiting.new(groups: [Group]) -> Waiting {
+  var waiting = Waiting {}
+  for group in groups {
+    if group.standing is not :slips(:unsettled) or not group.has_doubts() { continue }
+    spellings = spellings_in(group.records[0])
+    for spelling in spellings {
+      waiting.by_spelling.get_or_insert(spelling, []).push(waiting.all.size)
+    }
+
+    waiting.all.push(Twins { spellings, files: group.records.size })
+  }
+
+  waiting
+}
+
+// Returns the indexes of those that have any of these spellings.
+fn Waiting.reached_by(self, spellings: [Spelling]) -> Set<Size> {
+  var found = Set<Size>()
+  for spelling in spellings {
+    if @by_spelling.get(spelling) is some(indexes) { found.extend(indexes) }
+  }
+
+  found
+}
 
 // What a series' names spell. None of that is needed, or gathered, if it has no stated order.
 pub type Reach {
   series: read Series,
-  waiting: List<Waiting> = [],
-  waiting_for: Map<Spelling, List<Size>> = Map(),  // the positions in `waiting` that have each
-  fitting: Set<Spelling> = Set(),  // the spellings in the files that follow the order
+  waiting: Frozen<Waiting>,
+  fitting: Set<Spelling> = Set(),    // the spellings in the files that follow the order
   overruled: Set<Spelling> = Set(),  // those of them that a date by habit overrules
   folder_sizes: Map<Text, Int> = Map(),
   counts: Map<List<Spelling>, Size> = Map(),  // what `count_waiting` has worked out
 }
 
 pub fn Reach.new(series: Series) -> Reach {
-  var reach = Reach { series }
+  var reach = Reach { series, waiting: Frozen.of(Waiting(series.groups)) }
   order = series.stated_order else return reach
   for group in series.groups {
-    if group.standing is :slips(:unsettled) and group.has_doubts() { reach.add_waiting(group) }
     for record in group.records {
       if record.folder is some(folder) { reach.folder_sizes.increment(folder) }
       if group.standing is :fitting(_) {
@@ -55,24 +84,9 @@ pub fn Reach.new(series: Series) -> Reach {
   reach
 }
 
-fn Reach.add_waiting(edit self, group: Group) {
-  spellings = spellings_in(group.records[0])
-  for spelling in spellings { @waiting_for.get_or_insert(spelling, []).push(@waiting.size) }
-  @waiting.push(Waiting { spellings, files: group.records.size })
-}
-
-fn Reach.waiting_with(self, spellings: [Spelling]) -> Set<Size> {
-  var found = Set<Size>()
-  for spelling in spellings {
-    if @waiting_for.get(spelling) is some(positions) { found.extend(positions) }
-  }
-
-  found
-}
-
 fn Reach.count_waiting(edit self, spellings: List<Spelling>) -> Size {
   if @counts.get(spellings) is some(count) { return count }
-  count = @waiting_with(spellings).keys().sum(at => @waiting[at].files)
+  count = @waiting.reached_by(spellings).keys().sum(at => @waiting.all[at].files)
   @counts[spellings] = count
   count
 }
@@ -109,29 +123,27 @@ pub fn Reach.settled_by(edit self, date: Date, record: Record, edit doubts: Doub
   }
 }
 
-// The questions about one series that are in a round so far.
-pub type Round {
-  spoken_for: Set<Spelling> = Set(),  // those in the slips that their answers could reach
-  asks_fitting: Bool = false,         // one is about a file that follows the order
-  makes_slips: Bool = false,          // one could make slips of such files, and so regroup the rest
+// What a question's answer could do to the other groups of its series.
+pub type Stake {
+  pub readonly is_fitting: Bool,  // its own file follows the stated order
+  pub readonly makes_slips: Bool,  // it could make slips of such files, and regroup the rest
+  pub readonly spellings: List<Spelling>,  // those of its possible dates
+  waiting: Frozen<Waiting>,
 }
 
-pub fn Round.new() -> Round { Round {} }
+// Returns none if an answer for this group can't bear on any other.
+pub fn Reach.stake_in(self, group: Group, dates: [Date]) -> Stake? {
+  if group.standing is :unstated or @series.groups.size == 1 { return none }
 
-// Adds a question about this group, unless its answer and an earlier one could bear on one file.
-pub fn Round.admit(edit self, group: Group, dates: [Date], reach: Reach) -> Bool {
   // If a series has several groups of one kind, each group's files have the very same numbers.
   spellings = spellings_in(group.records[0]).filter(spelling => dates.has(spelling.date))
   is_fitting = group.standing is :fitting(_)
-  unsettling = if is_fitting { reach.overruled } else { reach.fitting }
+  unsettling = if is_fitting { @overruled } else { @fitting }
   makes_slips = spellings.any(spelling => unsettling.has(spelling))
-  if (is_fitting and @makes_slips) or (makes_slips and @asks_fitting) { return false }
-  if not is_fitting {
-    if spellings.any(spelling => @spoken_for.has(spelling)) { return false }
-    for at in reach.waiting_with(spellings) { @spoken_for.extend(reach.waiting[at].spellings) }
-  }
+  Stake { is_fitting, makes_slips, spellings, waiting: @waiting }
+}
 
-  @asks_fitting = @asks_fitting or is_fitting
-  @makes_slips = @makes_slips or makes_slips
-  true
+// Adds all the spellings in the undecided slips that the answer could reach.
+pub fn Stake.speak_for(self, edit spoken_for: Set<Spelling>) {
+  for at in @waiting.reached_by(@spellings) { spoken_for.extend(@waiting.all[at].spellings) }
 }

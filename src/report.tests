@@ -2,6 +2,7 @@ import ./answers { Answer }
 import ./helpers {
   copied, on, saved, survey_of, survey_with_folders, survey_with_habit, usual_period,
 }
+import ./rounds
 import ./survey { Settings }
 
 test "the report gives the evidence for and against each habit" {
@@ -12,7 +13,7 @@ test "the report gives the evidence for and against each habit" {
       "di\n/03-04-2011", "31-04-11", "notes",
     ]) + [saved("bo/03-04-2011", "2011-03-04T12:00")]
   )
-  expect text(survey, questions.choose(survey, 5)) == """
+  expect text(survey, rounds.choose(survey, 5)) == """
     10 files: 7 dated, 1 undecided, 1 impossible, 1 with no date
 
     ann/NN-NN-NN (4 files): day first
@@ -165,5 +166,5 @@ test "any names can be reported, and each is in the index once" (
 
   surveyed = Survey(copied(paths.map(path => path[..])), [], settings)
   expect index.rows(surveyed).map(row => row.file).sorted() == paths.sorted()
-  expect text(surveyed, questions.choose(surveyed, 5)).starts_with("{paths.size} file")
+  expect text(surveyed, rounds.choose(surveyed, 5)).starts_with("{paths.size} file")
 }

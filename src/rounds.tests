@@ -11,10 +11,9 @@ import ./index { Row }
 import ./moves { Moves }
 import ./names
 import ./patterns { Grouping }
-import ./questions { Question }
 import ./readings { Order, Stamp, readings_of }
 import ./rhythm { Days }
-import ./survey { Settings, Survey }
+import ./survey { Settings }
 
 const intervals: List<Days> = [1, 7, 31, 365]
 
@@ -98,7 +97,7 @@ fn fill_in(asked: [Question], edit rng: Rng) -> List<Answer> {
 
 fn play_round(edit archive: Archive, limit: Size, edit rng: Rng) {
   doubts = archive.doubts()
-  asked = questions.choose(Survey(archive.files, archive.known, archive.settings), limit)
+  asked = choose(Survey(archive.files, archive.known, archive.settings), limit)
 
   // Each promise is exact by itself, and the first is the best that any file could make.
   for question in asked {
@@ -193,7 +192,7 @@ test "a promise allows for an answer that narrows the places, and so splits a se
     known: [Answer { file: "000403_000403", date: on("2000-04-03") }],
   }
 
-  [question] = questions.choose(Survey(archive.files, archive.known, archive.settings), 5)
+  [question] = choose(Survey(archive.files, archive.known, archive.settings), 5)
     else panic("one series is in doubt")
   expect question.settles == archive.worst_case(archive.doubts()[0])
 }
@@ -232,7 +231,7 @@ fn Archive.add_moved_names(edit self, edit rng: Rng) {
 
 // Tries each date of each question, and then answers the whole round. Returns how many were asked.
 fn Archive.keep_promises(edit self, edit rng: Rng) -> Size {
-  asked = questions.choose(Survey(@files, @known, @settings), 100)
+  asked = choose(Survey(@files, @known, @settings), 100)
   for question in asked {
     for date in question.dates {
       answer = Answer { file: question.file.path, date }
@@ -258,30 +257,28 @@ test "promises are kept while answers move dates, until no doubt is left" (seed:
 test "once a date has been moved to one place, its series is asked about as any other is" {
   files = copied(["fox01-01-11-1", "fox03-04-11-1", "fox05-06-11-1", "a/3-4-2011", "a/5-6-2011"])
   survey = survey_of(files, [Answer { file: "fox01-01-11-1", date: on("2011-01-01") }])
-  expect questions.choose(survey, 5).map(question => question.settles) == [2, 2]
+  expect choose(survey, 5).map(question => question.settles) == [2, 2]
 }
 
 test "a round has one file that may move the date in alike names, and no promise that it could break" {
   paths = ["1 000403_000403", "2 050611_070611", "3 050611_070611", "a/3-4-2011"]
   known = [Answer { file: paths[0], date: on("2000-04-03") }]
-  expect questions.choose(survey_of(copied(paths), known), 5).map(each => copy each.file.path)
+  expect choose(survey_of(copied(paths), known), 5).map(each => copy each.file.path)
     == ["2 050611_070611", "a/3-4-2011"]
-  asked = questions.choose(survey_of(copied(paths + ["a/5-6-2011"]), known), 5)
+  asked = choose(survey_of(copied(paths + ["a/5-6-2011"]), known), 5)
   expect asked.map(each => copy each.file.path) == ["a/3-4-2011"]
 }
 
 test "a round has one file that may move the date in alike folders" {
   paths = ["1 000403_000403 050505/a", "2 050611_070611 060606/b", "3 050611_070611 060606/c"]
   survey = survey_with_folders(copied(paths), [Answer { file: paths[0], date: on("2000-04-03") }])
-  expect questions.choose(survey, 5).map(each => (copy each.file.path, each.settles))
-    == [(paths[1], 1)]
+  expect choose(survey, 5).map(each => (copy each.file.path, each.settles)) == [(paths[1], 1)]
 }
 
 test "a file isn't chosen if a date of its folder's would be taken for its own name's" {
   paths = ["3-4-2011/IMG_300611_7", "3-4-2011/IMG_7_030411", "3-4-2011/IMG_8_1"]
   survey = survey_with_folders(copied(paths), [Answer { file: paths[0], date: on("2011-06-30") }])
-  expect questions.choose(survey, 5).map(each => (copy each.file.path, each.settles))
-    == [(paths[2], 2)]
+  expect choose(survey, 5).map(each => (copy each.file.path, each.settles)) == [(paths[2], 2)]
 }
 
 // Names with a date, a passed-over one or none. Each # is a number, and each % six digits or one.
@@ -600,7 +597,7 @@ test "no file is asked about beside one whose answer could settle it" (seed: u32
   for _ in 0..15 {
     var archive = Archive.draw_visits(edit rng)
     for _ in 0..rng.below(3) { archive.open_any(edit rng) }
-    asked = questions.choose(Survey(archive.files, archive.known, archive.settings), 100)
+    asked = choose(Survey(archive.files, archive.known, archive.settings), 100)
     for question in asked {
       for date in question.dates {
         settled = archive.settled_by([Answer { file: question.file.path, date }])

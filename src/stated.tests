@@ -1,6 +1,6 @@
 import ./answers { Answer }
 import ./helpers { copied, on, saved, survey_of, survey_with_habit, usual_period, verdict }
-import ./questions
+import ./rounds
 import ./survey { Settings, Survey }
 
 fn parsed(arguments: [Text]) -> List<(Text, Order)> {
@@ -152,7 +152,7 @@ test "an answer that's in the order at one place isn't overruled by habit at ano
 }
 
 fn asked(paths: [Str], known: [Answer] = []) -> List<Text> {
-  questions.choose(survey_with_habit(:month_first, copied(paths), known), 5)
+  rounds.choose(survey_with_habit(:month_first, copied(paths), known), 5)
     .map(each => "{each.file.path}={each.settles}")
 }
 
@@ -181,6 +181,6 @@ test "a question that could make a slip is the only one about the files that fit
     orders: Map.of_pairs([("", :month_first)]),
   }
 
-  expect questions.choose(Survey(copied(paths), [], settings), 5).map(each => copy each.file.path)
+  expect rounds.choose(Survey(copied(paths), [], settings), 5).map(each => copy each.file.path)
     == ["t_11_11_13_11_03"]
 }
