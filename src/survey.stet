@@ -1,16 +1,16 @@
 // Sorts an archive's files into series, and settles each as far as its evidence allows.
 import ./answers { Answer, is_answer_for }
-import ./archive { File, folder_of, name_of }
+import ./archive { File }
 import ./file_times
-import ./folders
 import ./groups { Group, Standing, shared_habits }
 import ./moves { Moves }
-import ./patterns { Grouping, pattern_of }
+import ./patterns { Grouping }
 import ./readings { Order, Period, Stamp }
 import ./records { Record, count_at, date_places }
 import ./rhythm { Days }
 import ./slips { Opened, Slip, would_overrule }
 import ./stated { Orders }
+import ./titles { title_of }
 
 pub data Settings {
   period: Period,
@@ -286,14 +286,6 @@ fn by_title(
   }
 
   sorted
-}
-
-fn title_of(record: Record, moves: Moves, grouping: Grouping) -> Text {
-  source = record.source()
-  pattern = pattern_of(name_of(source), grouping, record.moved_to)
-  if not moves.reads_folders { return folder_of(source) + pattern }
-  ending = if record.folder is none { "" } else { "/" }
-  folders.title_above(source, moves, record.period, grouping) + pattern + ending
 }
 
 fn file_under(edit sorted: Map<Text, List<Record>>, title: Str, take record: Record) {
