@@ -9,9 +9,10 @@ import ./moves { Moves, likeness_of, may_move }
 import ./names { stamps_in }
 import ./readings { Order, Reading, is_valid }
 import ./records { Record }
+import ./series { Series, count_in, respects_answers }
 import ./slips { spells_answer_of }
 import ./stated { order_for }
-import ./survey { Series, Settings, Survey, count_in, respects_answers }
+import ./survey { Settings, Survey }
 
 // Why a file has its date, or has none.
 pub table Basis | words: Str {

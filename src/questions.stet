@@ -6,7 +6,7 @@ import ./evidence { habits_of }
 import ./groups { Group }
 import ./moves { Moves, likeness_of }
 import ./reach { Doubts, Reach, Stake }
-import ./survey { Series }
+import ./series { Series }
 
 // Whichever of `dates` is found in the file, at least `settles` doubtful files get a date, counting
 // this one. `may_move` is the likeness of the names whose places one of them would change.

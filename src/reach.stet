@@ -5,8 +5,8 @@ import ./evidence { habits_of, narrow }
 import ./groups { Group }
 import ./readings { Habit }
 import ./records { Record }
+import ./series { Series }
 import ./slips { Spelling, overruled_in, spellings_in, spellings_of }
-import ./survey { Series }
 
 // A group's undecided files.
 pub type Doubts {

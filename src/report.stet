@@ -7,7 +7,8 @@ import ./moves { Moves }
 import ./questions { Question }
 import ./readings { Habit, Order }
 import ./records { Record }
-import ./survey { Series, Survey }
+import ./series { Series }
+import ./survey { Survey }
 
 pub fn text(survey: Survey, to_open: [Question]) -> Text {
   var lines: List<Text> = [totals(index.rows(survey))]
