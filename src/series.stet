@@ -1,4 +1,5 @@
-// A series, and how it's split into groups that each share a habit.
+// A series, and how it's split into groups that each share a habit. Files that share none are split
+// by their stamps, and then, if need be, by the name that they take their readings from.
 import ./file_times
 import ./groups { Group, Standing, shared_habits }
 import ./readings { Order, Stamp }
@@ -69,26 +70,22 @@ pub fn Series.new(
   }
 
   groups = match stated_order {
-    none => groups_of(records, :unstated, usual_interval)
-    some(order) => groups_under(order, records, slipped, usual_interval)
+    none => whole_or_by_stamps(records, :unstated, usual_interval)
+    some(order) => with_slips_apart(order, records, slipped, usual_interval)
   }
 
   Series { title, stated_order, opened, groups }
 }
 
-// Keeps the slips apart from the files that fit the stated order.
-fn groups_under(
+// Keeps the slips apart from the files that fit the stated order. A slip says nothing about a file
+// with other stamps, so the slips are never one whole.
+fn with_slips_apart(
   order: Order,
   take records: List<Record>,
   slipped: Map<List<Stamp>, Slip>,
   usual_interval: Days?,
 ) -> List<Group> {
-  claim every path: Text { count_in(result, path) == count_at(records, path) }
-  claim every group in result {
-    every record in group.records { records.has(record) }
-  }
-
-  claim split_no_folder(result, result)
+  claim is_split_of(result, records)
   claim every group in result { group.standing.suits(order) }
   claim every group in result {
     every record in group.records {
@@ -108,52 +105,67 @@ fn groups_under(
     if slipped.has(record.stamps) { slips.push(record) } else { fitting.push(record) }
   }
 
-  groups_of(fitting, :fitting(order), usual_interval)
-    + groups_by_date(slips, stamps => :slips(slipped[stamps]), usual_interval)
+  whole_or_by_stamps(fitting, :fitting(order), usual_interval) + split_by(
+    slips,
+    record => copy record.stamps,
+    (stamps, twins) => whole_or_by_source(twins, :slips(slipped[stamps]), usual_interval),
+  )
 }
 
-fn groups_of(take records: List<Record>, standing: Standing, usual_interval: Days?) -> List<Group> {
-  claim every path: Text { count_in(result, path) == count_at(records, path) }
-  claim every group in result {
-    every record in group.records { records.has(record) }
-  }
-
-  claim split_no_folder(result, result)
+// In a mixed series, only the files that have the very same stamps are still taken to share a
+// habit.
+fn whole_or_by_stamps(
+  take records: List<Record>,
+  standing: Standing,
+  usual_interval: Days?,
+) -> List<Group> {
+  claim is_split_of(result, records)
   claim every group in result { group.standing == standing }
 
   if not shared_habits(records, standing).is_empty() {
     return [Group(records, standing, usual_interval)]
   }
 
-  groups_by_date(records, _ => standing, usual_interval)
+  split_by(
+    records,
+    record => copy record.stamps,
+    (_, twins) => whole_or_by_source(twins, standing, usual_interval),
+  )
 }
 
-// In a mixed series, and among slips, only the files that have the very same date are still taken
-// to share a habit, and if their answers differ, only those that take one folder's readings.
-fn groups_by_date(
-  take records: List<Record>,
-  standing_of: fn(List<Stamp>) -> Standing,
-  usual_interval: Days?,
+// Twins have the very same stamps. If their answers differ, only those that take one folder's
+// readings stay together.
+fn whole_or_by_source(twins: [Record], standing: Standing, usual_interval: Days?) -> List<Group> {
+  claim is_split_of(result, twins)
+  claim every group in result { group.standing == standing }
+
+  if standing is not :slips(:disputed) and not shared_habits(twins, standing).is_empty() {
+    return [Group(twins, standing, usual_interval)]
+  }
+
+  split_by(
+    twins,
+    record => copy record.source(),
+    (_, part) => [Group(part, standing, usual_interval)],
+  )
+}
+
+// Makes groups of each part of the records that has one key. It's inline, so that its invariants
+// are proved for each caller's key and groups.
+inline fn split_by<K: Key + Copy>(
+  records: [Record],
+  key: fn(Record) -> K,
+  groups_of: fn(K, [Record]) -> List<Group>,
 ) -> List<Group> {
-  claim every path: Text { count_in(result, path) == count_at(records, path) }
-  claim every group in result {
-    every record in group.records { records.has(record) }
-  }
-
-  claim split_no_folder(result, result)
-  claim every group in result {
-    any record in records { group.standing == standing_of(record.stamps) }
-  }
-
-  visits = records.group_by(record => copy record.stamps)
+  parts = records.group_by(key)
   prove every path: Text {
-    visits.entry_list().sum(visit => count_at(visit.value, path)) == count_at(records, path)
+    parts.entry_list().sum(part => count_at(part.value, path)) == count_at(records, path)
   } by {
-    sum_by_groups(records, record => record.stamps, visits, record => Int(record.file.path == path))
+    sum_by_groups(records, key, parts, record => Int(record.file.path == path))
   }
 
   var groups = List<Group>()
-  for stamps, visit in visits {
+  for its_key, part in parts {
     invariant every path: Text {
       count_in(groups, path) + _rest.entry_list().sum(left => count_at(left.value, path))
         == count_at(records, path)
@@ -161,56 +173,29 @@ fn groups_by_date(
 
     invariant split_no_folder(groups, groups)
     invariant every group in groups {
-      every record in group.records { not _rest.has(record.stamps) }
+      every record in group.records { records.has(record) and not _rest.has(key(record)) }
     }
 
-    groups += groups_of_visit(visit, standing_of(stamps), usual_interval)
+    more = groups_of(its_key, part)
+    prove every group in more {
+      every record in group.records { key(record) == its_key }
+    }
+
+    prove split_no_folder(groups, more) and split_no_folder(more, groups)
+    groups += more
   }
 
   groups
 }
 
-fn groups_of_visit(visit: [Record], standing: Standing, usual_interval: Days?) -> List<Group> {
-  claim every path: Text { count_in(result, path) == count_at(visit, path) }
-  claim every group in result {
-    every record in group.records { visit.has(record) }
-  }
-
-  claim split_no_folder(result, result)
-  claim every group in result { group.standing == standing }
-
-  if standing is not :slips(:disputed) and not shared_habits(visit, standing).is_empty() {
-    return [Group(visit, standing, usual_interval)]
-  }
-
-  sources = visit.group_by(record => copy record.source())
-  prove every path: Text {
-    sources.entry_list().sum(source => count_at(source.value, path)) == count_at(visit, path)
-  } by {
-    sum_by_groups(
-      visit,
-      record => copy record.source(),
-      sources,
-      record => Int(record.file.path == path),
-    )
-  }
-
-  var groups = List<Group>()
-  for _, records in sources {
-    invariant every path: Text {
-      count_in(groups, path) + _rest.entry_list().sum(left => count_at(left.value, path))
-        == count_at(visit, path)
-    }
-
-    invariant split_no_folder(groups, groups)
-    invariant every group in groups {
-      every record in group.records { not _rest.has(record.source()) }
-    }
-
-    groups.push(Group(records, standing, usual_interval))
-  }
-
-  groups
+// Says that the groups have each of the records once and no others, and keep each folder's
+// together.
+spec fn is_split_of(groups: [Group], records: [Record]) -> Bool {
+  (every path: Text { count_in(groups, path) == count_at(records, path) })
+    and (every group in groups {
+      every record in group.records { records.has(record) }
+    })
+    and split_no_folder(groups, groups)
 }
 
 pub spec fn count_in(groups: [Group], path: Str) -> Int {
