@@ -16,22 +16,22 @@ const sitting_pause = 1h
 pub data Support { visits: Size, supported: Size } where @supported <= @visits
 
 // Many files of one visit count once, so that a card full of pictures can't outvote other visits.
-pub fn Support.of(records: [Record], habit: Habit, places: [Size]) -> Support {
+pub fn Support.of(records: [Record], habit: Habit, positions: [Size]) -> Support {
   claim if records.all(record => record.is_flattened) { result.visits == 0 }
 
   // A flattened time is in neither count, whatever other times are beside it.
-  claim result.visits == count_distinct(usable_visits(records, places))
-  claim result.supported == count_distinct(supported_visits(records, habit, places))
+  claim result.visits == count_distinct(usable_visits(records, positions))
+  claim result.supported == count_distinct(supported_visits(records, habit, positions))
 
   var visits = Set<VisitKey>(), supported = Set<VisitKey>()
   for at, record in records {
-    invariant holds_just(visits, usable_visits(records[..at], places))
-    invariant holds_just(supported, supported_visits(records[..at], habit, places))
+    invariant holds_just(visits, usable_visits(records[..at], positions))
+    invariant holds_just(supported, supported_visits(records[..at], habit, positions))
 
-    prove supported_visits(records[..at + 1], habit, places)
-      == supported_visits(records[..at], habit, places)
+    prove supported_visits(records[..at + 1], habit, positions)
+      == supported_visits(records[..at], habit, positions)
         + if not record.is_flattened and supports(record, habit) {
-          [record.visit(places)]
+          [record.visit(positions)]
         } else {
           []
         }
@@ -39,23 +39,23 @@ pub fn Support.of(records: [Record], habit: Habit, places: [Size]) -> Support {
     if record.is_flattened { continue }
     prove supports(record, habit)
       == (record.date_under(habit) is some(day) and was_saved_near(record, day))
-    visits.add(record.visit(places))
+    visits.add(record.visit(positions))
     if record.date_under(habit) is some(date) and was_saved_near(record, date) {
-      supported.add(record.visit(places))
+      supported.add(record.visit(positions))
     }
   }
 
   Support { visits: visits.size, supported: supported.size }
 }
 
-pub spec fn usable_visits(records: [Record], places: [Size]) -> [VisitKey] {
-  records.filter(record => not record.is_flattened).map(record => record.visit(places))
+pub spec fn usable_visits(records: [Record], positions: [Size]) -> [VisitKey] {
+  records.filter(record => not record.is_flattened).map(record => record.visit(positions))
 }
 
-pub spec fn supported_visits(records: [Record], habit: Habit, places: [Size]) -> [VisitKey] {
+pub spec fn supported_visits(records: [Record], habit: Habit, positions: [Size]) -> [VisitKey] {
   records
     .filter(record => not record.is_flattened and supports(record, habit))
-    .map(record => record.visit(places))
+    .map(record => record.visit(positions))
 }
 
 pub spec fn supports(record: Record, habit: Habit) -> Bool {
@@ -79,23 +79,23 @@ pub proof fn flattened_times_count_for_nothing(
   records: [Record],
   others: [Record],
   habit: Habit,
-  places: [Size],
+  positions: [Size],
 ) {
   require others == records.filter(record => not record.is_flattened)
 
-  claim if Support.of(records, habit, places) returns with_them {
-    if Support.of(others, habit, places) returns without_them { with_them == without_them }
+  claim if Support.of(records, habit, positions) returns with_them {
+    if Support.of(others, habit, positions) returns without_them { with_them == without_them }
   }
 
-  same_supported_visits(records, habit, places)
+  same_supported_visits(records, habit, positions)
 }
 
-proof fn same_supported_visits(records: [Record], habit: Habit, places: [Size]) {
-  claim supported_visits(records.filter(record => not record.is_flattened), habit, places)
-    == supported_visits(records, habit, places)
+proof fn same_supported_visits(records: [Record], habit: Habit, positions: [Size]) {
+  claim supported_visits(records.filter(record => not record.is_flattened), habit, positions)
+    == supported_visits(records, habit, positions)
 
   if not records.is_empty() {
-    same_supported_visits(records[..records.size - 1], habit, places)
+    same_supported_visits(records[..records.size - 1], habit, positions)
   }
 }
 
@@ -119,13 +119,13 @@ pub fn mark_copies(edit records: [Record]) {
 }
 
 // Within a series, files of different visits that were written in one sitting tell of the sitting.
-pub fn mark_sittings(edit series: [Record], places: [Size]) {
+pub fn mark_sittings(edit series: [Record], positions: [Size]) {
   claim are_same_files(series, old series)
 
   mark_bursts(
     edit series,
     sitting_pause,
-    burst => burst.any(each => each.visit(places) != burst[0].visit(places)),
+    burst => burst.any(each => each.visit(positions) != burst[0].visit(positions)),
   )
 }
 

@@ -2,7 +2,7 @@ import ./archive { File }
 import ./helpers { copied, saved, survey_of, usual_period, verdict }
 import ./index
 import ./readings { Order }
-import ./records { date_places }
+import ./records { date_positions }
 
 const in_doubt = "2011-04-03 or 2011-03-04"
 
@@ -190,7 +190,7 @@ test "just the times that NOTES.md calls flattened are marked" (saves: Saves) {
   mark_copies(edit marked)
   expect flattened(marked) == flattened(copies)
   marked = all.reversed()
-  mark_sittings(edit marked, date_places(marked))
+  mark_sittings(edit marked, date_positions(marked))
   expect flattened(marked) == flattened(sittings)
 }
 

@@ -3,7 +3,7 @@ import time { Date }
 import ./evidence { Evidence, Fit, habits_of, narrow }
 import ./file_times { Support }
 import ./readings { Habit, Order, is_valid }
-import ./records { Record, date_places }
+import ./records { Record, date_positions }
 import ./rhythm { Days, Rhythm }
 import ./slips { Slip }
 
@@ -41,7 +41,7 @@ pub type Group {
     }
   }
   claim every fit in @possible {
-    fit.evidence.times == Support.of(@records, fit.habit, date_places(@records))
+    fit.evidence.times == Support.of(@records, fit.habit, date_positions(@records))
   }
   claim every fit in @possible {
     @remaining.has(fit) or any rival in @possible { rival.evidence.beats(fit.evidence) }
@@ -79,12 +79,12 @@ pub fn Group.new(take records: List<Record>, standing: Standing, usual_interval:
   if habits.is_empty() { panic("a group's records share a habit") }
 
   // A counter that's mistaken for part of the date has a steadier rhythm than any visitor.
-  places = date_places(records)
-  has_rhythm = places.size == 1
+  positions = date_positions(records)
+  has_rhythm = positions.size == 1
   possible = habits.map(habit => {
     dates = records.filter_map(record => record.date_under(habit))
     rhythm: Rhythm? = if has_rhythm { Rhythm.of(dates, usual_interval) } else { none }
-    Fit { habit, evidence: Evidence { rhythm, times: Support.of(records, habit, places) } }
+    Fit { habit, evidence: Evidence { rhythm, times: Support.of(records, habit, positions) } }
   })
 
   // A slip is looked at, and never guessed.

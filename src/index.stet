@@ -110,8 +110,8 @@ pub proof fn other_rows_are_unchanged(files: [File], known: [Answer], settings: 
   survey.other_series_are_unchanged(files, known, settings)
 }
 
-// Once a file is answered, no file of its series that spells that date with the same numbers in the
-// same place gets another date by habit.
+// Once a file is answered, no file of its series that spells that date with the same numbers at the
+// same position gets another date by habit.
 pub proof fn habit_overrules_no_answer(survey: Survey, series: Series, group: Group, at: Size) {
   require survey.series.has(series), series.groups.has(group), at < group.records.size
 

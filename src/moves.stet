@@ -113,7 +113,7 @@ fn Moves.findings(self, known: [Answer], period: Period) -> List<Finding> {
     any answer in known { may_move(answer, finding.likeness, @reads_folders) }
   }
 
-  // An answer that no place spells is a slip. It moves nothing, and `answers.apply` refuses it.
+  // An answer that no place spells is a mistake. It moves nothing, and `answers.apply` refuses it.
   choices = known.map(answer => @candidates(answer, period)).filter(each => not each.is_empty())
 
   // A name whose date is moved takes the answers that it spells from the folders above it, so the

@@ -71,10 +71,10 @@ test "the two halves of fourteen digits are different places" {
   expect row.date == on("2012-11-20") and row.series == "20090101 NNNNNN"
 }
 
-test "a slip is blamed on its own file, and not on an answer that moves the date" {
+test "a mistaken answer is blamed on its own file, and not on one that moves the date" {
   files = copied(["fox25-04-11-1", "fox02-05-11-12"])
-  (good, slip) = (answer("fox25-04-11-1", "2011-04-25"), answer("fox02-05-11-12", "2011-05-03"))
-  expect survey_of(files, each([good, slip], [slip, good])) fails BadAnswer {
+  (good, mistaken) = (answer("fox25-04-11-1", "2011-04-25"), answer("fox02-05-11-12", "2011-05-03"))
+  expect survey_of(files, each([good, mistaken], [mistaken, good])) fails BadAnswer {
     message: "fox02-05-11-12: 2011-05-03 isn't a reading of its name",
   }
 }

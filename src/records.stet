@@ -135,23 +135,25 @@ pub fn Record.agreed_date(self, habits: [Habit]) -> Date? {
   if is_agreed { first.date } else { none }
 }
 
-// Lists the places where these names could have their date, which are those where one habit reads
-// them all. If there's no such habit, none is ruled out. Answers play no part, so that an answer
-// removes habits and never changes the evidence for the others.
-pub fn date_places(records: [Record]) -> List<Size> {
+// Lists the positions of the stamps that could be these names' date, which are those where one
+// habit reads them all. If there's no such habit, none is ruled out. Answers play no part, so that
+// an answer removes habits and never changes the evidence for the others.
+pub fn date_positions(records: [Record]) -> List<Size> {
   first = records.first() else return []
-  var places = List<Size>()
+  var positions = List<Size>()
   for habit in first.habits() {
-    if records.all(record => record.is_read_by(habit)) { places.push_unique(habit.position) }
+    if records.all(record => record.is_read_by(habit)) { positions.push_unique(habit.position) }
   }
 
-  if places.is_empty() { List.filled_by(first.stamps.size, at => at) } else { places }
+  if positions.is_empty() { List.filled_by(first.stamps.size, at => at) } else { positions }
 }
 
 // The numbers that the files of one visit share, however they're padded.
 pub type VisitKey = List<Numbers>
 
-pub fn Record.visit(self, places: [Size]) -> VisitKey { places.map(at => @stamps[at].numbers()) }
+pub fn Record.visit(self, positions: [Size]) -> VisitKey {
+  positions.map(at => @stamps[at].numbers())
+}
 
 // The rest of this file is for the claims that follow each record on its way to the index.
 pub spec fn count_at(records: [Record], path: Str) -> Int {

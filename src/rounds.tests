@@ -380,20 +380,20 @@ fn dates_in(row: Row, order: Order? = none) -> List<Date> {
 
 fn stamps_of(row: Row, moves: Moves) -> List<Stamp> { moves.stamps_at(moves.source_of(row.file)) }
 
-// Lists the places at which a row spells this date, with the numbers there, as in "#1 3-4-11".
-fn places_of(date: Date?, row: Row, moves: Moves) -> List<Text> {
+// Lists the positions at which a row spells this date, with the numbers there, as in "#1 3-4-11".
+fn spellings_of(date: Date?, row: Row, moves: Moves) -> List<Text> {
   row.readings.filter(reading => reading.date == date).map(reading => {
     Stamp { first, second, third } = stamps_of(row, moves)[reading.habit.position]
     "#{reading.habit.position} {first.value}-{second.value}-{third.value}"
   })
 }
 
-// Returns whether a file is in an opened one's series, and spells its date with the same numbers in
-// the same place.
+// Returns whether a file is in an opened one's series, and spells its date with the same numbers at
+// the same position.
 fn spells_answer_of(opened: Row, row: Row, moves: Moves) -> Bool {
   row.series == opened.series
-    and places_of(opened.date, row, moves)
-      .any(place => places_of(opened.date, opened, moves).has(place))
+    and spellings_of(opened.date, row, moves)
+      .any(spelling => spellings_of(opened.date, opened, moves).has(spelling))
 }
 
 // Works out each row from the ticket's words, and the row that the file has with no habit stated.

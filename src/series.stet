@@ -3,7 +3,7 @@
 import ./file_times
 import ./groups { Group, Standing, shared_habits }
 import ./readings { Order, Stamp }
-import ./records { Record, count_at, date_places }
+import ./records { Record, count_at, date_positions }
 import ./rhythm { Days }
 import ./slips { Opened, Slip, would_overrule }
 
@@ -49,13 +49,13 @@ pub fn Series.new(
   slipped = if opened is some(answered) { answered.slips_among(records) } else { Map() }
 
   // A slip's time can show a sitting, but its name has no say in which files are of one visit.
-  places = if slipped.is_empty() {
-    date_places(records)
+  positions = if slipped.is_empty() {
+    date_positions(records)
   } else {
-    date_places(records.filter(record => not slipped.has(record.stamps)))
+    date_positions(records.filter(record => not slipped.has(record.stamps)))
   }
 
-  file_times.mark_sittings(edit records, places)
+  file_times.mark_sittings(edit records, positions)
   records.sort_by(record => record.file.path[..])
   prove every order: Order {
     every record in records {

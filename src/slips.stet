@@ -6,8 +6,8 @@ import ./records { Record }
 // What the answers in other orders say of a slip's date: nothing, one date, or different things.
 pub type Slip = unsettled | settled(Date) | disputed
 
-// A date, and the numbers that spell it at one place in a name. The files of a visit have one of
-// these in common, whatever their counters, times and leading zeros.
+// A date, and the numbers of the stamp that spells it, at its position among a name's stamps. Files
+// can have one in common whatever their counters, times and leading zeros.
 pub data Spelling { date: Date, position: Size, numbers: Numbers }
 
 fn spelling_of(reading: Reading, record: Record) -> Spelling {
@@ -128,7 +128,7 @@ pub fn Opened.slips_among(self, records: [Record]) -> Map<List<Stamp>, Slip> {
   slips
 }
 
-// Says that a file spells an opened one's answer with the same numbers in the same place.
+// Says that a file spells an opened one's answer with the same numbers at the same position.
 pub spec fn spells_answer_of(opened: Record, record: Record) -> Bool {
   any theirs in opened.readings {
     any mine in record.readings {

@@ -336,13 +336,13 @@ test "an answer corrects the names that were written the same way, and no others
   }
 }
 
-// A habit names a place in the name, which has to mean the same throughout a series.
-test "names with one pattern have as many places for a date" (seed: u32, grouping: Grouping) {
-  var rng = random.new(seed), places = Map<Text, Int>()
+// A habit names a position among the stamps, which has to mean the same throughout a series.
+test "names with one pattern have as many stamps" (seed: u32, grouping: Grouping) {
+  var rng = random.new(seed), counts = Map<Text, Int>()
   for _ in 0..draws {
     name = draw(edit rng).name()
     count = names.stamps_in(name).size
-    expect (name, places.get_or_insert(pattern_of(name, grouping), count)) == (name, count)
+    expect (name, counts.get_or_insert(pattern_of(name, grouping), count)) == (name, count)
   }
 }
 

@@ -4,7 +4,8 @@ import ./fields { field_of }
 import ./months { month_of }
 
 // Where a date starts, counted in a name's words and numbers. They're counted before any is left
-// out or split, so a place means the same in all the names that have one outline.
+// out or split, so a place means the same in all the names that have one outline. A *position* is
+// something else: it counts only the stamps that are read.
 pub data Place { word: Size, digits_before: Size = 0 }
 
 // A run of digits or of letters. `gap` is the punctuation before it.
