@@ -17,8 +17,6 @@ pub data Support { visits: Size, supported: Size } where @supported <= @visits
 
 // Many files of one visit count once, so that a card full of pictures can't outvote other visits.
 pub fn Support.of(records: [Record], habit: Habit, positions: [Size]) -> Support {
-  claim if records.all(record => record.is_flattened) { result.visits == 0 }
-
   // A flattened time is in neither count, whatever other times are beside it.
   claim result.visits == count_distinct(usable_visits(records, positions))
   claim result.supported == count_distinct(supported_visits(records, habit, positions))
