@@ -1,7 +1,5 @@
-import ./helpers { copied, on, survey_of, survey_with_folders, verdict }
+import ./helpers { answer, copied, survey_of, survey_with_folders, verdict }
 import ./rounds
-
-fn answer(file: Str, date: Str) -> Answer { Answer { file, date: on(date) } }
 
 test "a sheet is read as a spreadsheet may have saved it" {
   expect parse(

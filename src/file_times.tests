@@ -1,18 +1,16 @@
 import ./archive { File }
-import ./helpers { copied, saved, survey_of, usual_period, verdict }
+import ./helpers { copied, saved, survey_of, usual_period, verdict, verdict_on_first }
 import ./index
 import ./readings { Order }
 import ./records { date_positions }
 
 const in_doubt = "2011-04-03 or 2011-03-04"
 
-fn first_among(files: [File]) -> Text { verdict(survey_of(files), files[0].path) }
-
 test "a time supports a reading from the day before to two weeks after" {
-  expect first_among([saved("03-04-2011", each("2011-04-02T00:00", "2011-04-17T23:59"))])
+  expect verdict_on_first([saved("03-04-2011", each("2011-04-02T00:00", "2011-04-17T23:59"))])
     == "2011-04-03 by file times"
-  expect first_among([saved("03-04-2011", "2011-03-05T09:00")]) == "2011-03-04 by file times"
-  expect first_among([
+  expect verdict_on_first([saved("03-04-2011", "2011-03-05T09:00")]) == "2011-03-04 by file times"
+  expect verdict_on_first([
     saved(
       "03-04-2011",
       each("2011-04-01T23:59", "2011-04-18T00:00", "1970-01-01T00:00", "9999-12-31T23:59"),
@@ -21,13 +19,15 @@ test "a time supports a reading from the day before to two weeks after" {
 }
 
 test "a time doesn't overrule a name or a neighbor" {
-  expect first_among([saved("30-04-11", "2011-03-04T12:00")]) == "2011-04-30 by name"
-  expect first_among([saved("03-04-11", "2011-03-04T12:00"), saved("30-04-11", "2020-01-01T00:00")])
-    == "2011-04-03 by neighbors"
+  expect verdict_on_first([saved("30-04-11", "2011-03-04T12:00")]) == "2011-04-30 by name"
+  expect verdict_on_first([
+    saved("03-04-11", "2011-03-04T12:00"),
+    saved("30-04-11", "2020-01-01T00:00"),
+  ]) == "2011-04-03 by neighbors"
 }
 
 test "times that point both ways are a tie, however many files a visit has" {
-  expect first_among([
+  expect verdict_on_first([
     saved("03-04-2011_1", "2011-04-03T12:00"),
     saved("03-04-2011_2", "2011-04-03T12:01"),
     saved("03-04-2011_3", "2011-04-03T12:02"),
@@ -40,7 +40,7 @@ test "a visit counts once, though its names have different times of day or leadi
     ["03_04_2011_09_00_00", "03_04_2011_14_00_00", "03_04_2011_18_00_00"],
     ["03_04_2011", "3_4_2011", "03_4_2011"],
   )
-  expect first_among([
+  expect verdict_on_first([
     saved(first, "2011-04-03T09:00"),
     saved(second, "2011-04-03T14:00"),
     saved(third, "2011-04-03T18:00"),
@@ -48,39 +48,39 @@ test "a visit counts once, though its names have different times of day or leadi
   ]) == in_doubt
 
   // Nor are its files taken for different visits that were saved in one sitting.
-  expect first_among([saved(first, "2011-04-03T19:00"), saved(second, "2011-04-03T19:00")])
+  expect verdict_on_first([saved(first, "2011-04-03T19:00"), saved(second, "2011-04-03T19:00")])
     == "2011-04-03 by file times"
 }
 
 test "one lucky time doesn't decide a series, and one later edit doesn't spoil it" {
   files = [saved("03-04-2011", "2011-04-03T12:00"), saved("05-06-2011", "2015-01-01T12:00")]
-  expect first_among(files) == in_doubt
-  expect first_among(files + [saved("01-09-2011", "2011-09-02T12:00")])
+  expect verdict_on_first(files) == in_doubt
+  expect verdict_on_first(files + [saved("01-09-2011", "2011-09-02T12:00")])
     == "2011-04-03 by file times"
 }
 
 test "a copy of the archive supports nothing, even on a day that fits a name" {
   lucky = saved("a/03-04-2011", "2011-04-03T12:00")
-  expect first_among([lucky, saved("b/25-12-2010", "2011-04-03T12:01")]) == in_doubt
-  expect first_among([lucky, saved("b/25-12-2010", "2011-04-03T12:02")])
+  expect verdict_on_first([lucky, saved("b/25-12-2010", "2011-04-03T12:01")]) == in_doubt
+  expect verdict_on_first([lucky, saved("b/25-12-2010", "2011-04-03T12:02")])
     == "2011-04-03 by file times"
 }
 
 test "a card of recent pictures doesn't hide a copy" {
   paths =
     ["bo/03-04-2011", "cy/25-12-2001"] + List.filled_by(200, frame => "ann/IMG_{frame}_2011-04-08")
-  expect first_among(paths.map(path => saved(path, "2011-04-10T12:00"))) == in_doubt
+  expect verdict_on_first(paths.map(path => saved(path, "2011-04-10T12:00"))) == in_doubt
 }
 
 test "several traps' records from one round aren't a copy" {
-  expect first_among([
+  expect verdict_on_first([
     saved("t1 03-04-2011", "2011-04-03T12:00"),
     saved("t2 03-04-2011", "2011-04-03T12:00"),
   ]) == "2011-04-03 by file times"
 }
 
 test "different visits that were saved in one sitting support nothing" {
-  expect first_among([
+  expect verdict_on_first([
     saved("03-04-2011", "2011-04-11T12:00"),
     saved("10-04-2011", "2011-04-11T13:00"),
   ]) == in_doubt
@@ -90,8 +90,8 @@ test "where the rhythm and the times disagree, the series stays undecided" {
   names = ["04-04-11", "11-04-11", "18-04-11", "25-04-11"]
   as_year_first = names.map(name => saved(name, "20{name}T12:00"))
   as_day_first = names.map(name => saved(name, "2011-04-{name[..2]}T12:00"))
-  expect first_among(as_year_first) == "2011-04-04 or 2004-04-11"
-  expect first_among(as_day_first) == "2011-04-04 by rhythm and file times"
+  expect verdict_on_first(as_year_first) == "2011-04-04 or 2004-04-11"
+  expect verdict_on_first(as_day_first) == "2011-04-04 by rhythm and file times"
 }
 
 type Small = Int where 1 <= it <= 13
@@ -113,16 +113,16 @@ test "a flattened time neither helps nor hurts the times beside it" {
   // The copy is on a day that suits day first, month first or neither.
   copy_time = each("2011-06-05T12:00", "2011-05-06T12:00", "2020-01-01T12:00")
   copies = [saved("a/05-06-2011", copy_time), saved("b/25-12-2010", copy_time)]
-  expect first_among([saved("a/03-04-2011", "2011-04-03T12:00")] + copies)
+  expect verdict_on_first([saved("a/03-04-2011", "2011-04-03T12:00")] + copies)
     == "2011-04-03 by file times"
-  expect first_among([saved("a/03-04-2011", "2015-04-03T12:00")] + copies) == in_doubt
+  expect verdict_on_first([saved("a/03-04-2011", "2015-04-03T12:00")] + copies) == in_doubt
 }
 
 test "a time within an hour of another visit's copy is taken for part of it" {
   copies = [saved("a/01-01-2011", "2011-01-01T23:00"), saved("b/25-12-2001", "2011-01-01T23:00")]
-  expect first_among([saved("a/02-01-2011", "2011-01-02T00:00")] + copies)
+  expect verdict_on_first([saved("a/02-01-2011", "2011-01-02T00:00")] + copies)
     == "2011-01-02 or 2011-02-01"
-  expect first_among([saved("a/02-01-2011", "2011-01-02T00:01")] + copies)
+  expect verdict_on_first([saved("a/02-01-2011", "2011-01-02T00:01")] + copies)
     == "2011-01-02 by file times"
 }
 

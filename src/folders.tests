@@ -1,6 +1,4 @@
-import ./helpers { copied, saved, survey_with_folders, verdict }
-
-fn first_among(paths: [Str]) -> Text { verdict(survey_with_folders(copied(paths)), paths[0]) }
+import ./helpers { copied, first_among, folder_dates, saved, survey_with_folders, verdict }
 
 fn titles(paths: [Str]) -> List<Text> {
   survey_with_folders(copied(paths)).series.map(series => copy series.title)
@@ -11,8 +9,9 @@ test "a folder's name has no extension" {
 }
 
 test "a date that's spread over folders, or is taken for a counter, isn't read" {
-  expect first_among([each("2011/04/03/a.jpg", "photo 030411/a.jpg")]) == "no date"
-  expect first_among(["30-04-11/photo 030411/IMG_050611.jpg"]) == "2011-04-30 by name"
+  expect first_among([each("2011/04/03/a.jpg", "photo 030411/a.jpg")], folder_dates()) == "no date"
+  expect first_among(["30-04-11/photo 030411/IMG_050611.jpg"], folder_dates())
+    == "2011-04-30 by name"
 }
 
 test "only a dated folder stands as its pattern" {

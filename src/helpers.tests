@@ -20,16 +20,27 @@ pub fn saved(path: Str, minute: Str) -> File {
   File { path, modified: time.parse("{minute}:00Z") else panic("the test names a real time") }
 }
 
+pub fn answer(file: Str, date: Str) -> Answer { Answer { file, date: on(date) } }
+
+pub fn usual_settings() -> Settings { Settings { period: usual_period() } }
+
+pub fn folder_dates() -> Settings { Settings { ..usual_settings(), reads_folders: true } }
+
+// States one order for the whole archive.
+pub fn stating(order: Order) -> Settings {
+  Settings { ..usual_settings(), orders: Map.of_pairs([("", order)]) }
+}
+
 pub fn survey_of(files: [File], known: [Answer] = []) -> Survey {
-  Survey(files, known, Settings { period: usual_period() })
+  Survey(files, known, usual_settings())
 }
 
 pub fn survey_with_folders(files: [File], known: [Answer] = []) -> Survey {
-  Survey(files, known, Settings { period: usual_period(), reads_folders: true })
+  Survey(files, known, folder_dates())
 }
 
 pub fn survey_with_habit(order: Order, files: [File], known: [Answer] = []) -> Survey {
-  Survey(files, known, Settings { period: usual_period(), orders: Map.of_pairs([("", order)]) })
+  Survey(files, known, stating(order))
 }
 
 // Returns what the index says of one file, as in "2011-04-03 by neighbors".
@@ -42,6 +53,23 @@ pub fn verdict(survey: Survey, path: Str) -> Text {
   } else {
     row.basis.words
   }
+}
+
+pub fn verdict_on_first(
+  files: [File],
+  settings: Settings = usual_settings(),
+  known: [Answer] = [],
+) -> Text {
+  verdict(Survey(files, known, settings), files[0].path)
+}
+
+// The same, for names whose files' times say nothing.
+pub fn first_among(
+  paths: [Str],
+  settings: Settings = usual_settings(),
+  known: [Answer] = [],
+) -> Text {
+  verdict_on_first(copied(paths), settings, known)
 }
 
 pub fn name_for(date: Date, order: Order, has_full_year: Bool) -> Text {

@@ -1,8 +1,6 @@
 import ./answers { BadAnswer }
-import ./helpers { copied, on, survey_of, survey_with_folders, verdict }
+import ./helpers { answer, copied, on, survey_of, survey_with_folders, verdict }
 import ./index { Row }
-
-fn answer(file: Str, date: Str) -> Answer { Answer { file, date: on(date) } }
 
 fn row_of(path: Str, others: [Str], known: [Answer]) -> Row {
   rows = index.rows(survey_of(copied([path] + others), known))

@@ -1,5 +1,5 @@
 import ./answers { Answer }
-import ./helpers { copied, on, saved, survey_of, verdict }
+import ./helpers { answer, copied, on, saved, survey_of, verdict }
 import ./index
 import ./rounds { choose }
 
@@ -38,7 +38,7 @@ test "a promise counts what the clues settle after the answer" {
 // Promises are worked out from the clues as they stand, so an answer mustn't change those.
 test "an answer that shows where the date is doesn't bring the rhythm in" {
   files = copied(["t_11_04_04_11", "t_11_11_04_11", "t_11_18_04_11", "t_11_25_04_11"])
-  survey = survey_of(files, [Answer { file: "t_11_11_04_11", date: on("2011-04-11") }])
+  survey = survey_of(files, [answer("t_11_11_04_11", "2011-04-11")])
   expect verdict(survey, "t_11_18_04_11") == "2011-04-18 or 2018-04-11"
 }
 

@@ -1,6 +1,6 @@
 import ./answers { Answer }
 import ./helpers {
-  copied, on, saved, survey_of, survey_with_folders, survey_with_habit, usual_period,
+  answer, copied, on, saved, survey_of, survey_with_folders, survey_with_habit, usual_period,
 }
 import ./rounds
 import ./survey { Settings }
@@ -40,8 +40,7 @@ test "the report gives the evidence for and against each habit" {
 }
 
 test "an answer that rules a habit out is named" {
-  survey =
-    survey_of(copied(["03-04-2011"]), [Answer { file: "03-04-2011", date: on("2011-04-03") }])
+  survey = survey_of(copied(["03-04-2011"]), [answer("03-04-2011", "2011-04-03")])
   expect text(survey, []).contains("month first: ruled out by the answer for 03-04-2011\n")
 }
 
@@ -67,9 +66,8 @@ test "there's nothing to check if the other numbers spell no new date in the per
 
 test "the line goes once an answer has moved the date, and stays if it fits the guess" {
   paths = ["fox25-04-11-1", "fox02-05-11-12"]
-  expect checks(paths, [Answer { file: paths[0], date: on("2011-04-25") }]) == []
-  expect checks(paths[..1], [Answer { file: paths[0], date: on("2004-11-01") }])
-    == ["fox25-04-11-1"]
+  expect checks(paths, [answer(paths[0], "2011-04-25")]) == []
+  expect checks(paths[..1], [answer(paths[0], "2004-11-01")]) == ["fox25-04-11-1"]
 }
 
 fn with_folders(paths: [Str]) -> Text { text(survey_with_folders(copied(paths)), []) }
@@ -119,7 +117,7 @@ test "a stated series keeps its check line, and its slips are counted even if th
     "b/2011-04-03",
     "c/fox25-04-11-1", "c/fox25-04-11-13",
   ]
-  known = [Answer { file: "a/05-06-11.jpg", date: on("2011-06-05") }]
+  known = [answer("a/05-06-11.jpg", "2011-06-05")]
   expect text(survey_with_habit(:month_first, copied(paths), known), []) == """
     8 files: 7 dated, 1 undecided, 0 impossible, 0 with no date
 

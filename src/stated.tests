@@ -1,5 +1,7 @@
 import ./answers { Answer }
-import ./helpers { copied, on, saved, survey_of, survey_with_habit, usual_period, verdict }
+import ./helpers {
+  answer, copied, first_among, saved, stating, survey_of, survey_with_habit, verdict,
+}
 import ./rounds
 import ./survey { Settings, Survey }
 
@@ -48,19 +50,14 @@ test "an empty archive has no file below its top" {
   expect parse([".=day"], []) fails BadHabit { .. }
 }
 
-// Returns the verdict on the first of these files, when their folder is stated to be month first.
-fn first_among(paths: [Str], known: [Answer] = []) -> Text {
-  verdict(survey_with_habit(:month_first, copied(paths), known), paths[0])
-}
-
-fn found(file: Str, date: Str) -> Answer { Answer { file, date: on(date) } }
+const month_first = stating(:month_first)
 
 test "the stated order is the basis, unless the name or an answer is" {
-  expect first_among(["03-04-11", "04-30-11"]) == "2011-03-04 by habit"
-  expect first_among(["04-30-11", "03-04-11"]) == "2011-04-30 by name"
-  known = [found("03-04-11.csv", "2011-03-04")]
-  expect first_among(["03-04-11.csv"], known) == "2011-03-04 by answer"
-  expect first_among(["03-04-11.jpg", "03-04-11.csv"], known) == "2011-03-04 by habit"
+  expect first_among(["03-04-11", "04-30-11"], month_first) == "2011-03-04 by habit"
+  expect first_among(["04-30-11", "03-04-11"], month_first) == "2011-04-30 by name"
+  known = [answer("03-04-11.csv", "2011-03-04")]
+  expect first_among(["03-04-11.csv"], month_first, known) == "2011-03-04 by answer"
+  expect first_among(["03-04-11.jpg", "03-04-11.csv"], month_first, known) == "2011-03-04 by habit"
 }
 
 test "a file's time doesn't overrule the stated order, or date a slip" {
@@ -73,27 +70,28 @@ test "a file's time doesn't overrule the stated order, or date a slip" {
 }
 
 test "a slip with only one date still gets it, and says nothing about any other file" {
-  expect first_among(["30-04-11"]) == "2011-04-30 by name"
-  expect first_among(["2011-04-03"]) == "2011-04-03 by name"
-  expect first_among(["03-04-11", "30-04-11"]) == "2011-03-04 by habit"
-  expect first_among(["13-04-11", "30-04-11"]) == "2011-04-13 or 2013-04-11"
+  expect first_among(["30-04-11"], month_first) == "2011-04-30 by name"
+  expect first_among(["2011-04-03"], month_first) == "2011-04-03 by name"
+  expect first_among(["03-04-11", "30-04-11"], month_first) == "2011-03-04 by habit"
+  expect first_among(["13-04-11", "30-04-11"], month_first) == "2011-04-13 or 2013-04-11"
 }
 
 test "neighbors, answers and file times choose among the places" {
   name = "03-04-11 to 05-06-11"
-  expect first_among([name]) == "2011-03-04 or 2011-05-06"
-  expect first_among([name, "03-05-11 to 13-06-11"]) == "2011-03-04 by neighbors"
-  expect first_among(["03-05-11 to 13-06-11", name]) == "2011-03-05 by habit"
+  expect first_among([name], month_first) == "2011-03-04 or 2011-05-06"
+  expect first_among([name, "03-05-11 to 13-06-11"], month_first) == "2011-03-04 by neighbors"
+  expect first_among(["03-05-11 to 13-06-11", name], month_first) == "2011-03-05 by habit"
   other = "03-05-11 to 05-07-11"
-  expect first_among([name, other], [found(other, "2011-05-07")]) == "2011-05-06 by neighbors"
+  expect first_among([name, other], month_first, [answer(other, "2011-05-07")])
+    == "2011-05-06 by neighbors"
   timed = survey_with_habit(:month_first, [saved(name, "2011-05-06T12:00")])
   expect verdict(timed, name) == "2011-05-06 by file times"
 }
 
 test "names that fit the order in no one place still keep to it" {
   paths = ["03-04-11 to 05-06-11", "03-05-11 to 13-06-11", "13-03-11 to 05-06-11"]
-  expect first_among(paths) == "2011-03-04 or 2011-05-06"
-  expect first_among(paths.reversed()) == "2011-05-06 by habit"
+  expect first_among(paths, month_first) == "2011-03-04 or 2011-05-06"
+  expect first_among(paths.reversed(), month_first) == "2011-05-06 by habit"
 }
 
 test "a slip says nothing about the place, or about which files are of one visit" {
@@ -109,46 +107,53 @@ test "a slip's time can show that another's was flattened" {
 }
 
 test "an answer in another order makes slips only of its series' files with that written date" {
-  known = [found("05-06-11.csv", "2011-06-05")]
-  expect first_among(["05-06-11.jpg", "05-06-11.csv"], known) == "2011-06-05 by neighbors"
-  expect first_among(["05-07-11.jpg", "05-06-11.csv"], known) == "2011-05-07 by habit"
-  expect first_among(["t 05-06-11.jpg", "05-06-11.csv"], known) == "2011-05-06 by habit"
+  known = [answer("05-06-11.csv", "2011-06-05")]
+  expect first_among(["05-06-11.jpg", "05-06-11.csv"], month_first, known)
+    == "2011-06-05 by neighbors"
+  expect first_among(["05-07-11.jpg", "05-06-11.csv"], month_first, known) == "2011-05-07 by habit"
+  expect first_among(["t 05-06-11.jpg", "05-06-11.csv"], month_first, known)
+    == "2011-05-06 by habit"
 }
 
 test "if a written date's answers differ, its other files have all their dates possible" {
-  known = [found("05-06-11.csv", "2011-06-05"), found("05-06-11.txt", "2011-05-06")]
-  expect first_among(["05-06-11.jpg", "05-06-11.csv", "05-06-11.txt"], known)
+  known = [answer("05-06-11.csv", "2011-06-05"), answer("05-06-11.txt", "2011-05-06")]
+  expect first_among(["05-06-11.jpg", "05-06-11.csv", "05-06-11.txt"], month_first, known)
     == "2011-06-05 or 2011-05-06 or 2005-06-11"
 }
 
 test "an answer only reaches the names that spell its date with those numbers in that place" {
-  known = [found("03-04-11 to 05-06-11", "2011-04-03")]
-  expect first_among(["3-4-11 to 13-06-11", known[0].file], known) == "2011-04-03 by neighbors"
-  expect first_among(["13-06-11 to 03-04-11", known[0].file], known) == "2011-03-04 by habit"
-  expect first_among(["11-04-03 to 13-06-11", known[0].file], known) == "2003-11-04 by habit"
+  known = [answer("03-04-11 to 05-06-11", "2011-04-03")]
+  expect first_among(["3-4-11 to 13-06-11", known[0].file], month_first, known)
+    == "2011-04-03 by neighbors"
+  expect first_among(["13-06-11 to 03-04-11", known[0].file], month_first, known)
+    == "2011-03-04 by habit"
+  expect first_among(["11-04-03 to 13-06-11", known[0].file], month_first, known)
+    == "2003-11-04 by habit"
 
   // A single digit is never a year.
-  expect first_among(["3-4-11", "03-04-11"], [found("03-04-11", "2003-04-11")])
+  expect first_among(["3-4-11", "03-04-11"], month_first, [answer("03-04-11", "2003-04-11")])
     == "2011-03-04 by habit"
 }
 
 test "if a visit's answers differ, none of its other files is dated" {
   paths = ["03-04-11-1.csv", "03-04-11-1.jpg", "03-04-11-2.jpg"]
-  known = [found(paths[1], "2011-04-03"), found(paths[2], each("2011-03-04", "2004-11-02"))]
-  expect first_among(paths, known) == "2011-04-03 or 2011-03-04 or 2003-04-11 or 2004-11-01"
+  known = [answer(paths[1], "2011-04-03"), answer(paths[2], each("2011-03-04", "2004-11-02"))]
+  expect first_among(paths, month_first, known)
+    == "2011-04-03 or 2011-03-04 or 2003-04-11 or 2004-11-01"
 }
 
 test "a file that two answers reach at different places isn't dated by either" {
   paths = ["13-04-2011 to 14-04-2011", "13-04-2011 to 15-04-2011", "12-04-2011 to 14-04-2011"]
-  known = [found(paths[1], "2011-04-13"), found(paths[2], "2011-04-14")]
-  expect first_among(paths, known) == "2011-04-13 or 2011-04-14"
+  known = [answer(paths[1], "2011-04-13"), answer(paths[2], "2011-04-14")]
+  expect first_among(paths, month_first, known) == "2011-04-13 or 2011-04-14"
 }
 
 test "an answer that's in the order at one place isn't overruled by habit at another" {
-  known = [found("11-04-11-11", "2011-04-11")]
-  expect first_among(["11-04-11-1", known[0].file], known)
+  known = [answer("11-04-11-11", "2011-04-11")]
+  expect first_among(["11-04-11-1", known[0].file], month_first, known)
     == "2011-04-11 or 2011-11-04 or 2004-11-01"
-  expect first_among(["11-04-11-12", known[0].file], known) == "2012-04-11 by neighbors"
+  expect first_among(["11-04-11-12", known[0].file], month_first, known)
+    == "2012-04-11 by neighbors"
 }
 
 fn asked(paths: [Str], known: [Answer] = []) -> List<Text> {
@@ -158,7 +163,7 @@ fn asked(paths: [Str], known: [Answer] = []) -> List<Text> {
 
 test "the files of a visit whose answers differ are each asked about" {
   paths = ["03-04-11 a", "3-4-11 a", "03-04-11 (a)", "3-4-11 (a)"]
-  known = [found(paths[0], "2011-04-03"), found(paths[1], "2011-03-04")]
+  known = [answer(paths[0], "2011-04-03"), answer(paths[1], "2011-03-04")]
   expect asked(paths, known) == ["03-04-11 (a)=1", "3-4-11 (a)=1"]
 }
 
@@ -168,19 +173,14 @@ test "a promise allows for an answer that makes a slip of the file that ruled a 
     "03-04-11 a 03-04-11 a 13-04-11",
     "05-06-11 a 07-06-11 a 08-06-11",
   ]
-  expect first_among(paths.reversed(), [found(paths[0], "2011-04-03")])
+  expect first_among(paths.reversed(), month_first, [answer(paths[0], "2011-04-03")])
     == "2011-05-06 or 2011-08-06"
   expect asked(paths) == ["{paths[2]}=2"]
 }
 
 test "a question that could make a slip is the only one about the files that fit" {
   paths = ["t_11_11_13_4_4", "t_13_11_13_04_04", "t_11_11_13_11_03", "t_11_11_13_11_4"]
-  settings = Settings {
-    period: usual_period(),
-    grouping: :folder,
-    orders: Map.of_pairs([("", :month_first)]),
-  }
-
+  settings = Settings { ..month_first, grouping: :folder }
   expect rounds.choose(Survey(copied(paths), [], settings), 5).map(each => copy each.file.path)
     == ["t_11_11_13_11_03"]
 }

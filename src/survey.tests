@@ -1,9 +1,6 @@
 import time { Date }
-import ./helpers { copied, on, survey_of, usual_period, verdict }
+import ./helpers { answer, copied, first_among, survey_of, usual_period, verdict }
 import ./index
-
-// Returns the verdict on the first of these files.
-fn first_among(paths: [Str]) -> Text { verdict(survey_of(copied(paths)), paths[0]) }
 
 test "an unambiguous neighbor shows the habit" {
   expect first_among(["03-04-11", "30-04-11"]) == "2011-04-03 by neighbors"
@@ -78,7 +75,7 @@ test "neighbors can show where in the name the date is" {
 test "labels before a year don't hide the date that it begins" {
   paths = ["trap_2_14_2011_04_03.csv", "trap_2_14_2011_04_10.csv", "trap_2_14_2011_04_17.csv"]
   expect first_among(paths) == "2011-02-14 or 2011-04-03"
-  answered = survey_of(copied(paths), [Answer { file: paths[0], date: on("2011-04-03") }])
+  answered = survey_of(copied(paths), [answer(paths[0], "2011-04-03")])
   expect verdict(answered, paths[2]) == "2011-04-17 by neighbors"
   expect first_among(["trap_45_67_2011_04_03"]) == "2011-04-03 by name"
 }
