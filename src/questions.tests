@@ -1,6 +1,5 @@
-import ./answers { Answer }
-import ./helpers { answer, copied, on, saved, survey_of, verdict }
-import ./index
+import ./drawn_archives { Archive }
+import ./helpers { answer, copied, on, saved, survey_of, usual_settings, verdict }
 import ./rounds { choose }
 
 fn asked(files: [File], limit: Size = 5) -> Text {
@@ -64,26 +63,15 @@ fn files_of(samples: [Sample]) -> List<File> {
   files
 }
 
-// Tries each answer for real, and returns the fewest doubts that one settles.
-fn settled_by_opening(doubt: index.Row, doubts: [index.Row], files: [File]) -> Int {
-  counts = doubt.still_possible.map(date => {
-    after = index.rows(survey_of(files, [Answer { file: doubt.file, date }]))
-    after.count(row => row.date is not none and doubts.any(each => each.file == row.file))
-  })
-
-  counts.min() else panic("a doubt has dates")
-}
-
 test "each promise is kept exactly, and no file would settle more" (samples: List<Sample>) {
-  files = files_of(samples)
-  doubts = index.rows(survey_of(files)).filter(row => row.basis is :undecided)
-  questions = choose(survey_of(files), 100)
+  archive = Archive { files: files_of(samples), settings: usual_settings() }
+  doubts = archive.doubts()
+  questions = choose(survey_of(archive.files), 100)
   for question in questions {
     doubt = doubts.first_where(row => row.file == question.file.path) else panic("it's in doubt")
     expect question.dates == doubt.still_possible
-    expect question.settles == settled_by_opening(doubt, doubts, files)
+    expect question.settles == archive.worst_case(doubt)
   }
 
-  expect questions.first()?.settles
-    == doubts.map(doubt => settled_by_opening(doubt, doubts, files)).max()
+  expect questions.first()?.settles == doubts.map(doubt => archive.worst_case(doubt)).max()
 }
