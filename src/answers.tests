@@ -1,4 +1,4 @@
-import ./helpers { answer, copied, survey_of, survey_with_folders, verdict }
+import ./helpers { answer, copied, saved, survey_of, survey_with_folders, verdict }
 import ./rounds
 
 test "a sheet is read as a spreadsheet may have saved it" {
@@ -87,4 +87,13 @@ test "a folder's files stay together where folders with the very same date have 
   expect verdict(survey, "3-4-2011 (2)/x/b") == "2011-03-04 by neighbors"
   expect verdict(survey, "3-4-2011 (3)/b") == "2011-04-03 or 2011-03-04"
   expect rounds.choose(survey, 5).map(question => question.settles) == [2]
+}
+
+test "an answer can put a file back in doubt" {
+  // Two times suit month first and one suits day first, so only month first beats year first.
+  files = [saved("04-04-11", "2011-04-04T12:00"), saved("11-05-11", "2011-11-05T12:00")]
+    + copied(["01-02-11"])
+  expect verdict(survey_of(files), "04-04-11") == "2011-04-04 by file times"
+  answered = survey_of(files, [answer("11-05-11", "2011-05-11")])
+  expect verdict(answered, "04-04-11") == "2011-04-04 or 2004-04-11"
 }

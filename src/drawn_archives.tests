@@ -3,7 +3,7 @@ import random { Rng }
 import time { Date }
 import ./answers { Answer }
 import ./archive { File }
-import ./helpers { answer, name_for, on, usual_period }
+import ./helpers { name_for, on, usual_period }
 import ./index { Row }
 import ./names
 import ./patterns { Grouping }
@@ -233,4 +233,10 @@ pub fn Archive.draw_visits(edit rng: Rng) -> Archive {
 
   archive = Archive { files, settings }
   if reads_folders { archive.in_folders() } else { archive }
+}
+
+// Lists a row's different dates, or just those in one order.
+pub fn dates_in(row: Row, order: Order? = none) -> List<Date> {
+  readings = row.readings.filter(reading => order is none or reading.habit.order == order)
+  Set.of(readings.map(reading => reading.date)).keys()
 }

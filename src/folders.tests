@@ -1,4 +1,8 @@
+import random
+import ./drawn_archives { Archive }
 import ./helpers { copied, first_among, folder_dates, saved, survey_with_folders, verdict }
+import ./index { Row }
+import ./promises { keep_promises }
 
 fn titles(paths: [Str]) -> List<Text> {
   survey_with_folders(copied(paths)).series.map(series => copy series.title)
@@ -26,4 +30,31 @@ test "a folder is one visit, however many pictures it has" {
   expect verdict(survey_with_folders(pictures), pictures[0].path) == "2011-04-03 by file times"
   other = saved("05-06-2011/a.jpg", "2011-05-06T12:00")
   expect verdict(survey_with_folders(pictures + [other]), other.path) == "2011-06-05 or 2011-05-06"
+}
+
+test "a file is dated by its folder as if its own name had that date" (seed: u32) {
+  var rng = random.new(seed)
+  for _ in 0..10 {
+    archive = Archive.draw(edit rng)
+    moved = archive.in_folders()
+    rows = Map.of(archive.rows(), row => (copy row.file, copy row))
+    moved_rows = Map.of(moved.rows(), row => (copy row.file, copy row))
+    for at, file in archive.files {
+      (row, path) = (rows[file.path], moved.files[at].path)
+      expect moved_rows[path] == Row { ..row, file: path, series: "{row.series}/" }
+    }
+  }
+}
+
+test "in nested folders, promises are kept and each folder has one date" (seed: u32) {
+  var rng = random.new(seed)
+  for _ in 0..40 {
+    var archive = Archive.draw_nested(edit rng)
+    for _ in 0..2 {
+      for _ in 0..=rng.below(4) { archive.answer_at_random(edit rng) }
+      archive.expect_one_date_in_each_folder()
+      expect Archive { ..archive, known: archive.known.reversed() }.rows() == archive.rows()
+      _ = keep_promises(edit archive, edit rng)
+    }
+  }
 }
