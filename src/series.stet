@@ -12,7 +12,7 @@ import ./slips { Opened, Slip, would_overrule }
 pub data Series {
   title: Text,
   stated_order: Order?,
-  opened: Opened?,  // what its answers spell, if it has a stated order
+  opened: Box<Opened>?,  // what its answers spell, which only matters under a stated order
   groups: List<Group>,
 }
 
@@ -45,7 +45,7 @@ pub fn Series.new(
   claim every group in result.groups { group.standing.suits(stated_order) }
   claim respects_answers(result)
 
-  opened = stated_order.map(order => Opened(records, order))
+  opened = stated_order.map(order => Box.of(Opened(records, order)))
   slipped = if opened is some(answered) { answered.slips_among(records) } else { Map() }
 
   // A slip's time can show a sitting, but its name has no say in which files are of one visit.
