@@ -5,28 +5,16 @@ import ./archive { File }
 import ./evidence { habits_of }
 import ./groups { Group }
 import ./moves { Moves, likeness_of }
-import ./reach { Doubts, Reach, Stake }
-import ./series { Series }
+import ./reach { Doubts, Reach }
 
 // Whichever of `dates` is found in the file, at least `settles` doubtful files get a date, counting
 // this one. `may_move` is the likeness of the names whose places one of them would change.
 pub data Question { file: File, dates: List<Date>, settles: Size, series: Text, may_move: Text? }
 
-// A question, with what decides which others of its series it can be asked beside.
-pub data Candidate { question: Question, stake: Stake? }
-
-// Returns the best question of each group that has doubts. A second question about a group is
-// seldom needed, and which it should be depends on the first answer.
-pub fn candidates_in(series: Series, moves: Moves) -> List<Candidate> {
-  if not series.groups.any(group => group.has_doubts()) { return [] }
-  var reach = Reach(series), candidates = List<Candidate>()
-  for group in series.groups {
-    questions = questions_about(group, series.title, moves, edit reach)
-    question = questions.min_by(rank) else continue
-    candidates.push(Candidate { stake: reach.stake_in(group, question.dates), question })
-  }
-
-  candidates
+// Returns none if the group has no file to ask about. A second question about a group is seldom
+// needed, and which it should be depends on the first answer.
+pub fn best_question(group: Group, series: Str, moves: Moves, edit reach: Reach) -> Question? {
+  questions_about(group, series, moves, edit reach).min_by(rank)
 }
 
 // An empty file is a last resort, since it has no date in it to find.

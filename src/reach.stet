@@ -61,7 +61,7 @@ fn Waiting.reached_by(self, spellings: [Spelling]) -> Set<Size> {
 // What a series' names spell. None of that is needed, or gathered, if it has no stated order.
 pub type Reach {
   series: read Series,
-  waiting: Frozen<Waiting>,
+  waiting: Waiting,
   fitting: Set<Spelling> = Set(),    // the spellings in the files that follow the order
   overruled: Set<Spelling> = Set(),  // those of them that a date by habit overrules
   folder_sizes: Map<Text, Int> = Map(),
@@ -69,7 +69,7 @@ pub type Reach {
 }
 
 pub fn Reach.new(series: Series) -> Reach {
-  var reach = Reach { series, waiting: Frozen.of(Waiting(series.groups)) }
+  var reach = Reach { series, waiting: Waiting(series.groups) }
   order = series.stated_order else return reach
   for group in series.groups {
     for record in group.records {
@@ -123,27 +123,14 @@ pub fn Reach.settled_by(edit self, date: Date, record: Record, edit doubts: Doub
   }
 }
 
-// What a question's answer could do to the other groups of its series.
-pub type Stake {
-  pub readonly is_fitting: Bool,  // its own file follows the stated order
-  pub readonly makes_slips: Bool,  // it could make slips of such files, and regroup the rest
-  pub readonly spellings: List<Spelling>,  // those of its possible dates
-  waiting: Frozen<Waiting>,
+// Returns whether an answer for this group, with one of these spellings, could make slips of files
+// that follow the order.
+pub fn Reach.could_make_slips(self, group: Group, spellings: [Spelling]) -> Bool {
+  unsettling = if group.standing is :fitting(_) { @overruled } else { @fitting }
+  spellings.any(spelling => unsettling.has(spelling))
 }
 
-// Returns none if an answer for this group can't bear on any other.
-pub fn Reach.stake_in(self, group: Group, dates: [Date]) -> Stake? {
-  if group.standing is :unstated or @series.groups.size == 1 { return none }
-
-  // If a series has several groups of one kind, each group's files have the very same numbers.
-  spellings = spellings_in(group.records[0]).filter(spelling => dates.has(spelling.date))
-  is_fitting = group.standing is :fitting(_)
-  unsettling = if is_fitting { @overruled } else { @fitting }
-  makes_slips = spellings.any(spelling => unsettling.has(spelling))
-  Stake { is_fitting, makes_slips, spellings, waiting: @waiting }
-}
-
-// Adds all the spellings in the undecided slips that the answer could reach.
-pub fn Stake.speak_for(self, edit spoken_for: Set<Spelling>) {
-  for at in @waiting.reached_by(@spellings) { spoken_for.extend(@waiting.all[at].spellings) }
+// Adds all the spellings in the waiting slips that have one of these.
+pub fn Reach.add_reached(self, spellings: [Spelling], edit all: Set<Spelling>) {
+  for at in @waiting.reached_by(spellings) { all.extend(@waiting.all[at].spellings) }
 }
