@@ -43,8 +43,6 @@ These are the ones that neither SPEC.md nor README.md gives.
 - Beside a month's name, a number with an ordinal's ending (`3rd`, `1er`, `2e`, `1º`) is the day, and
   the links in `3rd of April` and `3 de abril de 2011` are passed over. After a month, the number
   may still be a year, as in `30Apr11ST02`, unless a four-digit year follows.
-- Other ways of writing a date, such as `2011年4月3日`, aren't read, and a time beside one can be taken
-  for it. So can other numbers beside a month's name: `trap 7 April 2011` is 7 April.
 - A time with colons is only passed over before a year that has four digits. It may have a fraction of a second,
   and a zone's offset such as `+0100`, `-05:00` or `GMT-5`. None of it separates series.
 - The hour that's never read after a space is at most 24, and has two digits of minutes after its colon.

@@ -73,6 +73,7 @@ fn score(routine: Routine, saving: Saving, volunteers: Int) -> Score {
   total
 }
 
+// README.md gives this figure, and lists the routines and the ways of saving that it covers.
 test "the clues settle most doubts, and mislead in under one of 500" {
   set_time_limit(120s)
   (routine, saving) = (each(Routine.all), each(Saving.all))
