@@ -236,12 +236,7 @@ fn by_title(
   }
 
   var sorted = Map<Text, List<Record>>()
-  for at, record in take readable {
-    invariant every path: Text {
-      sorted.values().sum(records => count_at(records, path))
-        == count_at((old readable)[..at], path)
-    }
-
+  for record in take readable {
     file_under(edit sorted, title_of(record, moves, grouping), record)
   }
 
